@@ -1,0 +1,68 @@
+// Where a dancer may stand.
+import ./setup { Setup, Stage }
+
+// A place on the floor, in centimeters from center stage. `x` grows to the audience's right, which
+// is stage left, and `y` grows toward the audience.
+pub data Mark { x: Int, y: Int }
+
+pub fn Mark.squared_distance(self, other: Mark) -> Int {
+  (@x - other.x) * (@x - other.x) + (@y - other.y) * (@y - other.y)
+}
+
+// The rule for marks. Each dancer has one, their shoulders are inside the stage whichever way they
+// turn, and every two are the chosen distance apart, with room for their shoulders too.
+pub spec fn are_legal(setup: Setup, marks: [Mark]) -> Bool {
+  marks.size == setup.dancers.size
+    and (every mark in marks {
+      2 * mark.x.abs() + setup.shoulders <= setup.stage.width
+        and 2 * mark.y.abs() + setup.shoulders <= setup.stage.depth
+    })
+    and are_all_apart(marks, setup.min_distance)
+    and are_all_apart(marks, setup.shoulders)
+}
+
+pub spec fn are_all_apart(marks: [Mark], distance: Int) -> Bool {
+  every later in 0..marks.size {
+    every earlier in 0..later { are_apart(marks[earlier], marks[later], distance) }
+  }
+}
+
+pub spec fn are_apart(a: Mark, b: Mark, distance: Int) -> Bool {
+  (a.x - b.x) * (a.x - b.x) + (a.y - b.y) * (a.y - b.y) >= distance * distance
+}
+
+// A chosen distance that's less than the shoulders' width would let two dancers collide.
+pub fn least_distance(setup: Setup) -> Int { max(setup.min_distance, setup.shoulders) }
+
+pub fn fit(setup: Setup, marks: [Mark]) -> Bool {
+  claim result == are_legal(setup, marks)
+
+  marks.size == setup.dancers.size
+    and marks.all(mark => is_on_stage(mark, setup.stage, setup.shoulders))
+    and keep_apart(marks, least_distance(setup))
+}
+
+fn is_on_stage(mark: Mark, stage: Stage, shoulders: Int) -> Bool {
+  mark.x.abs() <= (stage.width - shoulders) / 2 and mark.y.abs() <= (stage.depth - shoulders) / 2
+}
+
+fn keep_apart(marks: [Mark], distance: Int) -> Bool {
+  claim result == are_all_apart(marks, distance)
+
+  for later in 0..marks.size {
+    for earlier in 0..later {
+      if marks[earlier].squared_distance(marks[later]) < distance * distance { return false }
+    }
+  }
+
+  true
+}
+
+// The size of the smallest rectangle that holds some marks.
+pub data Footprint { width: Int, depth: Int }
+
+pub fn footprint(marks: [Mark]) -> Footprint {
+  Footprint { width: span(marks.map(mark => mark.x)), depth: span(marks.map(mark => mark.y)) }
+}
+
+fn span(numbers: [Int]) -> Int { (numbers.max() else 0) - (numbers.min() else 0) }
