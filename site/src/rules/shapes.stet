@@ -1,0 +1,86 @@
+// Turns a shape and a spacing into marks. Nothing here is trusted: marks.fit judges the result.
+import ./marks { Mark }
+import ./setup { Setup, Spacing }
+
+// A place in a shape, before it has a size. `half_steps` goes across, so that a row can stand in
+// the windows of the one in front. The front row is 0.
+data Slot { row: Int, half_steps: Int }
+
+data Point { x: F64, y: F64 }
+
+// The marks are numbered from front to back, and in each row from the middle outward. The whole
+// formation is centered on center stage.
+pub fn lay_out(setup: Setup, spacing: Spacing) -> List<Mark> {
+  places = slots(setup).sorted_by(slot => (slot.row, slot.half_steps.abs(), slot.half_steps))
+  if setup.shape is :arc { return centered(bent(places, spacing, setup.curve)) }
+
+  centered(places.map(slot => Point {
+    x: F64(slot.half_steps * spacing.across) / 2.0,
+    y: F64(-slot.row * spacing.back),
+  }))
+}
+
+// A single row or arc looks the same whatever the step back is.
+pub fn has_depth(setup: Setup) -> Bool { slots(setup).any(slot => slot.row > 0) }
+
+fn slots(setup: Setup) -> List<Slot> {
+  count = setup.dancers.size
+  match setup.shape {
+    :rows | :arc => staggered(row_sizes(count, setup.rows))
+    :wedge => line(count).map(half_steps => Slot { row: half_steps.abs() / 2, half_steps })
+    :open_wedge => line(count)
+      .map(half_steps => Slot { row: (count - 1) / 2 - half_steps.abs() / 2, half_steps })
+  }
+}
+
+// The places in a centered row, in half steps.
+fn line(count: Size) -> List<Int> { List.filled_by(count, at => 2 * at - (count - 1)) }
+
+// Spare dancers go to every other row where they can, since rows that differ by one dancer stand in
+// each other's windows and stay symmetrical.
+fn row_sizes(count: Size, wanted_rows: Size) -> List<Size> {
+  rows = min(count, wanted_rows)
+  spare = count % rows
+  longer_rows: List<Int> = match (rows, spare) {
+    (3, 2) => [0, 2]
+    (4, _) => [3, 1, 2][..spare]
+    else => [1, 0][..spare]
+  }
+
+  List.filled_by(rows, row => count / rows + if longer_rows.has(row) { 1 } else { 0 })
+}
+
+// A row that would stand right behind the one in front moves over by half a step.
+fn staggered(sizes: [Size]) -> List<Slot> {
+  var places = List<Slot>()
+  for row, size in sizes {
+    shift = (size + sizes[0] + row) % 2
+    places.append(line(size).map(half_steps => Slot { row, half_steps: half_steps + shift }))
+  }
+
+  places
+}
+
+// Wraps the rows round a point in the audience. The front arc's dancers are one step apart.
+fn bent(places: [Slot], spacing: Spacing, curve: Int) -> List<Point> {
+  leftmost = places.map(slot => slot.half_steps).min() else 0
+  rightmost = places.map(slot => slot.half_steps).max() else 0
+  half_step_angle = F64(curve).to_radians() / F64(max(rightmost - leftmost, 2))
+  front_radius = F64(spacing.across) / (2.0 * half_step_angle.sin())
+
+  places.map(slot => {
+    radius = front_radius + F64(slot.row * spacing.back)
+    angle = half_step_angle * (F64(slot.half_steps) - F64(leftmost + rightmost) / 2.0)
+    Point { x: radius * angle.sin(), y: -radius * angle.cos() }
+  })
+}
+
+fn centered(points: [Point]) -> List<Mark> {
+  center_x = middle(points.map(point => point.x))
+  center_y = middle(points.map(point => point.y))
+  points.map(point => Mark { x: rounded(point.x - center_x), y: rounded(point.y - center_y) })
+}
+
+fn middle(numbers: [F64]) -> F64 { ((numbers.min() else 0.0) + (numbers.max() else 0.0)) / 2.0 }
+
+fn rounded(length: F64) -> Int { length.round().to_int() else panic("a mark isn't a number") }
