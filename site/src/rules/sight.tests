@@ -1,5 +1,6 @@
 import random
 import ./marks { Mark }
+import ./picture
 import ./setup { Camera, Dancer, Setup, example }
 
 // This camera is over the spot (0, 600), since the example's stage is 600 deep.
@@ -14,7 +15,7 @@ fn with_heights(heights: [Int]) -> Setup {
 fn sightings(dancers: [(Int, Int, Int)], camera: Camera) -> List<Sighting> {
   marks = dancers.map(((x, y, _)) => Mark { x, y })
   figures = picture.shoot(with_heights(dancers.map(dancer => dancer.2)), marks, camera)
-  figures.map(figure => look_at(figure, figures))
+  Shot(figures).sightings
 }
 
 const unhidden = Sighting { hidden_percent: 0, blockers: [] }

@@ -1,0 +1,131 @@
+// A formation with its marks, and the verdict on it.
+import ./marks { Mark, are_legal }
+import ./picture
+import ./setup { Setup, Spacing }
+import ./shapes
+import ./sight { Shot, Sighting }
+
+// The page draws and lists marks only from a Plan, and only this file can make one.
+pub type Plan {
+  pub readonly setup: Setup,
+  pub readonly spacing: Spacing,
+  pub readonly marks: List<Mark>,
+  pub readonly shots: List<Shot>,
+}
+  claim are_legal(@setup, @marks)
+  claim @shots.size == @setup.cameras.size
+  claim every shot in @shots { shot.figures.size == @marks.size }
+  claim every camera, shot in @shots {
+    shot.figures == picture.shoot(@setup, @marks, @setup.cameras[camera])
+  }
+
+// Returns none if this spacing would put someone off the stage or too near another dancer.
+pub fn Plan.of(setup: Setup, spacing: Spacing) -> Plan? {
+  claim (result is not none) == are_legal(setup, shapes.lay_out(setup, spacing))
+  claim if result is some(plan) {
+    plan.setup == setup and plan.spacing == spacing and plan.marks == shapes.lay_out(setup, spacing)
+  }
+
+  places = shapes.lay_out(setup, spacing)
+  if not marks.fit(setup, places) { return none }
+  shots = setup.cameras.map(camera => Shot(picture.shoot(setup, places, camera)))
+  Plan { setup, spacing, marks: places, shots }
+}
+
+pub fn Plan.is_blocked(self, dancer: Size, camera: Size) -> Bool {
+  require dancer < @marks.size and camera < @shots.size
+
+  @shots[camera].sightings[dancer].hidden_percent > @setup.allowance
+}
+
+// A face that fails from one camera. The numbers are positions in the setup's lists.
+pub data Blocked { dancer: Size, camera: Size, sighting: Sighting }
+
+pub fn Plan.blocked(self) -> List<Blocked> {
+  claim every dancer in 0..@marks.size {
+    every camera in 0..@shots.size { @is_blocked(dancer, camera) == lists(result, dancer, camera) }
+  }
+
+  claim every it in result {
+    it.dancer < @marks.size
+      and it.camera < @shots.size
+      and it.sighting == @shots[it.camera].sightings[it.dancer]
+  }
+
+  // Nobody is told that they're blocked without being told by whom.
+  claim every it in result { not it.sighting.blockers.is_empty() }
+
+  var found = List<Blocked>()
+  for dancer in 0..@marks.size {
+    invariant every earlier in 0..dancer {
+      every camera in 0..@shots.size {
+        if @is_blocked(earlier, camera) { lists(found, earlier, camera) }
+      }
+    }
+
+    found.append(@blocked_views_of(dancer))
+  }
+
+  found
+}
+
+spec fn lists(found: [Blocked], dancer: Int, camera: Int) -> Bool {
+  any it in found { it.dancer == dancer and it.camera == camera }
+}
+
+fn Plan.blocked_views_of(self, dancer: Size) -> List<Blocked> {
+  require dancer < @marks.size
+  claim every camera in 0..@shots.size {
+    @is_blocked(dancer, camera) == lists(result, dancer, camera)
+  }
+
+  claim every it in result {
+    it.dancer == dancer
+      and it.camera < @shots.size
+      and it.sighting == @shots[it.camera].sightings[dancer]
+      and @is_blocked(dancer, it.camera)
+  }
+
+  var found = List<Blocked>()
+  for camera, shot in @shots {
+    if @is_blocked(dancer, camera) {
+      found.push(Blocked { dancer, camera, sighting: shot.sightings[dancer] })
+    }
+  }
+
+  found
+}
+
+// How many dancers fail from at least one camera.
+pub fn Plan.blocked_count(self) -> Size {
+  claim (result == 0) == @is_clear()
+
+  var count = 0
+  for dancer in 0..@marks.size {
+    invariant 0 <= count <= dancer
+    invariant (count == 0) == every shot in @shots {
+      every earlier in 0..dancer { shot.sightings[earlier].hidden_percent <= @setup.allowance }
+    }
+
+    if @most_hidden(dancer) > @setup.allowance { count += 1 }
+  }
+
+  count
+}
+
+// How much of this dancer's face is hidden from the camera that sees least of it.
+pub fn Plan.most_hidden(self, dancer: Size) -> Int {
+  require dancer < @marks.size
+  claim every shot in @shots { shot.sightings[dancer].hidden_percent <= result }
+  claim any shot in @shots { shot.sightings[dancer].hidden_percent == result }
+
+  @shots.map(shot => shot.sightings[dancer].hidden_percent).max() else panic("there's no camera")
+}
+
+pub fn Plan.is_clear(self) -> Bool {
+  claim result == every camera in 0..@setup.cameras.size {
+    sight.all_show(picture.shoot(@setup, @marks, @setup.cameras[camera]), @setup.allowance)
+  }
+
+  @shots.all(shot => shot.passes(@setup.allowance))
+}
