@@ -50,6 +50,8 @@ pub data Setup {
   shoulders: Shoulders,
   stage: Stage,
   min_distance: MinDistance,
+  // Without a least step back, the tightest wedge or pair of rows is often almost a straight line.
+  least_back: Gap,
   shape: Shape,
   rows: RowCount,
   // How many degrees of a circle an arc takes up.
@@ -82,6 +84,7 @@ pub fn example() -> Setup {
     shoulders: 42,
     stage: Stage { width: 900, depth: 600 },
     min_distance: 80,
+    least_back: 60,
     shape: :rows,
     rows: 2,
     curve: 90,

@@ -1,0 +1,111 @@
+// Finds the tightest spacing that clears everyone. A wider spacing can close a window that a
+// tighter one had open, so there's no shortcut, and every spacing is tried.
+import ./marks { Mark, are_legal }
+import ./picture
+import ./plan { Plan }
+import ./setup { Setup, Spacing }
+import ./shapes
+import ./sight
+
+pub const least_gap = 20
+pub const most_gap = 300
+pub const gap_step = 5
+
+const gaps_tried = (most_gap - least_gap) / gap_step + 1
+
+pub const all_spacings: List<Spacing> = List.filled_by(gaps_tried * gaps_tried, at => Spacing {
+  across: least_gap + at % gaps_tried * gap_step,
+  back: least_gap + at / gaps_tried * gap_step,
+})
+
+// How one spacing that fits the stage turned out.
+pub data Trial { spacing: Spacing, blocked_count: Size, extent: Int }
+
+// A formation is tighter if its width and its depth add up to less. Its area wouldn't do, since a
+// single line has none, however long it is.
+pub fn extent(places: [Mark]) -> Int {
+  footprint = marks.footprint(places)
+  footprint.width + footprint.depth
+}
+
+pub spec fn fits(setup: Setup, spacing: Spacing) -> Bool {
+  spacing.back >= setup.least_back and are_legal(setup, shapes.lay_out(setup, spacing))
+}
+
+pub spec fn clears(setup: Setup, spacing: Spacing) -> Bool {
+  every camera in 0..setup.cameras.size {
+    sight.all_show(
+      picture.shoot(setup, shapes.lay_out(setup, spacing), setup.cameras[camera]),
+      setup.allowance,
+    )
+  }
+}
+
+spec fn reports_on(trial: Trial, setup: Setup) -> Bool {
+  fits(setup, trial.spacing)
+    and (trial.blocked_count == 0) == clears(setup, trial.spacing)
+    and trial.extent == extent(shapes.lay_out(setup, trial.spacing))
+}
+
+// A trial for each spacing that fits.
+pub type Survey { pub readonly setup: Setup, pub readonly trials: List<Trial> }
+  claim every trial in @trials { reports_on(trial, @setup) }
+  claim every spacing in all_spacings {
+    if fits(@setup, spacing) { @trials.any(trial => trial.spacing == spacing) }
+  }
+
+pub fn Survey.new(setup: Setup) -> Survey {
+  claim result.setup == setup
+
+  Survey { setup, trials: try_all(setup, all_spacings) }
+}
+
+fn try_all(setup: Setup, spacings: [Spacing]) -> List<Trial> {
+  claim every trial in result { reports_on(trial, setup) }
+  claim every spacing in spacings {
+    if fits(setup, spacing) { result.any(trial => trial.spacing == spacing) }
+  }
+
+  var trials = List<Trial>()
+  for spacing in spacings {
+    if try_one(setup, spacing) is some(trial) { trials.push(trial) }
+  }
+
+  trials
+}
+
+fn try_one(setup: Setup, spacing: Spacing) -> Trial? {
+  claim (result is not none) == fits(setup, spacing)
+  claim if result is some(trial) { trial.spacing == spacing and reports_on(trial, setup) }
+
+  if spacing.back < setup.least_back { return none }
+  plan = try Plan.of(setup, spacing)
+  Trial { spacing, blocked_count: plan.blocked_count(), extent: extent(plan.marks) }
+}
+
+// If no spacing clears everyone, this is the tightest of those that block the fewest dancers.
+pub fn Survey.tightest(self) -> Spacing? {
+  claim if result is some(best) { fits(@setup, best) }
+  claim every spacing in all_spacings {
+    if fits(@setup, spacing) { result is not none }
+  }
+
+  claim every spacing in all_spacings {
+    if fits(@setup, spacing) and clears(@setup, spacing) {
+      result is some(best)
+        and clears(@setup, best)
+        and extent(shapes.lay_out(@setup, best)) <= extent(shapes.lay_out(@setup, spacing))
+    }
+  }
+
+  @trials.min_by(trial => (trial.blocked_count, trial.extent))?.spacing
+}
+
+// The spacing that fits and is nearest to the one that someone asked for.
+pub fn Survey.nearest(self, wanted: Spacing) -> Spacing? {
+  claim if result is some(found) { fits(@setup, found) }
+
+  @trials.min_by(
+    trial => (trial.spacing.across - wanted.across).abs() + (trial.spacing.back - wanted.back).abs()
+  )?.spacing
+}

@@ -1,0 +1,59 @@
+import ./setup { Camera, Dancer, Stage, example }
+
+// Three dancers of the same height in a wedge, with the lens on a level with their faces.
+fn trio() -> Setup {
+  Setup {
+    ..example(),
+    dancers: List.filled_by(3, id => Dancer { id, name: "", height: 170 }),
+    shape: :wedge,
+    cameras: [Camera { offset: 0, distance: 300, height: 160 }],
+  }
+}
+
+test "spacings go from 20 to 300 each way, in fives" {
+  expect all_spacings.size == 57 * 57 and Set.of(all_spacings).size == all_spacings.size
+  expect all_spacings.all(it => it.across % 5 == 0 and it.back % 5 == 0)
+}
+
+// The back two have to be 80 apart, which takes a step of 40, and then 70 back puts each of them
+// 80.6 from the point. That's 80 + 70, where a step of 45 gives 90 + 70, and 50 gives 100 + 65.
+test "when nobody is in the way, the minimum distance decides" {
+  expect Survey(trio()).tightest() == Spacing { across: 40, back: 70 }
+}
+
+test "the step back is never less than the one that was asked for" {
+  expect Survey(Setup { ..trio(), least_back: 92 }).tightest() == Spacing { across: 40, back: 95 }
+}
+
+// At 40 by 70, this camera is nearly on the line through the point and the left dancer.
+test "a second camera makes the formation open up" {
+  side = Camera { offset: 325, distance: 300, height: 160 }
+  setup = Setup { ..trio(), cameras: trio().cameras + [side] }
+  best = Survey(setup).tightest() else panic("something should fit")
+  expect Plan.of(setup, Spacing { across: 40, back: 70 })?.is_clear() == false
+  expect Plan.of(setup, best)?.is_clear() == true
+}
+
+// Four dancers in three rows make a diamond, whose back point is behind its front one at any size.
+test "if nothing clears, the fewest dancers are left blocked" {
+  dancers = List.filled_by(4, id => Dancer { id, name: "", height: 170 })
+  diamond = Setup { ..trio(), dancers, shape: :rows, rows: 3 }
+  best = Survey(diamond).tightest() else panic("something should fit")
+  expect Plan.of(diamond, best)?.blocked().map(it => it.dancer) == [3]
+}
+
+test "nothing fits a stage that's too small" {
+  survey = Survey(Setup { ..example(), stage: Stage { width: 300, depth: 300 } })
+  expect survey.trials.is_empty() and survey.tightest() is none
+}
+
+// The back row of six takes five steps, and 900 less the shoulders leaves 858.
+test "a spacing that doesn't fit gives way to the nearest that does" {
+  survey = Survey(example())
+  expect survey.nearest(Spacing { across: 120, back: 90 }) == Spacing { across: 120, back: 90 }
+  expect survey.nearest(Spacing { across: 300, back: 90 }) == Spacing { across: 170, back: 90 }
+}
+
+test "any setup can be searched" (setup: Setup) {
+  if Survey(setup).tightest() is some(best) { expect Plan.of(setup, best) is not none }
+}
