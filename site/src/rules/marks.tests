@@ -1,6 +1,6 @@
 import ./setup { example }
 
-// Two dancers on a stage of 900 by 600, with shoulders of 42, who have to be 80 apart.
+// Two dancers on a stage of 1000 by 600, with shoulders of 42, who have to be 80 apart.
 fn duo() -> Setup { Setup { ..example(), dancers: example().dancers[..2] } }
 
 const center = Mark { x: 0, y: 0 }
@@ -13,9 +13,9 @@ test "each dancer needs exactly one mark" {
 }
 
 test "shoulders may reach the stage's edge, but not cross it" {
-  expect fit(duo(), [center, Mark { x: -429, y: 279 }])
-  expect not fit(duo(), [center, Mark { x: -430, y: 279 }])
-  expect not fit(duo(), [center, Mark { x: 429, y: -280 }])
+  expect fit(duo(), [center, Mark { x: -479, y: 279 }])
+  expect not fit(duo(), [center, Mark { x: -480, y: 279 }])
+  expect not fit(duo(), [center, Mark { x: 479, y: -280 }])
 }
 
 test "the distance is measured in a straight line" {

@@ -39,5 +39,5 @@ test "a face passes at exactly the allowance" {
 
 test "there's no plan at a spacing that's too tight, or too wide for the stage" {
   expect Plan.of(example(), Spacing { across: 75, back: 100 }) is none
-  expect Plan.of(example(), Spacing { across: 175, back: 100 }) is none
+  expect Plan.of(example(), Spacing { across: 250, back: 100 }) is none
 }

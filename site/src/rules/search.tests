@@ -47,11 +47,11 @@ test "nothing fits a stage that's too small" {
   expect survey.trials.is_empty() and survey.tightest() is none
 }
 
-// The back row of six takes five steps, and 900 less the shoulders leaves 858.
+// The back row of six takes five steps, and 1000 less the shoulders leaves 958.
 test "a spacing that doesn't fit gives way to the nearest that does" {
-  survey = Survey(example())
+  survey = Survey(Setup { ..example(), shape: :rows })
   expect survey.nearest(Spacing { across: 120, back: 90 }) == Spacing { across: 120, back: 90 }
-  expect survey.nearest(Spacing { across: 300, back: 90 }) == Spacing { across: 170, back: 90 }
+  expect survey.nearest(Spacing { across: 300, back: 90 }) == Spacing { across: 190, back: 90 }
 }
 
 test "any setup can be searched" (setup: Setup) {

@@ -82,16 +82,16 @@ pub fn example() -> Setup {
       height: trainees[id].1,
     }),
     shoulders: 42,
-    stage: Stage { width: 900, depth: 600 },
+    stage: Stage { width: 1000, depth: 600 },
     min_distance: 80,
     least_back: 60,
-    shape: :rows,
+    shape: :arc,
     rows: 2,
     curve: 90,
     cameras: [
-      Camera { offset: 0, distance: 300, height: 150 },
-      Camera { offset: -300, distance: 250, height: 170 },
-      Camera { offset: 350, distance: 200, height: 220 },
+      Camera { offset: 0, distance: 350, height: 150 },
+      Camera { offset: -250, distance: 300, height: 170 },
+      Camera { offset: 300, distance: 250, height: 220 },
     ],
     allowance: 0,
   }

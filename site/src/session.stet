@@ -1,0 +1,9 @@
+// The page's state. Everything that's shown is worked out from the setup.
+import ./rules/plan { Plan }
+import ./rules/search { Survey }
+import ./rules/setup { example }
+
+pub var current = example()
+
+pub live survey = Survey(@current)
+pub live result: Plan? = Plan.of(@current, try @survey.tightest())

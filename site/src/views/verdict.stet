@@ -1,0 +1,46 @@
+// The answer, in a few words and figures.
+import icons { Icon }
+import ../rules/marks
+import ../rules/plan { Plan }
+import ../rules/shapes
+import ../rules/wording
+import ../session
+
+pub view Verdict() {
+  if session.result is some(plan) {
+    <section class="verdict" class.clear={plan.is_clear()} aria-label="Verdict">
+      <Icon name={if plan.is_clear() { icons.eye } else { icons.eye_off }}/>
+      <div role="status">
+        <h2>{wording.headline(plan)}</h2>
+        <p>{explanation(plan)}</p>
+      </div>
+      <Figures plan={plan}/>
+    </section>
+  } else {
+    <section class="verdict" aria-label="Verdict">
+      <Icon name={icons.ruler}/>
+      <div role="status">
+        <h2>"This formation doesn't fit"</h2>
+        <p>
+          "No spacing keeps everyone on the stage and {marks.least_distance(session.current)} cm apart. "
+          "Try another shape, a larger stage or smaller distances."
+        </p>
+      </div>
+    </section>
+  }
+}
+
+fn explanation(plan: Plan) -> Text {
+  if plan.is_clear() { return "This is the tightest spacing that shows every face." }
+  "No spacing clears everyone, and this one blocks the fewest."
+}
+
+view Figures(plan: Plan) {
+  <dl>
+    <div><dt>"Step across"</dt><dd>"{plan.spacing.across} cm"</dd></div>
+    if shapes.has_depth(plan.setup) {
+      <div><dt>"Step back"</dt><dd>"{plan.spacing.back} cm"</dd></div>
+    }
+    <div><dt>"Width × depth"</dt><dd>{wording.floor_used(plan)}</dd></div>
+  </dl>
+}
