@@ -45,3 +45,16 @@ main { display: grid; gap: 1rem; align-content: start; min-width: 0; }
 .panel h2 { margin: 0; font-size: 1.05rem; }
 
 .drawings { display: grid; gap: 1rem; grid-template-columns: repeat(auto-fit, minmax(min(24rem, 100%), 1fr)); }
+
+/* A camera's letter, in its color. */
+.lens {
+  display: inline-grid;
+  place-items: center;
+  width: 1.35rem;
+  height: 1.35rem;
+  border-radius: 5px;
+  background: var(--camera);
+  color: var(--ink);
+  font-size: 0.85rem;
+  font-weight: 700;
+}

@@ -1,5 +1,7 @@
 import icons { Icon }
+import ./session
 import ./views/floor { Floor }
+import ./views/monitors { Monitors }
 import ./views/verdict { Verdict }
 
 view Page() {
@@ -10,7 +12,10 @@ view Page() {
     </header>
     <main>
       <Verdict/>
-      <div class="drawings"><Floor/></div>
+      <div class="drawings">
+        <Floor/>
+        if session.result is some(plan) { <Monitors plan={plan}/> }
+      </div>
     </main>
   </div>
 }

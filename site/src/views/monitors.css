@@ -1,0 +1,26 @@
+.monitors { display: grid; gap: 0.5rem; align-content: start; min-width: 0; }
+.monitor {
+  overflow: hidden;
+  border: 1px solid var(--border);
+  border-radius: var(--radius);
+  background: var(--card);
+}
+header { display: flex; align-items: center; justify-content: space-between; padding: 0.35rem 0.6rem; }
+h2, p { margin: 0; font-size: 0.85rem; font-weight: 400; color: var(--muted-foreground); }
+p { color: var(--clear); font-weight: 600; }
+p.short { color: var(--blocked); }
+
+svg { display: block; width: 100%; background: radial-gradient(ellipse at 50% 30%, #4b3b7c, #1a1528 85%); }
+polygon, rect { vector-effect: non-scaling-stroke; }
+.stage { fill: #2b2540; stroke: #7a68b8; }
+
+.warning-ring rect { fill: #ff637855; stroke: #ff6378; stroke-width: 2; }
+.warning-ring text {
+  font-size: 13px;
+  font-weight: 700;
+  text-anchor: middle;
+  fill: #ff8c9b;
+  stroke: #17131f;
+  stroke-width: 3;
+  paint-order: stroke;
+}

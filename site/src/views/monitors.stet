@@ -1,0 +1,94 @@
+// What each camera sees.
+import extra/zoomable { Zoomable }
+import ../rules/marks { Mark }
+import ../rules/picture { Figure }
+import ../rules/plan { Plan }
+import ../rules/setup { Camera, Stage }
+import ../rules/wording { camera_letter, meters }
+import ./figure { Person, stretched_over }
+import ./frame { Frame }
+
+pub view Monitors(plan: Plan) {
+  <div class="monitors">
+    for camera in 0..plan.shots.size { <Monitor plan={plan} camera={camera}/> }
+  </div>
+}
+
+view Monitor(plan: Plan, camera: Size) {
+  live letter = camera_letter(camera)
+  live shot = plan.shots[camera]
+  live frame = frame_for(@shot.figures, plan.shots.size)
+  live showing = @shot.sightings.count(seen => seen.hidden_percent <= plan.setup.allowance)
+
+  <section class="monitor camera-{camera}" aria-label="View from camera {@letter}">
+    <header>
+      <h2>
+        <span class="lens">{@letter}</span>" lens at {meters(plan.setup.cameras[camera].height)}"
+      </h2>
+      <p class.short={@showing < plan.marks.size}>"{@showing} of {plan.marks.size} in view"</p>
+    </header>
+    <Zoomable label="Camera {@letter}'s picture">
+      <svg viewBox={@frame.view_box()} role="img" aria-label="The dancers from camera {@letter}">
+        <polygon class="stage" points={outline(plan.setup.stage, plan.setup.cameras[camera])}/>
+        for at in far_to_near(@shot.figures) {
+          <Person figure={@shot.figures[at]} dancer={plan.setup.dancers[at]} number={at + 1}/>
+        }
+        for at, figure in @shot.figures key at {
+          if plan.is_blocked(at, camera) {
+            <Warning
+              figure={figure}
+              percent={@shot.sightings[at].hidden_percent}
+              pixel={@frame.pixel()}
+            />
+          }
+        }
+      </svg>
+    </Zoomable>
+  </section>
+}
+
+// Outlines a blocked face, on top of whoever is in front of it.
+view Warning(figure: Figure, percent: Int, pixel: F64) {
+  live middle = (figure.face.left + figure.face.right) / 2
+
+  <g class="warning-ring">
+    <rect width="100" height="100" rx="30" ry="22" transform={stretched_over(figure.face)}/>
+    <text y="-6" transform="translate({@middle} {-figure.face.top}) scale({pixel})">
+      "{percent}%"
+    </text>
+  </g>
+}
+
+// The camera takes in every dancer. Where there are few cameras, there's room for taller pictures.
+fn frame_for(figures: [Figure], camera_count: Size) -> Frame {
+  var corners = List<(Int, Int)>()
+  for figure in figures {
+    corners.push((figure.body.left, -figure.face.top))
+    corners.push((figure.body.right, -figure.body.bottom))
+  }
+
+  Frame.around(corners, if camera_count < 3 { 2.1 } else { 3.1 }, 0.03)
+}
+
+fn far_to_near(figures: [Figure]) -> List<Size> {
+  List.filled_by(figures.size, at => Size(at)).sorted_by(at => -figures[at].squared_distance)
+}
+
+// A straight edge is a curve in a panorama, so each is drawn in short pieces.
+fn outline(stage: Stage, camera: Camera) -> Text {
+  pieces = 16
+  (x, y) = (stage.width / 2, stage.depth / 2)
+  corners = [(-x, -y), (x, -y), (x, y), (-x, y), (-x, -y)]
+  points = List.filled_by(4 * pieces, at => {
+    (from, to, along) = (corners[at / pieces], corners[at / pieces + 1], at % pieces)
+    point = Mark {
+      x: from.0 + (to.0 - from.0) * along / pieces,
+      y: from.1 + (to.1 - from.1) * along / pieces,
+    }
+
+    (across, up) = picture.floor_point(point, stage, camera)
+    "{across},{-up}"
+  })
+
+  points.join(" ")
+}
