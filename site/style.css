@@ -26,10 +26,18 @@
 .shirt-6 { --shirt: #bfe6ad; }
 .shirt-7 { --shirt: #e6e3f0; }
 
-.app { display: grid; gap: 1rem; max-width: 104rem; margin: 0 auto; padding: 1rem 1.25rem 2rem; }
+.app {
+  display: grid;
+  grid-template-columns: 23rem minmax(0, 1fr);
+  align-items: start;
+  gap: 1rem;
+  max-width: 112rem;
+  margin: 0 auto;
+  padding: 1rem 1.25rem 2rem;
+}
 main { display: grid; gap: 1rem; align-content: start; min-width: 0; }
 
-.masthead { display: flex; flex-wrap: wrap; align-items: center; gap: 0.25rem 1rem; }
+.masthead { grid-column: 1 / -1; display: flex; flex-wrap: wrap; align-items: center; gap: 0.25rem 1rem; }
 .masthead h1 { display: flex; align-items: center; gap: 0.5rem; margin: 0; font-size: 1.4rem; }
 .masthead h1 svg { width: 1.75rem; height: 1.75rem; color: var(--primary-text); }
 .masthead p { margin: 0; color: var(--muted-foreground); }
@@ -58,3 +66,11 @@ main { display: grid; gap: 1rem; align-content: start; min-width: 0; }
   font-size: 0.85rem;
   font-weight: 700;
 }
+
+.form { display: grid; gap: 0.8rem; }
+.fields { display: grid; grid-template-columns: repeat(2, minmax(0, 1fr)); gap: 0.6rem; }
+.fields:empty { display: none; }
+.fields label { font-size: 0.85rem; gap: 0.2rem; }
+.fields input { min-width: 0; }
+.note { margin: 0; font-size: 0.85rem; color: var(--muted-foreground); }
+input:invalid { color: var(--blocked); }

@@ -1,5 +1,6 @@
 import icons { Icon }
 import ./session
+import ./views/controls { Controls }
 import ./views/floor { Floor }
 import ./views/monitors { Monitors }
 import ./views/verdict { Verdict }
@@ -10,6 +11,7 @@ view Page() {
       <h1><Icon name={icons.scan_face}/>"Every Face in View"</h1>
       <p>"Space a formation so that every camera sees every dancer."</p>
     </header>
+    <Controls/>
     <main>
       <Verdict/>
       <div class="drawings">

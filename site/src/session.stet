@@ -1,9 +1,11 @@
 // The page's state. Everything that's shown is worked out from the setup.
 import ./rules/plan { Plan }
 import ./rules/search { Survey }
-import ./rules/setup { example }
+import ./rules/setup { Setup, example }
 
 pub var current = example()
 
 pub live survey = Survey(@current)
 pub live result: Plan? = Plan.of(@current, try @survey.tightest())
+
+pub fn change(make_change: fn(edit Setup)) { make_change(edit @current) }

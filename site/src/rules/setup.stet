@@ -4,17 +4,17 @@ import json { Json }
 pub const max_dancers = 30
 pub const max_cameras = 4
 
-pub type Height = Int where 100 <= it <= 220
-pub type Shoulders = Int where 25 <= it <= 80
-pub type StageSide = Int where 200 <= it <= 3000
-pub type MinDistance = Int where 30 <= it <= 250
-pub type Allowance = Int where 0 <= it <= 50
-pub type RowCount = Int where 1 <= it <= 4
-pub type Curve = Int where 20 <= it <= 160
-pub type Gap = Int where 20 <= it <= 300
-pub type CameraOffset = Int where -2000 <= it <= 2000
-pub type CameraDistance = Int where 100 <= it <= 3000
-pub type LensHeight = Int where 20 <= it <= 1000
+pub type Height = Int where 100 <= it <= 220, "A height is from 100 to 220 cm."
+pub type Shoulders = Int where 25 <= it <= 80, "Shoulders are from 25 to 80 cm."
+pub type StageSide = Int where 200 <= it <= 3000, "A side is from 200 to 3000 cm."
+pub type MinDistance = Int where 30 <= it <= 250, "The distance is from 30 to 250 cm."
+pub type Allowance = Int where 0 <= it <= 50, "Allow from 0 to 50%."
+pub type RowCount = Int where 1 <= it <= 4, "There can be 1 to 4 rows."
+pub type Curve = Int where 20 <= it <= 160, "A curve is from 20 to 160 degrees."
+pub type Gap = Int where 20 <= it <= 300, "A step is from 20 to 300 cm."
+pub type CameraOffset = Int where -2000 <= it <= 2000, "A camera is up to 2000 cm to a side."
+pub type CameraDistance = Int where 100 <= it <= 3000, "A camera is 100 to 3000 cm out."
+pub type LensHeight = Int where 20 <= it <= 1000, "A lens is from 20 to 1000 cm high."
 
 // `percent` is how much of a dancer's height is left in that pose.
 pub table Pose | label: Str | percent: Int {

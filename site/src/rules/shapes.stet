@@ -75,12 +75,17 @@ fn bent(places: [Slot], spacing: Spacing, curve: Int) -> List<Point> {
   })
 }
 
+// Across, a half is rounded outward so that the two sides match. From front to back it always goes
+// the same way, so that every step back is the same.
 fn centered(points: [Point]) -> List<Mark> {
   center_x = middle(points.map(point => point.x))
   center_y = middle(points.map(point => point.y))
-  points.map(point => Mark { x: rounded(point.x - center_x), y: rounded(point.y - center_y) })
+  points.map(point => Mark {
+    x: whole((point.x - center_x).round()),
+    y: whole((point.y - center_y).round_half_ceiling()),
+  })
 }
 
 fn middle(numbers: [F64]) -> F64 { ((numbers.min() else 0.0) + (numbers.max() else 0.0)) / 2.0 }
 
-fn rounded(length: F64) -> Int { length.round().to_int() else panic("a mark isn't a number") }
+fn whole(length: F64) -> Int { length.to_int() else panic("a mark isn't a number") }

@@ -4,8 +4,6 @@ import ./marks
 import ./plan { Plan }
 import ./setup { Setup }
 
-pub fn meters(centimeters: Int) -> Text { "{(F64(centimeters) / 100.0).to_fixed(2)} m" }
-
 pub fn camera_letter(camera: Size) -> Text { "ABCD"[camera..camera + 1] }
 
 pub fn dancer_name(setup: Setup, at: Size) -> Text {
@@ -20,7 +18,5 @@ pub fn headline(plan: Plan) -> Text {
 
 pub fn floor_used(plan: Plan) -> Text {
   footprint = marks.footprint(plan.marks)
-  "{meters(footprint.width)} × {meters(footprint.depth)}"
+  "{footprint.width} × {footprint.depth} cm"
 }
-
-expect meters(5) == "0.05 m" and meters(1230) == "12.30 m"

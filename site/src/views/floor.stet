@@ -56,7 +56,9 @@ view Boards(stage: Stage, pixel: F64) {
     <rect x={-@x} y={-@y} width={stage.width} height={stage.depth} rx={4.0 * pixel}/>
     for meter in -stage.width / 200..=stage.width / 200 {
       <path class="grid" class.center={meter == 0} d="M {meter * 100} {-@y} V {@y}"/>
-      <text x={meter * 100} y={-@y - 7.0 * pixel}>"{meter.abs()}"</text>
+      <text x={meter * 100} y={-@y - 7.0 * pixel}>
+        "{meter.abs()}" if meter == 0 { " m" }
+      </text>
     }
     for meter in -stage.depth / 200..=stage.depth / 200 {
       <path class="grid" class.center={meter == 0} d="M {-@x} {meter * 100} H {@x}"/>

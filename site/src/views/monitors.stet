@@ -4,7 +4,7 @@ import ../rules/marks { Mark }
 import ../rules/picture { Figure }
 import ../rules/plan { Plan }
 import ../rules/setup { Camera, Stage }
-import ../rules/wording { camera_letter, meters }
+import ../rules/wording { camera_letter }
 import ./figure { Person, stretched_over }
 import ./frame { Frame }
 
@@ -23,7 +23,7 @@ view Monitor(plan: Plan, camera: Size) {
   <section class="monitor camera-{camera}" aria-label="View from camera {@letter}">
     <header>
       <h2>
-        <span class="lens">{@letter}</span>" lens at {meters(plan.setup.cameras[camera].height)}"
+        <span class="lens">{@letter}</span>" lens at {plan.setup.cameras[camera].height} cm"
       </h2>
       <p class.short={@showing < plan.marks.size}>"{@showing} of {plan.marks.size} in view"</p>
     </header>

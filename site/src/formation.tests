@@ -1,0 +1,67 @@
+import test_tabs { css, open_tab }
+import ./helpers { enter, figures, headline }
+
+with test_tabs
+
+test "a single row is as tight as the least distance lets it be" {
+  tab = open_tab("/")
+  tab.click("Rows")
+  enter(tab, "Number of rows", "1")
+  expect figures(tab) == ["80 cm", "800 × 0 cm"]
+  expect not tab.is_visible("Least step back")
+  enter(tab, "Least distance apart", "92")
+  expect figures(tab) == ["95 cm", "950 × 0 cm"]
+}
+
+// Each step of an open wedge is a diagonal, and the one of 50 by 65 is 82 long.
+test "an open wedge keeps the least step back" {
+  tab = open_tab("/")
+  tab.click("Open wedge")
+  expect figures(tab) == ["50 cm", "65 cm", "500 × 325 cm"]
+  enter(tab, "Least step back", "100")
+  expect figures(tab)[1] == "100 cm"
+}
+
+// Ten chords of 85 that turn 12 degrees each have a radius of 406.6. So the arc is 2 r sin 60 wide
+// and r / 2 deep. At a step of 80, rounding to whole centimeters would leave two marks too near.
+test "an arc follows its curve" {
+  tab = open_tab("/")
+  enter(tab, "Number of rows", "1")
+  enter(tab, "Curve", "120")
+  expect figures(tab) == ["85 cm", "704 × 204 cm"]
+}
+
+test "a stage that's too small gets no marks, and a sentence that says why" {
+  tab = open_tab("/")
+  enter(tab, "Stage width", "250")
+  expect headline(tab) == "This formation doesn't fit"
+  expect tab.count(css(".dancer")) == 0 and tab.count(css(".monitor")) == 0
+  enter(tab, "Stage width", "1000")
+  expect headline(tab) == "Clear from every camera"
+  enter(tab, "Stage depth", "200")
+  tab.click("Wedge")
+  expect headline(tab) == "This formation doesn't fit"
+}
+
+test "an entry that's out of range, blank or not whole changes nothing" (mistake: Mistake) {
+  tab = open_tab("/")
+  before = figures(tab)
+  enter(tab, "Stage width", mistake.text)
+  tab.focus("Stage depth")
+  expect figures(tab) == before and tab.value("Stage width") == "1000"
+}
+
+table Mistake | text: Str {
+  in_meters   | "10"
+  blank       | ""
+  fraction    | "900.5"
+}
+
+test "a distance that's less than the shoulders' width gives way to it" {
+  tab = open_tab("/")
+  tab.click("Rows")
+  enter(tab, "Number of rows", "1")
+  enter(tab, "Least distance apart", "30")
+  expect figures(tab)[0] == "45 cm"
+  expect tab.is_visible("Marks stay 42 cm apart, so that shoulders don't collide.")
+}

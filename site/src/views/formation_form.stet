@@ -1,0 +1,97 @@
+// The formation's shape, and the limits that its spacing has to keep.
+import ../rules/setup { Dancer, Setup, Shape, Spacing }
+import ../rules/shapes
+import ../session { change }
+import ./field { Field }
+import ./frame { Frame }
+
+pub view FormationForm() {
+  live setup = session.current
+
+  <div class="shapes" role="group" aria-label="Shape">
+    for shape in Shape.all {
+      <button
+        class="plain"
+        aria-pressed={shape == @setup.shape}
+        on.click={change(it => it.shape = shape)}
+      >
+        <Sketch shape={shape}/>
+        {shape.label}
+      </button>
+    }
+  </div>
+  <div class="fields">
+    if @setup.shape.has_rows {
+      <Field label="Number of rows" unit="">
+        <input
+          type="number"
+          min="1"
+          max="4"
+          value={@setup.rows}
+          on.change={change(it => it.rows = value)}
+        />
+      </Field>
+    }
+    if @setup.shape is :arc {
+      <Field label="Curve" unit="°">
+        <input type="number" value={@setup.curve} on.change={change(it => it.curve = value)}/>
+      </Field>
+    }
+  </div>
+  <Limits setup={@setup}/>
+}
+
+view Limits(setup: Setup) {
+  <div class="fields">
+    <Field label="Stage width" unit="cm">
+      <input
+        type="number"
+        value={setup.stage.width}
+        on.change={change(it => it.stage.width = value)}
+      />
+    </Field>
+    <Field label="Stage depth" unit="cm">
+      <input
+        type="number"
+        value={setup.stage.depth}
+        on.change={change(it => it.stage.depth = value)}
+      />
+    </Field>
+    <Field label="Least distance apart" unit="cm">
+      <input
+        type="number"
+        value={setup.min_distance}
+        on.change={change(it => it.min_distance = value)}
+      />
+    </Field>
+    if shapes.has_depth(setup) {
+      <Field label="Least step back" unit="cm">
+        <input
+          type="number"
+          value={setup.least_back}
+          on.change={change(it => it.least_back = value)}
+        />
+      </Field>
+    }
+  </div>
+  if setup.min_distance < setup.shoulders {
+    <p class="note">"Marks stay {setup.shoulders} cm apart, so that shoulders don't collide."</p>
+  }
+}
+
+// Seven dots, laid out by the same code as the real formation.
+view Sketch(shape: Shape) {
+  live dots = shapes.lay_out(sample(shape), Spacing { across: 100, back: 110 })
+  live frame = Frame.around(@dots.map(dot => (dot.x, dot.y)), 1.5, 0.1)
+
+  <svg viewBox={@frame.view_box()} aria-hidden="true">
+    for at, dot in @dots key at {
+      <circle cx={dot.x} cy={dot.y} r={@frame.width / 18.0}/>
+    }
+  </svg>
+}
+
+fn sample(shape: Shape) -> Setup {
+  dancers = List.filled_by(7, id => Dancer { id, name: "", height: 170 })
+  Setup { ..setup.example(), dancers, shape, rows: if shape is :arc { 1 } else { 2 }, curve: 150 }
+}
