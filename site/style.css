@@ -74,3 +74,16 @@ main { display: grid; gap: 1rem; align-content: start; min-width: 0; }
 .fields input { min-width: 0; }
 .note { margin: 0; font-size: 0.85rem; color: var(--muted-foreground); }
 input:invalid { color: var(--blocked); }
+
+/* A dancer's mark number, in their shirt's color. */
+.chip-number {
+  display: inline-grid;
+  place-items: center;
+  width: 1.45rem;
+  height: 1.45rem;
+  border-radius: 50%;
+  background: var(--shirt);
+  color: var(--ink);
+  font-size: 0.8rem;
+  font-weight: 700;
+}

@@ -8,4 +8,8 @@ pub var current = example()
 pub live survey = Survey(@current)
 pub live result: Plan? = Plan.of(@current, try @survey.tightest())
 
-pub fn change(make_change: fn(edit Setup)) { make_change(edit @current) }
+pub fn change(make_change: fn(edit Setup)) {
+  var next = copy @current
+  make_change(edit next)
+  @current = next
+}

@@ -41,7 +41,7 @@ pub data Camera { offset: CameraOffset, distance: CameraDistance, height: LensHe
 // The step from one dancer to the next in a row, and from one row to the next.
 pub data Spacing { across: Gap, back: Gap }
 
-pub type Cast = List<Dancer> where 1 <= it.size <= max_dancers
+pub type Cast = List<Dancer> where 1 <= it.size <= max_dancers and have_own_ids(it)
 pub type Cameras = List<Camera> where 1 <= it.size <= max_cameras
 
 pub data Setup {
@@ -64,6 +64,10 @@ pub data Setup {
 }
 
 pub Setup is Json
+
+fn have_own_ids(dancers: [Dancer]) -> Bool {
+  dancers.all(dancer => dancers.count(other => other.id == dancer.id) == 1)
+}
 
 // How far the top of the dancer's head is above the floor.
 pub fn Dancer.top(self) -> Int { @height * @pose.percent / 100 }

@@ -22,7 +22,7 @@ pub view FormationForm() {
   </div>
   <div class="fields">
     if @setup.shape.has_rows {
-      <Field label="Number of rows" unit="">
+      <Field label="Number of rows">
         <input
           type="number"
           min="1"

@@ -1,0 +1,85 @@
+import test_tabs { BrowserTab, css, open_tab }
+import ./helpers { enter, figures, headline }
+
+with test_tabs
+
+fn names(tab: BrowserTab) -> List<Text> { tab.texts(css(".floor .dancer .name")) }
+
+test "the head count adds and removes dancers at the end" {
+  tab = open_tab("/")
+  tab.click("Dancers")
+  enter(tab, "Head count", "2")
+  enter(tab, "Head count", "3")
+  expect names(tab) == ["Yuna", "Mina", "Dancer 3"]
+  for mistake in ["0", "31"] {
+    enter(tab, "Head count", mistake)
+    expect names(tab).size == 3
+  }
+}
+
+test "a dancer can be renamed or removed, but the last one stays" {
+  tab = open_tab("/")
+  tab.click("Dancers")
+  enter(tab, "Head count", "3")
+  enter(tab, "Name on mark 3", " 하은 ")
+  tab.click("Remove mark 2")
+  expect names(tab) == ["Yuna", "하은"] and tab.value("Height on mark 2") == "162"
+  tab.click("Remove mark 1")
+  expect names(tab) == ["하은"] and tab.is_disabled("Remove mark 1")
+  expect figures(tab) == ["20 cm", "0 × 0 cm"]
+}
+
+test "the shortest dancers can be put in front" {
+  tab = open_tab("/")
+  tab.click("Dancers")
+  enter(tab, "Height on mark 1", "180")
+  tab.click("Shortest in front")
+  expect names(tab)[..4] == ["Sora", "Mina", "Jiwoo", "Haeun"] and names(tab)[10] == "Yuna"
+}
+
+test "a dancer can be moved down the list by the keys" {
+  tab = open_tab("/")
+  tab.click("Dancers")
+  tab.focus(css(".roster li:first-child > button"))
+  for key in ["space", "down", "space"] { tab.press(key) }
+  expect names(tab)[..3] == ["Mina", "Yuna", "Sora"]
+}
+
+test "wider shoulders need a wider step" {
+  tab = open_tab("/")
+  tab.click("Rows")
+  enter(tab, "Number of rows", "1")
+  enter(tab, "Least distance apart", "30")
+  tab.click("Dancers")
+  enter(tab, "Shoulder width", "58")
+  expect figures(tab) == ["60 cm", "600 × 0 cm"]
+}
+
+// Four dancers in three rows make a diamond, with Haeun right behind Yuna from camera A.
+test "kneeling in front, or raising the camera, clears a face that no spacing does" {
+  tab = open_tab("/")
+  tab.click("Rows")
+  enter(tab, "Number of rows", "3")
+  tab.click("Dancers")
+  enter(tab, "Head count", "4")
+  expect headline(tab) == "Not clear: 1 dancer is blocked"
+  tab.type("Pose on mark 1", "Kneels")
+  expect headline(tab) == "Clear from every camera"
+  tab.type("Pose on mark 1", "Stands")
+  tab.click("Cameras")
+  enter(tab, "Camera A height", "300")
+  expect headline(tab) == "Clear from every camera"
+}
+
+test "there are from one to four cameras, each with its view" {
+  tab = open_tab("/")
+  tab.click("Cameras")
+  tab.click("Add a camera")
+  expect tab.count(css(".monitor")) == 4 and tab.is_disabled("Add a camera")
+  for letter in ["D", "A", "A"] { tab.click("Remove camera {letter}") }
+  expect tab.texts(css(".monitor h2")) == ["A lens at 220 cm"]
+    and tab.is_disabled("Remove camera A")
+  enter(tab, "Camera A sideways", "-120")
+  enter(tab, "Camera A distance", "410")
+  expect tab.attribute(css(".floor .camera"), "transform") == "translate(-120 710)"
+}

@@ -1,0 +1,57 @@
+// Changes to the lists of dancers and cameras.
+import ./setup { Camera, CameraOffset, Dancer, Setup, max_cameras, max_dancers }
+
+pub type HeadCount = Int where 1 <= it <= max_dancers, "There can be 1 to 30 dancers."
+
+const usual_height = 168
+
+// Dancers join and leave at the end of the list.
+pub fn set_head_count(edit setup: Setup, count: HeadCount) {
+  claim setup.dancers.size == count
+  claim every at in 0..min(count, old setup.dancers.size) {
+    setup.dancers[at] == old setup.dancers[at]
+  }
+
+  if count < setup.dancers.size { setup.dancers = setup.dancers[..count] }
+  while setup.dancers.size < count {
+    setup.dancers.push(Dancer { id: unused_id(setup.dancers), name: "", height: usual_height })
+  }
+}
+
+fn unused_id(dancers: [Dancer]) -> Size {
+  var id = 0
+  while dancers.any(dancer => dancer.id == id) { id += 1 }
+  id
+}
+
+// The last dancer can't be removed.
+pub fn remove_dancer(edit setup: Setup, id: Size) {
+  if setup.dancers.size > 1 {
+    setup.dancers = setup.dancers.filter(dancer => dancer.id != id)
+  }
+}
+
+// This goes by each dancer's height in their pose.
+pub fn put_shortest_first(edit setup: Setup) {
+  claim is_permutation(setup.dancers, old setup.dancers)
+  claim every at in 1..setup.dancers.size { setup.dancers[at - 1].top() <= setup.dancers[at].top() }
+
+  setup.dancers = setup.dancers.sorted_by(dancer => dancer.top())
+}
+
+// A new camera goes where it won't be drawn on top of another.
+pub fn add_camera(edit setup: Setup) {
+  if setup.cameras.size == max_cameras { return }
+  offsets: List<CameraOffset> = [0, -250, 250, -500, 500]
+  offset = offsets.first_where(it => setup.cameras.all(camera => (camera.offset - it).abs() > 100))
+  setup.cameras.push(Camera {
+    offset: offset else panic("three cameras fill only three places"),
+    distance: 300,
+    height: 170,
+  })
+}
+
+// The last camera can't be removed.
+pub fn remove_camera(edit setup: Setup, at: Size) {
+  if setup.cameras.size > 1 and at < setup.cameras.size { _ = setup.cameras.remove(at) }
+}

@@ -1,0 +1,21 @@
+import ./setup { example }
+
+test "a newcomer never shares an id with someone who's there" {
+  var cast = example()
+  remove_dancer(edit cast, 3)
+  set_head_count(edit cast, 12)
+  expect cast.dancers.map(dancer => dancer.id) == [0, 1, 2, 4, 5, 6, 7, 8, 9, 10, 3, 11]
+}
+
+test "a tall dancer who kneels counts as short" {
+  var cast = example()
+  cast.dancers[10].pose = :kneeling
+  put_shortest_first(edit cast)
+  expect cast.dancers[..3].map(dancer => dancer.name) == ["Eunji", "Yuna", "Sora"]
+}
+
+test "cameras can be added up to four, wherever the others are" (start: Setup) {
+  var room = copy start
+  for _ in 0..4 { add_camera(edit room) }
+  expect room.cameras.size == 4
+}

@@ -1,0 +1,94 @@
+// Who is dancing, in the order of their marks.
+import icons { Icon }
+import extra/sortable { Sortable }
+import ../rules/edits { HeadCount }
+import ../rules/setup { Dancer, Pose, Setup }
+import ../rules/wording { dancer_name }
+import ../session { change }
+import ./field { Field }
+
+pub view DancersForm() {
+  live setup = session.current
+
+  <div class="fields">
+    <Field label="Head count">
+      <input
+        type="number"
+        min="1"
+        max="30"
+        value={HeadCount(@setup.dancers.size)}
+        on.change={change(it => edits.set_head_count(edit it, value))}
+      />
+    </Field>
+    <Field label="Shoulder width" unit="cm">
+      <input type="number" value={@setup.shoulders} on.change={change(it => it.shoulders = value)}/>
+    </Field>
+  </div>
+  <div class="order">
+    <p class="note">"Marks count from the front. Heights are in cm."</p>
+    <button class="small" on.click={change(it => edits.put_shortest_first(edit it))}>
+      "Shortest in front"
+    </button>
+  </div>
+  <Sortable
+    class="roster"
+    items={@setup.dancers}
+    id={dancer => dancer.id}
+    name={dancer => name_of(dancer)}
+    label="Dancers"
+    by_handle_only
+    on.move={change(it => it.dancers = moved(it.dancers, value))}
+  >
+    view row(dancer) { <DancerRow dancer={dancer}/> }
+  </Sortable>
+}
+
+fn moved(take dancers: List<Dancer>, move: sortable.Move<Size>) -> List<Dancer> {
+  move.apply(edit dancers, dancer => dancer.id)
+  dancers
+}
+
+fn place_of(dancer: Dancer) -> Size {
+  session.current.dancers.find_where(other => other.id == dancer.id) else 0
+}
+
+fn name_of(dancer: Dancer) -> Text { dancer_name(session.current, place_of(dancer)) }
+
+view DancerRow(dancer: Dancer) {
+  live at = place_of(dancer)
+  live number = @at + 1
+
+  fn change_dancer(make_change: fn(edit Dancer)) { change(it => make_change(edit it.dancers[@at])) }
+
+  <div class="dancer-row">
+    <span class="chip-number shirt-{dancer.id % 8}">"{@number}"</span>
+    <input
+      aria-label="Name on mark {@number}"
+      placeholder="Dancer {@number}"
+      maxlength="24"
+      value={dancer.name}
+      on.change={change_dancer(it => it.name = copy value)}
+    />
+    <input
+      type="number"
+      aria-label="Height on mark {@number}"
+      value={dancer.height}
+      on.change={change_dancer(it => it.height = value)}
+    />
+    <select
+      aria-label="Pose on mark {@number}"
+      value={dancer.pose}
+      on.change={change_dancer(it => it.pose = value)}
+    >
+      for pose in Pose.all { <option value={pose.name}>{pose.label}</option> }
+    </select>
+    <button
+      class="ghost icon small"
+      aria-label="Remove mark {@number}"
+      disabled={session.current.dancers.size == 1}
+      on.click={change(it => edits.remove_dancer(edit it, dancer.id))}
+    >
+      <Icon name={icons.x}/>
+    </button>
+  </div>
+}
