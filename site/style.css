@@ -52,7 +52,8 @@ main { display: grid; gap: 1rem; align-content: start; min-width: 0; }
 .panel > header { display: flex; align-items: center; justify-content: space-between; gap: 0.75rem; }
 .panel h2 { margin: 0; font-size: 1.05rem; }
 
-.drawings { display: grid; gap: 1rem; grid-template-columns: repeat(auto-fit, minmax(min(24rem, 100%), 1fr)); }
+.plan-column { display: grid; grid-template-rows: auto 1fr; gap: 0.5rem; min-width: 0; }
+.pair { display: grid; gap: 1rem; grid-template-columns: repeat(auto-fit, minmax(min(26rem, 100%), 1fr)); }
 
 /* A camera's letter, in its color. */
 .lens {

@@ -1,8 +1,10 @@
 import icons { Icon }
 import ./session
+import ./views/blocked_list { BlockedList }
 import ./views/controls { Controls }
 import ./views/floor { Floor }
 import ./views/monitors { Monitors }
+import ./views/tables { FaceTable, TapeTable }
 import ./views/verdict { Verdict }
 
 view Page() {
@@ -14,10 +16,16 @@ view Page() {
     <Controls/>
     <main>
       <Verdict/>
-      <div class="drawings">
-        <Floor/>
+      <div class="pair">
+        <div class="plan-column">
+          <Floor/>
+          if session.result is some(plan) { <BlockedList plan={plan}/> }
+        </div>
         if session.result is some(plan) { <Monitors plan={plan}/> }
       </div>
+      if session.result is some(plan) {
+        <div class="pair"><TapeTable plan={plan}/><FaceTable plan={plan}/></div>
+      }
     </main>
   </div>
 }

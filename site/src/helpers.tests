@@ -10,3 +10,10 @@ pub fn headline(tab: BrowserTab) -> Text { tab.texts(css(".verdict h2")).join(""
 
 // The step across, the step back if there is one, and the width and depth.
 pub fn figures(tab: BrowserTab) -> List<Text> { tab.texts(css(".verdict dd")) }
+
+// The cells of the table in the section with this class, a row at a time.
+pub fn rows(tab: BrowserTab, section: Str) -> List<Text> {
+  columns = tab.count(css(".{section} thead th"))
+  cells = tab.texts(css(".{section} tbody :is(td, th):not([colspan])"))
+  List.filled_by(cells.size / columns, row => cells[row * columns..(row + 1) * columns].join(" | "))
+}

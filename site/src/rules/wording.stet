@@ -1,6 +1,6 @@
 // The page's words for lengths, people, cameras and verdicts.
 import unicode
-import ./marks
+import ./marks { Mark }
 import ./plan { Plan }
 import ./setup { Setup }
 
@@ -20,3 +20,24 @@ pub fn floor_used(plan: Plan) -> Text {
   footprint = marks.footprint(plan.marks)
   "{footprint.width} × {footprint.depth} cm"
 }
+
+// Stage left is the dancers' left as they face the audience, so it's the audience's right.
+pub fn side_to_side(mark: Mark) -> Text {
+  if mark.x == 0 { return "on the center line" }
+  "{mark.x.abs()} cm stage {if mark.x > 0 { "left" } else { "right" }}"
+}
+
+pub fn front_to_back(mark: Mark) -> Text {
+  if mark.y == 0 { return "level with center" }
+  "{mark.y.abs()} cm {if mark.y > 0 { "downstage" } else { "upstage" }}"
+}
+
+// The mark's number tells two dancers of the same name apart.
+pub fn name_and_mark(setup: Setup, at: Size) -> Text { "{dancer_name(setup, at)} ({at + 1})" }
+
+pub fn listed(items: [Text]) -> Text {
+  if items.size < 2 { return items.join("") }
+  "{items[..items.size - 1].join(", ")} and {items[items.size - 1]}"
+}
+
+expect listed(["Mina"]) == "Mina" and listed(["Mina", "Nari", "Bora"]) == "Mina, Nari and Bora"

@@ -1,0 +1,7 @@
+section { display: grid; grid-template-columns: minmax(0, 1fr); gap: 0.4rem; align-content: start; }
+section :global(th), section :global(td) { padding-inline: 0.45rem; }
+section :global(td) { padding-block: 0.25rem; }
+.share { display: inline-flex; align-items: center; gap: 0.4rem; vertical-align: middle; color: var(--muted-foreground); }
+.share.blocked { color: var(--blocked); font-weight: 700; }
+.share svg { width: 16px; height: 22px; }
+.covers { fill: #e0203f; opacity: 0.85; }

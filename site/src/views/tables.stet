@@ -1,0 +1,117 @@
+// The tape marks, and how much of each face is hidden.
+import fields
+import extra/data_table { column }
+import ../rules/marks
+import ../rules/plan { Plan }
+import ../rules/setup { max_dancers }
+import ../rules/wording { camera_letter, dancer_name }
+import ./figure { Face, stretched_over }
+
+// The tables sort by these fields.
+data Row { mark: Size, name: Text, x: Int, y: Int, most_hidden: Int }
+Row is fields.Fields
+
+fn rows_of(plan: Plan) -> List<Row> {
+  List.filled_by(plan.marks.size, at => Row {
+    mark: at + 1,
+    name: dancer_name(plan.setup, at),
+    x: plan.marks[at].x,
+    y: plan.marks[at].y,
+    most_hidden: plan.most_hidden(at),
+  })
+}
+
+const who_columns: List<data_table.Column> = [
+  column("mark", "Mark"),
+  column("name", "Dancer", cell_class: "wrap"),
+]
+
+const tape_columns = who_columns + [column("x", "Side to side"), column("y", "Front to back")]
+
+// A table has no pages, since the first one holds everyone.
+const everyone = data_table.Query { page_size: max_dancers }
+
+pub view TapeTable(plan: Plan) {
+  var query = everyone
+  live table = data_table.table(
+    rows_of(plan),
+    row => "{row.mark}",
+    tape_columns,
+    @query,
+    on.query: @query = value,
+  )
+
+  <section class="panel tape" aria-label="Tape marks">
+    <h2>"Tape marks"</h2>
+    <p class="note">
+      "From center stage. Left and right are the dancers' own, and downstage is toward the cameras."
+    </p>
+    <data_table.Table table={@table} label="Tape marks" cards={false}>
+      view cell(row, field) {
+        match field {
+          "x" => "{wording.side_to_side(marks.Mark { x: row.x, y: row.y })}"
+          "y" => "{wording.front_to_back(marks.Mark { x: row.x, y: row.y })}"
+          "mark" => <MarkNumber plan={plan} mark={row.mark}/>
+          else => "{row.name}"
+        }
+      }
+    </data_table.Table>
+  </section>
+}
+
+pub view FaceTable(plan: Plan) {
+  var query = everyone
+  live letters = List.filled_by(plan.shots.size, camera => camera_letter(camera))
+  live columns = who_columns
+    + @letters.map(letter => column(letter, "From {letter}", has_data: false))
+    + [column("most_hidden", "Most")]
+  live table =
+    data_table.table(rows_of(plan), row => "{row.mark}", @columns, @query, on.query: @query = value)
+
+  <section class="panel faces" aria-label="Hidden faces">
+    <h2>"How much of each face is hidden"</h2>
+    <p class="note">"Shares are rounded up. A face passes at {plan.setup.allowance}% or less."</p>
+    <data_table.Table table={@table} label="Hidden faces" cards={false}>
+      view cell(row, field) {
+        if @letters.find(field) is some(camera) {
+          <Share plan={plan} dancer={row.mark - 1} camera={camera}/>
+        } else {
+          match field {
+            "most_hidden" => "{row.most_hidden}%"
+            "mark" => <MarkNumber plan={plan} mark={row.mark}/>
+            else => "{row.name}"
+          }
+        }
+      }
+    </data_table.Table>
+  </section>
+}
+
+view MarkNumber(plan: Plan, mark: Size) {
+  <span class="chip-number shirt-{plan.setup.dancers[mark - 1].id % 8}">"{mark}"</span>
+}
+
+// A close-up of the face, shaded where it's covered.
+view Share(plan: Plan, dancer: Size, camera: Size) {
+  live shot = plan.shots[camera]
+  live face = @shot.figures[dancer].face
+  live sighting = @shot.sightings[dancer]
+
+  <span class="share" class.blocked={plan.is_blocked(dancer, camera)}>
+    <svg
+      viewBox="{@face.left} {-@face.top} {@face.right - @face.left} {@face.top - @face.bottom}"
+      preserveAspectRatio="none"
+      aria-hidden="true"
+    >
+      <g transform={stretched_over(@face)}><Face/></g>
+      <g class="covers">
+        for blocker in @sighting.blockers {
+          for at, part in @shot.figures[blocker].parts() key at {
+            <rect width="100" height="100" transform={stretched_over(part)}/>
+          }
+        }
+      </g>
+    </svg>
+    "{@sighting.hidden_percent}%"
+  </span>
+}
