@@ -35,7 +35,7 @@
   margin: 0 auto;
   padding: 1rem 1.25rem 2rem;
 }
-main { display: grid; gap: 1rem; align-content: start; min-width: 0; }
+main, aside { display: grid; gap: 1rem; align-content: start; min-width: 0; }
 
 .masthead { grid-column: 1 / -1; display: flex; flex-wrap: wrap; align-items: center; gap: 0.25rem 1rem; }
 .masthead h1 { display: flex; align-items: center; gap: 0.5rem; margin: 0; font-size: 1.4rem; }

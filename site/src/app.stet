@@ -4,6 +4,7 @@ import ./views/blocked_list { BlockedList }
 import ./views/controls { Controls }
 import ./views/floor { Floor }
 import ./views/monitors { Monitors }
+import ./views/spacing_picker { SpacingPicker }
 import ./views/tables { FaceTable, TapeTable }
 import ./views/verdict { Verdict }
 
@@ -13,7 +14,10 @@ view Page() {
       <h1><Icon name={icons.scan_face}/>"Every Face in View"</h1>
       <p>"Space a formation so that every camera sees every dancer."</p>
     </header>
-    <Controls/>
+    <aside>
+      <Controls/>
+      if session.result is some(plan) { <SpacingPicker plan={plan}/> }
+    </aside>
     <main>
       <Verdict/>
       <div class="pair">

@@ -43,18 +43,14 @@ test "a stage that's too small gets no marks, and a sentence that says why" {
   expect headline(tab) == "This formation doesn't fit"
 }
 
-test "an entry that's out of range, blank or not whole changes nothing" (mistake: Mistake) {
+test "an entry that's out of range, blank or not whole changes nothing" {
   tab = open_tab("/")
   before = figures(tab)
-  enter(tab, "Stage width", mistake.text)
-  tab.focus("Stage depth")
-  expect figures(tab) == before and tab.value("Stage width") == "1000"
-}
-
-table Mistake | text: Str {
-  in_meters   | "10"
-  blank       | ""
-  fraction    | "900.5"
+  for mistake in ["10", "", "900.5"] {
+    enter(tab, "Stage width", mistake)
+    tab.focus("Stage depth")
+    expect figures(tab) == before and tab.value("Stage width") == "1000"
+  }
 }
 
 test "a distance that's less than the shoulders' width gives way to it" {

@@ -101,11 +101,40 @@ pub fn Survey.tightest(self) -> Spacing? {
   @trials.min_by(trial => (trial.blocked_count, trial.extent))?.spacing
 }
 
-// The spacing that fits and is nearest to the one that someone asked for.
-pub fn Survey.nearest(self, wanted: Spacing) -> Spacing? {
-  claim if result is some(found) { fits(@setup, found) }
-
-  @trials.min_by(
-    trial => (trial.spacing.across - wanted.across).abs() + (trial.spacing.back - wanted.back).abs()
-  )?.spacing
+// Which step someone is changing. The other one gives way first.
+pub table Lead | across_weight: Int | back_weight: Int {
+  neither      | 1                  | 1
+  across       | 1000               | 1
+  back         | 1                  | 1000
 }
+
+// The spacing that fits and is nearest to the one that someone asked for.
+pub fn Survey.nearest(self, wanted: Spacing, lead: Lead = :neither) -> Spacing? {
+  claim if result is some(found) { fits(@setup, found) }
+  claim (result is none) == @trials.is_empty()
+
+  best = try @trials.min_by(trial => {
+    lead.across_weight * (trial.spacing.across - wanted.across).abs()
+      + lead.back_weight * (trial.spacing.back - wanted.back).abs()
+  })
+
+  best.spacing
+}
+
+// The formation to show, at the tightest spacing unless someone has asked for their own.
+pub fn Survey.plan(self, own_spacing: Spacing?) -> Plan? {
+  claim every spacing in all_spacings {
+    if fits(@setup, spacing) { result is not none }
+  }
+
+  claim if result is some(plan) {
+    plan.setup == @setup
+      and plan.spacing == (if own_spacing is some(wanted) { @nearest(wanted) } else { @tightest() })
+      and plan.marks == shapes.lay_out(@setup, plan.spacing)
+  }
+
+  spacing = try if own_spacing is some(wanted) { @nearest(wanted) } else { @tightest() }
+  Plan.of(@setup, spacing)
+}
+
+pub fn Survey.has_clear_spacing(self) -> Bool { @trials.any(trial => trial.blocked_count == 0) }

@@ -54,6 +54,14 @@ test "a spacing that doesn't fit gives way to the nearest that does" {
   expect survey.nearest(Spacing { across: 300, back: 90 }) == Spacing { across: 190, back: 90 }
 }
 
+// At 65 across, the point of the wedge is 80 from the others only once the step back is 50.
+test "the step that's being changed is kept, and the other one gives way" {
+  survey = Survey(Setup { ..trio(), least_back: 20 })
+  wanted = Spacing { across: 65, back: 20 }
+  expect survey.nearest(wanted, lead: :across) == Spacing { across: 65, back: 50 }
+  expect survey.nearest(wanted, lead: :back) == Spacing { across: 80, back: 20 }
+}
+
 test "any setup can be searched" (setup: Setup) {
   if Survey(setup).tightest() is some(best) { expect Plan.of(setup, best) is not none }
 }

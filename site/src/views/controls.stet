@@ -13,7 +13,7 @@ table Part  | label: Str {
 pub view Controls() {
   var part = Part.formation
 
-  <aside class="panel controls form" aria-label="Setup">
+  <section class="panel form" aria-label="Setup">
     <tabs.Tabs
       id="setup"
       aria-label="Parts of the setup"
@@ -30,5 +30,5 @@ pub view Controls() {
         :cameras => <CamerasForm/>
       }
     </tabs.Panel>
-  </aside>
+  </section>
 }

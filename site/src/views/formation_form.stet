@@ -10,11 +10,7 @@ pub view FormationForm() {
 
   <div class="shapes" role="group" aria-label="Shape">
     for shape in Shape.all {
-      <button
-        class="plain"
-        aria-pressed={shape == @setup.shape}
-        on.click={change(it => it.shape = shape)}
-      >
+      <button class="plain" aria-pressed={shape == @setup.shape} on.click={choose(shape)}>
         <Sketch shape={shape}/>
         {shape.label}
       </button>
@@ -39,6 +35,11 @@ pub view FormationForm() {
     }
   </div>
   <Limits setup={@setup}/>
+}
+
+// A spacing that was picked for one shape means little for another.
+fn choose(shape: Shape) {
+  if shape != session.current.shape { change(it => it = Setup { ..it, shape, own_spacing: none }) }
 }
 
 view Limits(setup: Setup) {

@@ -31,8 +31,20 @@ pub view Verdict() {
 }
 
 fn explanation(plan: Plan) -> Text {
-  if plan.is_clear() { return "This is the tightest spacing that shows every face." }
-  "No spacing clears everyone, and this one blocks the fewest."
+  own = session.current.own_spacing else {
+    if plan.is_clear() {
+      return "This is the tightest spacing that passes for every face."
+    }
+
+    return "No spacing clears everyone. Try having the front kneel, or raising a camera."
+  }
+
+  if own != plan.spacing {
+    return "Your spacing no longer fits, so this is the nearest that does."
+  }
+
+  if session.survey.has_clear_spacing() { return "This is your own spacing." }
+  "This is your own spacing. No other clears everyone either."
 }
 
 view Figures(plan: Plan) {

@@ -1,0 +1,55 @@
+import test_tabs { BrowserTab, css, open_tab, role }
+import ./helpers { enter, figures, headline }
+
+with test_tabs
+
+fn slide(tab: BrowserTab, label: Str, gap: Text) { tab.type(role(:field, label), gap) }
+
+test "a spacing of one's own is judged too, and the search can be had back" {
+  tab = open_tab("/")
+  expect tab.is_disabled("Find the tightest")
+  slide(tab, "Step across", "110")
+  expect figures(tab)[..2] == ["110 cm", "60 cm"] and headline(tab).starts_with("Not clear")
+  expect tab.is_visible("This is your own spacing.")
+  tab.click("Find the tightest")
+  expect figures(tab)[..2] == ["130 cm", "60 cm"] and headline(tab) == "Clear from every camera"
+}
+
+test "one's own spacing gives way when it stops fitting, and is dropped with the shape" {
+  tab = open_tab("/")
+  tab.click("Rows")
+  enter(tab, "Number of rows", "1")
+  slide(tab, "Step across", "95")
+  enter(tab, "Stage width", "900")
+  expect figures(tab) == ["85 cm", "850 × 0 cm"]
+  expect tab.is_visible("Your spacing no longer fits, so this is the nearest that does.")
+  tab.click("Rows")
+  expect not tab.is_disabled("Find the tightest")
+  tab.click("Open wedge")
+  expect tab.is_disabled("Find the tightest")
+}
+
+// Two rows fit from 80 to 190 across, which is 23 cells, and from 60 to 300 back, which is 49.
+test "the map has the steps across from left to right, and the steps back from the bottom up" {
+  tab = open_tab("/")
+  tab.click("Rows")
+  map = role(:img, "Map of spacings")
+  expect tab.attribute(map, "viewBox") == "0 0 23 49"
+
+  tab.point_at(map, 4.5, 40.5)
+  tab.pointer_down()
+  tab.pointer_up()
+  tab.point_at(map, 1.0, 1.0)
+  expect figures(tab) == ["100 cm", "100 cm", "500 × 100 cm"]
+  expect tab.attribute(css(".pin.outer"), "d") == "M 4 40 m 0.5 0.5 h 0"
+}
+
+test "the map is green where the verdict is clear" {
+  tab = open_tab("/")
+  for gap in ["110", "125", "130", "150"] {
+    slide(tab, "Step across", gap)
+    (cell, _) = (tab.attribute(css(".pin.outer"), "d") else "").cut('m')
+    green = tab.attribute(css("path.shade-clear"), "d") else ""
+    expect green.contains("{cell}h") == (headline(tab) == "Clear from every camera")
+  }
+}

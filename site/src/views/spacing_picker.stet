@@ -1,0 +1,153 @@
+// A map of every spacing that fits, and sliders to choose one by hand.
+import icons { Icon }
+import ../rules/plan { Plan }
+import ../rules/search { Lead, Trial, gap_step }
+import ../rules/setup { Gap, Spacing }
+import ../rules/shapes
+import ../session
+
+table Shade | label: Str {
+  clear     | "Clear"
+  near      | "1 or 2 blocked"
+  far       | "3 or more"
+}
+
+table shade_of(blocked_count: Size) -> Shade {
+  0     => :clear
+  1..=2 => :near
+  else  => :far
+}
+
+// The least and the most of one step, among the spacings that fit.
+data Reach { least: Int, most: Int }
+
+fn Reach.of(gaps: [Int]) -> Reach { Reach { least: gaps.min() else 0, most: gaps.max() else 0 } }
+
+fn Reach.cells(self) -> Int { (@most - @least) / gap_step + 1 }
+
+fn Reach.cell_of(self, gap: Int) -> Int { (gap - @least) / gap_step }
+
+fn Reach.gap_at(self, share: F64) -> Gap {
+  @least + gap_step * (share * F64(@cells())).floor().to_int_clamped(0, @cells() - 1)
+}
+
+live across = Reach.of(session.survey.trials.map(trial => trial.spacing.across))
+live back = Reach.of(session.survey.trials.map(trial => trial.spacing.back))
+
+fn try_spacing(wanted: Spacing, lead: Lead) {
+  spacing = session.survey.nearest(wanted, lead: lead)
+  session.preview(it => it.own_spacing = spacing)
+}
+
+pub view SpacingPicker(plan: Plan) {
+  <section class="panel form spacing" aria-label="Spacing">
+    <header>
+      <h2>"Spacing"</h2>
+      <button
+        class="small primary"
+        disabled={session.current.own_spacing is none}
+        on.click={session.change(it => it.own_spacing = none)}
+      >
+        <Icon name={icons.sparkles}/>"Find the tightest"
+      </button>
+    </header>
+    <SpacingMap chosen={plan.spacing} has_depth={shapes.has_depth(plan.setup)}/>
+    <Slider
+      label="Step across"
+      reach={@across}
+      gap={plan.spacing.across}
+      on.slide={try_spacing(Spacing { ..plan.spacing, across: value }, :across)}
+    />
+    if shapes.has_depth(plan.setup) {
+      <Slider
+        label="Step back"
+        reach={@back}
+        gap={plan.spacing.back}
+        on.slide={try_spacing(Spacing { ..plan.spacing, back: value }, :back)}
+      />
+    }
+  </section>
+}
+
+// A slider that ends where it began sends no change, so letting go of it finishes the drag too.
+view Slider(label: Str, reach: Reach, gap: Gap, on.slide: Gap) {
+  <div class="slider">
+    <span>{label}</span>
+    <input
+      type="range"
+      aria-label={label}
+      min={reach.least}
+      max={reach.most}
+      step={gap_step}
+      value={gap}
+      on.input={on.slide(value)}
+      on.change={session.keep_preview()}
+      on.pointerup={session.keep_preview()}
+    />
+    <span class="number">"{gap} cm"</span>
+  </div>
+}
+
+view SpacingMap(chosen: Spacing, has_depth: Bool) {
+  var is_pressed = false
+
+  fn pick(event: PointerEvent) {
+    wanted = Spacing {
+      across: @across.gap_at(event.x / event.width),
+      back: @back.gap_at(1.0 - event.y / event.height),
+    }
+
+    try_spacing(wanted, :neither)
+  }
+
+  <div class="map" class.flat={not has_depth}>
+    if has_depth {
+      <div class="axis up"><span>"{@back.least}"</span>"step back"<span>"{@back.most}"</span></div>
+    }
+    <svg
+      viewBox="0 0 {@across.cells()} {@back.cells()}"
+      preserveAspectRatio="none"
+      role="img"
+      aria-label="Map of spacings"
+      on.pointerdown={
+        @is_pressed = event.button == 0
+        if @is_pressed { pick(event) }
+      }
+      on.pointermove={if @is_pressed { pick(event) }}
+      on.pointerup={
+        @is_pressed = false
+        session.keep_preview()
+      }
+      on.pointercancel={
+        @is_pressed = false
+        session.drop_preview()
+      }
+    >
+      for shade in Shade.all {
+        <path class="cells shade-{shade.name}" d={cells(session.survey.trials, shade)}/>
+      }
+      <path class="pin outer" d={dot(chosen)}/>
+      <path class="pin" d={dot(chosen)}/>
+    </svg>
+    <div class="axis along">
+      <span>"{@across.least}"</span>"step across"<span>"{@across.most}"</span>
+    </div>
+  </div>
+  <p class="note legend">
+    for shade in Shade.all { <span class="shade-{shade.name}">{shade.label}</span> }
+    <span>"Doesn't fit"</span>
+  </p>
+}
+
+// The map's top row has the longest step back.
+fn corner(spacing: Spacing) -> Text {
+  "M {@across.cell_of(spacing.across)} {@back.cells() - 1 - @back.cell_of(spacing.back)}"
+}
+
+fn cells(trials: [Trial], shade: Shade) -> Text {
+  shaded = trials.filter(trial => shade_of(trial.blocked_count) == shade)
+  shaded.map(trial => "{corner(trial.spacing)} h 1 v 1 h -1 z").join(" ")
+}
+
+// A line of no length with round ends stays a circle, however the map is stretched.
+fn dot(spacing: Spacing) -> Text { "{corner(spacing)} m 0.5 0.5 h 0" }
