@@ -42,6 +42,8 @@ main, aside { display: grid; gap: 1rem; align-content: start; min-width: 0; }
 .masthead h1 svg { width: 1.75rem; height: 1.75rem; color: var(--primary-text); }
 .masthead p { margin: 0; color: var(--muted-foreground); }
 
+.toolbar { display: flex; flex-wrap: wrap; gap: 0.25rem; margin-inline-start: auto; }
+
 .panel {
   min-width: 0;
   padding: 0.9rem 1rem;

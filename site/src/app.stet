@@ -1,24 +1,51 @@
 import icons { Icon }
+import widgets/shortcuts { Command }
+import widgets/toasts
 import ./session
+import ./sharing { OfferDialog }
 import ./views/blocked_list { BlockedList }
 import ./views/controls { Controls }
 import ./views/floor { Floor }
 import ./views/monitors { Monitors }
 import ./views/spacing_picker { SpacingPicker }
 import ./views/tables { FaceTable, TapeTable }
+import ./views/toolbar { Toolbar }
 import ./views/verdict { Verdict }
 
+type Action = undo | redo
+
+const commands = [
+  Command { id: Action.undo, label: "Undo", keys: "mod+z" },
+  Command { id: Action.redo, label: "Redo", keys: "mod+shift+z" },
+]
+
+fn run(command: Action) {
+  match command {
+    :undo => session.step_back()
+    :redo => session.step_forward()
+  }
+}
+
 view Page() {
-  <div class="app dark">
+  var listener = shortcuts.Listener()
+
+  <div
+    class="app dark"
+    on.keydown={if @listener.press(event, commands) is some(command) { run(command) }}
+  >
     <header class="masthead">
       <h1><Icon name={icons.scan_face}/>"Every Face in View"</h1>
       <p>"Space a formation so that every camera sees every dancer."</p>
+      <Toolbar/>
     </header>
     <aside>
       <Controls/>
       if session.result is some(plan) { <SpacingPicker plan={plan}/> }
     </aside>
     <main>
+      if session.is_unreadable {
+        <p class="alert warning">"The saved formation couldn't be read, so this is the example."</p>
+      }
       <Verdict/>
       <div class="pair">
         <div class="plan-column">
@@ -31,5 +58,7 @@ view Page() {
         <div class="pair"><TapeTable plan={plan}/><FaceTable plan={plan}/></div>
       }
     </main>
+    <OfferDialog/>
+    <toasts.ToastList/>
   </div>
 }

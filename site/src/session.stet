@@ -1,14 +1,21 @@
 // The page's state. Everything that's shown is worked out from the setup.
+import storage
+import extra/undo
 import ./rules/plan { Plan }
 import ./rules/search { Survey }
 import ./rules/setup { Setup, example }
 
-var kept = example()
+// Undo would erase what another tab has saved, so a change from there ends the history.
+live saved = storage.slot("setup", example(), on.outside_change: @history.clear())
+var history = undo.History<Setup>.new()
 
 // What a drag has made of the setup so far. It's kept only if the drag is finished.
 var draft: Setup? = none
 
-pub live current = @draft else @kept
+pub live current = @draft else @saved.value
+pub live is_unreadable = @saved.is_unreadable
+pub live can_undo = @history.can_undo()
+pub live can_redo = @history.can_redo()
 
 // Choosing a spacing by hand leaves this as it is, so the search isn't run again.
 live question = Setup { ..@current, own_spacing: none }
@@ -27,6 +34,23 @@ pub fn preview(make_change: fn(edit Setup)) {
   @draft = next
 }
 
-pub fn keep_preview() { @kept = @draft.take() else return }
+pub fn keep_preview() {
+  next = @draft.take() else return
+  if next == @saved.value { return }
+  @history.record(@saved.value)
+  @saved.set(next)
+}
 
 pub fn drop_preview() { @draft = none }
+
+pub fn step_back() {
+  drop_preview()
+  var setup = copy @saved.value
+  if @history.undo(edit setup) { @saved.set(setup) }
+}
+
+pub fn step_forward() {
+  drop_preview()
+  var setup = copy @saved.value
+  if @history.redo(edit setup) { @saved.set(setup) }
+}

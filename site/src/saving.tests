@@ -1,0 +1,91 @@
+import test_tabs { BrowserTab, css, open_blank_tab, open_tab }
+import ./helpers { enter, figures, rows }
+
+with test_tabs
+
+test "the setup and one's own spacing outlast a reload" {
+  tab = open_tab("/")
+  tab.click("Rows")
+  tab.type(css("input[aria-label='Step across']"), "100")
+  before = rows(tab, "tape")
+  tab.reload()
+  expect rows(tab, "tape") == before and figures(tab)[0] == "100 cm"
+}
+
+test "each change is one step to undo, and a change to nothing is none" {
+  tab = open_tab("/")
+  tab.click("Arc")
+  expect tab.is_disabled("Undo")
+  enter(tab, "Stage width", "800")
+  enter(tab, "Stage width", "700")
+  tab.click("Undo")
+  expect tab.value("Stage width") == "800"
+  tab.press_in("Rows", "ctrl+z")
+  expect tab.value("Stage width") == "1000" and tab.is_disabled("Undo")
+  tab.press("ctrl+shift+z")
+  tab.click("Redo")
+  expect tab.value("Stage width") == "700" and tab.is_disabled("Redo")
+}
+
+test "starting over can be undone" {
+  tab = open_tab("/")
+  enter(tab, "Stage width", "800")
+  tab.click("Start over")
+  expect tab.value("Stage width") == "1000" and tab.is_disabled("Start over")
+  tab.click("Undo")
+  expect tab.value("Stage width") == "800"
+}
+
+test "two tabs build on each other's changes, and neither can undo the other's" {
+  (first, second) = (open_tab("/"), open_tab("/"))
+  enter(first, "Stage width", "800")
+  enter(second, "Stage depth", "500")
+  expect first.value("Stage depth") == "500" and second.value("Stage width") == "800"
+  expect first.is_disabled("Undo")
+}
+
+test "a save that breaks the limits isn't used" {
+  tab = open_tab("/")
+  enter(tab, "Stage width", "800")
+  tab.store(:local, "setup", (tab.stored(:local, "setup") else "").replace("800", "8"))
+  tab.reload()
+  expect tab.is_visible("The saved formation couldn't be read, so this is the example.")
+  expect tab.value("Stage width") == "1000"
+}
+
+fn link_to_narrow_stage() -> Text {
+  sender = open_tab("/", browser: "sender")
+  enter(sender, "Stage width", "800")
+  sender.click("Dancers")
+  enter(sender, "Name on mark 1", "유나")
+  sender.click("Copy link")
+  link = sender.copied() else panic("nothing was copied")
+  "/#{link.cut('#').1 else ""}"
+}
+
+test "a link opens the same formation in another browser, and only once" {
+  tab = open_tab(link_to_narrow_stage())
+  expect tab.value("Stage width") == "800" and tab.address() == "/"
+  expect tab.texts(css(".floor .name"))[0] == "유나"
+  enter(tab, "Stage width", "900")
+  tab.reload()
+  expect tab.value("Stage width") == "900"
+}
+
+test "a link asks before it replaces someone's own work" {
+  link = link_to_narrow_stage()
+  tab = open_tab("/")
+  enter(tab, "Stage width", "900")
+  tab.visit(link)
+  tab.click("Keep mine")
+  expect tab.value("Stage width") == "900"
+  tab.visit(link)
+  tab.click("Open it")
+  expect tab.value("Stage width") == "800"
+}
+
+test "a link that was cut short changes nothing" {
+  tab = open_tab(link_to_narrow_stage()[..200])
+  expect tab.is_visible("That link is damaged, so nothing was opened.")
+  expect tab.value("Stage width") == "1000"
+}

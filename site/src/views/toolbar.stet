@@ -1,0 +1,39 @@
+import icons { Icon }
+import widgets/toasts
+import ../rules/setup { example }
+import ../session
+import ../sharing
+
+fn start_over() {
+  session.change(it => it = example())
+  toasts.show("This is the example again. Undo brings your formation back.")
+}
+
+pub view Toolbar() {
+  <div class="toolbar">
+    <button
+      class="ghost icon"
+      aria-label="Undo"
+      title="Undo"
+      disabled={not session.can_undo}
+      on.click={session.step_back()}
+    >
+      <Icon name={icons.undo_2}/>
+    </button>
+    <button
+      class="ghost icon"
+      aria-label="Redo"
+      title="Redo"
+      disabled={not session.can_redo}
+      on.click={session.step_forward()}
+    >
+      <Icon name={icons.redo_2}/>
+    </button>
+    <button class="ghost" disabled={session.current == example()} on.click={start_over()}>
+      "Start over"
+    </button>
+    <button class="ghost" on.click={sharing.copy_link()}>
+      <Icon name={icons.link}/>"Copy link"
+    </button>
+  </div>
+}
