@@ -12,7 +12,7 @@ pub fn set_head_count(edit setup: Setup, count: HeadCount) {
     setup.dancers[at] == old setup.dancers[at]
   }
 
-  if count < setup.dancers.size { setup.dancers = setup.dancers[..count] }
+  if count < setup.dancers.size { setup.dancers.truncate(count) }
   while setup.dancers.size < count {
     setup.dancers.push(Dancer { id: unused_id(setup.dancers), name: "", height: usual_height })
   }
@@ -54,4 +54,21 @@ pub fn add_camera(edit setup: Setup) {
 // The last camera can't be removed.
 pub fn remove_camera(edit setup: Setup, at: Size) {
   if setup.cameras.size > 1 and at < setup.cameras.size { _ = setup.cameras.remove(at) }
+}
+
+// Puts a camera as near to a spot on the floor as it may go, to the nearest 5 cm.
+pub fn move_camera(edit setup: Setup, at: Size, x: F64, y: F64) {
+  if at >= setup.cameras.size { return }
+  setup.cameras[at].offset = 5 * (x / 5.0).round().to_int_clamped(-400, 400)
+  setup.cameras[at].distance =
+    5 * ((y - F64(setup.stage.depth / 2)) / 5.0).round().to_int_clamped(20, 600)
+}
+
+pub fn swap_dancers(edit setup: Setup, first: Size, second: Size) {
+  claim is_permutation(setup.dancers, old setup.dancers)
+
+  if max(first, second) >= setup.dancers.size { return }
+  var dancers: List<Dancer> = setup.dancers
+  dancers.swap(first, second)
+  setup.dancers = dancers
 }

@@ -19,3 +19,9 @@ test "cameras can be added up to four, wherever the others are" (start: Setup) {
   for _ in 0..4 { add_camera(edit room) }
   expect room.cameras.size == 4
 }
+
+test "a camera can't be dragged onto the stage, or out of range" (x: F64, y: F64) {
+  var room = example()
+  move_camera(edit room, 1, x, y)
+  expect room.cameras[1].distance >= 100 and room.cameras[0] == example().cameras[0]
+}

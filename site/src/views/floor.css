@@ -1,31 +1,4 @@
 svg { display: block; width: 100%; user-select: none; }
-text { text-anchor: middle; }
-path, circle, rect { vector-effect: non-scaling-stroke; }
-
-.boards rect { fill: var(--boards); stroke: var(--border); }
-.boards text { fill: var(--muted-foreground); }
-.grid { stroke: var(--foreground); opacity: 0.07; }
-.grid.center { opacity: 0.35; stroke-dasharray: 6 4; }
-.front-edge { stroke: var(--primary); stroke-width: 3; stroke-linecap: round; }
-.side { letter-spacing: 0.12em; }
-.side.right { text-anchor: start; }
-.side.left { text-anchor: end; }
-
-.sight-line { stroke: var(--camera); opacity: 0.28; }
-.sight-line.blocked { stroke: var(--blocked); stroke-width: 2; stroke-dasharray: 5 4; opacity: 1; }
-
-.shoulders { fill: var(--shirt); }
-.ring { fill: none; stroke-width: 2.5; }
-.dancer.blocked .ring { stroke: var(--blocked); }
-.mark-number { fill: var(--ink); font-weight: 700; }
-.name {
-  font-size: 21px;
-  fill: var(--foreground);
-  stroke: var(--boards);
-  stroke-width: 6;
-  stroke-linejoin: round;
-  paint-order: stroke;
-}
-
-.camera { fill: var(--camera); }
-.camera text { fill: var(--ink); font-size: 14px; font-weight: 700; }
+svg.dragging { overflow: visible; cursor: grabbing; }
+.ghost-dancer { fill: var(--shirt); stroke: var(--foreground); stroke-width: 3; pointer-events: none; }
+p.note { text-align: center; }

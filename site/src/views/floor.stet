@@ -1,26 +1,102 @@
-// The floor from above, in centimeters, with the audience at the bottom.
+// The floor from above, with the audience at the bottom. Cameras and dancers can be dragged on it.
+import page
+import extra/sortable/dragging { Point }
+import ../rules/edits
 import ../rules/marks { Mark }
 import ../rules/picture { spot_of }
 import ../rules/plan { Plan }
-import ../rules/setup { Setup, Stage }
-import ../rules/wording { camera_letter, dancer_name }
+import ../rules/setup { Setup }
 import ../session
+import ./floor_parts { Boards, CameraMark, DancerMark, SightLines }
 import ./frame { Frame }
 
-fn frame_for(setup: Setup, shows_cameras: Bool) -> Frame {
+type Piece = camera(Size) | dancer(Size)
+
+// How things were when a piece was pressed. The frame stays as it was until the drop, or it would
+// follow a camera and slide the floor out from under the pointer.
+data Grip { piece: Piece, spot: Mark, pointer: Point, frame: Frame, screen_width: F64 }
+
+var shows_cameras = true
+var grip: Grip? = none
+
+live drag = dragging.drag<Piece>(
+  on.lift: follow(),
+  on.follow: follow(),
+  on.drop: put_down(),
+  on.cancel: session.drop_preview(),
+)
+
+live held: Grip? = if @drag.is_lifted { @grip } else { none }
+live frame = @held?.frame else frame_for(session.current, @shows_cameras)
+
+task cancel_at_escape {
+  run while @drag.is_lifted
+
+  await Window.wait_for_key("Escape")
+  @drag.stop()
+  session.drop_preview()
+}
+
+fn frame_for(setup: Setup, with_cameras: Bool) -> Frame {
   (x, y) = (setup.stage.width / 2, setup.stage.depth / 2)
   var points: List<(Int, Int)> = [(-x, -y), (x, y)]
-  if shows_cameras {
+  if with_cameras {
     points.append(setup.cameras.map(camera => (camera.offset, spot_of(camera, setup.stage).y)))
   }
 
-  Frame.around(points, 1.05, 0.055)
+  Frame.around(points, if with_cameras { 1.05 } else { 1.5 }, 0.055)
+}
+
+fn press(piece: Piece, spot: Mark, event: PointerEvent) {
+  drawn = page.rect("#floor-plan") else return
+  if @drag.begin(piece, event.handle, on_handle: true) {
+    @grip = Grip {
+      piece,
+      spot,
+      pointer: Point { x: event.client_x, y: event.client_y },
+      frame: @frame,
+      screen_width: drawn.width,
+    }
+  }
+}
+
+// Where on the floor the piece has been dragged to.
+fn dragged_to(from: Grip) -> Point {
+  scale = from.frame.width / from.screen_width
+  Point {
+    x: F64(from.spot.x) + (@drag.pointer.x - from.pointer.x) * scale,
+    y: F64(from.spot.y) + (@drag.pointer.y - from.pointer.y) * scale,
+  }
+}
+
+// The mark that a dancer has been dragged onto, if there is one.
+fn mark_under(from: Grip) -> Size? {
+  plan = try session.result
+  point = dragged_to(from)
+  distances = plan.marks.map(mark => (F64(mark.x) - point.x).hypot(F64(mark.y) - point.y))
+  nearest = try distances.min()
+  if nearest <= F64(plan.setup.shoulders) { distances.find(nearest) } else { none }
+}
+
+fn follow() {
+  from = @grip else return
+  :camera(at) = from.piece else return
+  point = dragged_to(from)
+  session.preview(it => edits.move_camera(edit it, at, point.x, point.y))
+}
+
+fn put_down() {
+  from = @grip else return
+  match from.piece {
+    :camera(_) => session.keep_preview()
+    :dancer(at) => if mark_under(from) is some(other) {
+      session.change(it => edits.swap_dancers(edit it, at, other))
+    }
+  }
 }
 
 pub view Floor() {
-  var shows_cameras = true
   live setup = session.current
-  live frame = frame_for(@setup, @shows_cameras)
 
   <section class="panel floor" aria-label="Floor">
     <header>
@@ -34,80 +110,57 @@ pub view Floor() {
         </button>
       </div>
     </header>
-    <svg viewBox={@frame.view_box()} role="img" aria-label="Floor plan">
+    <svg
+      id="floor-plan"
+      viewBox={@frame.view_box()}
+      role="img"
+      aria-label="Floor plan"
+      class.dragging={@held is not none}
+      on.touchmove={if @drag.is_pressed { event.prevent_default() }}
+    >
       <Boards stage={@setup.stage} pixel={@frame.pixel()}/>
       if session.result is some(plan) {
-        <SightLines plan={plan}/>
-        for at, dancer in plan.setup.dancers { <DancerMark plan={plan} at={at}/> }
+        if @shows_cameras { <SightLines plan={plan}/> }
+        <Dancers plan={plan}/>
       }
       for at, camera in @setup.cameras key at {
-        <CameraMark at={at} spot={spot_of(camera, @setup.stage)} pixel={@frame.pixel()}/>
+        spot = spot_of(camera, @setup.stage)
+        if @shows_cameras {
+          <CameraMark
+            at={at}
+            spot={spot}
+            pixel={@frame.pixel()}
+            on.pointerdown={press(:camera(at), spot, event)}
+          />
+        }
       }
     </svg>
+    <p class="note hint">"Drag a camera to move it, or one dancer onto another to swap them."</p>
   </section>
 }
 
-// The stage, with a line for every meter from its center.
-view Boards(stage: Stage, pixel: F64) {
-  live x = F64(stage.width) / 2.0
-  live y = F64(stage.depth) / 2.0
+view Dancers(plan: Plan) {
+  live target: Size? = if @held is some(from) and from.piece is :dancer(_) {
+    mark_under(from)
+  } else {
+    none
+  }
 
-  <g class="boards" font-size={10.0 * pixel}>
-    <rect x={-@x} y={-@y} width={stage.width} height={stage.depth} rx={4.0 * pixel}/>
-    for meter in -stage.width / 200..=stage.width / 200 {
-      <path class="grid" class.center={meter == 0} d="M {meter * 100} {-@y} V {@y}"/>
-      <text x={meter * 100} y={-@y - 7.0 * pixel}>
-        "{meter.abs()}" if meter == 0 { " m" }
-      </text>
-    }
-    for meter in -stage.depth / 200..=stage.depth / 200 {
-      <path class="grid" class.center={meter == 0} d="M {-@x} {meter * 100} H {@x}"/>
-      <text x={-@x - 10.0 * pixel} y={meter * 100} dy="0.35em">"{meter.abs()}"</text>
-    }
-    <path class="front-edge" d="M {-@x} {@y} H {@x}"/>
-    <text class="side right" x={-@x} y={@y + 17.0 * pixel}>"STAGE RIGHT"</text>
-    <text class="side left" x={@x} y={@y + 17.0 * pixel}>"STAGE LEFT"</text>
-  </g>
-}
-
-view SightLines(plan: Plan) {
-  for camera, place in plan.setup.cameras key camera {
-    spot = spot_of(place, plan.setup.stage)
-    for at, mark in plan.marks key at {
-      <path
-        class="sight-line camera-{camera}"
-        class.blocked={plan.is_blocked(at, camera)}
-        d="M {spot.x} {spot.y} L {mark.x} {mark.y}"
+  for at, dancer in plan.setup.dancers {
+    <DancerMark
+      plan={plan}
+      at={at}
+      class.lifted={@held?.piece == Piece.dancer(at)}
+      class.target={@target == at}
+      on.pointerdown={press(:dancer(at), plan.marks[at], event)}
+    />
+    if @held is some(from) and from.piece == Piece.dancer(at) {
+      <circle
+        class="ghost-dancer shirt-{dancer.id % 8}"
+        cx={dragged_to(from).x}
+        cy={dragged_to(from).y}
+        r={plan.setup.shoulders / 2}
       />
     }
   }
-}
-
-view DancerMark(plan: Plan, at: Size) {
-  live radius = F64(plan.setup.shoulders) / 2.0
-
-  <g
-    class="dancer shirt-{plan.setup.dancers[at].id % 8}"
-    class.blocked={plan.most_hidden(at) > plan.setup.allowance}
-    transform="translate({plan.marks[at].x} {plan.marks[at].y})"
-  >
-    <circle class="ring" r={@radius + 8.0}/>
-    <circle class="shoulders" r={@radius}/>
-    <text class="mark-number" dy="0.36em" font-size={@radius * 1.1}>"{at + 1}"</text>
-    <text class="name" y={@radius + 24.0}>{dancer_name(plan.setup, at)}</text>
-  </g>
-}
-
-// The lens is turned toward center stage.
-view CameraMark(at: Size, spot: Mark, pixel: F64) {
-  <g class="camera camera-{at}" transform="translate({spot.x} {spot.y})">
-    <g transform="scale({pixel})">
-      <path
-        d="M -4 -8 L -9 -21 H 9 L 4 -8 Z"
-        transform="rotate({F64(-spot.x).atan2(F64(spot.y)).to_degrees()})"
-      />
-      <circle r="13"/>
-      <text dy="0.36em">{camera_letter(at)}</text>
-    </g>
-  </g>
 }

@@ -1,0 +1,68 @@
+import test_tabs { BrowserTab, css, open_tab, role }
+import ./helpers { figures }
+
+with test_tabs
+
+fn open_wide() -> BrowserTab {
+  tab = open_tab("/")
+  tab.resize(1440, 900)
+  tab
+}
+
+// Presses at one point of the floor and moves to another, without letting go.
+fn pull(tab: BrowserTab, from: (F64, F64), to: (F64, F64)) {
+  floor = role(:img, "Floor plan")
+  tab.point_at(floor, from.0, from.1)
+  tab.pointer_down()
+  tab.point_at(floor, (from.0 + to.0) / 2.0, (from.1 + to.1) / 2.0)
+  tab.point_at(floor, to.0, to.1)
+}
+
+fn camera_a(tab: BrowserTab) -> Text? { tab.attribute(css(".floor .camera.camera-0"), "transform") }
+
+fn front_three(tab: BrowserTab) -> List<Text> { tab.texts(css(".floor .name"))[..3] }
+
+test "a dragged camera is searched for at once, and the whole drag is one step to undo" {
+  tab = open_wide()
+  before = figures(tab)
+  pull(tab, (0.0, 650.0), (-420.0, 450.0))
+  expect camera_a(tab) == "translate(-420 450)" and figures(tab) != before
+  tab.pointer_up()
+  tab.click("Cameras")
+  expect tab.value("Camera A sideways") == "-420" and tab.value("Camera A distance") == "150"
+  tab.click("Undo")
+  expect camera_a(tab) == "translate(0 650)" and tab.is_disabled("Undo")
+}
+
+test "a camera stops a meter short of the stage" {
+  tab = open_wide()
+  pull(tab, (0.0, 650.0), (0.0, 100.0))
+  tab.pointer_up()
+  expect camera_a(tab) == "translate(0 400)"
+}
+
+test "Escape, or a touch that's interrupted, puts a camera back" {
+  tab = open_wide()
+  pull(tab, (0.0, 650.0), (100.0, 500.0))
+  tab.press("escape")
+  tab.pointer_up()
+  expect camera_a(tab) == "translate(0 650)" and tab.is_disabled("Undo")
+
+  tab.finger_down(role(:img, "Floor plan"), 0.0, 650.0)
+  tab.finger_move(role(:img, "Floor plan"), 100.0, 500.0)
+  expect camera_a(tab) == "translate(100 500)"
+  tab.cancel_touch()
+  expect camera_a(tab) == "translate(0 650)" and tab.is_disabled("Undo")
+}
+
+// Yuna is at (0, -13), and Sora is at (128, 8).
+test "a dancer swaps with the one they're dropped on, and stays put if dropped elsewhere" {
+  tab = open_wide()
+  pull(tab, (0.0, -13.0), (0.0, 200.0))
+  tab.pointer_up()
+  expect front_three(tab) == ["Yuna", "Mina", "Sora"] and tab.is_disabled("Undo")
+  pull(tab, (0.0, -13.0), (120.0, 15.0))
+  expect tab.texts(css(".dancer.target .name")) == ["Sora"]
+  tab.pointer_up()
+  expect front_three(tab) == ["Sora", "Mina", "Yuna"] and tab.count(css(".ghost-dancer")) == 0
+}

@@ -1,0 +1,72 @@
+// The things that are drawn on the floor plan, in centimeters from center stage.
+import ../rules/marks { Mark }
+import ../rules/picture { spot_of }
+import ../rules/plan { Plan }
+import ../rules/setup { Stage }
+import ../rules/wording { camera_letter, dancer_name }
+
+// The stage, with a line for every meter from its center.
+pub view Boards(stage: Stage, pixel: F64) {
+  live x = F64(stage.width) / 2.0
+  live y = F64(stage.depth) / 2.0
+
+  <g class="boards" font-size={10.0 * pixel}>
+    <rect x={-@x} y={-@y} width={stage.width} height={stage.depth} rx={4.0 * pixel}/>
+    for meter in -stage.width / 200..=stage.width / 200 {
+      <path class="grid" class.center={meter == 0} d="M {meter * 100} {-@y} V {@y}"/>
+      <text x={meter * 100} y={-@y - 7.0 * pixel}>
+        "{meter.abs()}" if meter == 0 { " m" }
+      </text>
+    }
+    for meter in -stage.depth / 200..=stage.depth / 200 {
+      <path class="grid" class.center={meter == 0} d="M {-@x} {meter * 100} H {@x}"/>
+      <text x={-@x - 10.0 * pixel} y={meter * 100} dy="0.35em">"{meter.abs()}"</text>
+    }
+    <path class="front-edge" d="M {-@x} {@y} H {@x}"/>
+    <text class="side right" x={-@x} y={@y + 17.0 * pixel}>"STAGE RIGHT"</text>
+    <text class="side left" x={@x} y={@y + 17.0 * pixel}>"STAGE LEFT"</text>
+  </g>
+}
+
+pub view SightLines(plan: Plan) {
+  for camera, place in plan.setup.cameras key camera {
+    spot = spot_of(place, plan.setup.stage)
+    for at, mark in plan.marks key at {
+      <path
+        class="sight-line camera-{camera}"
+        class.blocked={plan.is_blocked(at, camera)}
+        d="M {spot.x} {spot.y} L {mark.x} {mark.y}"
+      />
+    }
+  }
+}
+
+pub view DancerMark(plan: Plan, at: Size, ...g) {
+  live radius = F64(plan.setup.shoulders) / 2.0
+
+  <g
+    class="dancer shirt-{plan.setup.dancers[at].id % 8}"
+    class.blocked={plan.most_hidden(at) > plan.setup.allowance}
+    transform="translate({plan.marks[at].x} {plan.marks[at].y})"
+    ...
+  >
+    <circle class="ring" r={@radius + 8.0}/>
+    <circle class="shoulders" r={@radius}/>
+    <text class="mark-number" dy="0.36em" font-size={@radius * 1.1}>"{at + 1}"</text>
+    <text class="name" y={@radius + 24.0}>{dancer_name(plan.setup, at)}</text>
+  </g>
+}
+
+// The lens is turned toward center stage.
+pub view CameraMark(at: Size, spot: Mark, pixel: F64, ...g) {
+  <g class="camera camera-{at}" transform="translate({spot.x} {spot.y})" ...>
+    <g transform="scale({pixel})">
+      <path
+        d="M -4 -8 L -9 -21 H 9 L 4 -8 Z"
+        transform="rotate({F64(-spot.x).atan2(F64(spot.y)).to_degrees()})"
+      />
+      <circle r="13"/>
+      <text dy="0.36em">{camera_letter(at)}</text>
+    </g>
+  </g>
+}
