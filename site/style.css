@@ -90,3 +90,26 @@ input:invalid { color: var(--blocked); }
   font-size: 0.8rem;
   font-weight: 700;
 }
+
+@media screen and (min-width: 56.01rem) and (min-height: 56rem) {
+  aside { position: sticky; top: 1rem; max-height: calc(100dvh - 2rem); overflow-y: auto; }
+}
+
+/* On a phone, the controls go between the floor and the rest, so that a change shows nearby. */
+@media screen and (max-width: 56rem) {
+  .app { grid-template-columns: minmax(0, 1fr); gap: 0.75rem; padding: 0.75rem 0.6rem 2rem; }
+  .toolbar { margin-inline-start: 0; }
+  .panel { padding-inline: 0.6rem; }
+  main, .pair, .plan-column { display: contents; }
+  aside { order: 1; }
+  .monitors, .tape, .faces { order: 2; }
+}
+
+/* A printout is the sheet to tape the floor from. */
+@media print {
+  .app, .pair, main { display: block; padding: 0; }
+  aside, .toolbar, .masthead p, .segmented, .hint { display: none !important; }
+  .verdict, .panel, .monitor { margin-top: 0.6rem; break-inside: avoid; }
+  .floor svg { max-height: 11cm; }
+  .chip-number, .lens, .monitor svg { print-color-adjust: exact; }
+}

@@ -52,7 +52,13 @@ view Page() {
           <Floor/>
           if session.result is some(plan) { <BlockedList plan={plan}/> }
         </div>
-        if session.result is some(plan) { <Monitors plan={plan}/> }
+        if session.result is some(plan) {
+          <Monitors plan={plan}/>
+        } else {
+          <p class="panel empty">
+            "The cameras' views and the tape marks appear once everyone fits."
+          </p>
+        }
       </div>
       if session.result is some(plan) {
         <div class="pair"><TapeTable plan={plan}/><FaceTable plan={plan}/></div>

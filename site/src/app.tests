@@ -1,4 +1,5 @@
 import test_tabs { css, open_tab }
+import ./helpers { enter }
 
 with test_tabs
 
@@ -15,4 +16,22 @@ test "each camera's view draws the dancers from far to near" {
   expect tab.texts(css(".monitor header p")) == List.filled(3, "11 of 11 in view")
   from_b = tab.texts(css(".monitor.camera-1 .person text"))
   expect from_b.size == 11 and from_b[..2] == ["11", "9"] and from_b[9..] == ["10", "4"]
+}
+
+test "the page fits a phone, even with four cameras and a long name" {
+  tab = open_tab("/")
+  tab.resize(360, 740)
+  tab.click("Cameras")
+  tab.click("Add a camera")
+  tab.click("Dancers")
+  enter(tab, "Name on mark 1", "Wolfeschlegelsteinhausen")
+  expect not tab.overflows_horizontally(css("html"))
+
+  tab.click("Undo")
+  for table in [".tape table", ".faces table"] { expect tab.bounding_box(css(table)).width < 330.0 }
+}
+
+test "no run of clicks and entries makes the page panic" {
+  set_time_limit(120s)
+  open_tab("/").run_random_steps(80)
 }

@@ -53,3 +53,10 @@ test "the map is green where the verdict is clear" {
     expect green.contains("{cell}h") == (headline(tab) == "Clear from every camera")
   }
 }
+
+test "a slider shows the spacing even when its range has just grown" {
+  tab = open_tab("/")
+  tab.click("Open wedge")
+  tab.click("Arc")
+  expect tab.value(role(:field, "Step across")) == "130"
+}

@@ -33,7 +33,10 @@ pub fn front_to_back(mark: Mark) -> Text {
 }
 
 // The mark's number tells two dancers of the same name apart.
-pub fn name_and_mark(setup: Setup, at: Size) -> Text { "{dancer_name(setup, at)} ({at + 1})" }
+pub fn name_and_mark(setup: Setup, at: Size) -> Text {
+  name = dancer_name(setup, at)
+  if name == "Dancer {at + 1}" { name } else { "{name} ({at + 1})" }
+}
 
 pub fn listed(items: [Text]) -> Text {
   if items.size < 2 { return items.join("") }

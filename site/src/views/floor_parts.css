@@ -18,7 +18,7 @@ path, circle, rect { vector-effect: non-scaling-stroke; }
 .dancer.blocked .ring { stroke: var(--blocked); }
 .mark-number { fill: var(--ink); font-weight: 700; }
 .name {
-  font-size: 21px;
+  font-size: 23px;
   fill: var(--foreground);
   stroke: var(--boards);
   stroke-width: 6;

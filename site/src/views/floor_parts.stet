@@ -10,6 +10,9 @@ pub view Boards(stage: Stage, pixel: F64) {
   live x = F64(stage.width) / 2.0
   live y = F64(stage.depth) / 2.0
 
+  // On a narrow stage, the names of the two sides move out so that they don't collide.
+  live side = max(@x, 95.0 * pixel)
+
   <g class="boards" font-size={10.0 * pixel}>
     <rect x={-@x} y={-@y} width={stage.width} height={stage.depth} rx={4.0 * pixel}/>
     for meter in -stage.width / 200..=stage.width / 200 {
@@ -23,8 +26,8 @@ pub view Boards(stage: Stage, pixel: F64) {
       <text x={-@x - 10.0 * pixel} y={meter * 100} dy="0.35em">"{meter.abs()}"</text>
     }
     <path class="front-edge" d="M {-@x} {@y} H {@x}"/>
-    <text class="side right" x={-@x} y={@y + 17.0 * pixel}>"STAGE RIGHT"</text>
-    <text class="side left" x={@x} y={@y + 17.0 * pixel}>"STAGE LEFT"</text>
+    <text class="side right" x={-@side} y={@y + 17.0 * pixel}>"STAGE RIGHT"</text>
+    <text class="side left" x={@side} y={@y + 17.0 * pixel}>"STAGE LEFT"</text>
   </g>
 }
 

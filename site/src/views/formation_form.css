@@ -1,4 +1,4 @@
-.shapes { display: grid; grid-template-columns: repeat(4, 1fr); gap: 0.35rem; }
+.shapes { display: grid; grid-template-columns: repeat(4, auto); gap: 0.35rem; }
 .shapes button {
   display: grid;
   justify-items: center;

@@ -6,6 +6,7 @@
   background: var(--card);
 }
 header { display: flex; align-items: center; justify-content: space-between; padding: 0.35rem 0.6rem; }
+h2 { display: flex; align-items: center; gap: 0.4rem; }
 h2, p { margin: 0; font-size: 0.85rem; font-weight: 400; color: var(--muted-foreground); }
 p { color: var(--clear); font-weight: 600; }
 p.short { color: var(--blocked); }
@@ -15,12 +16,8 @@ polygon, rect { vector-effect: non-scaling-stroke; }
 .stage { fill: #2b2540; stroke: #7a68b8; }
 
 .warning-ring rect { fill: #ff637855; stroke: #ff6378; stroke-width: 2; }
-.warning-ring text {
-  font-size: 13px;
-  font-weight: 700;
-  text-anchor: middle;
-  fill: #ff8c9b;
-  stroke: #17131f;
-  stroke-width: 3;
-  paint-order: stroke;
-}
+.warning-ring .tag { fill: #ff6378; stroke: var(--ink); stroke-width: 1; }
+.warning-ring text { fill: var(--ink); font-size: 12px; font-weight: 700; text-anchor: middle; }
+
+/* The zoom buttons would cover dancers, so they wait for the pointer, a tap or the focus. */
+.monitor:not(:hover, :focus-within) :global(button) { opacity: 0; }

@@ -53,9 +53,10 @@ view Warning(figure: Figure, percent: Int, pixel: F64) {
 
   <g class="warning-ring">
     <rect width="100" height="100" rx="30" ry="22" transform={stretched_over(figure.face)}/>
-    <text y="-6" transform="translate({@middle} {-figure.face.top}) scale({pixel})">
-      "{percent}%"
-    </text>
+    <g transform="translate({@middle} {-figure.face.top}) scale({pixel})">
+      <rect class="tag" x="-18" y="-18" width="36" height="15" rx="4"/>
+      <text y="-6">"{percent}%"</text>
+    </g>
   </g>
 }
 

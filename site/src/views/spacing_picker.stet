@@ -44,13 +44,15 @@ pub view SpacingPicker(plan: Plan) {
     <header>
       <h2>"Spacing"</h2>
       <button
-        class="small primary"
+        class="small"
+        class.primary={session.current.own_spacing is not none}
         disabled={session.current.own_spacing is none}
         on.click={session.change(it => it.own_spacing = none)}
       >
         <Icon name={icons.sparkles}/>"Find the tightest"
       </button>
     </header>
+    <p class="note">"Every spacing that was tried. Press one to see it."</p>
     <SpacingMap chosen={plan.spacing} has_depth={shapes.has_depth(plan.setup)}/>
     <Slider
       label="Step across"

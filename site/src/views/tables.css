@@ -1,7 +1,13 @@
 section { display: grid; grid-template-columns: minmax(0, 1fr); gap: 0.4rem; align-content: start; }
 section :global(th), section :global(td) { padding-inline: 0.45rem; }
-section :global(td) { padding-block: 0.25rem; }
+section :global(td) { height: 2.1rem; padding-block: 0; }
+section :global(:is(table, tr, th)) { --row-background: var(--card); background: var(--card); }
 .share { display: inline-flex; align-items: center; gap: 0.4rem; vertical-align: middle; color: var(--muted-foreground); }
 .share.blocked { color: var(--blocked); font-weight: 700; }
 .share svg { width: 16px; height: 22px; }
 .covers { fill: #e0203f; opacity: 0.85; }
+
+@media screen and (max-width: 34rem) {
+  section :global(:is(th, td)) { padding-inline: 0.2rem; font-size: 0.8rem; white-space: normal; }
+  .faces :global(:is(th, td):last-child), .share svg { display: none; }
+}

@@ -23,7 +23,7 @@ fn rows_of(plan: Plan) -> List<Row> {
 
 const who_columns: List<data_table.Column> = [
   column("mark", "Mark"),
-  column("name", "Dancer", cell_class: "wrap"),
+  column("name", "Dancer"),
 ]
 
 const tape_columns = who_columns + [column("x", "Side to side"), column("y", "Front to back")]

@@ -35,5 +35,8 @@ pub view Toolbar() {
     <button class="ghost" on.click={sharing.copy_link()}>
       <Icon name={icons.link}/>"Copy link"
     </button>
+    <button disabled={session.result is none} on.click={Window.print()}>
+      <Icon name={icons.printer}/>"Print"
+    </button>
   </div>
 }

@@ -36,7 +36,7 @@ fn explanation(plan: Plan) -> Text {
       return "This is the tightest spacing that passes for every face."
     }
 
-    return "No spacing clears everyone. Try having the front kneel, or raising a camera."
+    return "No spacing clears everyone here. Try having the front kneel, or raising a camera."
   }
 
   if own != plan.spacing {
