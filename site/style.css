@@ -76,7 +76,6 @@ main, aside { display: grid; gap: 1rem; align-content: start; min-width: 0; }
 .fields label { font-size: 0.85rem; gap: 0.2rem; }
 .fields input { min-width: 0; }
 .note { margin: 0; font-size: 0.85rem; color: var(--muted-foreground); }
-input:invalid { color: var(--blocked); }
 
 /* A dancer's mark number, in their shirt's color. */
 .chip-number {

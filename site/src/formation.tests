@@ -1,4 +1,4 @@
-import test_tabs { css, open_tab }
+import test_tabs { css, open_tab, wait }
 import ./helpers { enter, figures, headline }
 
 with test_tabs
@@ -50,6 +50,11 @@ test "an entry that's out of range, blank or not whole changes nothing" {
     enter(tab, "Stage width", mistake)
     tab.focus("Stage depth")
     expect figures(tab) == before and tab.value("Stage width") == "1000"
+    expect tab.count(
+      css(".toast"),
+      showing: "Stage width has to be a whole number from 200 to 3000.",
+    ) == 1
+    wait(10s)
   }
 }
 

@@ -1,7 +1,10 @@
 // Changes to the lists of dancers and cameras.
-import ./setup { Camera, CameraOffset, Dancer, Setup, max_cameras, max_dancers }
+import ./setup {
+  Camera, CameraOffset, Dancer, Limits, Setup, camera_distances, camera_offsets, max_cameras,
+  max_dancers,
+}
 
-pub type HeadCount = Int where 1 <= it <= max_dancers, "There can be 1 to 30 dancers."
+type HeadCount = Int where 1 <= it <= max_dancers
 
 const usual_height = 168
 
@@ -59,9 +62,12 @@ pub fn remove_camera(edit setup: Setup, at: Size) {
 // Puts a camera as near to a spot on the floor as it may go, to the nearest 5 cm.
 pub fn move_camera(edit setup: Setup, at: Size, x: F64, y: F64) {
   if at >= setup.cameras.size { return }
-  setup.cameras[at].offset = 5 * (x / 5.0).round().to_int_clamped(-400, 400)
-  setup.cameras[at].distance =
-    5 * ((y - F64(setup.stage.depth / 2)) / 5.0).round().to_int_clamped(20, 600)
+  setup.cameras[at].offset = snapped(x, camera_offsets)
+  setup.cameras[at].distance = snapped(y - F64(setup.stage.depth / 2), camera_distances)
+}
+
+fn snapped(length: F64, limits: Limits) -> Int {
+  ((length / 5.0).round() * 5.0).to_int_clamped(limits.least, limits.most)
 }
 
 pub fn swap_dancers(edit setup: Setup, first: Size, second: Size) {

@@ -3,19 +3,17 @@
 import ./marks { Mark, are_legal }
 import ./picture
 import ./plan { Plan }
-import ./setup { Setup, Spacing }
+import ./setup { Setup, Spacing, gaps }
 import ./shapes
 import ./sight
 
-pub const least_gap = 20
-pub const most_gap = 300
 pub const gap_step = 5
 
-const gaps_tried = (most_gap - least_gap) / gap_step + 1
+const gaps_tried = (gaps.most - gaps.least) / gap_step + 1
 
 pub const all_spacings: List<Spacing> = List.filled_by(gaps_tried * gaps_tried, at => Spacing {
-  across: least_gap + at % gaps_tried * gap_step,
-  back: least_gap + at / gaps_tried * gap_step,
+  across: gaps.least + at % gaps_tried * gap_step,
+  back: gaps.least + at / gaps_tried * gap_step,
 })
 
 // How one spacing that fits the stage turned out.

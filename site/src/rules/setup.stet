@@ -4,17 +4,33 @@ import json { Json }
 pub const max_dancers = 30
 pub const max_cameras = 4
 
-pub type Height = Int where 100 <= it <= 220, "A height is from 100 to 220 cm."
-pub type Shoulders = Int where 25 <= it <= 80, "Shoulders are from 25 to 80 cm."
-pub type StageSide = Int where 200 <= it <= 3000, "A side is from 200 to 3000 cm."
-pub type MinDistance = Int where 30 <= it <= 250, "The distance is from 30 to 250 cm."
-pub type Allowance = Int where 0 <= it <= 50, "Allow from 0 to 50%."
-pub type RowCount = Int where 1 <= it <= 4, "There can be 1 to 4 rows."
-pub type Curve = Int where 20 <= it <= 160, "A curve is from 20 to 160 degrees."
-pub type Gap = Int where 20 <= it <= 300, "A step is from 20 to 300 cm."
-pub type CameraOffset = Int where -2000 <= it <= 2000, "A camera is up to 2000 cm to a side."
-pub type CameraDistance = Int where 100 <= it <= 3000, "A camera is 100 to 3000 cm out."
-pub type LensHeight = Int where 20 <= it <= 1000, "A lens is from 20 to 1000 cm high."
+// The fields on the page and the types below share these limits.
+pub data Limits { least: Int, most: Int }
+
+pub const head_counts = Limits { least: 1, most: max_dancers }
+pub const heights = Limits { least: 100, most: 220 }
+pub const shoulder_widths = Limits { least: 25, most: 80 }
+pub const stage_sides = Limits { least: 200, most: 3000 }
+pub const min_distances = Limits { least: 30, most: 250 }
+pub const allowances = Limits { least: 0, most: 50 }
+pub const row_counts = Limits { least: 1, most: 4 }
+pub const curves = Limits { least: 20, most: 160 }
+pub const gaps = Limits { least: 20, most: 300 }
+pub const camera_offsets = Limits { least: -2000, most: 2000 }
+pub const camera_distances = Limits { least: 100, most: 3000 }
+pub const lens_heights = Limits { least: 20, most: 1000 }
+
+pub type Height = Int where heights.least <= it <= heights.most
+pub type Shoulders = Int where shoulder_widths.least <= it <= shoulder_widths.most
+pub type StageSide = Int where stage_sides.least <= it <= stage_sides.most
+pub type MinDistance = Int where min_distances.least <= it <= min_distances.most
+pub type Allowance = Int where allowances.least <= it <= allowances.most
+pub type RowCount = Int where row_counts.least <= it <= row_counts.most
+pub type Curve = Int where curves.least <= it <= curves.most
+pub type Gap = Int where gaps.least <= it <= gaps.most
+pub type CameraOffset = Int where camera_offsets.least <= it <= camera_offsets.most
+pub type CameraDistance = Int where camera_distances.least <= it <= camera_distances.most
+pub type LensHeight = Int where lens_heights.least <= it <= lens_heights.most
 
 // `percent` is how much of a dancer's height is left in that pose.
 pub table Pose | label: Str | percent: Int {

@@ -1,7 +1,9 @@
 // Where the cameras stand, and how much of a face they may miss.
 import icons { Icon }
 import ../rules/edits
-import ../rules/setup { Camera, max_cameras }
+import ../rules/setup {
+  Camera, max_cameras, allowances, camera_distances, camera_offsets, lens_heights,
+}
 import ../rules/wording { camera_letter }
 import ../session { change }
 import ./field { Field }
@@ -20,14 +22,14 @@ pub view CamerasForm() {
   >
     <Icon name={icons.plus}/>"Add a camera"
   </button>
-  <Field label="Allow part of a face to be hidden" unit="%" hint="At 0, even a sliver fails.">
-    <input
-      type="number"
-      aria-label="Allow part of a face to be hidden"
-      value={session.current.allowance}
-      on.change={change(it => it.allowance = value)}
-    />
-  </Field>
+  <Field
+    label="Allow part of a face to be hidden"
+    unit="%"
+    number={session.current.allowance}
+    limits={allowances}
+    on.set={change(it => it.allowance = value)}
+  />
+  <p class="note">"At 0%, even a sliver counts as blocked."</p>
 }
 
 view CameraFields(at: Size, camera: Camera) {
@@ -35,30 +37,27 @@ view CameraFields(at: Size, camera: Camera) {
 
   <div class="camera-row fields camera-{at}">
     <span class="lens">{@letter}</span>
-    <Field label="Sideways">
-      <input
-        type="number"
-        aria-label="Camera {@letter} sideways"
-        value={camera.offset}
-        on.change={change(it => it.cameras[at].offset = value)}
-      />
-    </Field>
-    <Field label="Distance">
-      <input
-        type="number"
-        aria-label="Camera {@letter} distance"
-        value={camera.distance}
-        on.change={change(it => it.cameras[at].distance = value)}
-      />
-    </Field>
-    <Field label="Height">
-      <input
-        type="number"
-        aria-label="Camera {@letter} height"
-        value={camera.height}
-        on.change={change(it => it.cameras[at].height = value)}
-      />
-    </Field>
+    <Field
+      label="Sideways"
+      name="Camera {@letter} sideways"
+      number={camera.offset}
+      limits={camera_offsets}
+      on.set={change(it => it.cameras[at].offset = value)}
+    />
+    <Field
+      label="Distance"
+      name="Camera {@letter} distance"
+      number={camera.distance}
+      limits={camera_distances}
+      on.set={change(it => it.cameras[at].distance = value)}
+    />
+    <Field
+      label="Height"
+      name="Camera {@letter} height"
+      number={camera.height}
+      limits={lens_heights}
+      on.set={change(it => it.cameras[at].height = value)}
+    />
     <button
       class="ghost icon small"
       aria-label="Remove camera {@letter}"

@@ -9,5 +9,5 @@
   align-items: center;
   gap: 0.25rem;
 }
-input, select { min-width: 0; width: 100%; padding-inline-start: 0.45rem; }
-input { padding-inline-end: 0.2rem; }
+.dancer-row :global(input), select { min-width: 0; width: 100%; padding-inline-start: 0.45rem; }
+.dancer-row :global(input) { padding-inline-end: 0.2rem; }

@@ -1,28 +1,29 @@
 // Who is dancing, in the order of their marks.
 import icons { Icon }
 import extra/sortable { Sortable }
-import ../rules/edits { HeadCount }
-import ../rules/setup { Dancer, Pose, Setup }
+import ../rules/edits
+import ../rules/setup { Dancer, Pose, Setup, head_counts, heights, shoulder_widths }
 import ../rules/wording { dancer_name }
 import ../session { change }
-import ./field { Field }
+import ./field { Field, NumberInput }
 
 pub view DancersForm() {
   live setup = session.current
 
   <div class="fields">
-    <Field label="Head count">
-      <input
-        type="number"
-        min="1"
-        max="30"
-        value={HeadCount(@setup.dancers.size)}
-        on.change={change(it => edits.set_head_count(edit it, value))}
-      />
-    </Field>
-    <Field label="Shoulder width" unit="cm">
-      <input type="number" value={@setup.shoulders} on.change={change(it => it.shoulders = value)}/>
-    </Field>
+    <Field
+      label="Head count"
+      number={@setup.dancers.size}
+      limits={head_counts}
+      on.set={change(it => edits.set_head_count(edit it, value))}
+    />
+    <Field
+      label="Shoulder width"
+      unit="cm"
+      number={@setup.shoulders}
+      limits={shoulder_widths}
+      on.set={change(it => it.shoulders = value)}
+    />
   </div>
   <div class="order">
     <p class="note">"Marks count from the front. Heights are in cm."</p>
@@ -69,11 +70,11 @@ view DancerRow(dancer: Dancer) {
       value={dancer.name}
       on.change={change_dancer(it => it.name = copy value)}
     />
-    <input
-      type="number"
-      aria-label="Height on mark {@number}"
-      value={dancer.height}
-      on.change={change_dancer(it => it.height = value)}
+    <NumberInput
+      name="Height on mark {@number}"
+      number={dancer.height}
+      limits={heights}
+      on.set={change_dancer(it => it.height = value)}
     />
     <select
       aria-label="Pose on mark {@number}"

@@ -1,11 +1,43 @@
-// A labeled box round an <input>, with its unit. The input's own type turns down a bad entry.
-pub view Field(label: Str, children: view(), unit: Str = "", hint: Str = "") {
+// Fields for whole numbers. A bad entry is turned down, with a notice that says what would do.
+import widgets/toasts
+import ../rules/setup { Limits }
+
+// `name` is for screen readers and the notice, where the label alone wouldn't say enough.
+pub view Field(
+  label: Str,
+  number: Int,
+  limits: Limits,
+  on.set: Int,
+  unit: Str = "",
+  name: Str? = none,
+) {
   <label>
     {label}
     <span class="input">
-      children()
-      if not unit.is_empty() { <span class="muted" aria-hidden="true">{unit}</span> }
+      <NumberInput name={name else label} number={number} limits={limits} on.set={on.set(value)}/>
+      if not unit.is_empty() { <span class="muted">{unit}</span> }
     </span>
-    if not hint.is_empty() { <small>{hint}</small> }
   </label>
+}
+
+pub view NumberInput(name: Str, number: Int, limits: Limits, on.set: Int) {
+  fn accept(entry: Str) {
+    if entry.to_int() is some(entered) and limits.least <= entered <= limits.most {
+      on.set(entered)
+    } else {
+      toasts.show(
+        "{name} has to be a whole number from {limits.least} to {limits.most}.",
+        kind: :warning,
+      )
+    }
+  }
+
+  <input
+    type="number"
+    aria-label={name}
+    min={limits.least}
+    max={limits.most}
+    value="{number}"
+    on.change={accept(value)}
+  />
 }

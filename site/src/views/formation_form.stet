@@ -1,5 +1,7 @@
 // The formation's shape, and the limits that its spacing has to keep.
-import ../rules/setup { Dancer, Setup, Shape, Spacing }
+import ../rules/setup {
+  Dancer, Setup, Shape, Spacing, curves, gaps, min_distances, row_counts, stage_sides,
+}
 import ../rules/shapes
 import ../session { change }
 import ./field { Field }
@@ -18,20 +20,21 @@ pub view FormationForm() {
   </div>
   <div class="fields">
     if @setup.shape.has_rows {
-      <Field label="Number of rows">
-        <input
-          type="number"
-          min="1"
-          max="4"
-          value={@setup.rows}
-          on.change={change(it => it.rows = value)}
-        />
-      </Field>
+      <Field
+        label="Number of rows"
+        number={@setup.rows}
+        limits={row_counts}
+        on.set={change(it => it.rows = value)}
+      />
     }
     if @setup.shape is :arc {
-      <Field label="Curve" unit="°">
-        <input type="number" value={@setup.curve} on.change={change(it => it.curve = value)}/>
-      </Field>
+      <Field
+        label="Curve"
+        unit="°"
+        number={@setup.curve}
+        limits={curves}
+        on.set={change(it => it.curve = value)}
+      />
     }
   </div>
   <Limits setup={@setup}/>
@@ -44,35 +47,35 @@ fn choose(shape: Shape) {
 
 view Limits(setup: Setup) {
   <div class="fields">
-    <Field label="Stage width" unit="cm">
-      <input
-        type="number"
-        value={setup.stage.width}
-        on.change={change(it => it.stage.width = value)}
-      />
-    </Field>
-    <Field label="Stage depth" unit="cm">
-      <input
-        type="number"
-        value={setup.stage.depth}
-        on.change={change(it => it.stage.depth = value)}
-      />
-    </Field>
-    <Field label="Least distance apart" unit="cm">
-      <input
-        type="number"
-        value={setup.min_distance}
-        on.change={change(it => it.min_distance = value)}
-      />
-    </Field>
+    <Field
+      label="Stage width"
+      unit="cm"
+      number={setup.stage.width}
+      limits={stage_sides}
+      on.set={change(it => it.stage.width = value)}
+    />
+    <Field
+      label="Stage depth"
+      unit="cm"
+      number={setup.stage.depth}
+      limits={stage_sides}
+      on.set={change(it => it.stage.depth = value)}
+    />
+    <Field
+      label="Least distance apart"
+      unit="cm"
+      number={setup.min_distance}
+      limits={min_distances}
+      on.set={change(it => it.min_distance = value)}
+    />
     if shapes.has_depth(setup) {
-      <Field label="Least step back" unit="cm">
-        <input
-          type="number"
-          value={setup.least_back}
-          on.change={change(it => it.least_back = value)}
-        />
-      </Field>
+      <Field
+        label="Least step back"
+        unit="cm"
+        number={setup.least_back}
+        limits={gaps}
+        on.set={change(it => it.least_back = value)}
+      />
     }
   </div>
   if setup.min_distance < setup.shoulders {
