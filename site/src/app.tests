@@ -35,3 +35,17 @@ test "no run of clicks and entries makes the page panic" {
   set_time_limit(120s)
   open_tab("/").run_random_steps(80)
 }
+
+test "the largest setup is searched" {
+  tab = open_tab("/")
+  enter(tab, "Number of rows", "4")
+  enter(tab, "Least step back", "20")
+  enter(tab, "Least distance apart", "30")
+  enter(tab, "Stage width", "3000")
+  enter(tab, "Stage depth", "3000")
+  tab.click("Cameras")
+  tab.click("Add a camera")
+  tab.click("Dancers")
+  enter(tab, "Head count", "30")
+  expect tab.count(css(".person")) == 120
+}

@@ -66,3 +66,13 @@ test "a dancer swaps with the one they're dropped on, and stays put if dropped e
   tab.pointer_up()
   expect front_three(tab) == ["Sora", "Mina", "Yuna"] and tab.count(css(".ghost-dancer")) == 0
 }
+
+// The marks reach 336 to each side, and 52 more is left for the names.
+test "the close-up frames the dancers, who can still be swapped there" {
+  tab = open_wide()
+  tab.click("Close-up")
+  expect tab.attribute(role(:img, "Floor plan"), "viewBox") == "-395.9 -377.1 791.8 754.1"
+  pull(tab, (0.0, -13.0), (-128.0, 8.0))
+  tab.pointer_up()
+  expect front_three(tab) == ["Mina", "Yuna", "Sora"]
+}

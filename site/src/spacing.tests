@@ -60,3 +60,21 @@ test "a slider shows the spacing even when its range has just grown" {
   tab.click("Arc")
   expect tab.value(role(:field, "Step across")) == "130"
 }
+
+test "the page says so when no spacing would clear everyone" {
+  tab = open_tab("/")
+  enter(tab, "Stage width", "600")
+  expect tab.has_text(css(".verdict"), "No spacing clears everyone here.")
+  expect tab.attribute(css("path.shade-clear"), "d") == ""
+  slide(tab, "Step across", "100")
+  expect tab.is_visible("This is your own spacing. No other clears everyone either.")
+}
+
+test "a touch on the map that's interrupted picks nothing" {
+  tab = open_tab("/")
+  tab.resize(1440, 900)
+  tab.finger_down(role(:img, "Map of spacings"), 5.5, 40.5)
+  expect figures(tab)[..2] == ["110 cm", "100 cm"]
+  tab.cancel_touch()
+  expect figures(tab)[..2] == ["130 cm", "60 cm"] and tab.is_disabled("Undo")
+}

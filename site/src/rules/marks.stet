@@ -65,4 +65,12 @@ pub fn footprint(marks: [Mark]) -> Footprint {
   Footprint { width: span(marks.map(mark => mark.x)), depth: span(marks.map(mark => mark.y)) }
 }
 
-fn span(numbers: [Int]) -> Int { (numbers.max() else 0) - (numbers.min() else 0) }
+fn span(numbers: [Int]) -> Int {
+  claim every low in numbers {
+    every high in numbers { high - low <= result }
+  }
+
+  claim numbers.is_empty() or any low in numbers { numbers.has(low + result) }
+
+  (numbers.max() else 0) - (numbers.min() else 0)
+}

@@ -10,13 +10,15 @@ import ../session
 import ./floor_parts { Boards, CameraMark, DancerMark, SightLines }
 import ./frame { Frame }
 
+const aspect = 1.05
+
 type Piece = camera(Size) | dancer(Size)
 
 // How things were when a piece was pressed. The frame stays as it was until the drop, or it would
 // follow a camera and slide the floor out from under the pointer.
 data Grip { piece: Piece, spot: Mark, pointer: Point, frame: Frame, screen_width: F64 }
 
-var shows_cameras = true
+var shows_room = true
 var grip: Grip? = none
 
 live drag = dragging.drag<Piece>(
@@ -27,7 +29,7 @@ live drag = dragging.drag<Piece>(
 )
 
 live held: Grip? = if @drag.is_lifted { @grip } else { none }
-live frame = @held?.frame else frame_for(session.current, @shows_cameras)
+live frame = @held?.frame else frame_for(session.current)
 
 task cancel_at_escape {
   run while @drag.is_lifted
@@ -37,14 +39,20 @@ task cancel_at_escape {
   session.drop_preview()
 }
 
-fn frame_for(setup: Setup, with_cameras: Bool) -> Frame {
-  (x, y) = (setup.stage.width / 2, setup.stage.depth / 2)
-  var points: List<(Int, Int)> = [(-x, -y), (x, y)]
-  if with_cameras {
-    points.append(setup.cameras.map(camera => (camera.offset, spot_of(camera, setup.stage).y)))
-  }
+fn frame_for(setup: Setup) -> Frame {
+  if not @shows_room and session.result is some(plan) { return close_up(plan) }
 
-  Frame.around(points, if with_cameras { 1.05 } else { 1.5 }, 0.055)
+  (x, y) = (setup.stage.width / 2, setup.stage.depth / 2)
+  spots = setup.cameras.map(camera => (Int(camera.offset), spot_of(camera, setup.stage).y))
+  Frame.around(spots + [(-x, -y), (x, y)], aspect, 0.055)
+}
+
+// This leaves room round each mark for the dancer's name.
+fn close_up(plan: Plan) -> Frame {
+  room = plan.setup.shoulders + 10
+  corners =
+    plan.marks.flat_map(mark => [(mark.x - room, mark.y - room), (mark.x + room, mark.y + room)])
+  Frame.around(corners, aspect, 0.01)
 }
 
 fn press(piece: Piece, spot: Mark, event: PointerEvent) {
@@ -102,11 +110,11 @@ pub view Floor() {
     <header>
       <h2>"Floor"</h2>
       <div class="segmented">
-        <button class="small" aria-pressed={@shows_cameras} on.click={@shows_cameras = true}>
+        <button class="small" aria-pressed={@shows_room} on.click={@shows_room = true}>
           "Room"
         </button>
-        <button class="small" aria-pressed={not @shows_cameras} on.click={@shows_cameras = false}>
-          "Stage only"
+        <button class="small" aria-pressed={not @shows_room} on.click={@shows_room = false}>
+          "Close-up"
         </button>
       </div>
     </header>
@@ -120,19 +128,17 @@ pub view Floor() {
     >
       <Boards stage={@setup.stage} pixel={@frame.pixel()}/>
       if session.result is some(plan) {
-        if @shows_cameras { <SightLines plan={plan}/> }
+        <SightLines plan={plan}/>
         <Dancers plan={plan}/>
       }
       for at, camera in @setup.cameras key at {
         spot = spot_of(camera, @setup.stage)
-        if @shows_cameras {
-          <CameraMark
-            at={at}
-            spot={spot}
-            pixel={@frame.pixel()}
-            on.pointerdown={press(:camera(at), spot, event)}
-          />
-        }
+        <CameraMark
+          at={at}
+          spot={spot}
+          pixel={@frame.pixel()}
+          on.pointerdown={press(:camera(at), spot, event)}
+        />
       }
     </svg>
     <p class="note hint">"Drag a camera to move it, or one dancer onto another to swap them."</p>
