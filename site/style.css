@@ -106,9 +106,12 @@ main, aside { display: grid; gap: 1rem; align-content: start; min-width: 0; }
 
 /* A printout is the sheet to tape the floor from. */
 @media print {
-  .app, .pair, main { display: block; padding: 0; }
+  .app { display: block; padding: 0; }
+  main { display: flex; flex-direction: column; gap: 0; }
+  .pair { display: contents; }
+  .monitors, .faces { order: 1; }
   aside, .toolbar, .masthead p, .segmented, .hint { display: none !important; }
   .verdict, .panel, .monitor { margin-top: 0.6rem; break-inside: avoid; }
-  .floor svg { max-height: 11cm; }
+  .floor svg { max-height: 9cm; }
   .chip-number, .lens, .monitor svg { print-color-adjust: exact; }
 }

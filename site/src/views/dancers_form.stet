@@ -49,6 +49,7 @@ fn moved(take dancers: List<Dancer>, move: sortable.Move<Size>) -> List<Dancer> 
   dancers
 }
 
+// A row that's being removed may ask once more, and its answer is never drawn.
 fn place_of(dancer: Dancer) -> Size {
   session.current.dancers.find_where(other => other.id == dancer.id) else 0
 }

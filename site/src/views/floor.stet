@@ -123,10 +123,10 @@ pub view Floor() {
       viewBox={@frame.view_box()}
       role="img"
       aria-label="Floor plan"
-      class.dragging={@held is not none}
+      class.spills={@shows_room and @held is not none}
       on.touchmove={if @drag.is_pressed { event.prevent_default() }}
     >
-      <Boards stage={@setup.stage} pixel={@frame.pixel()}/>
+      <Boards stage={@setup.stage} frame={@frame}/>
       if session.result is some(plan) {
         <SightLines plan={plan}/>
         <Dancers plan={plan}/>

@@ -4,30 +4,33 @@ import ../rules/picture { spot_of }
 import ../rules/plan { Plan }
 import ../rules/setup { Stage }
 import ../rules/wording { camera_letter, dancer_name }
+import ./frame { Frame }
 
 // The stage, with a line for every meter from its center.
-pub view Boards(stage: Stage, pixel: F64) {
+pub view Boards(stage: Stage, frame: Frame) {
+  live pixel = frame.pixel()
   live x = F64(stage.width) / 2.0
   live y = F64(stage.depth) / 2.0
 
-  // On a narrow stage, the names of the two sides move out so that they don't collide.
-  live side = max(@x, 95.0 * pixel)
+  // On a narrow stage, the names of the two sides move out so that they don't collide. In a
+  // close-up, they move in to stay in sight.
+  live side = max(min(@x, frame.width / 2.0), 95.0 * @pixel)
 
-  <g class="boards" font-size={10.0 * pixel}>
-    <rect x={-@x} y={-@y} width={stage.width} height={stage.depth} rx={4.0 * pixel}/>
+  <g class="boards" font-size={10.0 * @pixel}>
+    <rect x={-@x} y={-@y} width={stage.width} height={stage.depth} rx={4.0 * @pixel}/>
     for meter in -stage.width / 200..=stage.width / 200 {
       <path class="grid" class.center={meter == 0} d="M {meter * 100} {-@y} V {@y}"/>
-      <text x={meter * 100} y={-@y - 7.0 * pixel}>
+      <text x={meter * 100} y={-@y - 7.0 * @pixel}>
         "{meter.abs()}" if meter == 0 { " m" }
       </text>
     }
     for meter in -stage.depth / 200..=stage.depth / 200 {
       <path class="grid" class.center={meter == 0} d="M {-@x} {meter * 100} H {@x}"/>
-      <text x={-@x - 10.0 * pixel} y={meter * 100} dy="0.35em">"{meter.abs()}"</text>
+      <text x={-@x - 10.0 * @pixel} y={meter * 100} dy="0.35em">"{meter.abs()}"</text>
     }
     <path class="front-edge" d="M {-@x} {@y} H {@x}"/>
-    <text class="side right" x={-@side} y={@y + 17.0 * pixel}>"STAGE RIGHT"</text>
-    <text class="side left" x={@side} y={@y + 17.0 * pixel}>"STAGE LEFT"</text>
+    <text class="side right" x={-@side} y={@y + 17.0 * @pixel}>"STAGE RIGHT"</text>
+    <text class="side left" x={@side} y={@y + 17.0 * @pixel}>"STAGE LEFT"</text>
   </g>
 }
 

@@ -46,7 +46,7 @@ pub view TapeTable(plan: Plan) {
     <p class="note">
       "From center stage. Left and right are the dancers' own, and downstage is toward the cameras."
     </p>
-    <data_table.Table table={@table} label="Tape marks" cards={false}>
+    <data_table.Table table={@table} class="sheet" label="Tape marks" cards={false}>
       view cell(row, field) {
         match field {
           "x" => "{wording.side_to_side(marks.Mark { x: row.x, y: row.y })}"
@@ -71,7 +71,7 @@ pub view FaceTable(plan: Plan) {
   <section class="panel faces" aria-label="Hidden faces">
     <h2>"How much of each face is hidden"</h2>
     <p class="note">"Shares are rounded up. A face passes at {plan.setup.allowance}% or less."</p>
-    <data_table.Table table={@table} label="Hidden faces" cards={false}>
+    <data_table.Table table={@table} class="sheet" label="Hidden faces" cards={false}>
       view cell(row, field) {
         if @letters.find(field) is some(camera) {
           <Share plan={plan} dancer={row.mark - 1} camera={camera}/>
