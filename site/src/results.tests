@@ -97,3 +97,42 @@ test "a full stage of thirty has thirty tape marks" {
   enter(tab, "Head count", "30")
   expect rows(tab, "tape").size == 30 and rows(tab, "faces").size == 30
 }
+
+// The stage's far left corner is 100 aside and 550 away, and the floor is 150 below the lens.
+test "a camera's view has the stage, and the outline is on the face that's blocked" {
+  tab = open_diamond()
+  outline = tab.attribute(css(".monitor.camera-0 polygon"), "points") else ""
+  expect outline.starts_with("-17985,26833 ")
+  expect tab.attribute(css(".warning-ring > rect"), "transform")
+    == tab.attribute(css(".monitor.camera-0 .shirt-3[data-mark='4'] .head"), "transform")
+}
+
+test "a face's close-up is shaded by the head that's in front of it" {
+  tab = open_diamond()
+  expect tab.attribute(css(".share.blocked .covers rect:first-of-type"), "transform")
+    == "translate(-2051 -2821) scale(41.02 56.42)"
+}
+
+// Camera B looks along the row. Yuna hides 64.1% of the width of Mina's face and 89.7% of its
+// height, and the top of Sora's head adds 0.9%.
+test "everyone who is in the way is named, with the camera that they block" {
+  tab = open_tab("/")
+  tab.click("Rows")
+  enter(tab, "Number of rows", "1")
+  enter(tab, "Least distance apart", "60")
+  enter(tab, "Stage width", "230")
+  enter(tab, "Stage depth", "200")
+  tab.click("Dancers")
+  enter(tab, "Head count", "3")
+  tab.click("Cameras")
+  enter(tab, "Camera B sideways", "2000")
+  enter(tab, "Camera B distance", "100")
+  expect tab.texts(css(".in-the-way li"))[1] == "B Mina (2) is 59% hidden by Yuna (1) and Sora (3)"
+}
+
+test "the stage is drawn at its size, round center stage" {
+  tab = open_tab("/")
+  sides =
+    ["x", "y", "width", "height"].map(name => tab.attribute(css(".boards rect"), name) else "")
+  expect sides == ["-500", "-300", "1000", "600"]
+}

@@ -44,13 +44,21 @@ test "the map has the steps across from left to right, and the steps back from t
   expect tab.attribute(css(".pin.outer"), "d") == "M 4 40 m 0.5 0.5 h 0"
 }
 
-test "the map is green where the verdict is clear" {
+test "the map's shade under the pin agrees with the verdict" {
   tab = open_tab("/")
-  for gap in ["110", "125", "130", "150"] {
+  for (gap, shade, blocked) in [
+    ("150", "clear", 0), ("130", "clear", 0), ("125", "near", 1), ("110", "near", 2),
+    ("100", "far", 3),
+  ] {
     slide(tab, "Step across", gap)
     (cell, _) = (tab.attribute(css(".pin.outer"), "d") else "").cut('m')
-    green = tab.attribute(css("path.shade-clear"), "d") else ""
-    expect green.contains("{cell}h") == (headline(tab) == "Clear from every camera")
+    for other in ["clear", "near", "far"] {
+      cells = tab.attribute(css("path.shade-{other}"), "d") else ""
+      expect cells.contains("{cell}h") == (other == shade)
+    }
+
+    expect tab.count(css(".floor .dancer.blocked")) == blocked
+    expect (headline(tab) == "Clear from every camera") == (blocked == 0)
   }
 }
 
