@@ -56,15 +56,7 @@ pub fn Plan.blocked(self) -> List<Blocked> {
   claim every it in result { not it.sighting.blockers.is_empty() }
 
   var found = List<Blocked>()
-  for dancer in 0..@marks.size {
-    invariant every earlier in 0..dancer {
-      every camera in 0..@shots.size {
-        if @is_blocked(earlier, camera) { lists(found, earlier, camera) }
-      }
-    }
-
-    found.append(@blocked_views_of(dancer))
-  }
+  for dancer in 0..@marks.size { found.append(@blocked_views_of(dancer)) }
 
   found
 }

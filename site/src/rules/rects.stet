@@ -33,10 +33,7 @@ pub fn covered_area(rect: Rect, covers: [Rect]) -> Int {
 
   shared = rect.shared_with(covers[0])
   others = covers[1..]
-  if shared.is_empty() {
-    proof first_misses(rect, covers)
-    return covered_area(rect, others)
-  }
+  if shared.is_empty() { return covered_area(rect, others) }
 
   // What the first cover leaves is four strips, which the others may still cover.
   to_left = Rect { ..rect, right: shared.left }
