@@ -34,6 +34,11 @@ pub fn Plan.of(setup: Setup, spacing: Spacing) -> Plan? {
 
 pub fn Plan.is_blocked(self, dancer: Size, camera: Size) -> Bool {
   require dancer < @marks.size and camera < @shots.size
+  spec figures = @shots[camera].figures
+  claim result == not sight.hides_at_most(@setup.allowance, figures[dancer], figures)
+
+  // A formation that's called clear has nobody who is shown as blocked.
+  claim if result { not @is_clear() }
 
   @shots[camera].sightings[dancer].hidden_percent > @setup.allowance
 }
