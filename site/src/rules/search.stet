@@ -22,6 +22,12 @@ pub data Trial { spacing: Spacing, blocked_count: Size, extent: Int }
 // A formation is tighter if its width and its depth add up to less. Its area wouldn't do, since a
 // single line has none, however long it is.
 pub fn extent(places: [Mark]) -> Int {
+  claim every width: Int {
+    every depth: Int {
+      if marks.is_width(width, places) and marks.is_depth(depth, places) { result == width + depth }
+    }
+  }
+
   footprint = marks.footprint(places)
   footprint.width + footprint.depth
 }

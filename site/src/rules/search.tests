@@ -21,6 +21,24 @@ test "when nobody is in the way, the minimum distance decides" {
   expect Survey(trio()).tightest() == Spacing { across: 40, back: 70 }
 }
 
+// With 100 between marks, two rows of two are 150 by 90 at their narrowest, which makes 240. At
+// their shallowest they're 300 by 20, which has the least area, but makes 320.
+test "the tightest formation has the least width plus depth" {
+  dancers = List.filled_by(4, id => Dancer { id, name: "", height: 170 })
+  crane = Camera { offset: 0, distance: 100, height: 1000 }
+  square = Setup {
+    ..trio(),
+    dancers,
+    shape: :rows,
+    min_distance: 100,
+    least_back: 20,
+    cameras: [crane],
+  }
+
+  plan = Survey(square).plan(none) else panic("something should fit")
+  expect plan.spacing == Spacing { across: 100, back: 90 } and extent(plan.marks) == 240
+}
+
 test "the step back is never less than the one that was asked for" {
   expect Survey(Setup { ..trio(), least_back: 92 }).tightest() == Spacing { across: 40, back: 95 }
 }
