@@ -62,21 +62,31 @@ fn keep_apart(marks: [Mark], distance: Int) -> Bool {
 pub data Footprint { width: Int, depth: Int }
 
 pub fn footprint(marks: [Mark]) -> Footprint {
-  claim if not marks.is_empty() { is_width(result.width, marks) and is_depth(result.depth, marks) }
+  claim if not marks.is_empty() {
+    is_width(result.width, marks) and is_depth(result.depth, marks)
+  }
 
   Footprint { width: span(marks.map(mark => mark.x)), depth: span(marks.map(mark => mark.y)) }
 }
 
 // No two marks are further apart from side to side than this, and some two are just so far.
 pub spec fn is_width(width: Int, marks: [Mark]) -> Bool {
-  (every a in marks { every b in marks { b.x - a.x <= width } })
-    and (any a in marks { any b in marks { b.x - a.x == width } })
+  (every a in marks {
+    every b in marks { b.x - a.x <= width }
+  })
+    and (any a in marks {
+      any b in marks { b.x - a.x == width }
+    })
 }
 
 // The same, from front to back.
 pub spec fn is_depth(depth: Int, marks: [Mark]) -> Bool {
-  (every a in marks { every b in marks { b.y - a.y <= depth } })
-    and (any a in marks { any b in marks { b.y - a.y == depth } })
+  (every a in marks {
+    every b in marks { b.y - a.y <= depth }
+  })
+    and (any a in marks {
+      any b in marks { b.y - a.y == depth }
+    })
 }
 
 fn span(numbers: [Int]) -> Int {

@@ -1,6 +1,6 @@
 // A formation with its marks, and the verdict on it.
 import ./marks { Mark, are_legal }
-import ./picture
+import ./picture { Figure }
 import ./setup { Setup, Spacing }
 import ./shapes
 import ./sight { Shot, Sighting }
@@ -93,13 +93,29 @@ fn Plan.blocked_views_of(self, dancer: Size) -> List<Blocked> {
   found
 }
 
-// How many dancers fail from at least one camera.
+// How many of the dancers on these marks fail from at least one camera.
+pub spec fn number_blocked(setup: Setup, places: [Mark]) -> Int {
+  range_list(0, places.size).count(dancer => fails_somewhere(setup, places, dancer))
+}
+
+spec fn fails_somewhere(setup: Setup, places: [Mark], dancer: Int) -> Bool {
+  places.size == setup.dancers.size and any camera in 0..setup.cameras.size {
+    fails_in(picture.shoot(setup, places, setup.cameras[camera]), dancer, setup.allowance)
+  }
+}
+
+spec fn fails_in(figures: [Figure], dancer: Int, allowance: Int) -> Bool {
+  0 <= dancer < figures.size and not sight.hides_at_most(allowance, figures[dancer], figures)
+}
+
 pub fn Plan.blocked_count(self) -> Size {
+  claim result == number_blocked(@setup, @marks)
   claim (result == 0) == @is_clear()
 
   var count = 0
   for dancer in 0..@marks.size {
     invariant 0 <= count <= dancer
+    invariant count == range_list(0, dancer).count(it => fails_somewhere(@setup, @marks, it))
     invariant (count == 0) == every shot in @shots {
       every earlier in 0..dancer { shot.sightings[earlier].hidden_percent <= @setup.allowance }
     }
@@ -115,6 +131,12 @@ pub fn Plan.most_hidden(self, dancer: Size) -> Int {
   require dancer < @marks.size
   claim every shot in @shots { shot.sightings[dancer].hidden_percent <= result }
   claim any shot in @shots { shot.sightings[dancer].hidden_percent == result }
+  claim (result > @setup.allowance) == fails_somewhere(@setup, @marks, dancer)
+
+  prove every camera in 0..@setup.cameras.size {
+    fails_in(picture.shoot(@setup, @marks, @setup.cameras[camera]), dancer, @setup.allowance)
+      == (@shots[camera].sightings[dancer].hidden_percent > @setup.allowance)
+  }
 
   @shots.map(shot => shot.sightings[dancer].hidden_percent).max() else panic("there's no camera")
 }

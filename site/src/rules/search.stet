@@ -2,7 +2,7 @@
 // tighter one had open, so there's no shortcut, and every spacing is tried.
 import ./marks { Mark, are_legal }
 import ./picture
-import ./plan { Plan }
+import ./plan { Plan, number_blocked }
 import ./setup { Setup, Spacing, gaps }
 import ./shapes
 import ./sight
@@ -45,8 +45,20 @@ pub spec fn clears(setup: Setup, spacing: Spacing) -> Bool {
   }
 }
 
+pub spec fn blocked_at(setup: Setup, spacing: Spacing) -> Int {
+  number_blocked(setup, shapes.lay_out(setup, spacing))
+}
+
+// It blocks fewer dancers than the other spacing, or it blocks as many and is at least as tight.
+pub spec fn is_no_worse(setup: Setup, spacing: Spacing, other: Spacing) -> Bool {
+  blocked_at(setup, spacing) < blocked_at(setup, other)
+    or (blocked_at(setup, spacing) == blocked_at(setup, other)
+      and extent(shapes.lay_out(setup, spacing)) <= extent(shapes.lay_out(setup, other)))
+}
+
 spec fn reports_on(trial: Trial, setup: Setup) -> Bool {
   fits(setup, trial.spacing)
+    and trial.blocked_count == blocked_at(setup, trial.spacing)
     and (trial.blocked_count == 0) == clears(setup, trial.spacing)
     and trial.extent == extent(shapes.lay_out(setup, trial.spacing))
 }
@@ -99,6 +111,12 @@ pub fn Survey.tightest(self) -> Spacing? {
       result is some(best)
         and clears(@setup, best)
         and extent(shapes.lay_out(@setup, best)) <= extent(shapes.lay_out(@setup, spacing))
+    }
+  }
+
+  claim if result is some(best) {
+    every spacing in all_spacings {
+      if fits(@setup, spacing) { is_no_worse(@setup, best, spacing) }
     }
   }
 

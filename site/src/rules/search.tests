@@ -60,6 +60,14 @@ test "if nothing clears, the fewest dancers are left blocked" {
   expect Plan.of(diamond, best)?.blocked().map(it => it.dancer) == [3]
 }
 
+test "blocking fewer dancers counts for more than being tight" {
+  survey = Survey(Setup { ..example(), stage: Stage { width: 600, depth: 600 } })
+  expect survey.trials.min_by(trial => trial.extent)
+    == Trial { spacing: Spacing { across: 85, back: 65 }, blocked_count: 4, extent: 588 }
+  expect survey.tightest() == Spacing { across: 85, back: 85 }
+  expect survey.plan(none)?.blocked_count() == 2
+}
+
 test "nothing fits a stage that's too small" {
   survey = Survey(Setup { ..example(), stage: Stage { width: 300, depth: 300 } })
   expect survey.trials.is_empty() and survey.tightest() is none
