@@ -8,6 +8,8 @@ pub fn enter(tab: BrowserTab, label: Str, text: Str) {
 
 pub fn headline(tab: BrowserTab) -> Text { tab.texts(css(".verdict h2")).join("") }
 
+pub fn explanation(tab: BrowserTab) -> Text { tab.texts(css(".verdict p")).join("") }
+
 // The step across, the step back if there is one, and the width and depth.
 pub fn figures(tab: BrowserTab) -> List<Text> { tab.texts(css(".verdict dd")) }
 

@@ -1,6 +1,7 @@
 // The page's state. Everything that's shown is worked out from the setup.
 import storage
 import extra/undo
+import ./rules/misfit { Misfit }
 import ./rules/plan { Plan }
 import ./rules/search { Survey }
 import ./rules/setup { Setup, example }
@@ -22,6 +23,7 @@ live question = Setup { ..@current, own_spacing: none }
 
 pub live survey = Survey(@question)
 pub live result: Plan? = @survey.plan(@current.own_spacing)
+pub live why_no_result: Misfit? = Misfit.of(@survey)
 
 pub fn change(make_change: fn(edit Setup)) {
   preview(make_change)

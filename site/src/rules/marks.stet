@@ -38,8 +38,12 @@ pub fn fit(setup: Setup, marks: [Mark]) -> Bool {
   claim result == are_legal(setup, marks)
 
   marks.size == setup.dancers.size
-    and marks.all(mark => is_on_stage(mark, setup.stage, setup.shoulders))
+    and are_on_stage(setup, marks)
     and keep_apart(marks, least_distance(setup))
+}
+
+pub fn are_on_stage(setup: Setup, marks: [Mark]) -> Bool {
+  marks.all(mark => is_on_stage(mark, setup.stage, setup.shoulders))
 }
 
 fn is_on_stage(mark: Mark, stage: Stage, shoulders: Int) -> Bool {

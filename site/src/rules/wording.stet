@@ -1,8 +1,11 @@
 // The page's words for lengths, people, cameras and verdicts.
 import unicode
 import ./marks { Mark }
+import ./misfit { Misfit }
 import ./plan { Plan }
-import ./setup { Setup }
+import ./search { gap_step }
+import ./setup { Setup, gaps }
+import ./shapes
 
 pub fn camera_letter(camera: Size) -> Text { "ABCD"[camera..camera + 1] }
 
@@ -14,6 +17,22 @@ pub fn dancer_name(setup: Setup, at: Size) -> Text {
 pub fn headline(plan: Plan) -> Text {
   if plan.is_clear() { return "Clear from every camera" }
   "Not clear: {plan.blocked_count().with_noun("dancer is", "dancers are")} blocked"
+}
+
+pub fn why_nothing_fits(setup: Setup, reason: Misfit) -> Text {
+  match reason {
+    :step_back_too_long(deepest) =>
+      "The least step back of {setup.least_back} cm rules out every spacing that was found to fit. "
+        + "Lower it to {deepest.back} cm, or try a larger stage."
+    :between_steps(missed) => {
+      back = if shapes.has_depth(setup) { " and {missed.back} cm back" } else { "" }
+      "A step of {missed.across} cm across{back} would fit, but only multiples of {gap_step} cm are tried. "
+        + "Try a larger stage or smaller distances."
+    }
+    :no_room => "No spacing that was tried keeps everyone on the stage and {marks.least_distance(setup)} cm apart. "
+      + "The steps are multiples of {gap_step} cm, from {gaps.least} to {gaps.most}. "
+      + "Try another shape, a larger stage or smaller distances."
+  }
 }
 
 pub fn floor_used(plan: Plan) -> Text {

@@ -1,6 +1,5 @@
 // The answer, in a few words and figures.
 import icons { Icon }
-import ../rules/marks
 import ../rules/plan { Plan }
 import ../rules/shapes
 import ../rules/wording
@@ -16,15 +15,12 @@ pub view Verdict() {
       </div>
       <Figures plan={plan}/>
     </section>
-  } else {
+  } else if session.why_no_result is some(reason) {
     <section class="verdict" aria-label="Verdict">
       <Icon name={icons.ruler}/>
       <div role="status">
         <h2>"This formation doesn't fit"</h2>
-        <p>
-          "No spacing keeps everyone on the stage and {marks.least_distance(session.current)} cm apart. "
-          "Try another shape, a larger stage or smaller distances."
-        </p>
+        <p>{wording.why_nothing_fits(session.current, reason)}</p>
       </div>
     </section>
   }
