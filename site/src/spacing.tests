@@ -1,5 +1,5 @@
 import test_tabs { BrowserTab, css, open_tab, role }
-import ./helpers { enter, figures, headline }
+import ./helpers { enter, explanation, figures, headline }
 
 with test_tabs
 
@@ -13,6 +13,7 @@ test "a spacing of one's own is judged too, and the search can be had back" {
   expect tab.is_visible("This is your own spacing.")
   tab.click("Find the tightest")
   expect figures(tab)[..2] == ["130 cm", "60 cm"] and headline(tab) == "Clear from every camera"
+  expect explanation(tab) == "This is the tightest spacing on the map that passes for every face."
 }
 
 test "one's own spacing gives way when it stops fitting, and is dropped with the shape" {
@@ -22,7 +23,7 @@ test "one's own spacing gives way when it stops fitting, and is dropped with the
   slide(tab, "Step across", "95")
   enter(tab, "Stage width", "900")
   expect figures(tab) == ["85 cm", "850 × 0 cm"]
-  expect tab.is_visible("Your spacing no longer fits, so this is the nearest that does.")
+  expect tab.is_visible("Your spacing no longer fits, so this is the nearest on the map.")
   tab.click("Rows")
   expect not tab.is_disabled("Find the tightest")
   tab.click("Open wedge")
@@ -72,10 +73,41 @@ test "a slider shows the spacing even when its range has just grown" {
 test "the page says so when no spacing would clear everyone" {
   tab = open_tab("/")
   enter(tab, "Stage width", "600")
-  expect tab.has_text(css(".verdict"), "No spacing clears everyone here.")
+  expect headline(tab) == "Not clear: 2 dancers are blocked"
+  expect explanation(tab)
+    == "No spacing on the map clears everyone, and this one blocks the fewest. "
+      + "Try having the front kneel, or raising a camera."
   expect tab.attribute(css("path.shade-clear"), "d") == ""
   slide(tab, "Step across", "100")
-  expect tab.is_visible("This is your own spacing. No other clears everyone either.")
+  expect tab.is_visible("This is your own spacing. No other on the map clears everyone either.")
+}
+
+test "the page doesn't deny a clear spacing that the least step back has ruled out" {
+  tab = open_tab("/")
+  tab.click("Wedge")
+  expect headline(tab) == "Clear from every camera"
+  enter(tab, "Least step back", "100")
+  expect explanation(tab).starts_with("No spacing on the map clears everyone")
+}
+
+test "a single row keeps one's own spacing, whatever the least step back is" {
+  tab = open_tab("/")
+  tab.click("Rows")
+  slide(tab, "Step across", "90")
+  enter(tab, "Least step back", "250")
+  expect explanation(tab).starts_with("Your spacing no longer fits")
+  enter(tab, "Number of rows", "1")
+  expect figures(tab)[0] == "90 cm" and explanation(tab) == "This is your own spacing."
+}
+
+test "a saved spacing that's between the steps isn't said not to fit" {
+  tab = open_tab("/")
+  slide(tab, "Step across", "135")
+  tab.store(:local, "setup", (tab.stored(:local, "setup") else "").replace("135", "141"))
+  tab.reload()
+  expect figures(tab)[0] == "140 cm"
+  expect explanation(tab)
+    == "Your spacing is between the map's steps, so this is the nearest on the map."
 }
 
 test "a touch on the map that's interrupted picks nothing" {

@@ -66,6 +66,7 @@ spec fn reports_on(trial: Trial, setup: Setup) -> Bool {
 // A trial for each spacing that fits.
 pub type Survey { pub readonly setup: Setup, pub readonly trials: List<Trial> }
   claim every trial in @trials { reports_on(trial, @setup) }
+  claim every trial in @trials { all_spacings.has(trial.spacing) }
   claim every spacing in all_spacings {
     if fits(@setup, spacing) { @trials.any(trial => trial.spacing == spacing) }
   }
@@ -77,7 +78,7 @@ pub fn Survey.new(setup: Setup) -> Survey {
 }
 
 fn try_all(setup: Setup, spacings: [Spacing]) -> List<Trial> {
-  claim every trial in result { reports_on(trial, setup) }
+  claim every trial in result { reports_on(trial, setup) and spacings.has(trial.spacing) }
   claim every spacing in spacings {
     if fits(setup, spacing) { result.any(trial => trial.spacing == spacing) }
   }
@@ -134,6 +135,12 @@ pub table Lead | across_weight: Int | back_weight: Int {
 pub fn Survey.nearest(self, wanted: Spacing, lead: Lead = :neither) -> Spacing? {
   claim if result is some(found) { fits(@setup, found) }
   claim (result is none) == @trials.is_empty()
+  claim if all_spacings.has(wanted) and fits(@setup, wanted) { result == wanted }
+  claim if lead is :neither and result is some(found) {
+    every spacing in all_spacings {
+      if fits(@setup, spacing) { difference(found, wanted) <= difference(spacing, wanted) }
+    }
+  }
 
   best = try @trials.min_by(trial => {
     lead.across_weight * (trial.spacing.across - wanted.across).abs()
@@ -141,6 +148,10 @@ pub fn Survey.nearest(self, wanted: Spacing, lead: Lead = :neither) -> Spacing? 
   })
 
   best.spacing
+}
+
+spec fn difference(a: Spacing, b: Spacing) -> Int {
+  (a.across - b.across).abs() + (a.back - b.back).abs()
 }
 
 // The formation to show, at the tightest spacing unless someone has asked for their own.
@@ -159,4 +170,8 @@ pub fn Survey.plan(self, own_spacing: Spacing?) -> Plan? {
   Plan.of(@setup, spacing)
 }
 
-pub fn Survey.has_clear_spacing(self) -> Bool { @trials.any(trial => trial.blocked_count == 0) }
+pub fn Survey.has_clear_spacing(self) -> Bool {
+  claim result == any spacing in all_spacings { fits(@setup, spacing) and clears(@setup, spacing) }
+
+  @trials.any(trial => trial.blocked_count == 0)
+}

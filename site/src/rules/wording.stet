@@ -3,6 +3,7 @@ import unicode
 import ./marks { Mark }
 import ./misfit { Misfit }
 import ./plan { Plan }
+import ./remark { Remark }
 import ./search { gap_step }
 import ./setup { Setup, gaps }
 import ./shapes
@@ -17,6 +18,17 @@ pub fn dancer_name(setup: Setup, at: Size) -> Text {
 pub fn headline(plan: Plan) -> Text {
   if plan.is_clear() { return "Clear from every camera" }
   "Not clear: {plan.blocked_count().with_noun("dancer is", "dancers are")} blocked"
+}
+
+// These speak of the map, since a spacing that's between its steps, or has less than the least step
+// back, may do better.
+pub table explanation(remark: Remark) -> Str {
+  :tightest            => "This is the tightest spacing on the map that passes for every face."
+  :fewest_blocked      => "No spacing on the map clears everyone, and this one blocks the fewest. Try having the front kneel, or raising a camera."
+  :own                 => "This is your own spacing."
+  :own_and_none_clears => "This is your own spacing. No other on the map clears everyone either."
+  :own_unfit           => "Your spacing no longer fits, so this is the nearest on the map."
+  :own_untried         => "Your spacing is between the map's steps, so this is the nearest on the map."
 }
 
 pub fn why_nothing_fits(setup: Setup, reason: Misfit) -> Text {

@@ -1,6 +1,7 @@
 // The answer, in a few words and figures.
 import icons { Icon }
 import ../rules/plan { Plan }
+import ../rules/remark { Remark }
 import ../rules/shapes
 import ../rules/wording
 import ../session
@@ -11,7 +12,7 @@ pub view Verdict() {
       <Icon name={if plan.is_clear() { icons.eye } else { icons.eye_off }}/>
       <div role="status">
         <h2>{wording.headline(plan)}</h2>
-        <p>{explanation(plan)}</p>
+        <p>{wording.explanation(Remark.on(session.survey, session.current.own_spacing))}</p>
       </div>
       <Figures plan={plan}/>
     </section>
@@ -24,23 +25,6 @@ pub view Verdict() {
       </div>
     </section>
   }
-}
-
-fn explanation(plan: Plan) -> Text {
-  own = session.current.own_spacing else {
-    if plan.is_clear() {
-      return "This is the tightest spacing that passes for every face."
-    }
-
-    return "No spacing clears everyone here. Try having the front kneel, or raising a camera."
-  }
-
-  if own != plan.spacing {
-    return "Your spacing no longer fits, so this is the nearest that does."
-  }
-
-  if session.survey.has_clear_spacing() { return "This is your own spacing." }
-  "This is your own spacing. No other clears everyone either."
 }
 
 view Figures(plan: Plan) {

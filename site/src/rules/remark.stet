@@ -1,0 +1,52 @@
+// What the page says about how the spacing that it shows was chosen.
+import ./marks
+import ./search { Survey, all_spacings, blocked_at, clears, extent, fits }
+import ./setup { Setup, Spacing }
+import ./shapes
+
+pub type Remark = tightest | fewest_blocked | own | own_and_none_clears | own_unfit | own_untried
+
+spec fn none_clears(setup: Setup) -> Bool {
+  every tried in all_spacings { not (fits(setup, tried) and clears(setup, tried)) }
+}
+
+// Each remark is true of the formation that `survey.plan(own_spacing)` gives.
+pub fn Remark.on(survey: Survey, own_spacing: Spacing?) -> Remark {
+  spec asked = survey.setup
+  claim (result is :tightest | :fewest_blocked) == (own_spacing is none)
+  claim if result is :fewest_blocked | :own_and_none_clears { none_clears(asked) }
+
+  claim if result is :tightest and survey.plan(own_spacing) is some(shown) {
+    shown.is_clear() and every tried in all_spacings {
+      if fits(asked, tried) and clears(asked, tried) {
+        extent(shown.marks) <= extent(shapes.lay_out(asked, tried))
+      }
+    }
+  }
+
+  claim if result is :fewest_blocked and survey.plan(own_spacing) is some(shown) {
+    not shown.is_clear() and every tried in all_spacings {
+      if fits(asked, tried) { shown.blocked_count() <= blocked_at(asked, tried) }
+    }
+  }
+
+  claim if own_spacing is some(own) and survey.plan(own_spacing) is some(shown) {
+    (result is :own | :own_and_none_clears) == (shown.marks == shapes.lay_out(asked, own))
+  }
+
+  claim if own_spacing is some(own) and result is :own_unfit { not fits(asked, own) }
+  claim if own_spacing is some(own) and result is :own_untried {
+    fits(asked, own) and not all_spacings.has(own)
+  }
+
+  own = own_spacing else return if survey.has_clear_spacing() { :tightest } else { :fewest_blocked }
+  setup = survey.setup
+  places = shapes.lay_out(setup, own)
+
+  // This compares marks, since a single row stays as it was when only its step back gives way.
+  if survey.nearest(own) is some(nearest) and shapes.lay_out(setup, nearest) == places {
+    return if survey.has_clear_spacing() { :own } else { :own_and_none_clears }
+  }
+
+  if own.back >= setup.least_back and marks.fit(setup, places) { :own_untried } else { :own_unfit }
+}
