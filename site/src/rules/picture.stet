@@ -46,7 +46,7 @@ pub fn shoot(setup: Setup, marks: [Mark], camera: Camera) -> List<Figure> {
 // Where a point of the floor is in the picture, across and then up.
 pub fn floor_point(point: Mark, stage: Stage, camera: Camera) -> (Int, Int) {
   line = line_to(point, stage, camera)
-  (units(line.bearing), line.level(0))
+  (units(line.bearing), units(F64(-camera.height) / line.distance))
 }
 
 // The way from a lens to a place on the stage. A camera is always in front of the stage, so the
@@ -75,18 +75,26 @@ fn figure(line: Line, top: Int, shoulders: Int) -> Figure {
   }
 }
 
+// A rectangle's corners are further from the lens than its middle is, so its top and bottom bow in
+// a panorama. This box holds all of it, so that no sliver of a face is hidden without being
+// counted.
 fn Line.rect(self, width: Int, bottom: Int, top: Int) -> Rect {
-  half_angle = (F64(width) / 2.0 / @distance).atan()
+  half_width = F64(width) / 2.0
+  half_angle = (half_width / @distance).atan()
+  to_corner = (F64(@squared_distance) + half_width * half_width).sqrt()
+  (low, high) = (F64(bottom - @lens_height), F64(top - @lens_height))
   Rect {
-    left: units(@bearing - half_angle),
-    right: units(@bearing + half_angle),
-    bottom: @level(bottom),
-    top: @level(top),
+    left: units_below(@bearing - half_angle),
+    right: units_above(@bearing + half_angle),
+    bottom: units_below(min(low / @distance, low / to_corner)),
+    top: units_above(max(high / @distance, high / to_corner)),
   }
 }
 
-fn Line.level(self, height: Int) -> Int { units(F64(height - @lens_height) / @distance) }
+fn units(radians: F64) -> Int { whole((radians * units_per_radian).round()) }
 
-fn units(radians: F64) -> Int {
-  (radians * units_per_radian).round().to_int() else panic("an angle isn't a number")
-}
+fn units_below(radians: F64) -> Int { whole((radians * units_per_radian).floor()) }
+
+fn units_above(radians: F64) -> Int { whole((radians * units_per_radian).ceil()) }
+
+fn whole(rounded: F64) -> Int { rounded.to_int() else panic("an angle isn't a number") }
