@@ -1,6 +1,6 @@
 // What a camera sees. A picture is a panorama, so it doesn't matter where the camera is aimed.
 // Across the picture is the bearing from the lens, and up it is the slope of the line of sight.
-import ./marks { Mark }
+import ./marks { Mark, are_legal }
 import ./rects { Rect }
 import ./setup { Camera, Setup, Stage }
 
@@ -38,9 +38,68 @@ pub fn shoot(setup: Setup, marks: [Mark], camera: Camera) -> List<Figure> {
   require marks.size == setup.dancers.size
   claim result.size == marks.size
 
+  // So whoever counts as being in front really is nearer to the lens.
+  claim every at, mark in marks {
+    result[at].squared_distance == squared_range(mark, setup.stage, camera)
+  }
+
+  claim if are_legal(setup, marks) {
+    every at, shown in result {
+      stands_at(shown, setup.dancers[at].top(), setup.shoulders, camera.height)
+    }
+  }
+
   List.filled_by(marks.size, at => {
     figure(line_to(marks[at], setup.stage, camera), setup.dancers[at].top(), setup.shoulders)
   })
+}
+
+spec fn squared_range(mark: Mark, stage: Stage, camera: Camera) -> Int {
+  claim if 2 * mark.x.abs() <= stage.width and 2 * mark.y.abs() <= stage.depth {
+    is_in_range(result)
+  }
+
+  (aside, ahead) = (mark.x - camera.offset, camera.distance + stage.depth / 2 - mark.y)
+  prove if aside.abs() <= 3500 { 0 <= aside * aside <= 3500 * 3500 }
+  prove if 100 <= ahead <= 6000 { 100 * 100 <= ahead * ahead <= 6000 * 6000 }
+  aside * aside + ahead * ahead
+}
+
+// From 1 to 100 meters.
+spec fn is_in_range(squared_distance: Int) -> Bool { 10_000 <= squared_distance <= 100_000_000 }
+
+// The head, the neck and the body are at the right heights in the picture. Where they are from side
+// to side is only tested, since the prover can't follow an arctangent.
+spec fn stands_at(shown: Figure, crown: Int, shoulders: Int, lens: Int) -> Bool {
+  Figure { squared_distance, face, neck, body } = shown
+  spans(face.bottom, face.top, squared_distance, 16, crown - 22 - lens, crown - lens)
+    and spans(neck.bottom, neck.top, squared_distance, 10, crown - 28 - lens, crown - 22 - lens)
+    and spans(body.bottom, body.top, squared_distance, shoulders, -lens, crown - 28 - lens)
+}
+
+// `bottom` and `top` take in the middle and the corners of a rectangle that runs from `low` to
+// `high` above the lens, and at most one unit more. The thousandth of a unit is for the floats' own
+// rounding.
+spec fn spans(
+  bottom: Int,
+  top: Int,
+  squared_distance: Int,
+  width: Int,
+  low: Int,
+  high: Int,
+) -> Bool {
+  if not is_room_sized(squared_distance, width, low, high) { return false }
+  to_middle = F64(squared_distance).sqrt()
+  to_corner = (F64(squared_distance) + (F64(width) / 2.0) * (F64(width) / 2.0)).sqrt()
+  lowest = min(F64(low) / to_middle, F64(low) / to_corner)
+  highest = max(F64(high) / to_middle, F64(high) / to_corner)
+  -1.001 <= F64(bottom) - lowest * 100_000.0 <= 0.001
+    and -0.001 <= F64(top) - highest * 100_000.0 <= 1.001
+}
+
+// A proof about floats needs limits, and every dancer on a legal mark is within these.
+spec fn is_room_sized(squared_distance: Int, width: Int, low: Int, high: Int) -> Bool {
+  is_in_range(squared_distance) and 0 <= width <= 80 and low.abs() <= 1000 and high.abs() <= 1000
 }
 
 // Where a point of the floor is in the picture, across and then up.
@@ -75,26 +134,53 @@ fn figure(line: Line, top: Int, shoulders: Int) -> Figure {
   }
 }
 
-// A rectangle's corners are further from the lens than its middle is, so its top and bottom bow in
-// a panorama. This box holds all of it, so that no sliver of a face is hidden without being
-// counted.
 fn Line.rect(self, width: Int, bottom: Int, top: Int) -> Rect {
-  half_width = F64(width) / 2.0
-  half_angle = (half_width / @distance).atan()
-  to_corner = (F64(@squared_distance) + half_width * half_width).sqrt()
-  (low, high) = (F64(bottom - @lens_height), F64(top - @lens_height))
+  half_angle = (F64(width) / 2.0 / @distance).atan()
+  (lowest, highest) = levels(@squared_distance, width, bottom - @lens_height, top - @lens_height)
   Rect {
     left: units_below(@bearing - half_angle),
     right: units_above(@bearing + half_angle),
-    bottom: units_below(min(low / @distance, low / to_corner)),
-    top: units_above(max(high / @distance, high / to_corner)),
+    bottom: lowest,
+    top: highest,
   }
+}
+
+// A rectangle's corners are further from the lens than its middle is, so its top and bottom bow in
+// a panorama. These levels hold all of it, so that no sliver of a face is hidden but not counted.
+fn levels(squared_distance: Int, width: Int, low: Int, high: Int) -> (Int, Int) {
+  spec is_usual = is_room_sized(squared_distance, width, low, high)
+  claim if is_usual {
+    spans(result.0, result.1, squared_distance, width, low, high)
+  }
+
+  half_width = F64(width) / 2.0
+  to_middle = F64(squared_distance).sqrt()
+  to_corner = (F64(squared_distance) + half_width * half_width).sqrt()
+  lowest = min(F64(low) / to_middle, F64(low) / to_corner)
+  highest = max(F64(high) / to_middle, F64(high) / to_corner)
+  prove if is_usual { 99.0 <= to_middle <= 11000.0 }
+  prove if is_usual { 99.0 <= to_corner <= 11000.0 }
+  prove if is_usual {
+    -1000.0 <= F64(low) <= 1000.0 and -1000.0 <= F64(high) <= 1000.0
+  }
+
+  prove if is_usual { lowest.abs() <= 11.0 }
+  prove if is_usual { highest.abs() <= 11.0 }
+  (units_below(lowest), units_above(highest))
 }
 
 fn units(radians: F64) -> Int { whole((radians * units_per_radian).round()) }
 
-fn units_below(radians: F64) -> Int { whole((radians * units_per_radian).floor()) }
+fn units_below(radians: F64) -> Int {
+  claim if radians.abs() <= 11.0 { -1.001 <= F64(result) - radians * 100_000.0 <= 0.001 }
 
-fn units_above(radians: F64) -> Int { whole((radians * units_per_radian).ceil()) }
+  whole((radians * units_per_radian).floor())
+}
+
+fn units_above(radians: F64) -> Int {
+  claim if radians.abs() <= 11.0 { -0.001 <= F64(result) - radians * 100_000.0 <= 1.001 }
+
+  whole((radians * units_per_radian).ceil())
+}
 
 fn whole(rounded: F64) -> Int { rounded.to_int() else panic("an angle isn't a number") }
