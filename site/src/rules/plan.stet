@@ -57,6 +57,9 @@ pub fn Plan.blocked(self) -> List<Blocked> {
       and it.sighting == @shots[it.camera].sightings[it.dancer]
   }
 
+  // The list is in order, so nobody is in it twice for the same camera.
+  claim every at in 1..result.size { comes_before(result[at - 1], result[at]) }
+
   // Nobody is told that they're blocked without being told by whom.
   claim every it in result { not it.sighting.blockers.is_empty() }
 
@@ -68,6 +71,10 @@ pub fn Plan.blocked(self) -> List<Blocked> {
 
 spec fn lists(found: [Blocked], dancer: Int, camera: Int) -> Bool {
   any it in found { it.dancer == dancer and it.camera == camera }
+}
+
+spec fn comes_before(a: Blocked, b: Blocked) -> Bool {
+  a.dancer < b.dancer or (a.dancer == b.dancer and a.camera < b.camera)
 }
 
 fn Plan.blocked_views_of(self, dancer: Size) -> List<Blocked> {
@@ -82,6 +89,8 @@ fn Plan.blocked_views_of(self, dancer: Size) -> List<Blocked> {
       and it.sighting == @shots[it.camera].sightings[dancer]
       and @is_blocked(dancer, it.camera)
   }
+
+  claim every at in 1..result.size { comes_before(result[at - 1], result[at]) }
 
   var found = List<Blocked>()
   for camera, shot in @shots {
@@ -121,6 +130,21 @@ pub fn Plan.blocked_count(self) -> Size {
     }
 
     if @most_hidden(dancer) > @setup.allowance { count += 1 }
+  }
+
+  count
+}
+
+// How many faces pass from this camera.
+pub fn Plan.in_view_count(self, camera: Size) -> Size {
+  require camera < @shots.size
+  spec figures = @shots[camera].figures
+  claim result
+    == range_list(0, @marks.size).count(dancer => not fails_in(figures, dancer, @setup.allowance))
+
+  var count = 0
+  for dancer in 0..@marks.size {
+    if not @is_blocked(dancer, camera) { count += 1 }
   }
 
   count

@@ -48,12 +48,15 @@ fn look_at(figure: Figure, figures: [Figure]) -> Sighting {
 }
 
 // The percentage is rounded up, so that even a sliver counts. The blockers are everyone who hides
-// some of the face, and nobody else.
+// some of the face, once each and in order, and nobody else.
 pub spec fn describes(sighting: Sighting, figure: Figure, figures: [Figure]) -> Bool {
   hides_at_most(sighting.hidden_percent, figure, figures)
     and not hides_at_most(sighting.hidden_percent - 1, figure, figures)
     and 0 <= sighting.hidden_percent <= 100
     and (every at in sighting.blockers { at < figures.size })
+    and (every at in 1..sighting.blockers.size {
+      sighting.blockers[at - 1] < sighting.blockers[at]
+    })
     and (every at in 0..figures.size { sighting.blockers.has(at) == figures[at].hides(figure) })
 }
 

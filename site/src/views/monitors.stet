@@ -18,7 +18,7 @@ view Monitor(plan: Plan, camera: Size) {
   live letter = camera_letter(camera)
   live shot = plan.shots[camera]
   live frame = frame_for(@shot.figures, plan.shots.size)
-  live showing = @shot.sightings.count(seen => seen.hidden_percent <= plan.setup.allowance)
+  live showing = plan.in_view_count(camera)
 
   <section class="monitor camera-{camera}" aria-label="View from camera {@letter}">
     <header>
