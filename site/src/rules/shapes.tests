@@ -1,4 +1,4 @@
-import ./setup { Dancer, Shape, example }
+import ./setup { Curve, Dancer, RowCount, Shape, example }
 
 fn troupe(count: Size, shape: Shape, rows: Int) -> Setup {
   dancers = List.filled_by(count, id => Dancer { id, name: "", height: 170 })
@@ -50,6 +50,77 @@ test "every shape has one mark for each dancer, and no two are the same" {
         found = places(troupe(count, shape, rows))
         expect found.size == count and Set.of(found).size == count
       }
+    }
+  }
+}
+
+type HeadCount = Int where 1 <= it <= setup.max_dancers
+
+test "every shape is centered, to within half a centimeter" (start: Setup, spacing: Spacing) {
+  found = lay_out(start, spacing)
+  for lengths in [found.map(mark => mark.x).sorted(), found.map(mark => mark.y).sorted()] {
+    expect (lengths[0] + lengths[lengths.size - 1]).abs() <= 1
+  }
+}
+
+// Half a centimeter is rounded outward, so the step over the center line may be one longer.
+fn is_one_step(left: Int, right: Int, across: Int) -> Bool {
+  right - left == across or (left < 0 < right and right - left == across + 1)
+}
+
+test "rows are even, a step apart, and in each other's windows" (
+  count: HeadCount,
+  rows: RowCount,
+  spacing: Spacing,
+) {
+  found = lay_out(troupe(count, :rows, rows), spacing)
+  lines = List.filled_by(
+    min(count, rows),
+    row => found.filter(mark => mark.y == found[0].y - row * spacing.back),
+  )
+  expect lines.flat_map(it => it) == found
+
+  for row, members in lines {
+    expect members.size - count / lines.size is 0 | 1
+    xs = members.map(mark => mark.x).sorted()
+    for at in 1..xs.size { expect is_one_step(xs[at - 1], xs[at], spacing.across) }
+    if row == 0 { continue }
+
+    // Each of the two marks may have been rounded by half a centimeter.
+    shift = (xs[0] - lines[row - 1][0].x).floor_mod(spacing.across)
+    expect (2 * shift - spacing.across).abs() <= 2
+  }
+}
+
+test "a wedge's sides match, and go one step across and back for each dancer" (
+  count: HeadCount,
+  spacing: Spacing,
+) {
+  for (shape, outward) in [(Shape.wedge, -1), (Shape.open_wedge, 1)] {
+    found = lay_out(troupe(count, shape, 1), spacing).sorted_by(mark => mark.x)
+    expect found.reversed() == found.map(mark => Mark { x: -mark.x, y: mark.y })
+    for at in 1..count {
+      expect is_one_step(found[at - 1].x, found[at].x, spacing.across)
+      if 2 * at > count {
+        expect found[at].y - found[at - 1].y == outward * spacing.back
+      }
+    }
+  }
+}
+
+// Rounding moves each of two marks by up to 0.71.
+test "every two dancers in an arc are a chord of its circle apart" (
+  count: HeadCount,
+  curve: Curve,
+  spacing: Spacing,
+) {
+  if count < 3 { return }
+  found = lay_out(Setup { ..troupe(count, :arc, 1), curve }, spacing).sorted_by(mark => mark.x)
+  half_turn = F64(curve).to_radians() / F64(count - 1) / 2.0
+  for later, b in found {
+    for earlier, a in found[..later] {
+      chord = F64(spacing.across) * (F64(later - earlier) * half_turn).sin() / half_turn.sin()
+      expect F64(b.x - a.x).hypot(F64(b.y - a.y)).is_near(chord, 1.42)
     }
   }
 }
