@@ -198,6 +198,30 @@ test "the shares and the names agree with the shadows, in rooms of every kind" {
   expect tally.partly_hidden > 1000 and 10 * tally.exact > 9 * tally.partly_hidden
 }
 
+// How far to the right of a board's middle a column of the picture looks.
+fn Board.aside_at(self, column: Int) -> F64 {
+  bearing = F64(column) / 100_000.0
+  @crossing((bearing.sin(), -bearing.cos())).1
+}
+
+test "from side to side, each box is the smallest that holds its part of the dancer" (seed: u64) {
+  var rng = random.new(seed)
+  plan = Plan.of(any_room(edit rng), Spacing { across: 81, back: 77 }) else return
+  for at, shot in plan.shots {
+    for dancer, shown in shot.figures {
+      for part, board in boards_of(plan, dancer, plan.setup.cameras[at]) {
+        box = shown.parts()[part]
+        expect board.aside_at(box.left) - 1e-9
+          <= -board.half_width
+          < board.aside_at(box.left + 1) + 1e-9
+        expect board.aside_at(box.right - 1) - 1e-9
+          < board.half_width
+          <= board.aside_at(box.right) + 1e-9
+      }
+    }
+  }
+}
+
 // The search closes every gap as far as it can, so its answers are where a sliver would be missed.
 test "no shadow falls on a face in a formation that the search calls clear" {
   var rng = random.new(2), tally = Tally {}, called_clear = 0

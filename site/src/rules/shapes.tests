@@ -35,6 +35,13 @@ test "a second arc stands in the first one's windows" {
   expect places(arcs) == [(-50, 33), (50, 33), (0, -40), (-139, 40), (139, 40)]
 }
 
+// The curve is never less than one step long, so the radii are 100, 160, 220 and 280, and the
+// dancers are 15 degrees to either side in turn.
+test "each of four arcs is a step further out, and arcs of equal length share the shift" {
+  arcs = Setup { ..troupe(4, :arc, 4), curve: 60 }
+  expect places(arcs) == [(-34, 87), (34, 29), (-65, -29), (65, -87)]
+}
+
 expect row_sizes(11, 2) == [5, 6]
 expect row_sizes(11, 3) == [4, 3, 4]
 expect row_sizes(10, 3) == [3, 4, 3]
