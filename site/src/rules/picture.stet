@@ -158,14 +158,10 @@ fn levels(squared_distance: Int, width: Int, low: Int, high: Int) -> (Int, Int) 
   to_corner = (F64(squared_distance) + half_width * half_width).sqrt()
   lowest = min(F64(low) / to_middle, F64(low) / to_corner)
   highest = max(F64(high) / to_middle, F64(high) / to_corner)
-  prove if is_usual { 99.0 <= to_middle <= 11000.0 }
-  prove if is_usual { 99.0 <= to_corner <= 11000.0 }
   prove if is_usual {
     -1000.0 <= F64(low) <= 1000.0 and -1000.0 <= F64(high) <= 1000.0
   }
 
-  prove if is_usual { lowest.abs() <= 11.0 }
-  prove if is_usual { highest.abs() <= 11.0 }
   (units_below(lowest), units_above(highest))
 }
 

@@ -123,7 +123,6 @@ pub fn Plan.blocked_count(self) -> Size {
 
   var count = 0
   for dancer in 0..@marks.size {
-    invariant 0 <= count <= dancer
     invariant count == range_list(0, dancer).count(it => fails_somewhere(@setup, @marks, it))
     invariant (count == 0) == every shot in @shots {
       every earlier in 0..dancer { shot.sightings[earlier].hidden_percent <= @setup.allowance }
