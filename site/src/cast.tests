@@ -1,5 +1,5 @@
 import test_tabs { BrowserTab, css, open_tab }
-import ./helpers { enter, figures, headline }
+import ./helpers { enter, figures, headline, rows }
 
 with test_tabs
 
@@ -35,6 +35,17 @@ test "the shortest dancers can be put in front" {
   enter(tab, "Height on mark 1", "180")
   tab.click("Shortest in front")
   expect names(tab)[..4] == ["Sora", "Mina", "Jiwoo", "Haeun"] and names(tab)[10] == "Yuna"
+}
+
+// Yuna is the shortest, and Bora is the tallest.
+test "the front of an arc is its ends, so that's where the shortest go" {
+  tab = open_tab("/")
+  enter(tab, "Number of rows", "1")
+  enter(tab, "Curve", "120")
+  tab.click("Dancers")
+  tab.click("Shortest in front")
+  expect rows(tab, "tape")[0] == "1 | Bora | on the center line | 102 cm upstage"
+  expect rows(tab, "tape")[9] == "10 | Yuna | 352 cm stage right | 102 cm downstage"
 }
 
 test "a dancer can be moved down the list by the keys" {
