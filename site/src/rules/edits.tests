@@ -1,4 +1,5 @@
-import ./setup { example }
+import ./setup { Shape, Spacing, example }
+import ./shapes
 
 test "a newcomer never shares an id with someone who's there" {
   var cast = example()
@@ -12,6 +13,24 @@ test "a tall dancer who kneels counts as short" {
   cast.dancers[10].pose = :kneeling
   put_shortest_first(edit cast)
   expect cast.dancers[..3].map(dancer => dancer.name) == ["Eunji", "Yuna", "Sora"]
+}
+
+test "with the shortest in front, nobody stands upstage of someone taller" (
+  start: Setup,
+  spacing: Spacing,
+) {
+  for shape in Shape.all {
+    var cast = Setup { ..start, shape, rows: if shape is :arc { 1 } else { start.rows } }
+    put_shortest_first(edit cast)
+    places = shapes.lay_out(cast, spacing)
+    for behind, mark in places {
+      for ahead, other in places {
+        if other.y > mark.y {
+          expect cast.dancers[ahead].top() <= cast.dancers[behind].top()
+        }
+      }
+    }
+  }
 }
 
 test "cameras can be added up to four, wherever the others are" (start: Setup) {
