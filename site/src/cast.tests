@@ -29,10 +29,18 @@ test "a dancer can be renamed or removed, but the last one stays" {
   expect figures(tab) == ["20 cm", "0 × 0 cm"]
 }
 
+// The five shortest take the front arc, and each arc is filled from its ends.
 test "the shortest dancers can be put in front" {
   tab = open_tab("/")
   tab.click("Dancers")
   enter(tab, "Height on mark 1", "180")
+  tab.click("Shortest in front")
+  expect names(tab)[..5] == ["Dain", "Jiwoo", "Haeun", "Sora", "Mina"]
+  expect names(tab)[5..] == ["Bora", "Yuna", "Seoyeon", "Eunji", "Nari", "Chaewon"]
+
+  tab.click("Formation")
+  tab.click("Rows")
+  tab.click("Dancers")
   tab.click("Shortest in front")
   expect names(tab)[..4] == ["Sora", "Mina", "Jiwoo", "Haeun"] and names(tab)[10] == "Yuna"
 }

@@ -3,6 +3,7 @@ import ./setup {
   Camera, CameraOffset, Dancer, Limits, Setup, camera_distances, camera_offsets, max_cameras,
   max_dancers,
 }
+import ./shapes
 
 type HeadCount = Int where 1 <= it <= max_dancers
 
@@ -36,10 +37,19 @@ pub fn remove_dancer(edit setup: Setup, id: Size) {
 
 // This goes by each dancer's height in their pose.
 pub fn put_shortest_first(edit setup: Setup) {
+  spec order = shapes.turns_from_front(old setup)
   claim is_permutation(setup.dancers, old setup.dancers)
-  claim every at in 1..setup.dancers.size { setup.dancers[at - 1].top() <= setup.dancers[at].top() }
+  claim every ahead in 0..order.size {
+    every behind in 0..order.size {
+      if order[ahead] < order[behind] { setup.dancers[ahead].top() <= setup.dancers[behind].top() }
+    }
+  }
 
-  setup.dancers = setup.dancers.sorted_by(dancer => dancer.top())
+  by_height = setup.dancers.sorted_by(dancer => dancer.top())
+  turns = shapes.turns_from_front(setup)
+  proof permutation_map(turns, range_list(0, by_height.size), turn => by_height[turn])
+  prove range_list(0, by_height.size).map(turn => by_height[turn]) == by_height
+  setup.dancers = turns.map(turn => by_height[turn])
 }
 
 // A new camera goes where it won't be drawn on top of another.

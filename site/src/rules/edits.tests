@@ -9,7 +9,7 @@ test "a newcomer never shares an id with someone who's there" {
 }
 
 test "a tall dancer who kneels counts as short" {
-  var cast = example()
+  var cast = Setup { ..example(), shape: :rows }
   cast.dancers[10].pose = :kneeling
   put_shortest_first(edit cast)
   expect cast.dancers[..3].map(dancer => dancer.name) == ["Eunji", "Yuna", "Sora"]

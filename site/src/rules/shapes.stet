@@ -8,10 +8,9 @@ data Slot { row: Int, half_steps: Int }
 
 data Point { x: F64, y: F64 }
 
-// The marks are numbered from front to back, and in each row from the middle outward. The whole
-// formation is centered on center stage.
+// The whole formation is centered on center stage.
 pub fn lay_out(setup: Setup, spacing: Spacing) -> List<Mark> {
-  places = slots(setup).sorted_by(slot => (slot.row, slot.half_steps.abs(), slot.half_steps))
+  places = numbered_slots(setup)
   if setup.shape is :arc { return centered(bent(places, spacing, setup.curve)) }
 
   centered(places.map(slot => Point {
@@ -22,6 +21,32 @@ pub fn lay_out(setup: Setup, spacing: Spacing) -> List<Mark> {
 
 // A single row or arc looks the same whatever the step back is.
 pub fn has_depth(setup: Setup) -> Bool { slots(setup).any(slot => slot.row > 0) }
+
+// Each mark's turn, if they're filled from the front. That's a row at a time, and an arc from its
+// ends, which are nearest to the audience.
+pub fn turns_from_front(setup: Setup) -> List<Int> {
+  claim is_permutation(result, range_list(0, setup.dancers.size))
+
+  places = numbered_slots(setup)
+  (leftmost, rightmost) = ends(places)
+  positions = List.filled_by(setup.dancers.size, at => Int(at))
+  front_first = positions.sorted_by(at => {
+    from_middle = (2 * places[at].half_steps - leftmost - rightmost).abs()
+    (places[at].row, if setup.shape is :arc { -from_middle } else { 0 })
+  })
+
+  positions.sorted_by(turn => front_first[turn])
+}
+
+// The marks are numbered a row at a time from the front, and in each row from the middle outward.
+fn numbered_slots(setup: Setup) -> List<Slot> {
+  slots(setup).sorted_by(slot => (slot.row, slot.half_steps.abs(), slot.half_steps))
+}
+
+fn ends(places: [Slot]) -> (Int, Int) {
+  half_steps = places.map(slot => slot.half_steps)
+  (half_steps.min() else 0, half_steps.max() else 0)
+}
 
 fn slots(setup: Setup) -> List<Slot> {
   count = setup.dancers.size
@@ -63,8 +88,7 @@ fn staggered(sizes: [Size]) -> List<Slot> {
 
 // Wraps the rows round a point in the audience. The front arc's dancers are one step apart.
 fn bent(places: [Slot], spacing: Spacing, curve: Int) -> List<Point> {
-  leftmost = places.map(slot => slot.half_steps).min() else 0
-  rightmost = places.map(slot => slot.half_steps).max() else 0
+  (leftmost, rightmost) = ends(places)
   half_step_angle = F64(curve).to_radians() / F64(max(rightmost - leftmost, 2))
   front_radius = F64(spacing.across) / (2.0 * half_step_angle.sin())
 

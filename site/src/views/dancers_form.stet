@@ -26,7 +26,11 @@ pub view DancersForm() {
     />
   </div>
   <div class="order">
-    <p class="note">"Marks count from the front. Heights are in cm."</p>
+    <p class="note">
+      "Marks count from the "
+      if @setup.shape is :arc { "middle of the front arc" } else { "front" }
+      ". Heights are in cm."
+    </p>
     <button class="small" on.click={change(it => edits.put_shortest_first(edit it))}>
       "Shortest in front"
     </button>
