@@ -1,4 +1,4 @@
-import test_tabs { BrowserTab, css, open_tab, role }
+import test_tabs { BrowserTab, css, open_tab, role, wait }
 import ./helpers { enter, explanation, figures, headline }
 
 with test_tabs
@@ -80,6 +80,33 @@ test "the page says so when no spacing would clear everyone" {
   expect tab.attribute(css("path.shade-clear"), "d") == ""
   slide(tab, "Step across", "100")
   expect tab.is_visible("This is your own spacing. No other on the map clears everyone either.")
+}
+
+// A step of 125 leaves a face hidden from camera C, and one of 130 is too wide for the stage.
+fn open_between_steps() -> BrowserTab {
+  tab = open_tab("/")
+  enter(tab, "Stage width", "700")
+  tab.click("Cameras")
+  enter(tab, "Camera C sideways", "290")
+  tab
+}
+
+test "a clear spacing is found even if it's between the map's steps" {
+  tab = open_between_steps()
+  wait(1s)
+  expect headline(tab) == "Clear from every camera" and figures(tab)[..2] == ["127 cm", "60 cm"]
+}
+
+// Ten steps of 91 and the shoulders take 952, and ten of 95 take 992.
+test "dancers who fit only between the map's steps still get their marks" {
+  tab = open_tab("/")
+  tab.click("Rows")
+  enter(tab, "Number of rows", "1")
+  enter(tab, "Least distance apart", "91")
+  enter(tab, "Stage width", "960")
+  wait(1s)
+  expect figures(tab) == ["91 cm", "910 × 0 cm"]
+    and tab.count(css(".tape tbody .chip-number")) == 11
 }
 
 test "the page doesn't deny a clear spacing that the least step back has ruled out" {
