@@ -115,6 +115,13 @@ pub fn Survey.tightest(self) -> Spacing? {
     }
   }
 
+  // No spacing at all would have given marks to people who get none, or shown more of them.
+  claim every spacing: Spacing {
+    if fits(@setup, spacing) {
+      result is some(best) and blocked_at(@setup, best) <= blocked_at(@setup, spacing)
+    }
+  }
+
   claim if result is some(best) {
     every spacing in all_spacings {
       if fits(@setup, spacing) { is_no_worse(@setup, best, spacing) }
