@@ -40,7 +40,9 @@ view Page() {
     </header>
     <aside>
       <Controls/>
-      if session.result is some(plan) { <SpacingPicker plan={plan}/> }
+      if session.result is some(plan) and not session.survey.trials.is_empty() {
+        <SpacingPicker plan={plan}/>
+      }
     </aside>
     <main>
       if session.is_unreadable {

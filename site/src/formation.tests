@@ -34,16 +34,19 @@ test "an arc follows its curve" {
 test "a stage that's too small gets no marks, and a sentence that says why" {
   tab = open_tab("/")
   enter(tab, "Stage width", "250")
+  expect headline(tab) == "Looking for room"
+  wait(1s)
   expect headline(tab) == "This formation doesn't fit"
   expect explanation(tab)
     == "No spacing that was tried keeps everyone on the stage and 80 cm apart. "
-      + "The steps are multiples of 5 cm, from 20 to 300. "
+      + "The steps go from 20 to 300 cm. "
       + "Try another shape, a larger stage or smaller distances."
   expect tab.count(css(".dancer")) == 0 and tab.count(css(".monitor")) == 0
   enter(tab, "Stage width", "1000")
   expect headline(tab) == "Clear from every camera"
   enter(tab, "Stage depth", "200")
   tab.click("Wedge")
+  wait(1s)
   expect headline(tab) == "This formation doesn't fit"
 }
 
@@ -51,6 +54,7 @@ test "the sentence gives the shoulders' width, where that's what keeps the dance
   tab = open_tab("/")
   enter(tab, "Least distance apart", "30")
   enter(tab, "Stage width", "200")
+  wait(1s)
   expect explanation(tab).contains("on the stage and 42 cm apart.")
 }
 
@@ -58,29 +62,13 @@ test "a least step back that rules everything out is blamed, and the advice work
   tab = open_tab("/")
   tab.click("Wedge")
   enter(tab, "Least step back", "120")
+  wait(1s)
   expect headline(tab) == "This formation doesn't fit"
   expect explanation(tab)
     == "The least step back of 120 cm rules out every spacing that was found to fit. "
       + "Lower it to 110 cm, or try a larger stage."
   enter(tab, "Least step back", "110")
   expect figures(tab)[1] == "110 cm"
-}
-
-test "a step that would fit, but isn't tried, is owned up to" {
-  tab = open_tab("/")
-  tab.click("Rows")
-  enter(tab, "Number of rows", "1")
-  enter(tab, "Least distance apart", "91")
-  enter(tab, "Stage width", "960")
-  expect explanation(tab)
-    == "A step of 91 cm across would fit, but only multiples of 5 cm are tried. "
-      + "Try a larger stage or smaller distances."
-
-  tab.click("Start over")
-  tab.click("Wedge")
-  enter(tab, "Stage width", "522")
-  enter(tab, "Stage depth", "362")
-  expect explanation(tab).starts_with("A step of 48 cm across and 64 cm back would fit, ")
 }
 
 test "an entry that's out of range, blank or not whole changes nothing" {

@@ -21,9 +21,34 @@ pub live can_redo = @history.can_redo()
 // Choosing a spacing by hand leaves this as it is, so the search isn't run again.
 live question = Setup { ..@current, own_spacing: none }
 
-pub live survey = Survey(@question)
+live mapped = Survey(@question)
+
+// The latest survey that had to look between its map's steps. It counts only for its own setup.
+var closer: Survey? = none
+
+pub live survey = if @closer is some(closer) and closer.setup == @question {
+  closer
+} else {
+  @mapped
+}
+
 pub live result: Plan? = @survey.plan(@current.own_spacing)
 pub live why_no_result: Misfit? = Misfit.of(@survey)
+
+// This works in short bursts, so that the page still answers.
+task finish_survey {
+  restart on @question
+
+  if @survey.is_finished() { return }
+  var looking = copy @survey
+  while not looking.is_finished() {
+    await sleep(1ms)
+    rest_at = Clock.monotonic() + 20ms
+    while not looking.is_finished() and Clock.monotonic() < rest_at { looking.look_closer() }
+  }
+
+  @closer = looking
+}
 
 pub fn change(make_change: fn(edit Setup)) {
   preview(make_change)

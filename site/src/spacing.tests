@@ -74,8 +74,11 @@ test "the page says so when no spacing would clear everyone" {
   tab = open_tab("/")
   enter(tab, "Stage width", "600")
   expect headline(tab) == "Not clear: 2 dancers are blocked"
+  expect explanation(tab).ends_with("Trying every centimeter between its steps…")
+  wait(1s)
+  expect headline(tab) == "Not clear: 2 dancers are blocked"
   expect explanation(tab)
-    == "No spacing on the map clears everyone, and this one blocks the fewest. "
+    == "No spacing on the map or between its steps clears everyone, and this one blocks the fewest. "
       + "Try having the front kneel, or raising a camera."
   expect tab.attribute(css("path.shade-clear"), "d") == ""
   slide(tab, "Step across", "100")
@@ -95,6 +98,26 @@ test "a clear spacing is found even if it's between the map's steps" {
   tab = open_between_steps()
   wait(1s)
   expect headline(tab) == "Clear from every camera" and figures(tab)[..2] == ["127 cm", "60 cm"]
+  expect explanation(tab)
+    == "No multiple of 5 cm clears everyone, so this is the tightest spacing in whole centimeters."
+  expect tab.attribute(css(".pin.outer"), "d")?.starts_with("M 8.4 ") == true
+
+  slide(tab, "Step across", "120")
+  expect figures(tab)[0] == "120 cm" and headline(tab).starts_with("Not clear")
+  tab.click("Find the tightest")
+  expect figures(tab)[0] == "127 cm"
+}
+
+test "what's found between the steps isn't shown for another setup" {
+  tab = open_between_steps()
+  wait(each(0s, 1s))
+  enter(tab, "Camera C sideways", "310")
+  expect headline(tab).starts_with("Not clear")
+  wait(1s)
+  expect headline(tab).starts_with("Not clear") and explanation(tab).contains("blocks the fewest")
+  tab.click("Undo")
+  wait(1s)
+  expect headline(tab) == "Clear from every camera"
 }
 
 // Ten steps of 91 and the shoulders take 952, and ten of 95 take 992.
@@ -102,11 +125,20 @@ test "dancers who fit only between the map's steps still get their marks" {
   tab = open_tab("/")
   tab.click("Rows")
   enter(tab, "Number of rows", "1")
+  slide(tab, "Step across", "90")
   enter(tab, "Least distance apart", "91")
   enter(tab, "Stage width", "960")
   wait(1s)
   expect figures(tab) == ["91 cm", "910 × 0 cm"]
     and tab.count(css(".tape tbody .chip-number")) == 11
+  expect explanation(tab).starts_with("No multiple of 5 cm") and tab.count(css(".map")) == 0
+
+  tab.click("Start over")
+  tab.click("Wedge")
+  enter(tab, "Stage width", "522")
+  enter(tab, "Stage depth", "362")
+  wait(1s)
+  expect figures(tab)[..2] == ["48 cm", "64 cm"]
 }
 
 test "the page doesn't deny a clear spacing that the least step back has ruled out" {
@@ -114,7 +146,8 @@ test "the page doesn't deny a clear spacing that the least step back has ruled o
   tab.click("Wedge")
   expect headline(tab) == "Clear from every camera"
   enter(tab, "Least step back", "100")
-  expect explanation(tab).starts_with("No spacing on the map clears everyone")
+  wait(1s)
+  expect explanation(tab).starts_with("No spacing on the map or between its steps clears everyone")
 }
 
 test "a single row keeps one's own spacing, whatever the least step back is" {

@@ -1,12 +1,11 @@
-// Why a search came back with no formation. It tries only some spacings, so it may not be that the
-// dancers can't fit.
+// Why a search has come back with no formation.
 import ./marks { are_legal }
 import ./search { Survey, all_spacings, fits }
-import ./setup { Setup, Spacing, gaps }
+import ./setup { Setup, Spacing }
 import ./shapes
 
-// Each spacing here would keep everyone on the stage and far enough apart.
-pub type Misfit = step_back_too_long(Spacing) | between_steps(Spacing) | no_room
+// The spacing would keep everyone on the stage and far enough apart.
+pub type Misfit = still_looking | step_back_too_long(Spacing) | no_room
 
 spec fn has_room(setup: Setup, spacing: Spacing) -> Bool {
   are_legal(setup, shapes.lay_out(setup, spacing))
@@ -20,7 +19,15 @@ pub fn Misfit.of(survey: Survey) -> Misfit? {
     every tried in all_spacings { not fits(asked, tried) }
   }
 
-  // Lowering the least step back to this spacing's would give a formation, and no higher one would.
+  // Nobody is told that the dancers don't fit if there's any spacing at which they do.
+  claim if result is some(reason) and reason is not :still_looking {
+    every spacing: Spacing { not fits(asked, spacing) }
+  }
+
+  claim if result is some(:still_looking) { not survey.is_finished() }
+
+  // Lowering the least step back to this spacing's would give a formation, and no longer one of the
+  // map's steps would.
   claim if result is some(:step_back_too_long(deepest)) {
     all_spacings.has(deepest)
       and has_room(asked, deepest)
@@ -30,21 +37,17 @@ pub fn Misfit.of(survey: Survey) -> Misfit? {
       }
   }
 
-  claim if result is some(:between_steps(missed)) {
-    fits(asked, missed) and not all_spacings.has(missed)
-  }
-
   // The stage and the distances aren't blamed for what the least step back has ruled out.
   claim if result is some(:no_room) {
     every tried in all_spacings { not has_room(asked, tried) }
   }
 
-  if not survey.trials.is_empty() { return none }
+  if survey.tightest() is not none { return none }
+  if not survey.is_finished() { return Misfit.still_looking }
   if deepest_with_room(survey.setup, all_spacings) is some(deepest) {
     return Misfit.step_back_too_long(deepest)
   }
 
-  if look_between_steps(survey.setup) is some(missed) { return Misfit.between_steps(missed) }
   Misfit.no_room
 }
 
@@ -55,21 +58,4 @@ fn deepest_with_room(setup: Setup, spacings: [Spacing]) -> Spacing? {
   }
 
   spacings.filter(it => marks.fit(setup, shapes.lay_out(setup, it))).max_by(it => it.back)
-}
-
-// Trying every whole centimeter each way would take 24 times as long as the search. So each step
-// across is tried only with the longest step back that stays on the stage, which parts the dancers
-// most. That can miss one, so the page never says that no spacing at all would fit.
-fn look_between_steps(setup: Setup) -> Spacing? {
-  claim if result is some(found) { fits(setup, found) }
-
-  var across = gaps.least, back = gaps.most
-  while across <= gaps.most and back >= setup.least_back {
-    spacing = Spacing { across, back }
-    places = shapes.lay_out(setup, spacing)
-    if marks.fit(setup, places) { return spacing }
-    if marks.are_on_stage(setup, places) { across += 1 } else { back -= 1 }
-  }
-
-  none
 }

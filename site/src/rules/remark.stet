@@ -4,7 +4,15 @@ import ./search { Survey, all_spacings, blocked_at, clears, extent, fits }
 import ./setup { Setup, Spacing }
 import ./shapes
 
-pub type Remark = tightest | fewest_blocked | own | own_and_none_clears | own_unfit | own_untried
+pub type Remark =
+  | tightest
+  | still_looking
+  | between_steps
+  | fewest_blocked
+  | own
+  | own_and_none_clears
+  | own_unfit
+  | own_untried
 
 spec fn none_clears(setup: Setup) -> Bool {
   every tried in all_spacings { not (fits(setup, tried) and clears(setup, tried)) }
@@ -13,8 +21,12 @@ spec fn none_clears(setup: Setup) -> Bool {
 // Each remark is true of the formation that `survey.plan(own_spacing)` gives.
 pub fn Remark.on(survey: Survey, own_spacing: Spacing?) -> Remark {
   spec asked = survey.setup
-  claim (result is :tightest | :fewest_blocked) == (own_spacing is none)
-  claim if result is :fewest_blocked | :own_and_none_clears { none_clears(asked) }
+  spec is_own = own_spacing is not none and not survey.trials.is_empty()
+  claim (result is :own | :own_and_none_clears | :own_unfit | :own_untried) == is_own
+  claim if result is :still_looking { not survey.is_finished() }
+  claim if result is :still_looking | :between_steps | :fewest_blocked | :own_and_none_clears {
+    none_clears(asked)
+  }
 
   claim if result is :tightest and survey.plan(own_spacing) is some(shown) {
     shown.is_clear() and every tried in all_spacings {
@@ -24,13 +36,21 @@ pub fn Remark.on(survey: Survey, own_spacing: Spacing?) -> Remark {
     }
   }
 
+  claim if result is :between_steps and survey.plan(own_spacing) is some(shown) {
+    shown.is_clear() and every tried: Spacing {
+      if fits(asked, tried) and blocked_at(asked, tried) == 0 {
+        extent(shown.marks) <= extent(shapes.lay_out(asked, tried))
+      }
+    }
+  }
+
   claim if result is :fewest_blocked and survey.plan(own_spacing) is some(shown) {
-    not shown.is_clear() and every tried in all_spacings {
+    not shown.is_clear() and every tried: Spacing {
       if fits(asked, tried) { shown.blocked_count() <= blocked_at(asked, tried) }
     }
   }
 
-  claim if own_spacing is some(own) and survey.plan(own_spacing) is some(shown) {
+  claim if is_own and own_spacing is some(own) and survey.plan(own_spacing) is some(shown) {
     (result is :own | :own_and_none_clears) == (shown.marks == shapes.lay_out(asked, own))
   }
 
@@ -39,14 +59,21 @@ pub fn Remark.on(survey: Survey, own_spacing: Spacing?) -> Remark {
     fits(asked, own) and not all_spacings.has(own)
   }
 
-  own = own_spacing else return if survey.has_clear_spacing() { :tightest } else { :fewest_blocked }
+  own = own_spacing else return on_search(survey)
+  nearest = survey.nearest(own) else return on_search(survey)
   setup = survey.setup
   places = shapes.lay_out(setup, own)
 
   // This compares marks, since a single row stays as it was when only its step back gives way.
-  if survey.nearest(own) is some(nearest) and shapes.lay_out(setup, nearest) == places {
+  if shapes.lay_out(setup, nearest) == places {
     return if survey.has_clear_spacing() { :own } else { :own_and_none_clears }
   }
 
   if own.back >= setup.least_back and marks.fit(setup, places) { :own_untried } else { :own_unfit }
+}
+
+fn on_search(survey: Survey) -> Remark {
+  if survey.has_clear_spacing() { return :tightest }
+  if not survey.is_finished() { return :still_looking }
+  if survey.plan(none)?.is_clear() == true { :between_steps } else { :fewest_blocked }
 }

@@ -1,5 +1,6 @@
 // Finds the tightest spacing that clears everyone. A wider spacing can close a window that a
-// tighter one had open, so there's no shortcut, and every spacing is tried.
+// tighter one had open, so there's no shortcut. The spacings on a map are tried first, and if none
+// of them is clear, so is every whole centimeter.
 import ./marks { Mark, are_legal }
 import ./picture
 import ./plan { Plan, number_blocked }
@@ -56,6 +57,8 @@ pub spec fn is_no_worse(setup: Setup, spacing: Spacing, other: Spacing) -> Bool 
       and extent(shapes.lay_out(setup, spacing)) <= extent(shapes.lay_out(setup, other)))
 }
 
+fn Trial.rank(self) -> (Size, Int) { (@blocked_count, @extent) }
+
 spec fn reports_on(trial: Trial, setup: Setup) -> Bool {
   fits(setup, trial.spacing)
     and trial.blocked_count == blocked_at(setup, trial.spacing)
@@ -63,18 +66,53 @@ spec fn reports_on(trial: Trial, setup: Setup) -> Bool {
     and trial.extent == extent(shapes.lay_out(setup, trial.spacing))
 }
 
-// A trial for each spacing that fits.
-pub type Survey { pub readonly setup: Setup, pub readonly trials: List<Trial> }
+pub type Survey {
+  pub readonly setup: Setup,
+  // The map, which has a trial for each of `all_spacings` that fits.
+  pub readonly trials: List<Trial>,
+  // The best at any whole centimeter, among those whose step across is less than `next_across`.
+  finest: Trial? = none,
+  next_across: Int = gaps.least,
+}
   claim every trial in @trials { reports_on(trial, @setup) }
   claim every trial in @trials { all_spacings.has(trial.spacing) }
   claim every spacing in all_spacings {
     if fits(@setup, spacing) { @trials.any(trial => trial.spacing == spacing) }
+  }
+  claim @next_across >= gaps.least
+  claim if @finest is some(trial) { reports_on(trial, @setup) }
+  claim every spacing: Spacing {
+    if spacing.across < @next_across and fits(@setup, spacing) {
+      @finest is some(trial) and is_no_worse(@setup, trial.spacing, spacing)
+    }
   }
 
 pub fn Survey.new(setup: Setup) -> Survey {
   claim result.setup == setup
 
   Survey { setup, trials: try_all(setup, all_spacings) }
+}
+
+pub fn Survey.is_finished(self) -> Bool { @next_across > gaps.most or @has_clear_spacing() }
+
+// Every whole centimeter takes 24 times as long as the map, so this tries just one more step
+// across, and the page stays free between calls.
+pub fn Survey.look_closer(edit self) {
+  require not @is_finished()
+  claim @setup == old @setup and @next_across == old @next_across + 1
+
+  across = @next_across
+  spacings =
+    List.filled_by(gaps.most - gaps.least + 1, at => Spacing { across, back: gaps.least + at })
+  prove every spacing: Spacing {
+    if spacing.across == across { spacings[spacing.back - gaps.least] == spacing }
+  }
+
+  if try_all(@setup, spacings).min_by(trial => trial.rank()) is some(found) {
+    if not (@finest is some(finest) and finest.rank() <= found.rank()) { @finest = found }
+  }
+
+  @next_across += 1
 }
 
 fn try_all(setup: Setup, spacings: [Spacing]) -> List<Trial> {
@@ -100,7 +138,8 @@ fn try_one(setup: Setup, spacing: Spacing) -> Trial? {
   Trial { spacing, blocked_count: plan.blocked_count(), extent: extent(plan.marks) }
 }
 
-// If no spacing clears everyone, this is the tightest of those that block the fewest dancers.
+// If no spacing clears everyone, this is the tightest of those that block the fewest dancers. It's
+// on the map, unless one between the map's steps blocks fewer.
 pub fn Survey.tightest(self) -> Spacing? {
   claim if result is some(best) { fits(@setup, best) }
   claim every spacing in all_spacings {
@@ -117,7 +156,7 @@ pub fn Survey.tightest(self) -> Spacing? {
 
   // No spacing at all would have given marks to people who get none, or shown more of them.
   claim every spacing: Spacing {
-    if fits(@setup, spacing) {
+    if @is_finished() and fits(@setup, spacing) {
       result is some(best) and blocked_at(@setup, best) <= blocked_at(@setup, spacing)
     }
   }
@@ -128,7 +167,18 @@ pub fn Survey.tightest(self) -> Spacing? {
     }
   }
 
-  @trials.min_by(trial => (trial.blocked_count, trial.extent))?.spacing
+  claim if @is_finished() and result is some(best) and not all_spacings.has(best) {
+    every spacing: Spacing {
+      if fits(@setup, spacing) { is_no_worse(@setup, best, spacing) }
+    }
+  }
+
+  mapped = @trials.min_by(trial => trial.rank()) else return @finest?.spacing
+  if @finest is some(finest) and finest.blocked_count < mapped.blocked_count {
+    return finest.spacing
+  }
+
+  mapped.spacing
 }
 
 // Which step someone is changing. The other one gives way first.
@@ -161,20 +211,30 @@ spec fn difference(a: Spacing, b: Spacing) -> Int {
   (a.across - b.across).abs() + (a.back - b.back).abs()
 }
 
-// The formation to show, at the tightest spacing unless someone has asked for their own.
+// The formation to show, at the tightest spacing unless someone has asked for their own. Theirs
+// gives way to the nearest on the map, or to the tightest if the map is empty.
 pub fn Survey.plan(self, own_spacing: Spacing?) -> Plan? {
   claim every spacing in all_spacings {
     if fits(@setup, spacing) { result is not none }
   }
 
+  claim (result is none) == (@tightest() is none)
   claim if result is some(plan) {
     plan.setup == @setup
-      and plan.spacing == (if own_spacing is some(wanted) { @nearest(wanted) } else { @tightest() })
+      and plan.spacing
+        == (if own_spacing is some(wanted) and not @trials.is_empty() {
+          @nearest(wanted)
+        } else {
+          @tightest()
+        })
       and plan.marks == shapes.lay_out(@setup, plan.spacing)
   }
 
-  spacing = try if own_spacing is some(wanted) { @nearest(wanted) } else { @tightest() }
-  Plan.of(@setup, spacing)
+  if own_spacing is some(wanted) and @nearest(wanted) is some(nearest) {
+    return Plan.of(@setup, nearest)
+  }
+
+  Plan.of(@setup, try @tightest())
 }
 
 pub fn Survey.has_clear_spacing(self) -> Bool {

@@ -4,9 +4,7 @@ import ./marks { Mark }
 import ./misfit { Misfit }
 import ./plan { Plan }
 import ./remark { Remark }
-import ./search { gap_step }
 import ./setup { Setup, gaps }
-import ./shapes
 
 pub fn camera_letter(camera: Size) -> Text { "ABCD"[camera..camera + 1] }
 
@@ -20,29 +18,31 @@ pub fn headline(plan: Plan) -> Text {
   "Not clear: {plan.blocked_count().with_noun("dancer is", "dancers are")} blocked"
 }
 
-// These speak of the map, since a spacing that's between its steps, or has less than the least step
-// back, may do better.
+// These speak of the map, since a spacing that has less than the least step back may do better, and
+// one that's between its steps may be tighter.
 pub table explanation(remark: Remark) -> Str {
   :tightest            => "This is the tightest spacing on the map that passes for every face."
-  :fewest_blocked      => "No spacing on the map clears everyone, and this one blocks the fewest. Try having the front kneel, or raising a camera."
+  :still_looking       => "No spacing on the map clears everyone. Trying every centimeter between its steps…"
+  :between_steps       => "No multiple of 5 cm clears everyone, so this is the tightest spacing in whole centimeters."
+  :fewest_blocked      => "No spacing on the map or between its steps clears everyone, and this one blocks the fewest. Try having the front kneel, or raising a camera."
   :own                 => "This is your own spacing."
   :own_and_none_clears => "This is your own spacing. No other on the map clears everyone either."
   :own_unfit           => "Your spacing no longer fits, so this is the nearest on the map."
   :own_untried         => "Your spacing is between the map's steps, so this is the nearest on the map."
 }
 
+pub fn misfit_headline(reason: Misfit) -> Str {
+  if reason is :still_looking { "Looking for room" } else { "This formation doesn't fit" }
+}
+
 pub fn why_nothing_fits(setup: Setup, reason: Misfit) -> Text {
   match reason {
+    :still_looking => "No multiple of 5 cm fits. Trying every centimeter…"
     :step_back_too_long(deepest) =>
       "The least step back of {setup.least_back} cm rules out every spacing that was found to fit. "
         + "Lower it to {deepest.back} cm, or try a larger stage."
-    :between_steps(missed) => {
-      back = if shapes.has_depth(setup) { " and {missed.back} cm back" } else { "" }
-      "A step of {missed.across} cm across{back} would fit, but only multiples of {gap_step} cm are tried. "
-        + "Try a larger stage or smaller distances."
-    }
     :no_room => "No spacing that was tried keeps everyone on the stage and {marks.least_distance(setup)} cm apart. "
-      + "The steps are multiples of {gap_step} cm, from {gaps.least} to {gaps.most}. "
+      + "The steps go from {gaps.least} to {gaps.most} cm. "
       + "Try another shape, a larger stage or smaller distances."
   }
 }

@@ -25,7 +25,11 @@ fn Reach.of(gaps: [Int]) -> Reach { Reach { least: gaps.min() else 0, most: gaps
 
 fn Reach.cells(self) -> Int { (@most - @least) / gap_step + 1 }
 
-fn Reach.cell_of(self, gap: Int) -> Int { (gap - @least) / gap_step }
+// A gap that's between the map's steps is part of the way from one cell to the next, or at the
+// map's edge if it's beyond them all.
+fn Reach.cell_of(self, gap: Int) -> F64 {
+  (F64(gap - @least) / F64(gap_step)).clamp(-0.5, F64(@cells()) - 0.5)
+}
 
 fn Reach.gap_at(self, share: F64) -> Gap {
   @least + gap_step * (share * F64(@cells())).floor().to_int_clamped(0, @cells() - 1)
@@ -52,7 +56,7 @@ pub view SpacingPicker(plan: Plan) {
         <Icon name={icons.sparkles}/>"Find the tightest"
       </button>
     </header>
-    <p class="note">"Every spacing that was tried. Press one to see it."</p>
+    <p class="note">"Every spacing, in steps of {gap_step} cm. Press one to see it."</p>
     <SpacingMap chosen={plan.spacing} has_depth={shapes.has_depth(plan.setup)}/>
     <Slider
       label="Step across"
@@ -143,7 +147,7 @@ view SpacingMap(chosen: Spacing, has_depth: Bool) {
 
 // The map's top row has the longest step back.
 fn corner(spacing: Spacing) -> Text {
-  "M {@across.cell_of(spacing.across)} {@back.cells() - 1 - @back.cell_of(spacing.back)}"
+  "M {@across.cell_of(spacing.across)} {F64(@back.cells() - 1) - @back.cell_of(spacing.back)}"
 }
 
 fn cells(trials: [Trial], shade: Shade) -> Text {

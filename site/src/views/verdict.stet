@@ -20,7 +20,7 @@ pub view Verdict() {
     <section class="verdict" aria-label="Verdict">
       <Icon name={icons.ruler}/>
       <div role="status">
-        <h2>"This formation doesn't fit"</h2>
+        <h2>{wording.misfit_headline(reason)}</h2>
         <p>{wording.why_nothing_fits(session.current, reason)}</p>
       </div>
     </section>
