@@ -178,3 +178,22 @@ test "a touch on the map that's interrupted picks nothing" {
   tab.cancel_touch()
   expect figures(tab)[..2] == ["130 cm", "60 cm"] and tab.is_disabled("Undo")
 }
+
+test "a touch on a slider that's interrupted picks nothing" {
+  tab = open_tab("/")
+  tab.resize(1440, 900)
+  tab.finger_down(role(:field, "Step across"), 20.0, 8.0)
+  expect figures(tab)[0] == "90 cm"
+  tab.cancel_touch()
+  expect figures(tab)[..2] == ["130 cm", "60 cm"] and tab.is_disabled("Undo")
+}
+
+test "scrolling a phone's page from a slider leaves the spacing alone" {
+  tab = open_tab("/")
+  tab.resize(390, 800)
+  tab.focus(role(:field, "Step across"))
+  tab.finger_down(role(:field, "Step across"), 20.0, 8.0)
+  tab.finger_move(role(:field, "Step across"), 20.0, -150.0)
+  tab.finger_up()
+  expect figures(tab)[..2] == ["130 cm", "60 cm"] and tab.is_disabled("Undo")
+}
