@@ -1,5 +1,5 @@
 import test_tabs { BrowserTab, css, open_tab, role }
-import ./helpers { figures }
+import ./helpers { figures, rows }
 
 with test_tabs
 
@@ -75,4 +75,30 @@ test "the close-up frames the dancers, who can still be swapped there" {
   pull(tab, (0.0, -13.0), (-128.0, 8.0))
   tab.pointer_up()
   expect front_three(tab) == ["Mina", "Yuna", "Sora"]
+}
+
+test "a finished touch is saved, and an interrupted one changes nothing, whatever it drags" {
+  set_time_limit(120s)
+  tab = open_wide()
+  for (target, from, to) in [
+    (role(:img, "Floor plan"), (0.0, 650.0), (-420.0, 450.0)),
+    (role(:img, "Floor plan"), (0.0, -13.0), (128.0, 8.0)),
+    (role(:img, "Map of spacings"), (5.5, 40.5), (8.5, 40.5)),
+    (role(:field, "Step across"), (20.0, 8.0), (60.0, 8.0)),
+    (role(:field, "Step back"), (20.0, 8.0), (60.0, 8.0)),
+  ] {
+    for is_finished in [false, true] {
+      before = rows(tab, "tape")
+      tab.finger_down(target, from.0, from.1)
+      tab.finger_move(target, to.0, to.1)
+      if is_finished { tab.finger_up() } else { tab.cancel_touch() }
+      expect (rows(tab, "tape") != before) == is_finished
+      expect (tab.stored(:local, "setup") is not none) == is_finished
+    }
+
+    shown = rows(tab, "tape")
+    tab.reload()
+    expect rows(tab, "tape") == shown
+    tab.store(:local, "setup", none)
+  }
 }
