@@ -89,6 +89,7 @@ view Slider(label: Str, reach: Reach, gap: Gap, on.slide: Gap) {
       on.input={on.slide(value)}
       on.change={session.keep_preview()}
       on.pointerup={session.keep_preview()}
+      on.pointercancel={session.drop_preview()}
     />
     <span class="number">"{gap} cm"</span>
   </div>
