@@ -197,3 +197,17 @@ test "scrolling a phone's page from a slider leaves the spacing alone" {
   tab.finger_up()
   expect figures(tab)[..2] == ["130 cm", "60 cm"] and tab.is_disabled("Undo")
 }
+
+// Rounding leaves this arc with room at 240 back, and none at 235.
+test "the arrow keys step over a gap in the map" {
+  tab = open_tab("/")
+  enter(tab, "Curve", "130")
+  enter(tab, "Stage width", "800")
+  enter(tab, "Stage depth", "450")
+  tab.click("Dancers")
+  enter(tab, "Shoulder width", "37")
+  tab.press_in(role(:field, "Step back"), "end")
+  expect figures(tab)[1] == "240 cm"
+  tab.press("left")
+  expect figures(tab)[1] == "230 cm"
+}
