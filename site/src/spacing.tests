@@ -1,5 +1,9 @@
-import test_tabs { BrowserTab, css, open_tab, role, wait }
+import json
+import random
+import test_tabs { BrowserTab, css, open_blank_tab, open_tab, role, wait }
 import ./helpers { enter, explanation, figures, headline }
+import ./rules/search { Survey, gap_step }
+import ./rules/setup { Setup, Stage, example }
 
 with test_tabs
 
@@ -210,4 +214,47 @@ test "the arrow keys step over a gap in the map" {
   expect figures(tab)[1] == "240 cm"
   tab.press("left")
   expect figures(tab)[1] == "230 cm"
+}
+
+// The steps across and the steps back that are on the map, each in order.
+fn steps_on_map(room: Setup) -> List<List<Int>> {
+  spacings = Survey(room).trials.map(trial => trial.spacing)
+  both: List<List<Int>> = [spacings.map(it => Int(it.across)), spacings.map(it => Int(it.back))]
+  both.map(steps => List.filled_by(301, at => Int(at)).filter(step => steps.has(step)))
+}
+
+fn any_arcs_with_a_gap(edit rng: random.Rng) -> Setup {
+  loop {
+    room = Setup {
+      ..example(),
+      stage: Stage { width: rng.between(400, 800), depth: rng.between(200, 450) },
+      min_distance: rng.between(50, 120),
+      rows: rng.between(2, 4),
+      curve: rng.between(20, 160),
+    }
+
+    for steps in steps_on_map(room) {
+      if steps.size > 0 and steps[steps.size - 1] - steps[0] >= steps.size * gap_step {
+        return room
+      }
+    }
+  }
+}
+
+test "the arrow keys visit every step on the map, in both directions" {
+  set_time_limit(120s)
+  var rng = random.new(each(1, 2, 3))
+  room = any_arcs_with_a_gap(edit rng)
+  tab = open_blank_tab()
+  tab.store(:local, "setup", json.encode(room))
+  tab.visit("/")
+  for at, steps in steps_on_map(room) {
+    for (start, arrow, expected) in [("home", "right", steps), ("end", "left", steps.reversed())] {
+      tab.press_in(role(:field, ["Step across", "Step back"][at]), start)
+      for step in expected {
+        expect figures(tab)[at] == "{step} cm"
+        tab.press(arrow)
+      }
+    }
+  }
 }
