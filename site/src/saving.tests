@@ -6,7 +6,7 @@ with test_tabs
 test "the setup and one's own spacing outlast a reload" {
   tab = open_tab("/")
   tab.click("Rows")
-  tab.type(css("input[aria-label='Step across']"), "100")
+  tab.type(css("input[aria-label='Step across']"), "4")  // The notches start at 80.
   before = rows(tab, "tape")
   tab.reload()
   expect rows(tab, "tape") == before and figures(tab)[0] == "100 cm"

@@ -7,12 +7,21 @@ import ./rules/setup { Setup, Stage, example }
 
 with test_tabs
 
-fn slide(tab: BrowserTab, label: Str, gap: Text) { tab.type(role(:field, label), gap) }
+fn slide(tab: BrowserTab, label: Str, gap: Int) {
+  slider = role(:field, label)
+  for _ in 0..57 {
+    now = tab.attribute(slider, "aria-valuetext")?.strip_suffix(" cm")?.to_int() else break
+    if now == gap { return }
+    tab.press_in(slider, if now < gap { "right" } else { "left" })
+  }
+
+  panic("the slider never reached {gap}")
+}
 
 test "a spacing of one's own is judged too, and the search can be had back" {
   tab = open_tab("/")
   expect tab.is_disabled("Find the tightest")
-  slide(tab, "Step across", "110")
+  slide(tab, "Step across", 110)
   expect figures(tab)[..2] == ["110 cm", "60 cm"] and headline(tab).starts_with("Not clear")
   expect tab.is_visible("This is your own spacing.")
   tab.click("Find the tightest")
@@ -24,7 +33,7 @@ test "one's own spacing gives way when it stops fitting, and is dropped with the
   tab = open_tab("/")
   tab.click("Rows")
   enter(tab, "Number of rows", "1")
-  slide(tab, "Step across", "95")
+  slide(tab, "Step across", 95)
   enter(tab, "Stage width", "900")
   expect figures(tab) == ["85 cm", "850 × 0 cm"]
   expect tab.is_visible("Your spacing no longer fits, so this is the nearest on the map.")
@@ -52,8 +61,8 @@ test "the map has the steps across from left to right, and the steps back from t
 test "the map's shade under the pin agrees with the verdict" {
   tab = open_tab("/")
   for (gap, shade, blocked) in [
-    ("150", "clear", 0), ("130", "clear", 0), ("125", "near", 1), ("110", "near", 2),
-    ("100", "far", 3),
+    (150, "clear", 0), (130, "clear", 0), (125, "near", 1), (110, "near", 2),
+    (100, "far", 3),
   ] {
     slide(tab, "Step across", gap)
     (cell, _) = (tab.attribute(css(".pin.outer"), "d") else "").cut('m')
@@ -67,11 +76,12 @@ test "the map's shade under the pin agrees with the verdict" {
   }
 }
 
+// The notches start at 85, so 130 is nine along.
 test "a slider shows the spacing even when its range has just grown" {
   tab = open_tab("/")
   tab.click("Open wedge")
   tab.click("Arc")
-  expect tab.value(role(:field, "Step across")) == "130"
+  expect tab.value(role(:field, "Step across")) == "9"
 }
 
 test "the page says so when no spacing would clear everyone" {
@@ -85,7 +95,7 @@ test "the page says so when no spacing would clear everyone" {
     == "No spacing on the map or between its steps clears everyone, and this one blocks the fewest. "
       + "Try having the front kneel, or raising a camera."
   expect tab.attribute(css("path.shade-clear"), "d") == ""
-  slide(tab, "Step across", "100")
+  slide(tab, "Step across", 100)
   expect tab.is_visible("This is your own spacing. No other on the map clears everyone either.")
 }
 
@@ -106,7 +116,7 @@ test "a clear spacing is found even if it's between the map's steps" {
     == "No multiple of 5 cm clears everyone, so this is the tightest spacing in whole centimeters."
   expect tab.attribute(css(".pin.outer"), "d")?.starts_with("M 8.4 ") == true
 
-  slide(tab, "Step across", "120")
+  slide(tab, "Step across", 120)
   expect figures(tab)[0] == "120 cm" and headline(tab).starts_with("Not clear")
   tab.click("Find the tightest")
   expect figures(tab)[0] == "127 cm"
@@ -129,7 +139,7 @@ test "dancers who fit only between the map's steps still get their marks" {
   tab = open_tab("/")
   tab.click("Rows")
   enter(tab, "Number of rows", "1")
-  slide(tab, "Step across", "90")
+  slide(tab, "Step across", 90)
   enter(tab, "Least distance apart", "91")
   enter(tab, "Stage width", "960")
   wait(1s)
@@ -157,7 +167,7 @@ test "the page doesn't deny a clear spacing that the least step back has ruled o
 test "a single row keeps one's own spacing, whatever the least step back is" {
   tab = open_tab("/")
   tab.click("Rows")
-  slide(tab, "Step across", "90")
+  slide(tab, "Step across", 90)
   enter(tab, "Least step back", "250")
   expect explanation(tab).starts_with("Your spacing no longer fits")
   enter(tab, "Number of rows", "1")
@@ -166,7 +176,7 @@ test "a single row keeps one's own spacing, whatever the least step back is" {
 
 test "a saved spacing that's between the steps isn't said not to fit" {
   tab = open_tab("/")
-  slide(tab, "Step across", "135")
+  slide(tab, "Step across", 135)
   tab.store(:local, "setup", (tab.stored(:local, "setup") else "").replace("135", "141"))
   tab.reload()
   expect figures(tab)[0] == "140 cm"

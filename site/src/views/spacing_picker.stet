@@ -18,10 +18,18 @@ table shade_of(blocked_count: Size) -> Shade {
   else  => :far
 }
 
-// The least and the most of one step, among the spacings that fit.
-data Reach { least: Int, most: Int }
+// The values of one step among the spacings that fit, in order. An arc may have none that fits
+// between two that do.
+data Reach { gaps: List<Gap>, least: Int, most: Int }
 
-fn Reach.of(gaps: [Int]) -> Reach { Reach { least: gaps.min() else 0, most: gaps.max() else 0 } }
+fn Reach.of(found: [Gap]) -> Reach {
+  var gaps = List<Gap>()
+  for gap in found.sorted() {
+    if gaps.last() != gap { gaps.push(gap) }
+  }
+
+  Reach { least: gaps.first() else 0, most: gaps.last() else 0, gaps }
+}
 
 fn Reach.cells(self) -> Int { (@most - @least) / gap_step + 1 }
 
@@ -75,6 +83,7 @@ pub view SpacingPicker(plan: Plan) {
   </section>
 }
 
+// It has a notch for each gap that fits, so that an arrow key always moves it.
 // A slider that ends where it began sends no change, so letting go of it finishes the drag too.
 view Slider(label: Str, reach: Reach, gap: Gap, on.slide: Gap) {
   <div class="slider">
@@ -82,11 +91,11 @@ view Slider(label: Str, reach: Reach, gap: Gap, on.slide: Gap) {
     <input
       type="range"
       aria-label={label}
-      min={reach.least}
-      max={reach.most}
-      step={gap_step}
-      value={gap}
-      on.input={on.slide(value)}
+      aria-valuetext="{gap} cm"
+      min="0"
+      max={reach.gaps.size - 1}
+      value={reach.gaps.find_last_where(it => it <= gap) else 0}
+      on.input={on.slide(reach.gaps[value])}
       on.change={session.keep_preview()}
       on.pointerup={session.keep_preview()}
       on.pointercancel={session.drop_preview()}
