@@ -268,3 +268,14 @@ test "the arrow keys visit every step on the map, in both directions" {
     }
   }
 }
+
+test "a press on a single row's map doesn't choose a step back" {
+  tab = open_tab("/")
+  tab.click("Rows")
+  enter(tab, "Number of rows", "1")
+  enter(tab, "Least distance apart", "70")
+  tab.click(role(:img, "Map of spacings"))
+  expect figures(tab)[0] == "85 cm"
+  enter(tab, "Number of rows", "2")
+  expect figures(tab)[..2] == ["85 cm", "60 cm"]
+}
