@@ -279,3 +279,22 @@ test "a press on a single row's map doesn't choose a step back" {
   enter(tab, "Number of rows", "2")
   expect figures(tab)[..2] == ["85 cm", "60 cm"]
 }
+
+test "however one's own spacing is picked, a step back that isn't shown stays at its least" {
+  flat = each(
+    Setup { ..example(), rows: 1 },
+    Setup { ..example(), shape: :wedge, dancers: example().dancers[..2], least_back: 100 },
+  )
+
+  tab = open_blank_tab()
+  tab.store(:local, "setup", json.encode(flat))
+  tab.visit("/")
+  for height in [5.0, 20.0, 35.0] {
+    tab.point_at(role(:img, "Map of spacings"), 1.5, height)
+    tab.pointer_down()
+    tab.pointer_up()
+    tab.press_in(role(:field, "Step across"), "left")
+    saved = json.decode<Setup>(tab.stored(:local, "setup") else "")
+    expect saved.own_spacing?.back == flat.least_back
+  }
+}
