@@ -106,11 +106,12 @@ view Slider(label: Str, reach: Reach, gap: Gap, on.slide: Gap) {
 
 view SpacingMap(chosen: Spacing, has_depth: Bool) {
   var is_pressed = false
+  live pinned = if has_depth { chosen } else { Spacing { ..chosen, back: @back.gap_at(0.5) } }
 
   fn pick(event: PointerEvent) {
     wanted = Spacing {
       across: @across.gap_at(event.x / event.width),
-      back: @back.gap_at(1.0 - event.y / event.height),
+      back: if has_depth { @back.gap_at(1.0 - event.y / event.height) } else { @back.least },
     }
 
     try_spacing(wanted, :neither)
@@ -142,8 +143,8 @@ view SpacingMap(chosen: Spacing, has_depth: Bool) {
       for shade in Shade.all {
         <path class="cells shade-{shade.name}" d={cells(session.survey.trials, shade)}/>
       }
-      <path class="pin outer" d={dot(chosen)}/>
-      <path class="pin" d={dot(chosen)}/>
+      <path class="pin outer" d={dot(@pinned)}/>
+      <path class="pin" d={dot(@pinned)}/>
     </svg>
     <div class="axis along">
       <span>"{@across.least}"</span>"step across"<span>"{@across.most}"</span>
