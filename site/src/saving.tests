@@ -44,6 +44,23 @@ test "two tabs build on each other's changes, and neither can undo the other's" 
   expect first.is_disabled("Undo")
 }
 
+// Another tab renames Yuna. A tab that's frozen, as a phone's may be, doesn't hear of that.
+fn rename_elsewhere(tab: BrowserTab, is_heard: Bool) {
+  renamed = tab.stored(:local, "setup")?.replace("Yuna", "Yuri")
+  tab.store(:local, "setup", renamed, is_heard: is_heard)
+}
+
+test "a tab that has been asleep doesn't erase what another saved meanwhile" {
+  tab = open_tab("/")
+  enter(tab, "Stage width", "800")
+  tab.hide()
+  rename_elsewhere(tab, false)
+  tab.show()
+  enter(tab, "Stage depth", "500")
+  tab.reload()
+  expect tab.texts(css(".floor .name"))[0] == "Yuri"
+}
+
 test "a save that breaks the limits isn't used" {
   tab = open_tab("/")
   enter(tab, "Stage width", "800")
