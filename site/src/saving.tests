@@ -1,4 +1,4 @@
-import test_tabs { BrowserTab, css, open_blank_tab, open_tab }
+import test_tabs { BrowserTab, css, open_blank_tab, open_tab, role }
 import ./helpers { enter, figures, rows }
 
 with test_tabs
@@ -59,6 +59,48 @@ test "a tab that has been asleep doesn't erase what another saved meanwhile" {
   enter(tab, "Stage depth", "500")
   tab.reload()
   expect tab.texts(css(".floor .name"))[0] == "Yuri"
+}
+
+type Move = type_in | remove_camera | start_over | undo | redo | drag
+
+test "nothing that's done in a tab erases a save that it hasn't shown" {
+  set_time_limit(120s)
+  tab = open_tab("/")
+  tab.resize(1440, 900)
+  for move in Move.all {
+    for is_heard in if move is :drag { [true, false][..] } else { [false][..] } {
+      tab.store(:local, "setup", none)
+      enter(tab, "Stage width", "900")
+      enter(tab, "Stage width", "800")
+      tab.click("Undo")
+      tab.click("Cameras")
+      if move is :drag { tab.finger_down(role(:img, "Map of spacings"), 5.5, 40.5) }
+      rename_elsewhere(tab, is_heard)
+      match move {
+        :type_in => enter(tab, "Camera A height", "200")
+        :remove_camera => tab.click("Remove camera B")
+        :start_over => tab.click("Start over")
+        :undo => tab.click("Undo")
+        :redo => tab.click("Redo")
+        :drag => tab.finger_up()
+      }
+
+      expect tab.stored(:local, "setup")?.contains("Yuri") == true
+      expect tab.texts(css(".floor .name"))[0] == "Yuri" and tab.is_disabled("Undo")
+      tab.click("Formation")
+    }
+  }
+}
+
+test "changes go on adding up while the browser can't save them" {
+  tab = open_tab("/")
+  enter(tab, "Stage width", "800")
+  tab.set_storage_full(true)
+  enter(tab, "Stage width", "1200")
+  enter(tab, "Stage depth", "1500")
+  expect tab.value("Stage width") == "1200" and tab.value("Stage depth") == "1500"
+  tab.click("Undo")
+  expect tab.value("Stage width") == "1200" and tab.value("Stage depth") == "600"
 }
 
 test "a save that breaks the limits isn't used" {
