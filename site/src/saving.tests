@@ -57,8 +57,10 @@ test "a tab that has been asleep doesn't erase what another saved meanwhile" {
   rename_elsewhere(tab, false)
   tab.show()
   enter(tab, "Stage depth", "500")
+  expect tab.is_visible("Another tab has changed the formation. Here it is, so try that again.")
+  enter(tab, "Stage depth", "500")
   tab.reload()
-  expect tab.texts(css(".floor .name"))[0] == "Yuri"
+  expect tab.texts(css(".floor .name"))[0] == "Yuri" and tab.value("Stage depth") == "500"
 }
 
 type Move = type_in | remove_camera | start_over | undo | redo | drag

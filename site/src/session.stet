@@ -1,13 +1,13 @@
 // The page's state. Everything that's shown is worked out from the setup.
 import storage
+import widgets/toasts
 import extra/undo
 import ./rules/misfit { Misfit }
 import ./rules/plan { Plan }
 import ./rules/search { Survey }
 import ./rules/setup { Setup, example }
 
-// Undo would erase what another tab has saved, so a change from there ends the history.
-live saved = storage.slot("setup", example(), on.outside_change: @history.clear())
+live saved = storage.slot("setup", example(), on.outside_change: forget_own_steps())
 var history = undo.History<Setup>.new()
 
 // What a drag has made of the setup so far. It's kept only if the drag is finished.
@@ -63,7 +63,7 @@ pub fn preview(make_change: fn(edit Setup)) {
 
 pub fn keep_preview() {
   next = @draft.take() else return
-  if next == @saved.value { return }
+  if next == @saved.value or catch_up() { return }
   @history.record(@saved.value)
   @saved.set(next)
 }
@@ -72,12 +72,31 @@ pub fn drop_preview() { @draft = none }
 
 pub fn step_back() {
   drop_preview()
+  if catch_up() { return }
   var setup = copy @saved.value
   if @history.undo(edit setup) { @saved.set(setup) }
 }
 
 pub fn step_forward() {
   drop_preview()
+  if catch_up() { return }
   var setup = copy @saved.value
   if @history.redo(edit setup) { @saved.set(setup) }
+}
+
+// Undo, or the end of a drag, would erase what another tab has saved.
+fn forget_own_steps() {
+  @history.clear()
+  drop_preview()
+}
+
+// A frozen tab misses what the others save. Returns true if this one had, and then the change that
+// it was about to save is for a setup that has gone.
+fn catch_up() -> Bool {
+  shown = copy @saved.value
+  @saved.read_again()
+  if @saved.value == shown { return false }
+  forget_own_steps()
+  toasts.show("Another tab has changed the formation. Here it is, so try that again.", kind: :warning)
+  true
 }
