@@ -12,6 +12,14 @@ test "the setup and one's own spacing outlast a reload" {
   expect rows(tab, "tape") == before and figures(tab)[0] == "100 cm"
 }
 
+test "a name that's still being typed outlasts a reload" {
+  tab = open_tab("/")
+  tab.click("Dancers")
+  tab.type("Name on mark 11", "은지")
+  tab.reload()
+  expect tab.texts(css(".floor .name"))[10] == "은지"
+}
+
 test "each change is one step to undo, and a change to nothing is none" {
   tab = open_tab("/")
   tab.click("Arc")
