@@ -20,6 +20,21 @@ test "a name that's still being typed outlasts a reload" {
   expect tab.texts(css(".floor .name"))[10] == "은지"
 }
 
+test "however the page is left, a typed name is kept, and half a number changes nothing" {
+  (label, typed, mark_names) = each(
+    ("Name on mark 1", "Yuri", "Yuri, Mina"),
+    ("Name on mark 2", "", "Yuna, Dancer 2"),
+    ("Head count", "1", "Yuna, Mina"),
+  )
+
+  tab = open_tab("/")
+  tab.click("Dancers")
+  enter(tab, "Head count", "2")
+  tab.type(label, typed)
+  if each(true, false) { tab.close() } else { tab.reload() }
+  expect open_tab("/").texts(css(".floor .name")).join(", ") == mark_names
+}
+
 test "each change is one step to undo, and a change to nothing is none" {
   tab = open_tab("/")
   tab.click("Arc")
