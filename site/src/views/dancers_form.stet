@@ -1,5 +1,6 @@
 // Who is dancing, in the order of their marks.
 import icons { Icon }
+import page
 import extra/sortable { Sortable }
 import ../rules/edits
 import ../rules/setup { Dancer, Pose, Setup, head_counts, heights, shoulder_widths }
@@ -66,9 +67,19 @@ view DancerRow(dancer: Dancer) {
 
   fn change_dancer(make_change: fn(edit Dancer)) { change(it => make_change(edit it.dancers[@at])) }
 
+  // A field reports at Enter or when it loses the focus, and leaving the page does neither. A number
+  // isn't kept like this, since half of a head count would remove dancers for good.
+  task keep_name_on_leaving {
+    loop {
+      await Window.wait_for(["pagehide"])
+      if page.exists("#name-{dancer.id}:focus") { Window.report_change("name-{dancer.id}") }
+    }
+  }
+
   <div class="dancer-row">
     <span class="chip-number shirt-{dancer.id % 8}">"{@number}"</span>
     <input
+      id="name-{dancer.id}"
       aria-label="Name on mark {@number}"
       placeholder="Dancer {@number}"
       maxlength="24"
