@@ -1,4 +1,4 @@
-import test_tabs { css, open_tab }
+import test_tabs { BrowserTab, css, open_tab }
 import ./helpers { enter }
 
 with test_tabs
@@ -29,6 +29,19 @@ test "the page fits a phone, even with four cameras and a long name" {
 
   tab.click("Undo")
   for table in [".tape table", ".faces table"] { expect tab.bounding_box(css(table)).width < 330.0 }
+}
+
+// Whether the table ends inside its panel, so that none of it has to be scrolled to or is cut off.
+fn shows_whole_table(tab: BrowserTab, section: Str) -> Bool {
+  (panel, table) = (tab.bounding_box(css(section)), tab.bounding_box(css("{section} table")))
+  table.x + table.width <= panel.x + panel.width
+}
+
+test "a long name doesn't push the tape marks out of sight" {
+  tab = open_tab("/")
+  tab.click("Dancers")
+  enter(tab, "Name on mark 1", "Anastasia Wolfeschlegels")
+  expect shows_whole_table(tab, ".tape")
 }
 
 test "no run of clicks and entries makes the page panic" {
