@@ -44,6 +44,22 @@ test "a long name doesn't push the tape marks out of sight" {
   expect shows_whole_table(tab, ".tape")
 }
 
+test "both tables fit any window and the printed sheet, with four cameras and the widest name" {
+  tab = open_tab("/")
+  tab.click("Cameras")
+  tab.click("Add a camera")
+  tab.click("Dancers")
+  enter(tab, "Name on mark 1", "W".repeat(24))
+  for width in [360, 600, 900, 1280, 1440, 1920] {
+    tab.resize(width, 800)
+    expect shows_whole_table(tab, ".tape") and shows_whole_table(tab, ".faces")
+  }
+
+  tab.resize(700, 800)
+  tab.set_printing(true)
+  expect shows_whole_table(tab, ".tape") and shows_whole_table(tab, ".faces")
+}
+
 test "no run of clicks and entries makes the page panic" {
   set_time_limit(120s)
   open_tab("/").run_random_steps(80)
