@@ -1,9 +1,11 @@
 section { display: grid; grid-template-columns: minmax(0, 1fr); gap: 0.4rem; align-content: start; }
-section :global(th), section :global(td) { padding-inline: 0.45rem; }
+section :global(th), section :global(td) { padding-inline: 0.3rem; }
+.faces :global(th) { white-space: normal; }
 section :global(td) { height: 2.1rem; padding-block: 0; }
 section :global(:is(table, tr, th)) { --row-background: var(--card); background: var(--card); }
 .sheet { margin-inline: 0; }
-.share { display: inline-flex; align-items: center; gap: 0.4rem; vertical-align: middle; color: var(--muted-foreground); }
+.name { display: inline-block; min-width: 4.6em; max-width: 11em; white-space: normal; overflow-wrap: anywhere; }
+.share { display: inline-flex; flex-wrap: wrap; align-items: center; gap: 0 0.3rem; vertical-align: middle; color: var(--muted-foreground); }
 .share.blocked { color: var(--blocked); font-weight: 700; }
 .share svg { width: 16px; height: 22px; }
 .covers { fill: #e0203f; opacity: 0.85; }

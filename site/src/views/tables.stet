@@ -52,7 +52,7 @@ pub view TapeTable(plan: Plan) {
           "x" => "{wording.side_to_side(marks.Mark { x: row.x, y: row.y })}"
           "y" => "{wording.front_to_back(marks.Mark { x: row.x, y: row.y })}"
           "mark" => <MarkNumber plan={plan} mark={row.mark}/>
-          else => "{row.name}"
+          else => <span class="name">{row.name}</span>
         }
       }
     </data_table.Table>
@@ -79,7 +79,7 @@ pub view FaceTable(plan: Plan) {
           match field {
             "most_hidden" => "{row.most_hidden}%"
             "mark" => <MarkNumber plan={plan} mark={row.mark}/>
-            else => "{row.name}"
+            else => <span class="name">{row.name}</span>
           }
         }
       }
