@@ -1,7 +1,7 @@
 // The page's state. Everything that's shown is worked out from the setup.
 import storage
-import widgets/toasts
 import extra/undo
+import widgets/toasts
 import ./rules/misfit { Misfit }
 import ./rules/plan { Plan }
 import ./rules/search { Survey }
@@ -97,6 +97,9 @@ fn catch_up() -> Bool {
   @saved.read_again()
   if @saved.value == shown { return false }
   forget_own_steps()
-  toasts.show("Another tab has changed the formation. Here it is, so try that again.", kind: :warning)
+  toasts.show(
+    "Another tab has changed the formation. Here it is, so try that again.",
+    kind: :warning,
+  )
   true
 }

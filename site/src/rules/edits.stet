@@ -30,6 +30,10 @@ fn unused_id(dancers: [Dancer]) -> Size {
 
 // The last dancer can't be removed.
 pub fn remove_dancer(edit setup: Setup, id: Size) {
+  claim every dancer in old setup.dancers {
+    setup.dancers.has(dancer) == (dancer.id != id or old setup.dancers.size == 1)
+  }
+
   if setup.dancers.size > 1 {
     setup.dancers = setup.dancers.filter(dancer => dancer.id != id)
   }
@@ -81,7 +85,15 @@ fn snapped(length: F64, limits: Limits) -> Int {
 }
 
 pub fn swap_dancers(edit setup: Setup, first: Size, second: Size) {
-  claim is_permutation(setup.dancers, old setup.dancers)
+  spec before = old setup.dancers
+  claim is_permutation(setup.dancers, before)
+  claim if max(first, second) < before.size {
+    setup.dancers[first] == before[second] and setup.dancers[second] == before[first]
+  }
+
+  claim every at in 0..before.size {
+    at == first or at == second or setup.dancers[at] == before[at]
+  }
 
   if max(first, second) >= setup.dancers.size { return }
   var dancers: List<Dancer> = setup.dancers

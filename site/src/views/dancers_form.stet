@@ -67,8 +67,8 @@ view DancerRow(dancer: Dancer) {
 
   fn change_dancer(make_change: fn(edit Dancer)) { change(it => make_change(edit it.dancers[@at])) }
 
-  // A field reports at Enter or when it loses the focus, and leaving the page does neither. A number
-  // isn't kept like this, since half of a head count would remove dancers for good.
+  // A field reports at Enter or when it loses the focus, and leaving the page does neither. A
+  // number isn't kept like this, since half of a head count would remove dancers for good.
   task keep_name_on_leaving {
     loop {
       await Window.wait_for(["pagehide"])

@@ -6,7 +6,9 @@ import ../sharing
 
 fn start_over() {
   session.change(it => it = example())
-  if session.current == example() { toasts.show("This is the example again. Undo brings your formation back.") }
+  if session.current == example() {
+    toasts.show("This is the example again. Undo brings your formation back.")
+  }
 }
 
 pub view Toolbar() {
