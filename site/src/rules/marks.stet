@@ -42,7 +42,7 @@ pub fn fit(setup: Setup, marks: [Mark]) -> Bool {
     and keep_apart(marks, least_distance(setup))
 }
 
-pub fn are_on_stage(setup: Setup, marks: [Mark]) -> Bool {
+fn are_on_stage(setup: Setup, marks: [Mark]) -> Bool {
   marks.all(mark => is_on_stage(mark, setup.stage, setup.shoulders))
 }
 

@@ -26,8 +26,8 @@ pub fn Misfit.of(survey: Survey) -> Misfit? {
 
   claim if result is some(:still_looking) { not survey.is_finished() }
 
-  // Lowering the least step back to this spacing's would give a formation, and no longer one of the
-  // map's steps would.
+  // Lowering the least step back to this spacing's would give a formation. It's the longest of the
+  // map's steps that would.
   claim if result is some(:step_back_too_long(deepest)) {
     all_spacings.has(deepest)
       and has_room(asked, deepest)
