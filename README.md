@@ -9,6 +9,20 @@ written in Stet. Stet's pages are experimental, and this one has been tried only
     stet prove
     stet release        # writes the site to site/dist
 
+## Questions for the owner
+
+- **Should a clear answer be tightened to the centimeter?** If a multiple of 5 cm is clear, the page
+  stops there. In 297 generated studios, whole centimeters were about 2% tighter on average, 10% or
+  more in three, and 28% at most. Using them would move the marks a moment after every change, and in
+  formations that have already been taped.
+- **Should "clear" leave a margin?** It has none, and a dancer is flat. Someone who stands a little off
+  their mark, or the depth of a real head under a raised camera, can hide the edge of a face.
+- **Should the printed sheet list the poses and the cameras' places?** The verdict depends on them, and
+  the sheet only draws them.
+- **Is one saved formation enough?** Start over, a shared link and a lower head count can be undone only
+  until the page is reloaded, and a browser that's killed may lose its last minute. A link is the only
+  backup.
+
 ## Using it
 
 Enter the shape and the stage under **Formation**, the head count, heights and poses under
@@ -16,12 +30,14 @@ Enter the shape and the stage under **Formation**, the head count, heights and p
 finds the tightest spacing that clears everyone, and draws the floor and each camera's view.
 
 - Drag a camera on the floor to move it, or one dancer onto another to swap them.
-- The map shows how every spacing turned out. Press it, or use the sliders, to try one of your own.
+- The map shows how every spacing in steps of 5 cm turned out. Press it, or use the sliders, to try one of your own.
+- If nothing on the map is clear, the page goes on to try every centimeter, and says so meanwhile.
 - If no spacing is clear, the page shows the one that blocks the fewest dancers. Having the front
   kneel, putting the shortest in front or raising a camera often helps.
-- If nothing fits, the page says why: the least step back is too long, a step would fit but is
-  between those that are tried, or none of those tried has room.
+- If nothing fits, the page says why: the least step back is too long, or no spacing tried has room.
 - The setup is saved in the browser. **Copy link** shares it, and **Print** gives a sheet to tape from.
+  A number counts once you press Enter or leave its field. A tab that has missed another's change
+  shows that change, and asks you to make yours again.
 
 ## What the brief left open
 
@@ -34,21 +50,28 @@ finds the tightest spacing that clears everyone, and draws the floor and each ca
 - **A close call goes against the face.** A rectangle's top and bottom bow slightly in a picture, and
   the page counts the whole box round it. In tests, nine in ten partly hidden faces got the true
   share, rounded up. In an ordinary studio the rest were up to 3 points too high. It's more for wide
-  shoulders near a lens that's well above or below them: one test has 21% for a true 8%.
+  shoulders near a lens that's well above or below them: one test has 21% for a true 8%. A face's own box
+  is a little large too, so about one share in 1,000 was too low, by under a tenth of a point. That
+  matters only with an allowance.
 - **A camera** stands at least a meter in front of the stage, and is taken to have a lens that's wide
   enough for everyone. Its view is drawn as a panorama. Its place is in whole centimeters from center
   stage, so a stage of odd depth brings it half a centimeter nearer.
-- **The tightest** formation has the least width plus depth. The steps across and back are tried from
-  20 to 300 cm, in fives. The least step back stops a wedge from flattening into a line.
+- **The tightest** formation has the least width plus depth. The steps across and back go from 20 to
+  300 cm. A multiple of 5 is used unless another whole centimeter blocks fewer dancers, or only that
+  fits. The least step back stops a wedge from flattening into a line.
+- **The front** of an arc is its ends, so **Shortest in front** fills each arc from there, the front arc
+  first. Its marks are numbered from the middle.
 - **Marks** are whole centimeters, and the formation is centered on center stage. Distances are from
   mark to mark. Stage left is the dancers' left as they face the cameras.
 - There can be up to 30 dancers. The largest setup took about a third of a second to search, so
-  dragging a camera lags there.
+  dragging a camera lags there. Trying every centimeter took up to two seconds for about eleven
+  dancers and nine for the largest setup, and the page goes on answering meanwhile.
 
 ## The rules that it keeps
 
-These are **proved**, in site/src/rules, for every call that returns. A spacing is *on the map* if it's
-one of those tried, keeps the least step back, and gives marks that keep the first rule.
+These are **proved**, in site/src/rules, for every call that returns. A spacing *fits* if its steps are
+whole centimeters from 20 to 300, it keeps the least step back, and its marks keep the first rule. It's
+*on the map* if it fits and is one of those that are tried first.
 
 - Every dancer has exactly one mark. Their shoulders are inside the stage, and they're at least the
   chosen distance from everyone else, and never less than a shoulders' width.
@@ -65,14 +88,18 @@ one of those tried, keeps the least step back, and gives marks that keep the fir
 - The number of blocked dancers is the number who fail from at least one camera, in the verdict and on
   the map. A camera's count of faces in view is the number that pass from it.
 - A formation's width and depth are those between its outermost marks, and its tightness is their sum.
-- If any spacing is on the map, there's a formation. None on the map blocks fewer dancers than the
-  search's answer, and none that blocks as few is tighter. So the answer is clear if any of them is.
-  A spacing that's off the map may do better.
-- A spacing of your own is kept if it's on the map, and otherwise gives way to the nearest that is.
+- Once the search has finished, there's a formation if any spacing fits, and none that fits blocks
+  fewer dancers. So the answer is clear if any of them is.
+- None on the map that blocks as few is tighter. One that's off the map may be, unless the answer is
+  off the map too.
+- A spacing of your own is kept if it's on the map, and otherwise gives way to the nearest that is. If
+  the map is empty, it gives way to the search's answer.
 - The remark that's chosen to go under the verdict is true of the formation shown.
-- When nothing fits, the reason that's chosen is true. A step back that's advised is the longest with
-  room among those tried, and a step that "would fit" does. The stage and the distance are blamed only
-  if no spacing that's tried has room, whatever its step back.
+- A formation is said not to fit only if no spacing does. A step back that's advised is the longest of
+  the map's steps that has room. The stage and the distance are blamed only if none of the map's steps
+  has room, whatever its step back.
+- Swapping two dancers moves just those two, and removing one removes nobody else. Putting the shortest
+  in front loses nobody, and follows the order of the marks that the shape gives.
 
 These are **only tested**.
 
@@ -81,17 +108,17 @@ These are **only tested**.
   pose and over the whole range of heights, shoulders, stages and cameras. Anyone who shades a face by
   however little has to be named. Other names, and the share, may differ from the model's only by what
   the boxes add. There are also cases worked out by hand, and a ray tracer.
-- That the marks make the chosen shape and are centered, and that the spacings tried are the ones
-  above. Rows, wedges and single arcs are tried at generated sizes, and several arcs by examples.
-- Finding a step that fits between those tried. None was missed for rows or wedges, and about one in
-  1,000 for arcs that only just fit. The page then says only that none of those tried has room.
+- That the marks make the chosen shape and are centered, that the map's steps are the multiples of 5,
+  and which marks are in front. Rows, wedges and single arcs are tried at generated sizes, and several
+  arcs by examples.
+- That the page runs the search to its end, and shows it only for the setup that it was run on.
 - The words for each remark and reason, all that the page draws, its fields, dragging, undo, saving
   and links.
 
 These are **checked as the page runs**: that a setup is within its limits, whether it's typed, saved or
 from a link, and that no number overflows and no face has an empty box.
 
-The printed layout has only been looked at on a screen.
+The printed layout has been looked at as Chromium's PDF, for 11 and 30 dancers, but not on paper.
 
 ## The code
 
