@@ -30,7 +30,8 @@ Enter the shape and the stage under **Formation**, the head count, heights and p
 finds the tightest spacing that clears everyone, and draws the floor and each camera's view.
 
 - Drag a camera on the floor to move it, or one dancer onto another to swap them.
-- The map shows how every spacing in steps of 5 cm turned out. Press it, or use the sliders, to try one of your own.
+- The map shows how every spacing in steps of 5 cm turned out. Press it, or use the sliders, to try
+  one of your own.
 - If nothing on the map is clear, the page goes on to try every centimeter, and says so meanwhile.
 - If no spacing is clear, the page shows the one that blocks the fewest dancers. Having the front
   kneel, putting the shortest in front or raising a camera often helps.
