@@ -9,20 +9,6 @@ written in Stet. Stet's pages are experimental, and this one has been tried only
     stet prove
     stet release        # writes the site to site/dist
 
-## Questions for the owner
-
-- **Should a clear answer be tightened to the centimeter?** If a multiple of 5 cm is clear, the page
-  stops there. In 297 generated studios, whole centimeters were about 2% tighter on average, 10% or
-  more in three, and 28% at most. Using them would move the marks a moment after every change, and in
-  formations that have already been taped.
-- **Should "clear" leave a margin?** It has none, and a dancer is flat. Someone who stands a little off
-  their mark, or the depth of a real head under a raised camera, can hide the edge of a face.
-- **Should the printed sheet list the poses and the cameras' places?** The verdict depends on them, and
-  the sheet only draws them.
-- **Is one saved formation enough?** Start over, a shared link and a lower head count can be undone only
-  until the page is reloaded, and a browser that's killed may lose its last minute. A link is the only
-  backup.
-
 ## Using it
 
 Enter the shape and the stage under **Formation**, the head count, heights and poses under
@@ -39,6 +25,27 @@ finds the tightest spacing that clears everyone, and draws the floor and each ca
 - The setup is saved in the browser. **Copy link** shares it, and **Print** gives a sheet to tape from.
   A number counts once you press Enter or leave its field. A tab that has missed another's change
   shows that change, and asks you to make yours again.
+- The tape marks are enough to set up the room, on screen and in print. They give the stage's width
+  and depth, each camera's place from center stage and its lens height, and who bends, kneels or sits.
+  Those are the cameras and poses that the verdict was worked out from.
+
+## Its limits
+
+The owner has settled these.
+
+- **A clear answer on the map isn't tightened to the centimeter.** That would move marks that have
+  already been taped. In 297 generated studios, whole centimeters were about 2% tighter on average, and
+  28% at most.
+- **One formation is saved, and a link is the backup.** Start over, a shared link and a lower head count
+  can be undone only until the page is reloaded, and a browser that's killed may lose its last minute.
+- **"Clear" has no margin,** and a dancer is flat. Someone who stands a little off their mark, a camera
+  that's a little off its place, or the depth of a real head can hide the edge of a face.
+- **A close call goes against the face.** A rectangle's top and bottom bow slightly in a picture, and
+  the page counts the whole box round it. In tests, nine in ten partly hidden faces got the true
+  share, rounded up. In an ordinary studio the rest were up to 3 points too high. It's more for wide
+  shoulders near a lens that's well above or below them: one test has 21% for a true 8%. A face's own box
+  is a little large too, so about one share in 1,000 was too low, by under a tenth of a point. That
+  matters only with an allowance, and is accepted.
 
 ## What the brief left open
 
@@ -48,12 +55,6 @@ finds the tightest spacing that clears everyone, and draws the floor and each ca
 - **A pose** leaves 86% of a dancer's height if they bend, 74% if they kneel and 52% if they sit.
 - **A face passes** if no more of it is hidden than the allowance, which starts at 0%. Shares are
   rounded up.
-- **A close call goes against the face.** A rectangle's top and bottom bow slightly in a picture, and
-  the page counts the whole box round it. In tests, nine in ten partly hidden faces got the true
-  share, rounded up. In an ordinary studio the rest were up to 3 points too high. It's more for wide
-  shoulders near a lens that's well above or below them: one test has 21% for a true 8%. A face's own box
-  is a little large too, so about one share in 1,000 was too low, by under a tenth of a point. That
-  matters only with an allowance.
 - **A camera** stands at least a meter in front of the stage, and is taken to have a lens that's wide
   enough for everyone. Its view is drawn as a panorama. Its place is in whole centimeters from center
   stage, so a stage of odd depth brings it half a centimeter nearer.
