@@ -1,5 +1,14 @@
 // Steps and questions that the page's tests share.
-import test_tabs { BrowserTab, css }
+import json
+import test_tabs { BrowserTab, css, open_blank_tab }
+import ./rules/setup { Setup }
+
+pub fn open_saved(setup: Setup) -> BrowserTab {
+  tab = open_blank_tab()
+  tab.store(:local, "setup", json.encode(setup))
+  tab.visit("/")
+  tab
+}
 
 pub fn enter(tab: BrowserTab, label: Str, text: Str) {
   tab.type(label, text)

@@ -43,6 +43,11 @@ pub fn shoot(setup: Setup, marks: [Mark], camera: Camera) -> List<Figure> {
     result[at].squared_distance == squared_range(mark, setup.stage, camera)
   }
 
+  // The sheet lists this spot as the camera's place.
+  claim every at, mark in marks {
+    result[at].squared_distance == spot_of(camera, setup.stage).squared_distance(mark)
+  }
+
   claim if are_legal(setup, marks) {
     every at, shown in result {
       stands_at(shown, setup.dancers[at].top(), setup.shoulders, camera.height)

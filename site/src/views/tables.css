@@ -5,6 +5,12 @@ section :global(td) { height: 2.1rem; padding-block: 0; }
 section :global(:is(table, tr, th)) { --row-background: var(--card); background: var(--card); }
 .sheet { margin-inline: 0; }
 .name { display: inline-block; min-width: 4.6em; max-width: 11em; white-space: normal; overflow-wrap: anywhere; }
+.pose { display: inline-block; color: var(--primary-text); }
+.stage-size { margin: 0; }
+.camera-places { display: grid; gap: 0.3rem; margin: 0; padding: 0; list-style: none; }
+.camera-places li { display: flex; align-items: baseline; gap: 0.5rem; margin: 0; }
+.lens { flex: none; }
+.measure { white-space: nowrap; }
 .share { display: inline-flex; flex-wrap: wrap; align-items: center; gap: 0 0.3rem; vertical-align: middle; color: var(--muted-foreground); }
 .share.blocked { color: var(--blocked); font-weight: 700; }
 .share svg { width: 16px; height: 22px; }

@@ -1,9 +1,10 @@
-// The tape marks, and how much of each face is hidden.
+// The tape marks with the rest of the room, and how much of each face is hidden.
 import fields
 import extra/data_table { column }
 import ../rules/marks
+import ../rules/picture { spot_of }
 import ../rules/plan { Plan }
-import ../rules/setup { max_dancers }
+import ../rules/setup { Setup, max_dancers }
 import ../rules/wording { camera_letter, dancer_name }
 import ./figure { Face, stretched_over }
 
@@ -44,19 +45,46 @@ pub view TapeTable(plan: Plan) {
   <section class="panel tape" aria-label="Tape marks">
     <h2>"Tape marks"</h2>
     <p class="note">
-      "From center stage. Left and right are the dancers' own, and downstage is toward the cameras."
+      "From center stage. Left and right are the dancers' own, and downstage is toward the cameras. "
+      "Lens heights are above the stage's floor."
     </p>
+    <Room setup={plan.setup}/>
     <data_table.Table table={@table} class="sheet" label="Tape marks" cards={false}>
       view cell(row, field) {
         match field {
           "x" => "{wording.side_to_side(marks.Mark { x: row.x, y: row.y })}"
           "y" => "{wording.front_to_back(marks.Mark { x: row.x, y: row.y })}"
           "mark" => <MarkNumber plan={plan} mark={row.mark}/>
-          else => <span class="name">{row.name}</span>
+          else => <span class="name">
+            {row.name}
+            pose = plan.setup.dancers[row.mark - 1].pose
+            if pose is not :standing { " " <b class="pose">{pose.label}</b> }
+          </span>
         }
       }
     </data_table.Table>
   </section>
+}
+
+// The stage, and each camera on the very spot that its picture is taken from.
+view Room(setup: Setup) {
+  <p class="stage-size">
+    "Stage width × depth: "
+    <span class="measure">"{setup.stage.width} × {setup.stage.depth} cm"</span>
+  </p>
+  <ul class="camera-places" aria-label="Camera places">
+    for at, camera in setup.cameras key at {
+      spot = spot_of(camera, setup.stage)
+      <li>
+        <span class="lens camera-{at}">{camera_letter(at)}</span>
+        <span>
+          " " <span class="measure">"{wording.side_to_side(spot)},"</span>
+          " " <span class="measure">"{wording.front_to_back(spot)},"</span>
+          " " <span class="measure">"lens at {camera.height} cm"</span>
+        </span>
+      </li>
+    }
+  </ul>
 }
 
 pub view FaceTable(plan: Plan) {

@@ -1,0 +1,84 @@
+// What a crew needs in order to set up the room, on screen and in print.
+import test_tabs { BrowserTab, css, open_tab }
+import ./helpers { enter, figures, headline, open_saved, rows }
+import ./rules/setup { Camera, Setup, Stage, example }
+
+with test_tabs
+
+fn stage(tab: BrowserTab) -> List<Text> { tab.texts(css(".tape .stage-size")) }
+
+fn cameras(tab: BrowserTab) -> List<Text> { tab.texts(css(".tape .camera-places li")) }
+
+// Each dancer's name, with their pose if the sheet gives one.
+fn dancers(tab: BrowserTab) -> List<Text> { tab.texts(css(".tape .name")) }
+
+test "the sheet gives the stage and each camera's place, and no pose for those who stand" {
+  tab = open_tab("/")
+  for is_printing in [false, true] {
+    tab.set_printing(is_printing)
+    expect stage(tab) == ["Stage width × depth: 1000 × 600 cm"]
+    expect cameras(tab) == [
+      "A on the center line, 650 cm downstage, lens at 150 cm",
+      "B 250 cm stage right, 600 cm downstage, lens at 170 cm",
+      "C 300 cm stage left, 550 cm downstage, lens at 220 cm",
+    ]
+    expect dancers(tab) == example().dancers.map(dancer => dancer.name)
+  }
+}
+
+test "the cameras' places follow the stage's depth, and their letters follow a removal" {
+  tab = open_tab("/")
+  enter(tab, "Stage depth", "601")
+  expect stage(tab) == ["Stage width × depth: 1000 × 601 cm"]
+  expect cameras(tab)[0] == "A on the center line, 650 cm downstage, lens at 150 cm"
+  enter(tab, "Stage depth", "700")
+  tab.click("Cameras")
+  tab.click("Remove camera B")
+  expect cameras(tab) == [
+    "A on the center line, 700 cm downstage, lens at 150 cm",
+    "B 300 cm stage left, 600 cm downstage, lens at 220 cm",
+  ]
+}
+
+test "a camera is listed where the floor draws it, on a stage of odd depth too" {
+  camera = Camera { offset: -2000, distance: 3000, height: 1000 }
+  tab = open_saved(Setup {
+    ..example(),
+    stage: Stage { width: 999, depth: 603 },
+    cameras: [camera],
+  })
+
+  expect cameras(tab) == ["A 2000 cm stage right, 3301 cm downstage, lens at 1000 cm"]
+  expect tab.attribute(css(".floor .camera"), "transform") == "translate(-2000 3301)"
+}
+
+test "those who kneel are said to, however the tape marks are sorted" {
+  tab = open_tab("/")
+  tab.click("Rows")
+  tab.click("Dancers")
+  for mark in 1..=5 { tab.type("Pose on mark {mark}", "Kneels") }
+  expect headline(tab) == "Clear from every camera" and figures(tab)[..2] == ["80 cm", "70 cm"]
+
+  by_mark: List<Text> = [
+    "Yuna Kneels", "Mina Kneels", "Sora Kneels", "Haeun Kneels", "Jiwoo Kneels", "Nari", "Dain",
+    "Seoyeon", "Chaewon", "Bora", "Eunji",
+  ]
+
+  expect dancers(tab) == by_mark
+  tab.set_printing(true)
+  expect dancers(tab) == by_mark
+  tab.set_printing(false)
+  tab.click(css(".tape th button", text: "Dancer"))
+  expect dancers(tab) == by_mark.sorted()
+}
+
+test "each pose has its word, which goes with its dancer to another mark" {
+  tab = open_tab("/")
+  tab.click("Dancers")
+  enter(tab, "Head count", "4")
+  for at, pose in ["Stands", "Bends", "Kneels", "Sits"] { tab.type("Pose on mark {at + 1}", pose) }
+  expect dancers(tab) == ["Yuna", "Mina Bends", "Sora Kneels", "Haeun Sits"]
+  tab.click("Remove mark 2")
+  expect dancers(tab) == ["Yuna", "Sora Kneels", "Haeun Sits"]
+  expect rows(tab, "tape")[1].starts_with("2 | Sora Kneels | ")
+}
