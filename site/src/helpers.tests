@@ -1,7 +1,15 @@
 // Steps and questions that the page's tests share.
 import json
 import test_tabs { BrowserTab, css, open_blank_tab }
-import ./rules/setup { Setup }
+import ./rules/edits
+import ./rules/setup { Setup, example }
+
+// The first visit, with thirty dancers in four rows.
+pub fn thirty_in_rows() -> Setup {
+  var thirty = Setup { ..example(), shape: :rows, rows: 4 }
+  edits.set_head_count(edit thirty, 30)
+  thirty
+}
 
 pub fn open_saved(setup: Setup) -> BrowserTab {
   tab = open_blank_tab()

@@ -1,6 +1,6 @@
 // What a crew needs in order to set up the room, on screen and in print.
-import test_tabs { BrowserTab, css, open_tab }
-import ./helpers { enter, figures, headline, open_saved, rows }
+import test_tabs { BrowserTab, css, open_tab, wait }
+import ./helpers { enter, figures, headline, open_saved, rows, thirty_in_rows }
 import ./rules/setup { Camera, Setup, Stage, example }
 
 with test_tabs
@@ -81,4 +81,41 @@ test "each pose has its word, which goes with its dancer to another mark" {
   tab.click("Remove mark 2")
   expect dancers(tab) == ["Yuna", "Sora Kneels", "Haeun Sits"]
   expect rows(tab, "tape")[1].starts_with("2 | Sora Kneels | ")
+}
+
+// Each measurement is one line high, and none of it is past the edge of the box that would cut it.
+fn expect_whole_measurements(tab: BrowserTab) {
+  sheet = tab.bounding_box(css(".tape .sheet"))
+  for measure in tab.bounding_boxes(css(".tape .measure")) {
+    expect measure.height < 24.0
+    expect sheet.x <= measure.x and measure.x + measure.width <= sheet.x + sheet.width
+  }
+}
+
+test "on a phone, the first visit's measurements each stay on one line" {
+  tab = open_tab("/")
+  tab.resize(360, 800)
+  expect tab.texts(css(".tape .measure")).has("128 cm stage right")
+  expect_whole_measurements(tab)
+}
+
+test "thirty dancers' measurements show whole, whether or not Yuna kneels" {
+  set_time_limit(120s)
+  tab = open_saved(thirty_in_rows())
+  wait(1s)
+  expect headline(tab) == "Not clear: 12 dancers are blocked"
+  expect figures(tab)[..2] == ["135 cm", "150 cm"]
+  tab.click("Dancers")
+  for (pose, yuna) in [("Stands", "Yuna"), ("Kneels", "Yuna Kneels")] {
+    tab.type("Pose on mark 1", pose)
+    wait(1s)
+    for (width, is_printing) in [(1280, false), (390, false), (360, false), (700, true)] {
+      tab.resize(width, 800)
+      tab.set_printing(is_printing)
+      expect rows(tab, "tape")[0] == "1 | {yuna} | on the center line | 225 cm downstage"
+      expect_whole_measurements(tab)
+    }
+
+    tab.set_printing(false)
+  }
 }

@@ -10,7 +10,7 @@ section :global(:is(table, tr, th)) { --row-background: var(--card); background:
 .camera-places { display: grid; gap: 0.3rem; margin: 0; padding: 0; list-style: none; }
 .camera-places li { display: flex; align-items: baseline; gap: 0.5rem; margin: 0; }
 .lens { flex: none; }
-.measure { white-space: nowrap; }
+:is(.stage-size, .camera-places) .measure { white-space: nowrap; }
 .share { display: inline-flex; flex-wrap: wrap; align-items: center; gap: 0 0.3rem; vertical-align: middle; color: var(--muted-foreground); }
 .share.blocked { color: var(--blocked); font-weight: 700; }
 .share svg { width: 16px; height: 22px; }

@@ -1,7 +1,6 @@
 // The tape marks with the rest of the room, and how much of each face is hidden.
 import fields
 import extra/data_table { column }
-import ../rules/marks
 import ../rules/picture { spot_of }
 import ../rules/plan { Plan }
 import ../rules/setup { Setup, max_dancers }
@@ -52,8 +51,8 @@ pub view TapeTable(plan: Plan) {
     <data_table.Table table={@table} class="sheet" label="Tape marks" cards={false}>
       view cell(row, field) {
         match field {
-          "x" => "{wording.side_to_side(marks.Mark { x: row.x, y: row.y })}"
-          "y" => "{wording.front_to_back(marks.Mark { x: row.x, y: row.y })}"
+          "x" => <span class="measure">{wording.side_to_side(plan.marks[row.mark - 1])}</span>
+          "y" => <span class="measure">{wording.front_to_back(plan.marks[row.mark - 1])}</span>
           "mark" => <MarkNumber plan={plan} mark={row.mark}/>
           else => <span class="name">
             {row.name}
