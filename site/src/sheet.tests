@@ -1,7 +1,7 @@
 // What a crew needs in order to set up the room, on screen and in print.
 import test_tabs { BrowserTab, css, open_tab, wait }
 import ./helpers { enter, figures, headline, open_saved, rows, thirty_in_rows }
-import ./rules/setup { Camera, Setup, Stage, example }
+import ./rules/setup { Camera, Dancer, Setup, Spacing, Stage, example }
 
 with test_tabs
 
@@ -117,5 +117,40 @@ test "thirty dancers' measurements show whole, whether or not Yuna kneels" {
     }
 
     tab.set_printing(false)
+  }
+}
+
+// A wedge that fills the largest stage has four figures in both directions.
+fn longest_measurements(name: Str) -> Setup {
+  Setup {
+    ..example(),
+    dancers: List.filled_by(19, id => Dancer { id, name, height: 170, pose: :kneeling }),
+    shape: :wedge,
+    stage: Stage { width: 3000, depth: 3000 },
+    cameras: List.filled(4, Camera { offset: -2000, distance: 3000, height: 1000 }),
+    own_spacing: Spacing { across: 160, back: 300 },
+  }
+}
+
+// The page's layout changes after 544, 896 and 1271, so the panel is at its narrowest beside those.
+test "the longest measurements show whole beside any name, in any window and in print" {
+  set_time_limit(120s)
+  tab = open_saved(longest_measurements(each("", "Chaewon", "W".repeat(24))))
+  expect rows(tab, "tape")[17].ends_with("| 1440 cm stage right | 1350 cm upstage")
+  expect rows(tab, "tape")[1].ends_with("| 1050 cm downstage")
+  for is_printing in [false, true] {
+    tab.set_printing(is_printing)
+    for width in if is_printing {
+      [480, 700][..]
+    } else {
+      [360, 390, 544, 545, 897, 1272, 1920][..]
+    } {
+      tab.resize(width, 800)
+      expect_whole_measurements(tab)
+      expect not tab.overflows_horizontally(css("html, .verdict, .tape, .tape .sheet"))
+      for figure in tab.bounding_boxes(css(".verdict dd, .monitor h2, .slider .number")) {
+        expect figure.height < 32.0
+      }
+    }
   }
 }
