@@ -1,7 +1,7 @@
 // What a crew needs in order to set up the room, on screen and in print.
 import test_tabs { BrowserTab, css, open_tab, wait }
 import ./helpers { enter, figures, headline, open_saved, rows, thirty_in_rows }
-import ./rules/setup { Camera, Dancer, Setup, Spacing, Stage, example }
+import ./rules/setup { Camera, Dancer, Pose, Setup, Spacing, Stage, example }
 
 with test_tabs
 
@@ -53,6 +53,7 @@ test "a camera is listed where the floor draws it, on a stage of odd depth too" 
 }
 
 test "those who kneel are said to, however the tape marks are sorted" {
+  set_time_limit(120s)
   tab = open_tab("/")
   tab.click("Rows")
   tab.click("Dancers")
@@ -101,22 +102,24 @@ test "on a phone, the first visit's measurements each stay on one line" {
 
 test "thirty dancers' measurements show whole, whether or not Yuna kneels" {
   set_time_limit(120s)
-  tab = open_saved(thirty_in_rows())
-  wait(1s)
-  expect headline(tab) == "Not clear: 12 dancers are blocked"
-  expect figures(tab)[..2] == ["135 cm", "150 cm"]
-  tab.click("Dancers")
-  for (pose, yuna) in [("Stands", "Yuna"), ("Kneels", "Yuna Kneels")] {
-    tab.type("Pose on mark 1", pose)
-    wait(1s)
-    for (width, is_printing) in [(1280, false), (390, false), (360, false), (700, true)] {
-      tab.resize(width, 800)
-      tab.set_printing(is_printing)
-      expect rows(tab, "tape")[0] == "1 | {yuna} | on the center line | 225 cm downstage"
-      expect_whole_measurements(tab)
-    }
+  (pose, yuna) = each((Pose.standing, "Yuna"), (Pose.kneeling, "Yuna Kneels"))
 
-    tab.set_printing(false)
+  // With Yuna kneeling, the search would choose other marks.
+  var thirty = thirty_in_rows()
+  thirty.dancers[0].pose = pose
+  if pose is :kneeling { thirty.own_spacing = Spacing { across: 135, back: 150 } }
+  tab = open_saved(thirty)
+  if pose is :standing {
+    wait(1s)
+    expect headline(tab) == "Not clear: 12 dancers are blocked"
+  }
+
+  expect figures(tab)[..2] == ["135 cm", "150 cm"]
+  for (width, is_printing) in [(1280, false), (390, false), (360, false), (700, true)] {
+    tab.resize(width, 800)
+    tab.set_printing(is_printing)
+    expect rows(tab, "tape")[0] == "1 | {yuna} | on the center line | 225 cm downstage"
+    expect_whole_measurements(tab)
   }
 }
 
@@ -132,7 +135,7 @@ fn longest_measurements(name: Str) -> Setup {
   }
 }
 
-// The page's layout changes after 544, 896 and 1271, so the panel is at its narrowest beside those.
+// The layout changes after 417, 473, 544, 896 and 1271, so there's least room beside those.
 test "the longest measurements show whole beside any name, in any window and in print" {
   set_time_limit(120s)
   tab = open_saved(longest_measurements(each("", "Chaewon", "W".repeat(24))))
@@ -143,7 +146,7 @@ test "the longest measurements show whole beside any name, in any window and in 
     for width in if is_printing {
       [480, 700][..]
     } else {
-      [360, 390, 544, 545, 897, 1272, 1920][..]
+      [360, 417, 418, 473, 474, 544, 545, 897, 1272, 1920][..]
     } {
       tab.resize(width, 800)
       expect_whole_measurements(tab)

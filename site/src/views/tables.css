@@ -4,13 +4,15 @@ section :global(th), section :global(td) { padding-inline: 0.3rem; }
 section :global(td) { height: 2.1rem; padding-block: 0; }
 section :global(:is(table, tr, th)) { --row-background: var(--card); background: var(--card); }
 .sheet { margin-inline: 0; }
+.tape { container-type: inline-size; }
+.tape .sheet { padding-inline: 0.25rem; }
 .name { display: inline-block; min-width: 4.6em; max-width: 11em; white-space: normal; overflow-wrap: anywhere; }
 .pose { display: inline-block; color: var(--primary-text); }
 .stage-size { margin: 0; }
 .camera-places { display: grid; gap: 0.3rem; margin: 0; padding: 0; list-style: none; }
 .camera-places li { display: flex; align-items: baseline; gap: 0.5rem; margin: 0; }
 .lens { flex: none; }
-:is(.stage-size, .camera-places) .measure { white-space: nowrap; }
+.measure { white-space: nowrap; }
 .share { display: inline-flex; flex-wrap: wrap; align-items: center; gap: 0 0.3rem; vertical-align: middle; color: var(--muted-foreground); }
 .share.blocked { color: var(--blocked); font-weight: 700; }
 .share svg { width: 16px; height: 22px; }
@@ -19,4 +21,23 @@ section :global(:is(table, tr, th)) { --row-background: var(--card); background:
 @media screen and (max-width: 34rem) {
   section :global(:is(th, td)) { padding-inline: 0.2rem; font-size: 0.8rem; white-space: normal; }
   .faces :global(:is(th, td):last-child), .share svg { display: none; }
+}
+
+/* A measurement never breaks, so the rest of the table has to make room for the longest. */
+@container (max-width: 27rem) {
+  .tape :global(:is(th, td)) { padding-inline: 0.25rem; font-size: 0.8rem; }
+  .tape .name { min-width: 3.5em; }
+}
+
+/* A phone has no room for both beside a name, so one goes under the other. */
+@container (max-width: 23.5rem) {
+  .tape :global(tr) {
+    display: grid;
+    grid-template-columns: 3.75rem minmax(0, 1fr) auto;
+    align-items: center;
+    padding-block: 0.2rem;
+    border-bottom: 1px solid var(--border);
+  }
+  .tape :global(tr > *) { height: auto; border: 0; box-shadow: none; }
+  .tape :global(tr > :nth-child(-n + 2)) { grid-row: span 2; }
 }
