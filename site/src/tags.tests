@@ -1,13 +1,21 @@
 // The outlines and the percent tags in the cameras' views.
+import random
 import test_tabs { BrowserTab, css }
 import ./helpers { open_saved, thirty_in_rows }
+import ./rules/plan { Plan }
+import ./rules/setup { Camera, Setup, Shape, Spacing }
 
 with test_tabs
 
 // Returns how many tags there are in the view.
 fn expect_readable_tags(tab: BrowserTab, camera: Size) -> Size {
   tags = tab.bounding_boxes(css(".monitor.camera-{camera} .tag"))
-  for at, tag in tags { expect not tags[..at].any(other => other.overlaps(tag)) }
+  outlines = tab.bounding_boxes(css(".monitor.camera-{camera} .warning-ring > rect"))
+  for at, tag in tags {
+    expect not tags[..at].any(other => other.overlaps(tag))
+    expect not outlines.any(outline => outline.overlaps(tag))
+  }
+
   tags.size
 }
 
@@ -16,4 +24,36 @@ test "with thirty dancers, camera C outlines two faces and no tag covers another
   expect tab.texts(css(".verdict dd"))[..2] == ["135 cm", "150 cm"]
   expect tab.count(css(".monitor.camera-2 .warning-ring > rect")) == 2
   for camera in 0..3 { expect expect_readable_tags(tab, camera) > 0 }
+}
+
+// Twenty dancers at a spacing that was picked blindly, from cameras that may be anywhere.
+fn any_crowd(edit rng: random.Rng) -> Plan {
+  loop {
+    spacing = Spacing { across: 5 * rng.between(8, 30), back: 5 * rng.between(12, 30) }
+    var crowd = Setup { ..thirty_in_rows(), shape: Shape.all[rng.below(4)], own_spacing: spacing }
+    crowd.dancers.truncate(20)
+    crowd.cameras = List.filled_by(rng.between(1, 4), _ => Camera {
+      offset: rng.between(-1000, 1000),
+      distance: rng.between(100, 1000),
+      height: rng.between(20, 300),
+    })
+
+    if Plan.of(crowd, spacing) is some(plan) and not plan.is_clear() { return plan }
+  }
+}
+
+test "in any crowd, each blocked face has its outline, and a tag covers no tag or outline" {
+  set_time_limit(120s)
+  var rng = random.new(each(1, 2, 3, 4))
+  plan = any_crowd(edit rng)
+  tab = open_saved(plan.setup)
+  tab.resize(rng.between(360, 1920), 800)
+  for camera in 0..plan.shots.size {
+    shares =
+      plan.blocked().filter(it => it.camera == camera).map(it => "{it.sighting.hidden_percent}%")
+    outlined = tab.texts(css(".monitor.camera-{camera} .warning-ring"))
+    expect outlined.size == shares.size
+    for at, tag in outlined { expect tag == "" or tag == shares[at] }
+    if not shares.is_empty() { expect expect_readable_tags(tab, camera) > 0 }
+  }
 }
