@@ -4,6 +4,7 @@ import ../rules/marks { Mark }
 import ../rules/picture { Figure }
 import ../rules/plan { Plan }
 import ../rules/setup { Camera, Stage }
+import ../rules/tags
 import ../rules/wording { camera_letter }
 import ./figure { Person, stretched_over }
 import ./frame { Frame }
@@ -33,31 +34,31 @@ view Monitor(plan: Plan, camera: Size) {
         for at in far_to_near(@shot.figures) {
           <Person figure={@shot.figures[at]} dancer={plan.setup.dancers[at]} number={at + 1}/>
         }
-        for at, figure in @shot.figures key at {
-          if plan.is_blocked(at, camera) {
-            <Warning
-              figure={figure}
-              percent={@shot.sightings[at].hidden_percent}
-              pixel={@frame.pixel()}
-            />
-          }
-        }
+        <Warnings plan={plan} camera={camera} pixel={@frame.pixel()}/>
       </svg>
     </Zoomable>
   </section>
 }
 
-// Outlines a blocked face, on top of whoever is in front of it.
-view Warning(figure: Figure, percent: Int, pixel: F64) {
-  live middle = (figure.face.left + figure.face.right) / 2
+// Outlines each blocked face, on top of whoever is in front of it, and tags it if there's room.
+view Warnings(plan: Plan, camera: Size, pixel: F64) {
+  unit = pixel.ceil().to_int() else panic("a frame isn't a number")
+  blocked = plan.blocked().filter(it => it.camera == camera)
+  faces = blocked.map(it => plan.shots[camera].figures[it.dancer].face)
+  boxes = faces.map(face => tags.box_above(face, unit))
+  has_tag = tags.with_room(boxes, faces)
 
-  <g class="warning-ring">
-    <rect width="100" height="100" rx="30" ry="22" transform={stretched_over(figure.face)}/>
-    <g transform="translate({@middle} {-figure.face.top}) scale({pixel})">
-      <rect class="tag" x="-18" y="-18" width="36" height="15" rx="4"/>
-      <text y="-6">"{percent}%"</text>
+  for at, it in blocked key it.dancer {
+    <g class="warning-ring">
+      <rect width="100" height="100" rx="30" ry="22" transform={stretched_over(faces[at])}/>
+      if has_tag[at] {
+        <g transform="translate({boxes[at].left} {-boxes[at].top}) scale({unit})">
+          <rect class="tag" x="1" y="1" width="36" height="15" rx="4"/>
+          <text x="19" y="13">"{it.sighting.hidden_percent}%"</text>
+        </g>
+      }
     </g>
-  </g>
+  }
 }
 
 // The camera takes in every dancer. Where there are few cameras, there's room for taller pictures.
