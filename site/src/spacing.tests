@@ -1,7 +1,7 @@
 import json
 import random
 import test_tabs { BrowserTab, css, open_blank_tab, open_tab, role, wait }
-import ./helpers { enter, explanation, figures, headline }
+import ./helpers { enter, explanation, figures, headline, rows }
 import ./rules/search { Survey, gap_step }
 import ./rules/setup { Setup, Stage, example }
 
@@ -297,4 +297,18 @@ test "however one's own spacing is picked, a step back that isn't shown stays at
     saved = json.decode<Setup>(tab.stored(:local, "setup") else "")
     expect saved.own_spacing?.back == flat.least_back
   }
+}
+
+test "a lone dancer has no step, map or slider, and a second brings them back" {
+  tab = open_tab("/")
+  tab.click("Dancers")
+  enter(tab, "Head count", "1")
+  expect headline(tab) == "Clear from every camera"
+  expect rows(tab, "tape") == ["1 | Yuna | on the center line | level with center"]
+  expect tab.texts(css(".verdict dt")) == ["Width × depth"]
+  expect tab.count(css(".spacing")) == 0
+  enter(tab, "Head count", "2")
+  expect tab.texts(css(".verdict dt")).has("Step across")
+  expect tab.is_visible(role(:img, "Map of spacings"))
+    and tab.is_visible(role(:field, "Step across"))
 }
