@@ -3,7 +3,8 @@ import random
 import test_tabs { BrowserTab, css, open_blank_tab, open_tab, role, wait }
 import ./helpers { enter, explanation, figures, headline, rows }
 import ./rules/search { Survey, gap_step }
-import ./rules/setup { Setup, Stage, example }
+import ./rules/setup { Setup, Shape, Spacing, Stage, example }
+import ./rules/shapes { lay_out }
 
 with test_tabs
 
@@ -311,4 +312,29 @@ test "a lone dancer has no step, map or slider, and a second brings them back" {
   expect tab.texts(css(".verdict dt")).has("Step across")
   expect tab.is_visible(role(:img, "Map of spacings"))
     and tab.is_visible(role(:field, "Step across"))
+}
+
+test "a step is shown, and spoken of, only if changing it would move a mark" {
+  set_time_limit(120s)
+  spacing = Spacing { across: 100, back: 100 }
+  own_spacing = each(none, some(spacing))
+  tab = open_tab("/")
+  for shape in Shape.all {
+    for count in 1..=3 {
+      few = Setup { ..example(), dancers: example().dancers[..count], shape, own_spacing }
+      tab.store(:local, "setup", json.encode(few))
+      var steps = List<Text>()
+      for (label, other) in [
+        ("Step across", Spacing { ..spacing, across: 200 }),
+        ("Step back", Spacing { ..spacing, back: 200 }),
+      ] {
+        if lay_out(few, other) != lay_out(few, spacing) { steps.push(label) }
+      }
+
+      expect tab.texts(css(".verdict dt")).filter(it => it.starts_with("Step")) == steps
+      expect tab.texts(css(".slider > span:first-child")) == steps
+      expect tab.count(css(".map")) == min(steps.size, 1)
+      expect (explanation(tab) == "A lone dancer stands at center stage.") == steps.is_empty()
+    }
+  }
 }
