@@ -1,6 +1,7 @@
 import icons { Icon }
 import widgets/shortcuts { Command }
 import widgets/toasts
+import ./rules/shapes { has_steps }
 import ./session
 import ./sharing { OfferDialog }
 import ./views/blocked_list { BlockedList }
@@ -40,7 +41,7 @@ view Page() {
     </header>
     <aside>
       <Controls/>
-      if session.result is some(plan) and not session.survey.trials.is_empty() {
+      if session.result is some(plan) and has_steps(plan.setup) and not session.survey.trials.is_empty() {
         <SpacingPicker plan={plan}/>
       }
     </aside>

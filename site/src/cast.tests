@@ -26,7 +26,7 @@ test "a dancer can be renamed or removed, but the last one stays" {
   expect names(tab) == ["Yuna", "하은"] and tab.value("Height on mark 2") == "162"
   tab.click("Remove mark 1")
   expect names(tab) == ["하은"] and tab.is_disabled("Remove mark 1")
-  expect figures(tab) == ["20 cm", "0 × 0 cm"]
+  expect figures(tab) == ["0 × 0 cm"]
 }
 
 // The five shortest take the front arc, and each arc is filled from its ends.

@@ -5,6 +5,7 @@ import ./setup { Setup, Spacing }
 import ./shapes
 
 pub type Remark =
+  | alone
   | tightest
   | still_looking
   | between_steps
@@ -21,7 +22,9 @@ spec fn none_clears(setup: Setup) -> Bool {
 // Each remark is true of the formation that `survey.plan(own_spacing)` gives.
 pub fn Remark.on(survey: Survey, own_spacing: Spacing?) -> Remark {
   spec asked = survey.setup
-  spec is_own = own_spacing is not none and not survey.trials.is_empty()
+  spec is_alone = asked.dancers.size == 1
+  spec is_own = own_spacing is not none and not survey.trials.is_empty() and not is_alone
+  claim (result is :alone) == is_alone
   claim (result is :own | :own_and_none_clears | :own_unfit | :own_untried) == is_own
   claim if result is :still_looking { not survey.is_finished() }
   claim if result is :still_looking | :between_steps | :fewest_blocked | :own_and_none_clears {
@@ -59,6 +62,7 @@ pub fn Remark.on(survey: Survey, own_spacing: Spacing?) -> Remark {
     fits(asked, own) and not all_spacings.has(own)
   }
 
+  if not shapes.has_steps(survey.setup) { return :alone }
   own = own_spacing else return on_search(survey)
   nearest = survey.nearest(own) else return on_search(survey)
   setup = survey.setup

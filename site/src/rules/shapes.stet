@@ -19,6 +19,9 @@ pub fn lay_out(setup: Setup, spacing: Spacing) -> List<Mark> {
   }))
 }
 
+// A lone dancer is on the same mark whatever the spacing is.
+pub fn has_steps(setup: Setup) -> Bool { setup.dancers.size > 1 }
+
 // A single row or arc looks the same whatever the step back is.
 pub fn has_depth(setup: Setup) -> Bool { slots(setup).any(slot => slot.row > 0) }
 

@@ -29,7 +29,9 @@ pub view Verdict() {
 
 view Figures(plan: Plan) {
   <dl>
-    <div><dt>"Step across"</dt><dd>"{plan.spacing.across} cm"</dd></div>
+    if shapes.has_steps(plan.setup) {
+      <div><dt>"Step across"</dt><dd>"{plan.spacing.across} cm"</dd></div>
+    }
     if shapes.has_depth(plan.setup) {
       <div><dt>"Step back"</dt><dd>"{plan.spacing.back} cm"</dd></div>
     }
