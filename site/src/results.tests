@@ -136,3 +136,14 @@ test "the stage is drawn at its size, round center stage" {
     ["x", "y", "width", "height"].map(name => tab.attribute(css(".boards rect"), name) else "")
   expect sides == ["-500", "-300", "1000", "600"]
 }
+
+test "the note on shares says what passes, with an allowance and without" {
+  tab = open_tab("/")
+  note = css(".faces .note")
+  expect tab.texts(note) == ["Shares are rounded up. A face passes only if none of it is hidden."]
+  tab.click("Cameras")
+  for allowance in [1, 10, 50] {
+    enter(tab, "Allow part of a face to be hidden", "{allowance}")
+    expect tab.texts(note) == ["Shares are rounded up. A face passes at {allowance}% or less."]
+  }
+}
