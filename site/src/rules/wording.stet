@@ -48,6 +48,11 @@ pub fn why_nothing_fits(setup: Setup, reason: Misfit) -> Text {
   }
 }
 
+pub fn what_passes(allowance: Int) -> Text {
+  if allowance == 0 { return "A face passes only if none of it is hidden." }
+  "A face passes at {allowance}% or less."
+}
+
 pub fn floor_used(plan: Plan) -> Text {
   footprint = marks.footprint(plan.marks)
   "{footprint.width} × {footprint.depth} cm"

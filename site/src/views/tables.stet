@@ -97,7 +97,7 @@ pub view FaceTable(plan: Plan) {
 
   <section class="panel faces" aria-label="Hidden faces">
     <h2>"How much of each face is hidden"</h2>
-    <p class="note">"Shares are rounded up. A face passes at {plan.setup.allowance}% or less."</p>
+    <p class="note">"Shares are rounded up. {wording.what_passes(plan.setup.allowance)}"</p>
     <data_table.Table table={@table} class="sheet" label="Hidden faces" cards={false}>
       view cell(row, field) {
         if @letters.find(field) is some(camera) {
