@@ -1,0 +1,108 @@
+// Opens the built site in Chromium, for the scripts beside this file. A page test's clock stands
+// still while the page works, so only these see how long anything takes.
+import { spawn } from "node:child_process";
+import { once } from "node:events";
+import { mkdtempSync, rmSync } from "node:fs";
+import { readFile } from "node:fs/promises";
+import { createServer } from "node:http";
+import { tmpdir } from "node:os";
+import { extname, join } from "node:path";
+
+const types = { ".html": "text/html", ".js": "text/javascript", ".css": "text/css" };
+
+function serveSite() {
+  return createServer(async (request, response) => {
+    const { pathname } = new URL(request.url, "http://localhost");
+    const file = join(process.env.SITE, pathname === "/" ? "index.html" : pathname);
+    const body = await readFile(file).catch(() => null);
+    response.writeHead(body ? 200 : 404, { "content-type": types[extname(file)] ?? "text/plain" });
+    response.end(body);
+  }).listen(0, "127.0.0.1");
+}
+
+// Returns a function that sends a DevTools command, and gives its result.
+function connect(chromium) {
+  const waiting = new Map();
+  let unread = "", lastId = 0;
+  chromium.stdio[4].setEncoding("utf8").on("data", (text) => {
+    const messages = (unread + text).split("\0");
+    unread = messages.pop();
+    for (const message of messages.map((it) => JSON.parse(it))) waiting.get(message.id)?.(message);
+  });
+
+  return async (method, params = {}, sessionId) => {
+    const id = ++lastId;
+    chromium.stdio[3].write(JSON.stringify({ id, method, params, sessionId }) + "\0");
+    const { result, error } = await new Promise((resolve) => waiting.set(id, resolve));
+    if (error) throw new Error(`${method}: ${error.message}`);
+    return result;
+  };
+}
+
+function pageFor(send) {
+  // Calls a function in the page.
+  async function run(code, ...args) {
+    const expression = `(${code})(...${JSON.stringify(args)})`;
+    const answer = await send("Runtime.evaluate", { expression, awaitPromise: true, returnByValue: true });
+    if (answer.exceptionDetails) throw new Error(answer.exceptionDetails.exception.description);
+    return answer.result.value;
+  }
+
+  const drawn = () => run(() => new Promise((done) => requestAnimationFrame(() => setTimeout(done))));
+  const texts = (css) => run((css) => [...document.querySelectorAll(css)].map((it) => it.textContent), css);
+
+  async function until(what, condition) {
+    const deadline = Date.now() + 60_000;
+    while (!(await condition())) {
+      if (Date.now() > deadline) throw new Error(`still waiting for ${what}`);
+      await new Promise((done) => setTimeout(done, 100));
+    }
+  }
+
+  async function click(label) {
+    await run((label) => {
+      [...document.querySelectorAll("button")].find((it) => it.textContent === label).click();
+    }, label);
+    await drawn();
+  }
+
+  async function enter(label, number) {
+    await run((label) => document.querySelector(`[aria-label="${label}"]`).focus(), label);
+    await run(() => document.activeElement.select());
+    await send("Input.insertText", { text: `${number}` });
+    await run(() => document.activeElement.blur());
+    await drawn();
+  }
+
+  return { send, run, drawn, texts, until, click, enter };
+}
+
+// Takes some steps on the first visit, in a window that's 1280 wide.
+export async function withPage(steps) {
+  const server = serveSite();
+  await once(server, "listening");
+  const profile = mkdtempSync(join(tmpdir(), "every-face-"));
+  const flags = ["--headless", "--remote-debugging-pipe", "--window-size=1280,1000", `--user-data-dir=${profile}`];
+
+  // Chromium won't start as root with its sandbox.
+  if (process.getuid?.() === 0) flags.push("--no-sandbox");
+  const chromium = spawn(process.env.CHROME_PATH ?? "chromium", flags, {
+    stdio: ["ignore", "ignore", "ignore", "pipe", "pipe"],
+  });
+
+  const closed = once(chromium, "close");
+  const send = connect(chromium);
+  try {
+    const { targetId } = await send("Target.createTarget", { url: "about:blank" });
+    const { sessionId } = await send("Target.attachToTarget", { targetId, flatten: true });
+    const page = pageFor((method, params) => send(method, params, sessionId));
+    await page.send("Page.navigate", { url: `http://127.0.0.1:${server.address().port}/` });
+    await page.until("the page", async () => (await page.texts(".verdict")).length > 0);
+    await steps(page);
+  } finally {
+    send("Browser.close");
+    await closed;
+    server.close();
+    rmSync(profile, { recursive: true, force: true, maxRetries: 5 });
+  }
+}
