@@ -47,7 +47,14 @@ task finish_survey {
     while not looking.is_finished() and Clock.monotonic() < rest_at { looking.look_closer() }
   }
 
-  @closer = looking
+  show_finished(looking)
+}
+
+// Nothing takes a search up again once it's shown, so it has to have reached its end.
+fn show_finished(finished: Survey) {
+  proved require finished.is_finished()
+
+  @closer = finished
 }
 
 pub fn change(make_change: fn(edit Setup)) {
