@@ -77,12 +77,12 @@ function pageFor(send) {
   return { send, run, drawn, texts, until, click, enter };
 }
 
-// Takes some steps on the first visit, in a window that's 1280 wide.
+// Takes some steps on the first visit, in a window that's 1440 wide.
 export async function withPage(steps) {
   const server = serveSite();
   await once(server, "listening");
   const profile = mkdtempSync(join(tmpdir(), "every-face-"));
-  const flags = ["--headless", "--remote-debugging-pipe", "--window-size=1280,1000", `--user-data-dir=${profile}`];
+  const flags = ["--headless", "--remote-debugging-pipe", "--window-size=1440,1100", `--user-data-dir=${profile}`];
 
   // Chromium won't start as root with its sandbox.
   if (process.getuid?.() === 0) flags.push("--no-sandbox");

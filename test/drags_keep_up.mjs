@@ -1,0 +1,67 @@
+#!/usr/bin/env node
+// In the largest setup, what's dragged keeps up with the pointer. A move is compared with a search
+// of the map, by the page's own processor time, so that a slow or busy machine doesn't matter.
+import assert from "node:assert/strict";
+import { withPage } from "./browser.mjs";
+
+async function workDone(page, steps) {
+  async function soFar() {
+    const { metrics } = await page.send("Performance.getMetrics");
+    return metrics.find((it) => it.name === "TaskDuration").value * 1000;
+  }
+
+  const before = await soFar();
+  await steps();
+  return (await soFar()) - before;
+}
+
+function middleOf(page, css) {
+  return page.run((css) => {
+    const box = document.querySelector(css).getBoundingClientRect();
+    return { x: box.x + box.width / 2, y: box.y + box.height / 2 };
+  }, css);
+}
+
+async function mouse(page, type, point) {
+  const buttons = type === "mouseReleased" ? 0 : 1;
+  await page.send("Input.dispatchMouseEvent", { type, ...point, button: "left", buttons, clickCount: 1 });
+  await page.drawn();
+}
+
+// Returns the median work for a move, and how far the follower ever was from the pointer.
+async function drag(page, handle, follower) {
+  const start = await middleOf(page, handle);
+  await mouse(page, "mousePressed", start);
+  const works = [];
+  let pointer, furthest = 0;
+  for (let move = 1; move <= 11; move++) {
+    pointer = { x: start.x + 8 * move, y: start.y - move };
+    works.push(await workDone(page, () => mouse(page, "mouseMoved", pointer)));
+    const { x, y } = await middleOf(page, follower);
+    furthest = Math.max(furthest, Math.hypot(x - pointer.x, y - pointer.y));
+  }
+
+  await mouse(page, "mouseReleased", pointer);
+  return { work: works.sort((a, b) => a - b)[5], furthest };
+}
+
+await withPage(async (page) => {
+  await page.send("Performance.enable", { timeDomain: "threadTicks" });
+  await page.enter("Number of rows", 4);
+  await page.enter("Least step back", 20);
+  await page.enter("Least distance apart", 30);
+  await page.enter("Stage width", 3000);
+  await page.enter("Stage depth", 3000);
+  await page.click("Cameras");
+  await page.click("Add a camera");
+  await page.click("Dancers");
+  await page.enter("Head count", 30);
+  await page.click("Cameras");
+  const search = await workDone(page, () => page.enter("Camera A height", 151));
+
+  const camera = ".floor .camera-0 circle";
+  const { work, furthest } = await drag(page, camera, camera);
+  console.log(`camera: ${work.toFixed()} ms a move, ${furthest.toFixed()} px off; search: ${search.toFixed()} ms`);
+  assert(work < search / 3, "a move takes too long");
+  assert(furthest < 3, "the camera left the pointer");
+});
