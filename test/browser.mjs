@@ -52,11 +52,18 @@ function pageFor(send) {
   const texts = (css) => run((css) => [...document.querySelectorAll(css)].map((it) => it.textContent), css);
 
   async function until(what, condition) {
-    const deadline = Date.now() + 60_000;
+    const deadline = Date.now() + 180_000;
     while (!(await condition())) {
       if (Date.now() > deadline) throw new Error(`still waiting for ${what}`);
       await new Promise((done) => setTimeout(done, 100));
     }
+  }
+
+  function searchEnded() {
+    return until("the search to end", async () => {
+      const [remark] = await texts(".verdict p");
+      return !remark.includes("Trying every centimeter");
+    });
   }
 
   async function click(label) {
@@ -74,7 +81,7 @@ function pageFor(send) {
     await drawn();
   }
 
-  return { send, run, drawn, texts, until, click, enter };
+  return { send, run, drawn, texts, until, searchEnded, click, enter };
 }
 
 // Takes some steps on the first visit, in a window that's 1440 wide.

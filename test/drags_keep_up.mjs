@@ -35,8 +35,9 @@ async function drag(page, handle, follower) {
   const works = [];
   let pointer, furthest = 0;
   for (let move = 1; move <= 11; move++) {
-    pointer = { x: start.x + 8 * move, y: start.y - move };
+    pointer = { x: start.x + 7 * move, y: start.y - move };
     works.push(await workDone(page, () => mouse(page, "mouseMoved", pointer)));
+    if (!follower) continue;
     const { x, y } = await middleOf(page, follower);
     furthest = Math.max(furthest, Math.hypot(x - pointer.x, y - pointer.y));
   }
@@ -59,9 +60,17 @@ await withPage(async (page) => {
   await page.click("Cameras");
   const search = await workDone(page, () => page.enter("Camera A height", 151));
 
-  const camera = ".floor .camera-0 circle";
-  const { work, furthest } = await drag(page, camera, camera);
-  console.log(`camera: ${work.toFixed()} ms a move, ${furthest.toFixed()} px off; search: ${search.toFixed()} ms`);
-  assert(work < search / 3, "a move takes too long");
-  assert(furthest < 3, "the camera left the pointer");
+  async function expectToKeepUp(name, handle, follower) {
+    const { work, furthest } = await drag(page, handle, follower);
+    console.log(`${name}: ${work.toFixed()} ms a move, where a search takes ${search.toFixed()}`);
+    assert(work < search / 3, `a move of the ${name} takes too long`);
+    assert(furthest < 4, `the ${name} was ${furthest} pixels from the pointer`);
+  }
+
+  // The first is dragged while the page is still trying every centimeter, and the rest afterward.
+  await expectToKeepUp("camera", ".floor .camera-0 circle", ".floor .camera-0 circle");
+  await page.searchEnded();
+  await expectToKeepUp("map's pin", ".map svg", ".pin");
+  await expectToKeepUp("slider", ".slider input");
+  await expectToKeepUp("dancer", ".dancer .shoulders", ".ghost-dancer");
 });

@@ -9,11 +9,7 @@ await withPage(async (page) => {
   await page.enter("Stage width", 700);
   await page.click("Cameras");
   await page.enter("Camera C sideways", 290);
-  await page.until("the search to end", async () => {
-    const [remark] = await page.texts(".verdict p");
-    return !remark.includes("Trying every centimeter");
-  });
-
+  await page.searchEnded();
   assert.deepEqual(await page.texts(".verdict h2"), ["Clear from every camera"]);
   assert.deepEqual((await page.texts(".verdict dd")).slice(0, 2), ["127 cm", "60 cm"]);
 });

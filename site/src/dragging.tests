@@ -1,5 +1,10 @@
+import random
 import test_tabs { BrowserTab, css, open_tab, role }
-import ./helpers { figures, rows }
+import ./helpers { enter, explanation, figures, headline, open_saved, rows }
+import ./rules/plan { Plan }
+import ./rules/search { Survey }
+import ./rules/setup { Camera, Setup, Shape, Spacing, example }
+import ./rules/wording
 
 with test_tabs
 
@@ -101,4 +106,63 @@ test "a finished touch is saved, and an interrupted one changes nothing, whateve
     expect rows(tab, "tape") == shown
     tab.store(:local, "setup", none)
   }
+}
+
+fn answer(tab: BrowserTab) -> List<Text> {
+  tab.texts(css(".verdict, .tape, .faces, .in-the-way"))
+    + [tab.attribute(css("path.shade-clear"), "d") else ""]
+}
+
+// This judges the spacing that's shown afresh, for the cameras that are shown.
+fn expect_true_answer(tab: BrowserTab, room: Setup) {
+  steps = figures(tab)[..2].map(it => it.strip_suffix(" cm")?.to_int() else panic("not a step"))
+  spacing = Spacing { across: steps[0], back: steps[1] }
+  plan = Plan.of(room, spacing) else panic("the marks don't fit")
+  expect headline(tab) == wording.headline(plan)
+  expect tab.texts(css(".tape td .measure"))
+    == plan.marks.flat_map(mark => [wording.side_to_side(mark), wording.front_to_back(mark)])
+  expect tab.texts(css(".share")) == List.filled_by(plan.marks.size * plan.shots.size, at => {
+    "{plan.shots[at % plan.shots.size].sightings[at / plan.shots.size].hidden_percent}%"
+  })
+
+  survey = Survey(room)
+  if explanation(tab).contains("tightest") { expect survey.tightest() == spacing }
+  if explanation(tab).contains("No ") { expect not survey.has_clear_spacing() }
+
+  // The map may go without its shades, but mustn't keep those of another place.
+  if tab.count(css("path.shade-clear")) > 0 {
+    cells = (tab.attribute(css("path.shade-clear"), "d") else "").split('z').list().size - 1
+    expect cells == survey.trials.count(trial => trial.blocked_count == 0)
+  }
+}
+
+test "all through a camera's drag the answer is true, and letting go is like typing the place" {
+  set_time_limit(120s)
+  var rng = random.new(each(1, 2, 3))
+  var room = Setup { ..example(), shape: Shape.all[rng.below(4)] }
+  if rng.chance(0.5) { room.own_spacing = Spacing { across: 90, back: 90 } }
+  tab = open_saved(room)
+  tab.resize(1440, 900)
+  before = answer(tab)
+
+  floor = role(:img, "Floor plan")
+  tab.point_at(floor, 0.0, 650.0)
+  tab.pointer_down()
+  for _ in 0..4 {
+    (x, y) = (5 * rng.between(-100, 100), 5 * rng.between(80, 140))
+    tab.point_at(floor, F64(x), F64(y))
+    room.cameras[0] = Camera { offset: x, distance: y - 300, height: 150 }
+    expect camera_a(tab) == "translate({x} {y})"
+    expect tab.texts(css(".camera-places .measure"))[1] == "{y} cm downstage,"
+    expect_true_answer(tab, room)
+  }
+
+  tab.pointer_up()
+  dropped = answer(tab)
+  tab.click("Undo")
+  expect answer(tab) == before and tab.is_disabled("Undo")
+  tab.click("Cameras")
+  enter(tab, "Camera A sideways", "{room.cameras[0].offset}")
+  enter(tab, "Camera A distance", "{room.cameras[0].distance}")
+  expect answer(tab) == dropped
 }
