@@ -49,7 +49,7 @@ view Page() {
       if session.is_unreadable {
         <p class="alert warning">"The saved formation couldn't be read, so this is the example."</p>
       }
-      <Verdict/>
+      <Verdict height={floor.verdict_height}/>
       <div class="pair">
         <div class="plan-column">
           <Floor/>

@@ -1,9 +1,10 @@
+import json
 import random
-import test_tabs { BrowserTab, css, open_tab, role }
+import test_tabs { BrowserTab, css, open_tab, role, wait }
 import ./helpers { enter, explanation, figures, headline, open_saved, rows }
 import ./rules/plan { Plan }
 import ./rules/search { Survey }
-import ./rules/setup { Camera, Setup, Shape, Spacing, example }
+import ./rules/setup { Camera, Setup, Shape, Spacing, Stage, example }
 import ./rules/wording
 
 with test_tabs
@@ -27,12 +28,15 @@ fn camera_a(tab: BrowserTab) -> Text? { tab.attribute(css(".floor .camera.camera
 
 fn front_three(tab: BrowserTab) -> List<Text> { tab.texts(css(".floor .name"))[..3] }
 
-test "a dragged camera is searched for at once, and the whole drag is one step to undo" {
+test "a dragged camera is searched for when it's let go, and the whole drag is one step to undo" {
   tab = open_wide()
   before = figures(tab)
   pull(tab, (0.0, 650.0), (-420.0, 450.0))
-  expect camera_a(tab) == "translate(-420 450)" and figures(tab) != before
+  expect camera_a(tab) == "translate(-420 450)" and figures(tab) == before
+  expect explanation(tab) == "The marks stay until you let go."
+  expect tab.count(css(".cells.unjudged")) == 1
   tab.pointer_up()
+  expect figures(tab) != before and tab.count(css(".cells.unjudged")) == 0
   tab.click("Cameras")
   expect tab.value("Camera A sideways") == "-420" and tab.value("Camera A distance") == "150"
   tab.click("Undo")
@@ -165,4 +169,55 @@ test "all through a camera's drag the answer is true, and letting go is like typ
   enter(tab, "Camera A sideways", "{room.cameras[0].offset}")
   enter(tab, "Camera A distance", "{room.cameras[0].distance}")
   expect answer(tab) == dropped
+}
+
+// Nothing on the map is clear here, and 127 across is.
+fn between_steps() -> Setup {
+  var room = Setup { ..example(), stage: Stage { width: 700, depth: 600 } }
+  room.cameras[2].offset = 290
+  room
+}
+
+test "marks that were found between the map's steps stay during a drag, and after Escape" {
+  tab = open_saved(between_steps())
+  wait(1s)
+  before = answer(tab)
+  pull(tab, (0.0, 650.0), (-300.0, 450.0))
+  wait(1s)
+  expect figures(tab)[..2] == ["127 cm", "60 cm"] and headline(tab).starts_with("Not clear")
+  tab.press("escape")
+  expect answer(tab) == before and headline(tab) == "Clear from every camera"
+}
+
+test "a search that's under way waits for a drag, and goes on after Escape" {
+  tab = open_saved(between_steps())
+  expect explanation(tab).contains("Trying every centimeter")
+  before = figures(tab)
+  pull(tab, (0.0, 650.0), (100.0, 500.0))
+  wait(1s)
+  expect figures(tab) == before
+  tab.press("escape")
+  wait(1s)
+  expect headline(tab) == "Clear from every camera" and figures(tab)[0] == "127 cm"
+}
+
+test "the floor stays under the pointer while the verdict's words change" {
+  tab = open_saved(between_steps())
+  tab.resize(each(360, 1280), 900)
+  wait(1s)
+  before = tab.bounding_box(css("#floor-plan"))
+  pull(tab, (0.0, 650.0), (-300.0, 450.0))
+  expect tab.bounding_box(css("#floor-plan")) == before and camera_a(tab) == "translate(-300 450)"
+}
+
+test "another tab's save during a drag is judged with the camera that's held" {
+  tab = open_wide()
+  pull(tab, (0.0, 650.0), (100.0, 500.0))
+  var room = Setup { ..example(), shape: :rows }
+  tab.store(:local, "setup", json.encode(room))
+  expect camera_a(tab) == "translate(0 650)"
+  expect_true_answer(tab, room)
+  tab.point_at(role(:img, "Floor plan"), -300.0, 450.0)
+  room.cameras[0] = Camera { offset: -300, distance: 150, height: 150 }
+  expect_true_answer(tab, room)
 }

@@ -4,6 +4,7 @@ import extra/undo
 import widgets/toasts
 import ./rules/misfit { Misfit }
 import ./rules/plan { Plan }
+import ./rules/remark { Remark }
 import ./rules/search { Survey }
 import ./rules/setup { Setup, example }
 
@@ -18,8 +19,10 @@ pub live is_unreadable = @saved.is_unreadable
 pub live can_undo = @history.can_undo()
 pub live can_redo = @history.can_redo()
 
-// Choosing a spacing by hand leaves this as it is, so the search isn't run again.
-live question = Setup { ..@current, own_spacing: none }
+// A search is too slow to run at each move of a drag. So choosing a spacing by hand leaves this as
+// it is, and so does moving a camera until it's let go.
+live question = Setup { ..@current, cameras: @saved.value.cameras, own_spacing: none }
+pub live is_camera_moving = @current.cameras != @question.cameras
 
 live mapped = Survey(@question)
 
@@ -32,10 +35,12 @@ pub live survey = if @closer is some(closer) and closer.setup == @question {
   @mapped
 }
 
-pub live result: Plan? = @survey.plan(@current.own_spacing)
+pub live result: Plan? = @survey.plan_from(@current.cameras, @current.own_spacing)
+pub live remark = Remark.on(@survey, @current.cameras, @current.own_spacing)
 pub live why_no_result: Misfit? = Misfit.of(@survey)
 
-// This works in short bursts, so that the page still answers.
+// This works in short bursts, so that the page still answers. It waits while a camera is moving, or
+// it would slow the drag and might move the marks.
 task finish_survey {
   restart on @question
 
@@ -43,6 +48,7 @@ task finish_survey {
   var looking = copy @survey
   while not looking.is_finished() {
     await sleep(1ms)
+    await until not @is_camera_moving
     rest_at = Clock.monotonic() + 20ms
     while not looking.is_finished() and Clock.monotonic() < rest_at { looking.look_closer() }
   }

@@ -1,11 +1,12 @@
 // What the page says about how the spacing that it shows was chosen.
 import ./marks
 import ./search { Survey, all_spacings, blocked_at, clears, extent, fits }
-import ./setup { Setup, Spacing }
+import ./setup { Cameras, Setup, Spacing }
 import ./shapes
 
 pub type Remark =
   | alone
+  | camera_moving
   | tightest
   | still_looking
   | between_steps
@@ -19,12 +20,17 @@ spec fn none_clears(setup: Setup) -> Bool {
   every tried in all_spacings { not (fits(setup, tried) and clears(setup, tried)) }
 }
 
-// Each remark is true of the formation that `survey.plan(own_spacing)` gives.
-pub fn Remark.on(survey: Survey, own_spacing: Spacing?) -> Remark {
+// Each remark is true of the formation that `survey.plan_from(cameras, own_spacing)` gives. Unless a
+// camera has moved, that's `survey.plan(own_spacing)`.
+pub fn Remark.on(survey: Survey, cameras: Cameras, own_spacing: Spacing?) -> Remark {
   spec asked = survey.setup
   spec is_alone = asked.dancers.size == 1
-  spec is_own = own_spacing is not none and not survey.trials.is_empty() and not is_alone
+  spec has_moved = cameras != asked.cameras
+  spec is_own = own_spacing is not none and not (survey.trials.is_empty() or is_alone or has_moved)
   claim (result is :alone) == is_alone
+
+  // Nothing that the search found is said of cameras that it wasn't run for.
+  claim (result is :camera_moving) == (has_moved and not is_alone)
   claim (result is :own | :own_and_none_clears | :own_unfit | :own_untried) == is_own
   claim if result is :still_looking { not survey.is_finished() }
   claim if result is :still_looking | :between_steps | :fewest_blocked | :own_and_none_clears {
@@ -63,6 +69,7 @@ pub fn Remark.on(survey: Survey, own_spacing: Spacing?) -> Remark {
   }
 
   if not shapes.has_steps(survey.setup) { return :alone }
+  if cameras != survey.setup.cameras { return :camera_moving }
   own = own_spacing else return on_search(survey)
   nearest = survey.nearest(own) else return on_search(survey)
   setup = survey.setup

@@ -4,7 +4,7 @@
 import ./marks { Mark, are_legal }
 import ./picture
 import ./plan { Plan, number_blocked }
-import ./setup { Setup, Spacing, gaps }
+import ./setup { Cameras, Setup, Spacing, gaps }
 import ./shapes
 import ./sight
 
@@ -235,6 +235,21 @@ pub fn Survey.plan(self, own_spacing: Spacing?) -> Plan? {
   }
 
   Plan.of(@setup, try @tightest())
+}
+
+// The same marks, judged from cameras that may have moved since the survey. That takes no search.
+pub fn Survey.plan_from(self, cameras: Cameras, own_spacing: Spacing?) -> Plan? {
+  spec searched = @plan(own_spacing)
+  claim (result is none) == (searched is none)
+  claim if result is some(plan) and searched is some(before) {
+    plan.setup == Setup { ..@setup, cameras }
+      and plan.spacing == before.spacing
+      and plan.marks == before.marks
+  }
+
+  claim if cameras == @setup.cameras { result == searched }
+
+  Plan.of(Setup { ..@setup, cameras }, try @plan(own_spacing)?.spacing)
 }
 
 pub fn Survey.has_clear_spacing(self) -> Bool {

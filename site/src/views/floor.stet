@@ -15,8 +15,9 @@ const aspect = 1.05
 type Piece = camera(Size) | dancer(Size)
 
 // How things were when a piece was pressed. The frame stays as it was until the drop, or it would
-// follow a camera and slide the floor out from under the pointer.
-data Grip { piece: Piece, spot: Mark, pointer: Point, frame: Frame, screen_width: F64 }
+// follow a camera and slide the floor out from under the pointer. So does the height of the verdict
+// above it, whose words change during a drag.
+data Grip { piece: Piece, spot: Mark, pointer: Point, frame: Frame, screen_width: F64, verdict_height: F64? }
 
 var shows_room = true
 var grip: Grip? = none
@@ -30,6 +31,7 @@ live drag = dragging.drag<Piece>(
 
 live held: Grip? = if @drag.is_lifted { @grip } else { none }
 live frame = @held?.frame else frame_for(session.current)
+pub live verdict_height: F64? = @held?.verdict_height
 
 task cancel_at_escape {
   run while @drag.is_lifted
@@ -64,6 +66,7 @@ fn press(piece: Piece, spot: Mark, event: PointerEvent) {
       pointer: Point { x: event.client_x, y: event.client_y },
       frame: @frame,
       screen_width: drawn.width,
+      verdict_height: page.rect(".verdict")?.height,
     }
   }
 }

@@ -2,6 +2,7 @@ section.spacing { gap: 0.5rem; }
 .shade-clear { --shade: var(--clear); }
 .shade-near { --shade: #8a4a68; }
 .shade-far { --shade: #47294a; }
+.unjudged { --shade: var(--border); }
 
 .map { display: grid; grid-template-columns: auto minmax(0, 1fr); gap: 0.15rem 0.25rem; }
 .map svg {

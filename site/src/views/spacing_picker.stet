@@ -140,8 +140,14 @@ view SpacingMap(chosen: Spacing, has_depth: Bool) {
         session.drop_preview()
       }
     >
-      for shade in Shade.all {
-        <path class="cells shade-{shade.name}" d={cells(session.survey.trials, shade)}/>
+      // What fits is the same from anywhere, but the shades are for where the camera was.
+      if session.is_camera_moving {
+        <path class="cells unjudged" d={cells(session.survey.trials)}/>
+      } else {
+        for shade in Shade.all {
+          shaded = session.survey.trials.filter(trial => shade_of(trial.blocked_count) == shade)
+          <path class="cells shade-{shade.name}" d={cells(shaded)}/>
+        }
       }
       <path class="pin outer" d={dot(@pinned)}/>
       <path class="pin" d={dot(@pinned)}/>
@@ -161,9 +167,8 @@ fn corner(spacing: Spacing) -> Text {
   "M {@across.cell_of(spacing.across)} {F64(@back.cells() - 1) - @back.cell_of(spacing.back)}"
 }
 
-fn cells(trials: [Trial], shade: Shade) -> Text {
-  shaded = trials.filter(trial => shade_of(trial.blocked_count) == shade)
-  shaded.map(trial => "{corner(trial.spacing)} h 1 v 1 h -1 z").join(" ")
+fn cells(trials: [Trial]) -> Text {
+  trials.map(trial => "{corner(trial.spacing)} h 1 v 1 h -1 z").join(" ")
 }
 
 // A line of no length with round ends stays a circle, however the map is stretched.

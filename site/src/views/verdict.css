@@ -3,6 +3,7 @@
   display: flex;
   flex-wrap: wrap;
   align-items: center;
+  align-content: center;
   gap: 0.75rem 1rem;
   padding: 0.9rem 1.25rem;
   border: 1px solid color-mix(in srgb, var(--tone) 45%, transparent);

@@ -1,18 +1,18 @@
 // The answer, in a few words and figures.
 import icons { Icon }
 import ../rules/plan { Plan }
-import ../rules/remark { Remark }
 import ../rules/shapes
 import ../rules/wording
 import ../session
 
-pub view Verdict() {
+// With a `height`, it keeps that whatever it says.
+pub view Verdict(height: F64?) {
   if session.result is some(plan) {
-    <section class="verdict" class.clear={plan.is_clear()} aria-label="Verdict">
+    <section class="verdict" class.clear={plan.is_clear()} style.height={if height is some(pixels) { "{pixels}px" }} aria-label="Verdict">
       <Icon name={if plan.is_clear() { icons.eye } else { icons.eye_off }}/>
       <div role="status">
         <h2>{wording.headline(plan)}</h2>
-        <p>{wording.explanation(Remark.on(session.survey, session.current.own_spacing))}</p>
+        <p>{wording.explanation(session.remark)}</p>
       </div>
       <Figures plan={plan}/>
     </section>
