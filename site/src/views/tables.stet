@@ -118,27 +118,28 @@ view MarkNumber(plan: Plan, mark: Size) {
   <span class="chip-number shirt-{plan.setup.dancers[mark - 1].id % 8}">"{mark}"</span>
 }
 
-// A close-up of the face, shaded where it's covered.
+// A close-up of the face, shaded where it's covered. It has no live values, since comparing a whole
+// shot in each cell would slow a drag.
 view Share(plan: Plan, dancer: Size, camera: Size) {
-  live shot = plan.shots[camera]
-  live face = @shot.figures[dancer].face
-  live sighting = @shot.sightings[dancer]
+  shot = plan.shots[camera]
+  face = shot.figures[dancer].face
+  sighting = shot.sightings[dancer]
 
   <span class="share" class.blocked={plan.is_blocked(dancer, camera)}>
     <svg
-      viewBox="{@face.left} {-@face.top} {@face.right - @face.left} {@face.top - @face.bottom}"
+      viewBox="{face.left} {-face.top} {face.right - face.left} {face.top - face.bottom}"
       preserveAspectRatio="none"
       aria-hidden="true"
     >
-      <g transform={stretched_over(@face)}><Face/></g>
+      <g transform={stretched_over(face)}><Face/></g>
       <g class="covers">
-        for blocker in @sighting.blockers {
-          for at, part in @shot.figures[blocker].parts() key at {
+        for blocker in sighting.blockers {
+          for at, part in shot.figures[blocker].parts() key at {
             <rect width="100" height="100" transform={stretched_over(part)}/>
           }
         }
       </g>
     </svg>
-    "{@sighting.hidden_percent}%"
+    "{sighting.hidden_percent}%"
   </span>
 }
