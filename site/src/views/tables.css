@@ -41,3 +41,8 @@ section :global(:is(table, tr, th)) { --row-background: var(--card); background:
   .tape :global(tr > *) { height: auto; border: 0; box-shadow: none; }
   .tape :global(tr > :nth-child(-n + 2)) { grid-row: span 2; }
 }
+
+/* So that the room and thirty marks fit one sheet of A4. */
+@media print {
+  section :global(td) { height: 1.55rem; }
+}
