@@ -1,7 +1,8 @@
 import json
 import random
 import test_tabs { BrowserTab, css, open_tab, role, wait }
-import ./helpers { enter, explanation, figures, headline, open_saved, rows }
+import ./helpers { enter, explanation, figures, headline, open_saved, rows, thirty_in_rows }
+import ./rules/edits
 import ./rules/plan { Plan }
 import ./rules/search { Survey }
 import ./rules/setup { Camera, Setup, Shape, Spacing, Stage, example }
@@ -220,4 +221,26 @@ test "another tab's save during a drag is judged with the camera that's held" {
   tab.point_at(role(:img, "Floor plan"), -300.0, 450.0)
   room.cameras[0] = Camera { offset: -300, distance: 150, height: 150 }
   expect_true_answer(tab, room)
+}
+
+// test/drags_keep_up.mjs times this drag.
+test "in the largest setup, a drag ends as typing would, and one undo puts the camera back" {
+  set_time_limit(120s)
+  stage = Stage { width: 3000, depth: 3000 }
+  var room = Setup { ..thirty_in_rows(), shape: :arc, least_back: 20, min_distance: 30, stage }
+  edits.add_camera(edit room)
+  tab = open_saved(room)
+  before = answer(tab)
+  pull(tab, (0.0, 1850.0), (900.0, 1700.0))
+  room.cameras[0] = Camera { offset: 900, distance: 200, height: 150 }
+  expect camera_a(tab) == "translate(900 1700)"
+  tab.pointer_up()
+  dropped = answer(tab)
+  expect tab.stored(:local, "setup") == json.encode(room) and dropped != before
+  tab.click("Undo")
+  expect answer(tab) == before and tab.is_disabled("Undo")
+  tab.click("Cameras")
+  enter(tab, "Camera A sideways", "900")
+  enter(tab, "Camera A distance", "200")
+  expect answer(tab) == dropped
 }
