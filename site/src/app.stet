@@ -41,7 +41,8 @@ view Page() {
     </header>
     <aside>
       <Controls/>
-      if session.result is some(plan) and has_steps(plan.setup) and not session.survey.trials.is_empty() {
+      has_map = has_steps(session.current) and not session.survey.trials.is_empty()
+      if session.result is some(plan) and has_map {
         <SpacingPicker plan={plan}/>
       }
     </aside>

@@ -150,7 +150,7 @@ test "the longest measurements show whole beside any name, in any window and in 
     } {
       tab.resize(width, 800)
       expect_whole_measurements(tab)
-      expect not tab.overflows_horizontally(css("html, .verdict, .tape, .tape .sheet"))
+      expect not tab.overflows_horizontally(css("html, .verdict, .tape, .sheet"))
       for figure in tab.bounding_boxes(css(".verdict dd, .monitor h2, .slider .number")) {
         expect figure.height < 32.0
       }

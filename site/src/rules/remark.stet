@@ -20,8 +20,8 @@ spec fn none_clears(setup: Setup) -> Bool {
   every tried in all_spacings { not (fits(setup, tried) and clears(setup, tried)) }
 }
 
-// Each remark is true of the formation that `survey.plan_from(cameras, own_spacing)` gives. Unless a
-// camera has moved, that's `survey.plan(own_spacing)`.
+// Each remark is true of the formation that `survey.plan_from(cameras, own_spacing)` gives. Unless
+// a camera has moved, that's `survey.plan(own_spacing)`.
 pub fn Remark.on(survey: Survey, cameras: Cameras, own_spacing: Spacing?) -> Remark {
   spec asked = survey.setup
   spec is_alone = asked.dancers.size == 1

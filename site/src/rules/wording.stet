@@ -21,8 +21,8 @@ pub fn headline(plan: Plan) -> Text {
 // These speak of the map, since a spacing that has less than the least step back may do better, and
 // one that's between its steps may be tighter.
 pub table explanation(remark: Remark) -> Str {
-  :alone => "A lone dancer stands at center stage."
-  :camera_moving => "The marks stay until you let go."
+  :alone               => "A lone dancer stands at center stage."
+  :camera_moving       => "The marks stay until you let go."
   :tightest            => "This is the tightest spacing on the map that passes for every face."
   :still_looking       => "No spacing on the map clears everyone. Trying every centimeter between its steps…"
   :between_steps       => "No multiple of 5 cm clears everyone, so this is the tightest spacing in whole centimeters."

@@ -17,7 +17,14 @@ type Piece = camera(Size) | dancer(Size)
 // How things were when a piece was pressed. The frame stays as it was until the drop, or it would
 // follow a camera and slide the floor out from under the pointer. So does the height of the verdict
 // above it, whose words change during a drag.
-data Grip { piece: Piece, spot: Mark, pointer: Point, frame: Frame, screen_width: F64, verdict_height: F64? }
+data Grip {
+  piece: Piece,
+  spot: Mark,
+  pointer: Point,
+  frame: Frame,
+  screen_width: F64,
+  verdict_height: F64?,
+}
 
 var shows_room = true
 var grip: Grip? = none

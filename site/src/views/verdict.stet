@@ -8,7 +8,12 @@ import ../session
 // With a `height`, it keeps that whatever it says.
 pub view Verdict(height: F64?) {
   if session.result is some(plan) {
-    <section class="verdict" class.clear={plan.is_clear()} style.height={if height is some(pixels) { "{pixels}px" }} aria-label="Verdict">
+    <section
+      class="verdict"
+      class.clear={plan.is_clear()}
+      style.height={if height is some(pixels) { "{pixels}px" }}
+      aria-label="Verdict"
+    >
       <Icon name={if plan.is_clear() { icons.eye } else { icons.eye_off }}/>
       <div role="status">
         <h2>{wording.headline(plan)}</h2>
