@@ -6,6 +6,7 @@ written in Stet. Stet's pages are experimental, and this one has been tried only
 
     stet run --watch    # serves it at http://127.0.0.1:8080, and needs Node 22.15 or later
     stet test           # some of the tests need Chromium
+    stet test --scripts # also runs test/, on a real clock, with `chromium` on the PATH
     stet prove
     stet release        # writes the site to site/dist
 
@@ -15,9 +16,13 @@ Enter the shape and the stage under **Formation**, the head count, heights and p
 **Dancers**, and up to four **Cameras**. All lengths are in centimeters. After each change, the page
 finds the tightest spacing that clears everyone, and draws the floor and each camera's view.
 
-- Drag a camera on the floor to move it, or one dancer onto another to swap them.
+- Drag a camera on the floor to move it, or one dancer onto another to swap them. While a camera is
+  held, the marks stay where they were and are judged from its new place, and the map has no shades.
+  The search runs when it's let go.
 - The map shows how every spacing in steps of 5 cm turned out. Press it, or use the sliders, to try
-  one of your own.
+  one of your own. A lone dancer has no steps, map or sliders.
+- A camera's view outlines each blocked face. Its percent tag is left out if it would cover another
+  tag or outline, and **Who is in the way** has every share.
 - If nothing on the map is clear, the page goes on to try every centimeter, and says so meanwhile.
 - If no spacing is clear, the page shows the one that blocks the fewest dancers. Having the front
   kneel, putting the shortest in front or raising a camera often helps.
@@ -27,7 +32,8 @@ finds the tightest spacing that clears everyone, and draws the floor and each ca
   shows that change, and asks you to make yours again.
 - The tape marks are enough to set up the room, on screen and in print. They give the stage's width
   and depth, each camera's place from center stage and its lens height, and who bends, kneels or sits.
-  Those are the cameras and poses that the verdict was worked out from.
+  Those are the cameras and poses that the verdict was worked out from. Each measurement shows whole,
+  on one line, in windows from 360 pixels wide and in print.
 
 ## Its limits
 
@@ -65,15 +71,16 @@ The owner has settled these.
   first. Its marks are numbered from the middle.
 - **Marks** are whole centimeters, and the formation is centered on center stage. Distances are from
   mark to mark. Stage left is the dancers' left as they face the cameras.
-- There can be up to 30 dancers. The largest setup took about a third of a second to search, so
-  dragging a camera lags there. Trying every centimeter took up to two seconds for about eleven
-  dancers and nine for the largest setup, and the page goes on answering meanwhile.
+- There can be up to 30 dancers. The largest setup took a third to a half of a second to search, and
+  about 40 ms to redraw at each move of a camera, with no GPU. Trying every centimeter took up to two
+  seconds for about eleven dancers and nine for the largest setup, and the page goes on answering
+  meanwhile.
 
 ## The rules that it keeps
 
-These are **proved**, in site/src/rules, for every call that returns. A spacing *fits* if its steps are
-whole centimeters from 20 to 300, it keeps the least step back, and its marks keep the first rule. It's
-*on the map* if it fits and is one of those that are tried first.
+These are **proved**, for every call that returns. A spacing *fits* if its steps are whole centimeters
+from 20 to 300, it keeps the least step back, and its marks keep the first rule. It's *on the map* if
+it fits and is one of those that are tried first.
 
 - Every dancer has exactly one mark. Their shoulders are inside the stage, and they're at least the
   chosen distance from everyone else, and never less than a shoulders' width.
@@ -96,12 +103,18 @@ whole centimeters from 20 to 300, it keeps the least step back, and its marks ke
   off the map too.
 - A spacing of your own is kept if it's on the map, and otherwise gives way to the nearest that is. If
   the map is empty, it gives way to the search's answer.
-- The remark that's chosen to go under the verdict is true of the formation shown.
+- When a camera is moved without a new search, the marks stay as they were, and the verdict and the
+  shares are those from its new place.
+- The remark that's chosen to go under the verdict is true of the formation shown. One that speaks of
+  the search is never chosen for cameras that it wasn't run for.
+- The search through every centimeter hands over its answer only once it has finished.
 - A formation is said not to fit only if no spacing does. A step back that's advised is the longest of
   the map's steps that has room. The stage and the distance are blamed only if none of the map's steps
   has room, whatever its step back.
 - Swapping two dancers moves just those two, and removing one removes nobody else. Putting the shortest
   in front loses nobody, and follows the order of the marks that the shape gives.
+- No two of the boxes that are kept for a view's tags overlap. One is left out only if it overlaps a
+  blocked face or another that's kept, and always then.
 
 These are **only tested**.
 
@@ -113,19 +126,23 @@ These are **only tested**.
 - That the marks make the chosen shape and are centered, that the map's steps are the multiples of 5,
   and which marks are in front. Rows, wedges and single arcs are tried at generated sizes, and several
   arcs by examples.
-- That the page runs the search to its end, and shows it only for the setup that it was run on.
+- That the page gets to the end of the search, over many bursts, and shows it only for the setup that
+  it was run on.
+- That the sheet lists the poses and the cameras that were judged, and that each tag is drawn in its
+  box.
+- That in the largest setup, a move of any drag takes less than a third of the work of a search.
 - The words for each remark and reason, all that the page draws, its fields, dragging, undo, saving
-  and links.
+  and links. That includes a lone dancer's being at center stage.
 
 These are **checked as the page runs**: that a setup is within its limits, whether it's typed, saved or
 from a link, and that no number overflows and no face has an empty box.
 
-The printed layout has been looked at as Chromium's PDF, for 11 and 30 dancers, but not on paper.
+The printed layout has been looked at as Chromium's PDF, for 11 and 30 dancers on A4, but not on paper.
 
 ## The code
 
 site/src/rules has plain functions, with no page in them. Read setup, shapes, marks, picture, rects,
-sight, plan, search, remark and misfit, in that order. site/src/session.stet has the state, and
+sight, plan, search, remark, misfit and tags, in that order. site/src/session.stet has the state, and
 site/src/views draws it.
 
 The page uses Stet's look, icons, tabs, dialog, toasts, shortcuts, data_table, sortable, undo and
@@ -133,5 +150,6 @@ zoomable. It leaves out these parts:
 
 - zoomable on the floor, where a drag moves a camera or a dancer. The floor has a close-up instead.
 - data_table's grid for the dancers, whose rows have to be dragged into order. They're a sortable list.
+- data_table for the cameras on the sheet. They're a list of up to four lines, which wrap on a phone.
 - panes, since the drawings keep their proportions and the page scrolls as one.
 - tooltips, since the few buttons that are only an icon are familiar ones.
