@@ -11,8 +11,9 @@ pub fn thirty_in_rows() -> Setup {
   thirty
 }
 
-pub fn open_saved(setup: Setup) -> BrowserTab {
+pub fn open_saved(setup: Setup, has_touch: Bool = false) -> BrowserTab {
   tab = open_blank_tab()
+  if has_touch { tab.add_touch_screen() }
   tab.store(:local, "setup", json.encode(setup))
   tab.visit("/")
   tab

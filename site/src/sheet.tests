@@ -138,7 +138,10 @@ fn longest_measurements(name: Str) -> Setup {
 // The layout changes after 417, 473, 544, 896 and 1271, so there's least room beside those.
 test "the longest measurements show whole beside any name, in any window and in print" {
   set_time_limit(120s)
-  tab = open_saved(longest_measurements(each("", "Chaewon", "W".repeat(24))))
+
+  // A touch screen gets larger type.
+  name = each("", "Chaewon", "W".repeat(24))
+  tab = open_saved(longest_measurements(name), has_touch: each(false, true))
   expect rows(tab, "tape")[17].ends_with("| 1440 cm stage right | 1350 cm upstage")
   expect rows(tab, "tape")[1].ends_with("| 1050 cm downstage")
   for is_printing in [false, true] {
