@@ -135,9 +135,9 @@ fn longest_measurements(name: Str) -> Setup {
   }
 }
 
-// The layout changes after 417, 473, 544, 896 and 1271, so there's least room beside those.
+// The layout changes after 417, 475, 544, 896, 1271 and 1501, so there is least room beside those.
 test "the longest measurements show whole beside any name, in any window and in print" {
-  set_time_limit(120s)
+  set_time_limit(240s)
 
   // A touch screen gets larger type.
   name = each("", "Chaewon", "W".repeat(24))
@@ -149,7 +149,7 @@ test "the longest measurements show whole beside any name, in any window and in 
     for width in if is_printing {
       [480, 700][..]
     } else {
-      [360, 417, 418, 473, 474, 544, 545, 897, 1272, 1920][..]
+      [360, 417, 418, 475, 476, 544, 545, 897, 1272, 1502, 1920][..]
     } {
       tab.resize(width, 800)
       expect_whole_measurements(tab)

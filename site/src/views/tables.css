@@ -3,9 +3,8 @@ section :global(th), section :global(td) { padding-inline: 0.3rem; }
 .faces :global(th) { white-space: normal; }
 section :global(td) { height: 2.1rem; padding-block: 0; }
 section :global(:is(table, tr, th)) { --row-background: var(--card); background: var(--card); }
-.sheet { margin-inline: 0; }
-.tape { container-type: inline-size; }
-.tape .sheet { padding-inline: 0.25rem; }
+.tape, .faces { container-type: inline-size; }
+.sheet { margin-inline: 0; padding-inline: 0.25rem; }
 .name { display: inline-block; min-width: 4.6em; max-width: 11em; white-space: normal; overflow-wrap: anywhere; }
 .pose { display: inline-block; color: var(--primary-text); }
 .stage-size { margin: 0; }
@@ -24,8 +23,8 @@ section :global(:is(table, tr, th)) { --row-background: var(--card); background:
 }
 
 /* A measurement never breaks, so the rest of the table has to make room for the longest. */
-@container (max-width: 27rem) {
-  .tape :global(:is(th, td)) { padding-inline: 0.25rem; font-size: 0.8rem; }
+@container (max-width: 31em) {
+  section :global(:is(th, td)) { padding-inline: 0.25rem; font-size: 0.8rem; }
   .tape .name { min-width: 3.5em; }
 }
 
