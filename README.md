@@ -24,8 +24,8 @@ finds the tightest spacing that clears everyone, and draws the floor and each ca
 - A camera's view outlines each blocked face. Its percent tag is left out if it would cover another
   tag or outline, and **Who is in the way** has every share.
 - If nothing on the map is clear, the page goes on to try every centimeter, and says so meanwhile.
-- If no spacing is clear, the page shows the one that blocks the fewest dancers. Having the front
-  kneel, putting the shortest in front or raising a camera often helps.
+- If no spacing is clear, the page shows the one that blocks the fewest dancers, and then has the
+  fewest at risk. Having the front kneel, putting the shortest in front or raising a camera often helps.
 - If nothing fits, the page says why: the least step back is too long, or no spacing tried has room.
 - The setup is saved in the browser. **Copy link** shares it, and **Print** gives a sheet to tape from.
   A number counts once you press Enter or leave its field. A tab that has missed another's change
@@ -34,6 +34,28 @@ finds the tightest spacing that clears everyone, and draws the floor and each ca
   and depth, each camera's place from center stage and its lens height, and who bends, kneels or sits.
   Those are the cameras and poses that the verdict was worked out from. Each measurement shows whole,
   on one line, in windows from 360 pixels wide and in print.
+
+## Room for error
+
+Nobody lands exactly on the tape. **Room for error**, under Formation, is how far each dancer may stand
+from their mark, in any direction and all at once. It goes from 0 to 30 cm, and older saves and links
+have 0. The stage's edge and the least distance are still measured from the marks.
+
+- From a camera, a dancer may be that much nearer or further, and at any bearing that their circle
+  spans. The *reach* of a head, neck or body is the box that holds it at all of those.
+- A face's *worst share* is the area of its reach that's covered by the reaches of everyone who could
+  be nearer the lens, over the area of the face's own box at its furthest. Overlaps count once, and
+  it's rounded up and stops at 100%.
+- **A worst share errs against the face.** It counts every place that the face could be and every place
+  that the others could be, all together. No real take need hide that much, or any.
+- A face is *blocked* if it fails with everyone on their marks. From a camera that it isn't blocked from,
+  it's *at risk* if its worst share is over the allowance. A dancer who's blocked from one camera and at
+  risk from another is listed for both, and counts only as blocked.
+- A formation is *clear* if nobody is blocked and nobody is at risk.
+- **Holds up to** is the most room for error at which the marks shown are clear. It shows whenever
+  nobody is blocked, but not for a lone dancer.
+- With any room for error, the floor draws each dancer's circle, the table of shares has each dancer's
+  highest worst share, and the tape marks say how near to stay. The views draw everyone on their marks.
 
 ## Its limits
 
@@ -44,8 +66,8 @@ The owner has settled these.
   28% at most.
 - **One formation is saved, and a link is the backup.** Start over, a shared link and a lower head count
   can be undone only until the page is reloaded, and a browser that's killed may lose its last minute.
-- **"Clear" has no margin,** and a dancer is flat. Someone who stands a little off their mark, a camera
-  that's a little off its place, or the depth of a real head can hide the edge of a face.
+- **"Clear" has no margin but the room for error,** and a dancer is flat. Someone who strays further, a
+  camera that's a little off its place, or the depth of a real head can hide the edge of a face.
 - **A close call goes against the face.** A rectangle's top and bottom bow slightly in a picture, and
   the page counts the whole box round it. In tests, nine in ten partly hidden faces got the true
   share, rounded up. In an ordinary studio the rest were up to 3 points too high. It's more for wide
@@ -65,8 +87,8 @@ The owner has settled these.
   enough for everyone. Its view is drawn as a panorama. Its place is in whole centimeters from center
   stage, so a stage of odd depth brings it half a centimeter nearer.
 - **The tightest** formation has the least width plus depth. The steps across and back go from 20 to
-  300 cm. A multiple of 5 is used unless another whole centimeter blocks fewer dancers, or only that
-  fits. The least step back stops a wedge from flattening into a line.
+  300 cm. A multiple of 5 is used unless another whole centimeter blocks fewer dancers, or as few with
+  fewer at risk, or only that fits. The least step back stops a wedge from flattening into a line.
 - **The front** of an arc is its ends, so **Shortest in front** fills each arc from there, the front arc
   first. Its marks are numbered from the middle.
 - **Marks** are whole centimeters, and the formation is centered on center stage. Distances are from
