@@ -13,6 +13,7 @@ pub const shoulder_widths = Limits { least: 25, most: 80 }
 pub const stage_sides = Limits { least: 200, most: 3000 }
 pub const min_distances = Limits { least: 30, most: 250 }
 pub const allowances = Limits { least: 0, most: 50 }
+pub const rooms_for_error = Limits { least: 0, most: 30 }
 pub const row_counts = Limits { least: 1, most: 4 }
 pub const curves = Limits { least: 20, most: 160 }
 pub const gaps = Limits { least: 20, most: 300 }
@@ -25,6 +26,7 @@ pub type Shoulders = Int where shoulder_widths.least <= it <= shoulder_widths.mo
 pub type StageSide = Int where stage_sides.least <= it <= stage_sides.most
 pub type MinDistance = Int where min_distances.least <= it <= min_distances.most
 pub type Allowance = Int where allowances.least <= it <= allowances.most
+pub type RoomForError = Int where rooms_for_error.least <= it <= rooms_for_error.most
 pub type RowCount = Int where row_counts.least <= it <= row_counts.most
 pub type Curve = Int where curves.least <= it <= curves.most
 pub type Gap = Int where gaps.least <= it <= gaps.most
@@ -75,6 +77,8 @@ pub data Setup {
   cameras: Cameras,
   // A face passes if no more than this percentage of it is hidden.
   allowance: Allowance,
+  // How far each dancer may stand from their mark, in any direction.
+  room_for_error: RoomForError = 0,
   // This is none while the page chooses the spacing.
   own_spacing: Spacing? = none,
 }

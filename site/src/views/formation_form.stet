@@ -1,6 +1,6 @@
 // The formation's shape, and the limits that its spacing has to keep.
 import ../rules/setup {
-  Dancer, Setup, Shape, Spacing, curves, gaps, min_distances, row_counts, stage_sides,
+  Dancer, Setup, Shape, Spacing, curves, gaps, min_distances, rooms_for_error, row_counts, stage_sides,
 }
 import ../rules/shapes
 import ../session { change }
@@ -77,6 +77,13 @@ view Limits(setup: Setup) {
         on.set={change(it => it.least_back = value)}
       />
     }
+    <Field
+      label="Room for error"
+      unit="cm"
+      number={setup.room_for_error}
+      limits={rooms_for_error}
+      on.set={change(it => it.room_for_error = value)}
+    />
   </div>
   if setup.min_distance < setup.shoulders {
     <p class="note">"Marks stay {setup.shoulders} cm apart, so that shoulders don't collide."</p>

@@ -1,0 +1,63 @@
+// Dancers who miss their marks, as the page shows them.
+import codec
+import test_tabs { BrowserTab, css, open_blank_tab, open_tab, wait }
+import ./helpers { enter, figures, headline }
+
+with test_tabs
+
+fn open_with_room(centimeters: Int) -> BrowserTab {
+  tab = open_tab("/")
+  enter(tab, "Room for error", "{centimeters}")
+  tab
+}
+
+test "the room for error starts at 0, and is undone, saved and linked" {
+  expect open_tab("/").value("Room for error") == "0"
+  tab = open_with_room(5)
+  enter(tab, "Room for error", "10")
+  tab.click("Undo")
+  expect tab.value("Room for error") == "5"
+  tab.reload()
+  expect tab.value("Room for error") == "5"
+
+  tab.click("Copy link")
+  link = tab.copied() else panic("nothing was copied")
+  other = open_tab("/#{link.cut('#').1 else ""}", browser: "other")
+  expect other.value("Room for error") == "5" and figures(other) == figures(tab)
+}
+
+test "a room for error that's out of range, blank or not whole changes nothing" {
+  tab = open_with_room(5)
+  for mistake in ["31", "-1", "", "2.5"] {
+    enter(tab, "Room for error", mistake)
+    tab.focus("Stage depth")
+    expect tab.value("Room for error") == "5"
+    expect tab.texts(css(".toast")).count(it => {
+      it.contains("Room for error has to be a whole number from 0 to 30.")
+    }) == 1
+
+    wait(10s)
+  }
+}
+
+// The page wrote this before it had a room for error.
+const older_setup = `{"dancers":[{"id":0,"name":"Yuna","height":161,"pose":"kneeling"},`
+  + `{"id":1,"name":"Mina","height":163,"pose":"standing"},`
+  + `{"id":2,"name":"Sora","height":162,"pose":"standing"}],"shoulders":42,`
+  + `"stage":{"width":800,"depth":600},"min_distance":80,"least_back":60,"shape":"wedge","rows":2,`
+  + `"curve":90,"cameras":[{"offset":300,"distance":250,"height":120}],"allowance":0}`
+
+fn open_older(is_linked: Bool) -> BrowserTab {
+  if is_linked { return open_tab("/#{codec.base64_url(older_setup)}") }
+  tab = open_blank_tab()
+  tab.store(:local, "setup", older_setup)
+  tab.visit("/")
+  tab
+}
+
+test "an older save or link has no room for error, and the answer that it had" {
+  tab = open_older(each(false, true))
+  expect tab.value("Room for error") == "0" and tab.value("Stage width") == "800"
+  expect headline(tab) == "Clear from every camera"
+  expect figures(tab) == ["40 cm", "70 cm", "80 × 70 cm"]
+}
