@@ -2,7 +2,7 @@
 // Across the picture is the bearing from the lens, and up it is the slope of the line of sight.
 import ./marks { Mark, are_legal }
 import ./rects { Rect }
-import ./setup { Camera, Setup, Stage }
+import ./setup { Camera, RoomForError, Setup, Stage }
 
 const head_width = 16
 const head_height = 22
@@ -24,8 +24,11 @@ pub fn Figure.hides(self, other: Figure) -> Bool {
     == (@squared_distance < other.squared_distance
       and @parts().any(part => other.face.overlaps(part)))
 
-  @squared_distance < other.squared_distance
-    and (other.face.overlaps(@face) or other.face.overlaps(@neck) or other.face.overlaps(@body))
+  @squared_distance < other.squared_distance and @overlaps(other.face)
+}
+
+pub fn Figure.overlaps(self, rect: Rect) -> Bool {
+  rect.overlaps(@face) or rect.overlaps(@neck) or rect.overlaps(@body)
 }
 
 // The spot on the floor that's under the lens.
@@ -105,6 +108,66 @@ spec fn spans(
 // A proof about floats needs limits, and every dancer on a legal mark is within these.
 spec fn is_room_sized(squared_distance: Int, width: Int, low: Int, high: Int) -> Bool {
   is_in_range(squared_distance) and 0 <= width <= 80 and low.abs() <= 1000 and high.abs() <= 1000
+}
+
+// All that a dancer could take up in a picture, if they stand anywhere in a circle round their
+// mark. Each part of `figure` holds that part at every distance and bearing, and its distance is
+// the mark's. `furthest_face` is the face's own box at the far side of the circle.
+pub data Reach { figure: Figure, furthest_face: Rect } where not furthest_face.is_empty()
+
+// The reaches are in the same order as the dancers.
+pub fn reaches(setup: Setup, marks: [Mark], camera: Camera, radius: RoomForError) -> List<Reach> {
+  require marks.size == setup.dancers.size
+  claim result.size == marks.size
+  claim every at, mark in marks {
+    result[at].figure.squared_distance == squared_range(mark, setup.stage, camera)
+  }
+
+  List.filled_by(marks.size, at => {
+    line = line_to(marks[at], setup.stage, camera)
+    reach(line, setup.dancers[at].top(), setup.shoulders, F64(radius))
+  })
+}
+
+// Some distances from the lens, and the bearings within `sway` of a line's.
+data Range { nearest: F64, furthest: F64, sway: F64 }
+
+// A mark is at least a meter from the lens, so the lens is never inside the circle.
+fn reach(line: Line, top: Int, shoulders: Int, radius: F64) -> Reach {
+  chin = top - head_height
+  collar = chin - neck_height
+  furthest = line.distance + radius
+  circle = Range {
+    nearest: line.distance - radius,
+    furthest,
+    sway: (radius / line.distance).asin(),
+  }
+
+  far_side = Range { nearest: furthest, furthest, sway: 0.0 }
+  Reach {
+    figure: Figure {
+      squared_distance: line.squared_distance,
+      face: line.rect_over(circle, head_width, chin, top),
+      neck: line.rect_over(circle, neck_width, collar, chin),
+      body: line.rect_over(circle, shoulders, 0, collar),
+    },
+    furthest_face: line.rect_over(far_side, head_width, chin, top),
+  }
+}
+
+// A rectangle is widest at its nearest. Its top and bottom are furthest from the lens's level at
+// its nearest middle, and closest to that level at its furthest corner.
+fn Line.rect_over(self, range: Range, width: Int, bottom: Int, top: Int) -> Rect {
+  half_width = F64(width) / 2.0
+  half_angle = range.sway + (half_width / range.nearest).atan()
+  to_corner = (range.furthest * range.furthest + half_width * half_width).sqrt()
+  (low, high) = (F64(bottom - @lens_height), F64(top - @lens_height))
+  Rect {
+    left: units_below(@bearing - half_angle),
+    right: units_above(@bearing + half_angle),
+    bottom: units_below(min(low / range.nearest, low / to_corner)),
+    top: units_above(max(high / range.nearest, high / to_corner)),
+  }
 }
 
 // Where a point of the floor is in the picture, across and then up.

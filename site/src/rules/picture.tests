@@ -5,6 +5,7 @@ import ./plan { Plan }
 import ./search { Survey }
 import ./setup { Dancer, Pose, Shape, Spacing, example }
 import ./sight { Shot, Sighting }
+import ./straying { worst_sighting }
 
 // An upright rectangle that faces the lens. It's measured from the lens, in centimeters.
 data Board { dancer: Size, x: F64, y: F64, half_width: F64, bottom: F64, top: F64 }
@@ -285,4 +286,120 @@ test "from above, the end of a shoulder hides a chin that its middle wouldn't" {
   crane = Camera { offset: 0, distance: 100, height: 300 }
   expect Shot(shoot(Setup { ..example(), dancers, shoulders: 80 }, places, crane)).sightings[1]
     == Sighting { hidden_percent: 21, blockers: [0] }
+}
+
+// The rest is about dancers who miss their marks. Most strays go to the circle's edge, where a slip
+// would show.
+fn strayed(boards: [Board], radius: Int, edit rng: random.Rng) -> List<Board> {
+  length = F64(radius) * if rng.chance(0.8) { 1.0 } else { rng.float() }
+  angle = (360.0 * rng.float()).to_radians()
+  boards.map(it => Board { ..it, x: it.x + length * angle.cos(), y: it.y + length * angle.sin() })
+}
+
+// The sides, the bottom and the top of the smallest box that holds a board, in a picture's units.
+fn Board.box(self) -> List<F64> {
+  (bearing, middle) = (@x.atan2(-@y), @x.hypot(@y))
+  (half_angle, corner) = (@half_width.atan2(middle), middle.hypot(@half_width))
+  (bottom, top) = (min(@bottom / middle, @bottom / corner), max(@top / middle, @top / corner))
+  [bearing - half_angle, bearing + half_angle, bottom, top].map(it => it * 100_000.0)
+}
+
+// The board at the circle's near and far sides, turned to each bearing that just touches the
+// circle.
+fn Board.extremes(self, radius: Int) -> List<Board> {
+  (bearing, middle) = (@x.atan2(-@y), @x.hypot(@y))
+  sway = F64(radius).atan2((middle * middle - F64(radius * radius)).sqrt())
+  [middle - F64(radius), middle + F64(radius)].flat_map(distance => {
+    [bearing - sway, bearing + sway].map(it => Board {
+      ..self,
+      x: distance * it.sin(),
+      y: -distance * it.cos(),
+    })
+  })
+}
+
+// A box round all of them, in the same order as `Board.box`.
+fn box_round(boards: [Board]) -> List<F64> {
+  List.filled_by(4, side => {
+    places = boards.map(board => board.box()[side])
+    (if side % 2 == 0 { places.min() } else { places.max() }) else panic("there's no board")
+  })
+}
+
+// How far outside each side of the box the rectangle's is.
+fn margins(rect: Rect, box: [F64]) -> List<F64> {
+  [
+    box[0] - F64(rect.left),
+    F64(rect.right) - box[1],
+    box[2] - F64(rect.bottom),
+    F64(rect.top) - box[3],
+  ]
+}
+
+test "a reach holds its part wherever the dancer stands, and is no larger than it has to be" (
+  seed: u64,
+  radius: RoomForError,
+) {
+  var rng = random.new(seed)
+  plan = Plan.of(any_room(edit rng), Spacing { across: 81, back: 77 }) else return
+  for camera in plan.setup.cameras {
+    for dancer, it in reaches(plan.setup, plan.marks, camera, radius) {
+      boards = boards_of(plan, dancer, camera)
+      for part, rect in it.figure.parts() {
+        least = box_round(boards[part].extremes(radius))
+        expect margins(rect, least).all(margin => -1e-6 <= margin <= 1.000001)
+        for _ in 0..5 {
+          somewhere = strayed(boards, radius, edit rng)[part]
+          expect margins(rect, somewhere.box()).all(margin => margin >= -1e-6)
+        }
+      }
+
+      scale = 1.0 + F64(radius) / boards[0].x.hypot(boards[0].y)
+      furthest = Board { ..boards[0], x: boards[0].x * scale, y: boards[0].y * scale }
+      expect margins(it.furthest_face, furthest.box()).all(margin => -1e-6 <= margin <= 1.000001)
+    }
+  }
+}
+
+test "wherever the dancers stray, no shadow is over the worst share or cast by someone unnamed" {
+  set_time_limit(120s)
+  var rng = random.new(3), worse_than_on_marks = 0
+  for _ in 0..600 {
+    spacing = Spacing { across: rng.between(25, 140), back: rng.between(20, 140) }
+    plan = Plan.of(any_room(edit rng), spacing) else continue
+    radius = rng.between(1, if rng.chance(0.5) { 5 } else { 30 })
+    for at, camera in plan.setup.cameras {
+      reached = reaches(plan.setup, plan.marks, camera, radius)
+      for _ in 0..3 {
+        var people = List<List<Board>>()
+        for dancer in 0..plan.marks.size {
+          people.push(strayed(boards_of(plan, dancer, camera), radius, edit rng))
+        }
+
+        for dancer, person in people {
+          worst = worst_sighting(reached, dancer, radius)
+          real = shadow_on(person[0], people.flat_map(it => it))
+          share = 100.0 * real.area / person[0].area()
+          expect share <= F64(worst.hidden_percent) + 1e-9
+          expect real.cast_by.all(blocker => worst.blockers.has(blocker))
+
+          on_marks = plan.shots[at].sightings[dancer].hidden_percent
+          expect on_marks <= worst.hidden_percent
+          if share > F64(on_marks) { worse_than_on_marks += 1 }
+        }
+      }
+    }
+  }
+
+  expect worse_than_on_marks > 1000
+}
+
+test "with no room for error, the worst shares and names are those on the marks" (seed: u64) {
+  var rng = random.new(seed)
+  plan = Plan.of(any_room(edit rng), Spacing { across: 81, back: 77 }) else return
+  for at, shot in plan.shots {
+    reached = reaches(plan.setup, plan.marks, plan.setup.cameras[at], 0)
+    expect List.filled_by(reached.size, dancer => worst_sighting(reached, dancer, 0))
+      == shot.sightings
+  }
 }
