@@ -1,6 +1,6 @@
 // Dancers who miss their marks, as the page shows them.
 import codec
-import test_tabs { BrowserTab, css, open_blank_tab, open_tab, wait }
+import test_tabs { BrowserTab, css, open_blank_tab, open_tab, role, wait }
 import ./helpers { enter, figures, headline }
 
 with test_tabs
@@ -60,4 +60,23 @@ test "an older save or link has no room for error, and the answer that it had" {
   expect tab.value("Room for error") == "0" and tab.value("Stage width") == "800"
   expect headline(tab) == "Clear from every camera"
   expect figures(tab) == ["40 cm", "70 cm", "80 × 70 cm"]
+}
+
+// The first visit's map goes across from 85, and its bottom row is 60 back.
+fn open_at_step_across(across: Int) -> BrowserTab {
+  tab = open_with_room(5)
+  tab.type(role(:field, "Step across"), "{(across - 85) / 5}")
+  expect figures(tab)[..2] == ["{across} cm", "60 cm"]
+  tab
+}
+
+test "the headline counts those who are blocked and those who are at risk" {
+  (across, expected) = each(
+    (150, "Clear from every camera"),
+    (140, "Not clear: 1 dancer is at risk"),
+    (130, "Not clear: 2 dancers are at risk"),
+    (120, "Not clear: 1 dancer is blocked, 2 at risk"),
+  )
+
+  expect headline(open_at_step_across(across)) == expected
 }

@@ -1,9 +1,10 @@
 // A formation with its marks, and the verdict on it.
 import ./marks { Mark, are_legal }
-import ./picture { Figure }
-import ./setup { Setup, Spacing }
+import ./picture { Figure, Reach }
+import ./setup { RoomForError, Setup, Spacing, rooms_for_error }
 import ./shapes
 import ./sight { Shot, Sighting }
+import ./straying { risks_at_most, worst_sighting }
 
 // The page draws and lists marks only from a Plan, and only this file can make one.
 pub type Plan {
@@ -43,10 +44,11 @@ pub fn Plan.is_blocked(self, dancer: Size, camera: Size) -> Bool {
   @shots[camera].sightings[dancer].hidden_percent > @setup.allowance
 }
 
-// A face that fails from one camera. The numbers are positions in the setup's lists.
-pub data Blocked { dancer: Size, camera: Size, sighting: Sighting }
+// A face that's blocked, or at risk, from one camera. The numbers are positions in the setup's
+// lists.
+pub data Warning { dancer: Size, camera: Size, sighting: Sighting }
 
-pub fn Plan.blocked(self) -> List<Blocked> {
+pub fn Plan.blocked(self) -> List<Warning> {
   claim every dancer in 0..@marks.size {
     every camera in 0..@shots.size { @is_blocked(dancer, camera) == lists(result, dancer, camera) }
   }
@@ -63,21 +65,21 @@ pub fn Plan.blocked(self) -> List<Blocked> {
   // Nobody is told that they're blocked without being told by whom.
   claim every it in result { not it.sighting.blockers.is_empty() }
 
-  var found = List<Blocked>()
+  var found = List<Warning>()
   for dancer in 0..@marks.size { found.append(@blocked_views_of(dancer)) }
 
   found
 }
 
-spec fn lists(found: [Blocked], dancer: Int, camera: Int) -> Bool {
+spec fn lists(found: [Warning], dancer: Int, camera: Int) -> Bool {
   any it in found { it.dancer == dancer and it.camera == camera }
 }
 
-spec fn comes_before(a: Blocked, b: Blocked) -> Bool {
+spec fn comes_before(a: Warning, b: Warning) -> Bool {
   a.dancer < b.dancer or (a.dancer == b.dancer and a.camera < b.camera)
 }
 
-fn Plan.blocked_views_of(self, dancer: Size) -> List<Blocked> {
+fn Plan.blocked_views_of(self, dancer: Size) -> List<Warning> {
   require dancer < @marks.size
   claim every camera in 0..@shots.size {
     @is_blocked(dancer, camera) == lists(result, dancer, camera)
@@ -92,10 +94,10 @@ fn Plan.blocked_views_of(self, dancer: Size) -> List<Blocked> {
 
   claim every at in 1..result.size { comes_before(result[at - 1], result[at]) }
 
-  var found = List<Blocked>()
+  var found = List<Warning>()
   for camera, shot in @shots {
     if @is_blocked(dancer, camera) {
-      found.push(Blocked { dancer, camera, sighting: shot.sightings[dancer] })
+      found.push(Warning { dancer, camera, sighting: shot.sightings[dancer] })
     }
   }
 
@@ -119,7 +121,7 @@ spec fn fails_in(figures: [Figure], dancer: Int, allowance: Int) -> Bool {
 
 pub fn Plan.blocked_count(self) -> Size {
   claim result == number_blocked(@setup, @marks)
-  claim (result == 0) == @is_clear()
+  claim (result == 0) == @is_clear_with(0)
 
   var count = 0
   for dancer in 0..@marks.size {
@@ -164,10 +166,171 @@ pub fn Plan.most_hidden(self, dancer: Size) -> Int {
   @shots.map(shot => shot.sightings[dancer].hidden_percent).max() else panic("there's no camera")
 }
 
-pub fn Plan.is_clear(self) -> Bool {
-  claim result == every camera in 0..@setup.cameras.size {
-    sight.all_show(picture.shoot(@setup, @marks, @setup.cameras[camera]), @setup.allowance)
+// Every face passes from every camera with the dancers on their marks, and none is at risk if they
+// may stray by the radius.
+pub spec fn are_clear(setup: Setup, places: [Mark], radius: RoomForError) -> Bool {
+  (every camera in 0..setup.cameras.size {
+    sight.all_show(picture.shoot(setup, places, setup.cameras[camera]), setup.allowance)
+  }) and every dancer in 0..places.size { not could_fail_somewhere(setup, places, dancer, radius) }
+}
+
+spec fn could_fail_somewhere(
+  setup: Setup,
+  places: [Mark],
+  dancer: Size,
+  radius: RoomForError,
+) -> Bool {
+  any camera in 0..setup.cameras.size { could_fail_from(setup, places, dancer, camera, radius) }
+}
+
+// The face's worst share is over the allowance. With no room for error, only the marks count.
+spec fn could_fail_from(
+  setup: Setup,
+  places: [Mark],
+  dancer: Size,
+  camera: Size,
+  radius: RoomForError,
+) -> Bool {
+  if radius == 0 or places.size != setup.dancers.size or camera >= setup.cameras.size {
+    return false
   }
 
-  @shots.all(shot => shot.passes(@setup.allowance))
+  reaches = picture.reaches(setup, places, setup.cameras[camera], radius)
+  not risks_at_most(setup.allowance, reaches, dancer, radius)
+}
+
+pub fn Plan.is_clear(self) -> Bool { @is_clear_with(@setup.room_for_error) }
+
+fn Plan.is_clear_with(self, radius: RoomForError) -> Bool {
+  claim result == are_clear(@setup, @marks, radius)
+
+  if not @shots.all(shot => shot.passes(@setup.allowance)) { return false }
+  radius == 0 or @setup.cameras.all(camera => {
+    reaches = picture.reaches(@setup, @marks, camera, radius)
+    every dancer in 0..reaches.size { not @could_fail(reaches, dancer, radius) }
+  })
+}
+
+fn Plan.could_fail(self, reaches: [Reach], dancer: Size, radius: RoomForError) -> Bool {
+  require dancer < reaches.size
+  claim result == not risks_at_most(@setup.allowance, reaches, dancer, radius)
+
+  worst_sighting(reaches, dancer, radius).hidden_percent > @setup.allowance
+}
+
+// The most room for error at which these marks are clear. There's none if someone is blocked.
+pub fn Plan.holds_up_to(self) -> RoomForError? {
+  claim (result is none) == (@blocked_count() > 0)
+  claim if result is some(most) { are_clear(@setup, @marks, most) }
+  claim every radius: RoomForError {
+    if are_clear(@setup, @marks, radius) { result is some(most) and radius <= most }
+  }
+
+  for radius in reverse 0..=rooms_for_error.most {
+    if @is_clear_with(radius) { return radius }
+  }
+
+  none
+}
+
+// How many of the dancers on these marks are at risk from some camera, and blocked from none.
+pub spec fn number_at_risk(setup: Setup, places: [Mark]) -> Int {
+  range_list(0, places.size).count(dancer => is_only_at_risk(setup, places, dancer))
+}
+
+spec fn is_only_at_risk(setup: Setup, places: [Mark], dancer: Size) -> Bool {
+  not fails_somewhere(setup, places, dancer)
+    and could_fail_somewhere(setup, places, dancer, setup.room_for_error)
+}
+
+pub fn Plan.at_risk_count(self) -> Size {
+  claim result == number_at_risk(@setup, @marks)
+  claim (result == 0 and @blocked_count() == 0) == @is_clear()
+  claim if @setup.room_for_error == 0 { result == 0 }
+
+  radius = @setup.room_for_error
+  if radius == 0 { return 0 }
+  views = @setup.cameras.map(camera => picture.reaches(@setup, @marks, camera, radius))
+  var count = 0
+  for dancer in 0..@marks.size {
+    if @most_hidden(dancer) <= @setup.allowance
+        and views.any(reaches => @could_fail(reaches, dancer, radius)) {
+      count += 1
+    }
+  }
+
+  count
+}
+
+// Each dancer's worst share from this camera, with everyone whose reach counts toward it.
+pub fn Plan.worst_sightings(self, camera: Size) -> List<Sighting> {
+  require camera < @shots.size
+  spec reached = picture.reaches(@setup, @marks, @setup.cameras[camera], @setup.room_for_error)
+  claim result.size == @marks.size
+  claim if @setup.room_for_error == 0 {
+    result == @shots[camera].sightings
+  } else {
+    every dancer in 0..@marks.size {
+      straying.describes(result[dancer], reached, dancer, @setup.room_for_error)
+    }
+  }
+
+  radius = @setup.room_for_error
+  if radius == 0 { return @shots[camera].sightings }
+  reaches = picture.reaches(@setup, @marks, @setup.cameras[camera], radius)
+  List.filled_by(reaches.size, dancer => worst_sighting(reaches, dancer, radius))
+}
+
+// A dancer who's blocked from one camera may still be at risk from another.
+spec fn Plan.is_at_risk(self, dancer: Size, camera: Size) -> Bool {
+  dancer < @marks.size
+    and camera < @shots.size
+    and not @is_blocked(dancer, camera)
+    and could_fail_from(@setup, @marks, dancer, camera, @setup.room_for_error)
+}
+
+pub fn Plan.at_risk(self) -> List<Warning> {
+  claim every dancer in 0..@marks.size {
+    every camera in 0..@shots.size { @is_at_risk(dancer, camera) == lists(result, dancer, camera) }
+  }
+
+  claim every it in result {
+    it.dancer < @marks.size
+      and it.camera < @shots.size
+      and it.sighting == @worst_sightings(it.camera)[it.dancer]
+  }
+
+  claim every at in 1..result.size { comes_before(result[at - 1], result[at]) }
+
+  // Nobody is warned without being told of whom.
+  claim every it in result { not it.sighting.blockers.is_empty() }
+
+  worst = List.filled_by(@shots.size, camera => @worst_sightings(camera))
+  var found = List<Warning>()
+  for dancer in 0..@marks.size {
+    for camera in 0..@shots.size {
+      sighting = worst[camera][dancer]
+      if sighting.hidden_percent > @setup.allowance and not @is_blocked(dancer, camera) {
+        found.push(Warning { dancer, camera, sighting })
+      }
+    }
+  }
+
+  found
+}
+
+// Each dancer's worst share from the camera where it's highest.
+pub fn Plan.highest_worst_shares(self) -> List<Int> {
+  claim result.size == @marks.size
+  claim every dancer, highest in result {
+    (every camera in 0..@shots.size { @worst_sightings(camera)[dancer].hidden_percent <= highest })
+      and any camera in 0..@shots.size {
+        @worst_sightings(camera)[dancer].hidden_percent == highest
+      }
+  }
+
+  worst = List.filled_by(@shots.size, camera => @worst_sightings(camera))
+  List.filled_by(@marks.size, dancer => {
+    worst.map(seen => seen[dancer].hidden_percent).max() else panic("there's no camera")
+  })
 }

@@ -14,9 +14,15 @@ pub fn dancer_name(setup: Setup, at: Size) -> Text {
 }
 
 pub fn headline(plan: Plan) -> Text {
-  if plan.is_clear() { return "Clear from every camera" }
-  "Not clear: {plan.blocked_count().with_noun("dancer is", "dancers are")} blocked"
+  match (plan.blocked_count(), plan.at_risk_count()) {
+    (0, 0) => "Clear from every camera"
+    (0, at_risk) => "Not clear: {dancers_are(at_risk)} at risk"
+    (blocked, 0) => "Not clear: {dancers_are(blocked)} blocked"
+    (blocked, at_risk) => "Not clear: {dancers_are(blocked)} blocked, {at_risk} at risk"
+  }
 }
+
+fn dancers_are(count: Size) -> Text { count.with_noun("dancer is", "dancers are") }
 
 // These speak of the map, since a spacing that has less than the least step back may do better, and
 // one that's between its steps may be tighter.

@@ -1,5 +1,5 @@
 // Each blocked dancer, with whoever is in the way.
-import ../rules/plan { Blocked, Plan }
+import ../rules/plan { Plan, Warning }
 import ../rules/wording { camera_letter, name_and_mark }
 
 pub view BlockedList(plan: Plan) {
@@ -22,7 +22,7 @@ pub view BlockedList(plan: Plan) {
   </section>
 }
 
-fn trouble(plan: Plan, blocked: Blocked) -> Text {
+fn trouble(plan: Plan, blocked: Warning) -> Text {
   names = blocked.sighting.blockers.map(at => name_and_mark(plan.setup, at))
   "is {blocked.sighting.hidden_percent}% hidden by {wording.listed(names)}"
 }
