@@ -1,7 +1,7 @@
 // Dancers who miss their marks, as the page shows them.
 import codec
 import test_tabs { BrowserTab, css, open_blank_tab, open_tab, role, wait }
-import ./helpers { enter, figures, headline }
+import ./helpers { enter, explanation, figures, headline }
 
 with test_tabs
 
@@ -79,4 +79,37 @@ test "the headline counts those who are blocked and those who are at risk" {
   )
 
   expect headline(open_at_step_across(across)) == expected
+}
+
+test "the search opens the formation up for more room for error" {
+  tab = open_with_room(5)
+  expect headline(tab) == "Clear from every camera"
+  expect figures(tab) == ["150 cm", "60 cm", "762 × 152 cm"]
+  expect explanation(tab)
+    == "This is the tightest spacing on the map that passes for every face, with the room for error."
+  enter(tab, "Room for error", "10")
+  expect headline(tab) == "Clear from every camera" and figures(tab)[..2] == ["160 cm", "60 cm"]
+}
+
+test "every centimeter is tried if everything on the map leaves someone at risk" {
+  tab = open_with_room(5)
+  enter(tab, "Stage width", "800")
+  expect headline(tab) == "Not clear: 1 dancer is at risk"
+  expect explanation(tab).ends_with("Trying every centimeter between its steps…")
+  wait(1s)
+  expect headline(tab) == "Clear from every camera"
+  expect figures(tab) == ["144 cm", "60 cm", "736 × 146 cm"]
+  expect explanation(tab).starts_with("No multiple of 5 cm clears everyone")
+}
+
+test "the page says so when every spacing that blocks nobody leaves someone at risk" {
+  tab = open_with_room(5)
+  tab.click("Wedge")
+  wait(1s)
+  expect headline(tab) == "Not clear: 3 dancers are at risk"
+  expect figures(tab)[..2] == ["90 cm", "60 cm"]
+  expect explanation(tab)
+    == "No spacing on the map or between its steps clears everyone. "
+      + "Of those that block nobody, this one has the fewest at risk. "
+      + "Try having the front kneel, or raising a camera."
 }

@@ -1,6 +1,6 @@
 // What the page says about how the spacing that it shows was chosen.
 import ./marks
-import ./search { Survey, all_spacings, blocked_at, clears, extent, fits }
+import ./search { Survey, all_spacings, at_risk_at, blocked_at, clears, extent, fits }
 import ./setup { Cameras, Setup, Spacing }
 import ./shapes
 
@@ -11,6 +11,7 @@ pub type Remark =
   | still_looking
   | between_steps
   | fewest_blocked
+  | fewest_at_risk
   | own
   | own_and_none_clears
   | own_unfit
@@ -33,7 +34,7 @@ pub fn Remark.on(survey: Survey, cameras: Cameras, own_spacing: Spacing?) -> Rem
   claim (result is :camera_moving) == (has_moved and not is_alone)
   claim (result is :own | :own_and_none_clears | :own_unfit | :own_untried) == is_own
   claim if result is :still_looking { not survey.is_finished() }
-  claim if result is :still_looking | :between_steps | :fewest_blocked | :own_and_none_clears {
+  claim if result is :still_looking | :between_steps | :fewest_blocked | :fewest_at_risk | :own_and_none_clears {
     none_clears(asked)
   }
 
@@ -47,15 +48,23 @@ pub fn Remark.on(survey: Survey, cameras: Cameras, own_spacing: Spacing?) -> Rem
 
   claim if result is :between_steps and survey.plan(own_spacing) is some(shown) {
     shown.is_clear() and every tried: Spacing {
-      if fits(asked, tried) and blocked_at(asked, tried) == 0 {
+      if fits(asked, tried) and blocked_at(asked, tried) == 0 and at_risk_at(asked, tried) == 0 {
         extent(shown.marks) <= extent(shapes.lay_out(asked, tried))
       }
     }
   }
 
   claim if result is :fewest_blocked and survey.plan(own_spacing) is some(shown) {
-    not shown.is_clear() and every tried: Spacing {
+    not shown.is_clear() and shown.blocked_count() > 0 and every tried: Spacing {
       if fits(asked, tried) { shown.blocked_count() <= blocked_at(asked, tried) }
+    }
+  }
+
+  claim if result is :fewest_at_risk and survey.plan(own_spacing) is some(shown) {
+    shown.blocked_count() == 0 and shown.at_risk_count() > 0 and every tried: Spacing {
+      if fits(asked, tried) and blocked_at(asked, tried) == 0 {
+        shown.at_risk_count() <= at_risk_at(asked, tried)
+      }
     }
   }
 
@@ -86,5 +95,7 @@ pub fn Remark.on(survey: Survey, cameras: Cameras, own_spacing: Spacing?) -> Rem
 fn on_search(survey: Survey) -> Remark {
   if survey.has_clear_spacing() { return :tightest }
   if not survey.is_finished() { return :still_looking }
-  if survey.plan(none)?.is_clear() == true { :between_steps } else { :fewest_blocked }
+  best = survey.plan(none)
+  if best?.is_clear() == true { return :between_steps }
+  if best?.blocked_count() == 0 { :fewest_at_risk } else { :fewest_blocked }
 }

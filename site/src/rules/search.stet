@@ -2,11 +2,9 @@
 // tighter one had open, so there's no shortcut. The spacings on a map are tried first, and if none
 // of them is clear, so is every whole centimeter.
 import ./marks { Mark, are_legal }
-import ./picture
-import ./plan { Plan, number_blocked }
+import ./plan { Plan, are_clear, number_at_risk, number_blocked }
 import ./setup { Cameras, Setup, Spacing, gaps }
 import ./shapes
-import ./sight
 
 pub const gap_step = 5
 
@@ -18,7 +16,7 @@ pub const all_spacings: List<Spacing> = List.filled_by(gaps_tried * gaps_tried, 
 })
 
 // How one spacing that fits the stage turned out.
-pub data Trial { spacing: Spacing, blocked_count: Size, extent: Int }
+pub data Trial { spacing: Spacing, blocked_count: Size, at_risk_count: Size, extent: Int }
 
 // A formation is tighter if its width and its depth add up to less. Its area wouldn't do, since a
 // single line has none, however long it is.
@@ -38,31 +36,42 @@ pub spec fn fits(setup: Setup, spacing: Spacing) -> Bool {
 }
 
 pub spec fn clears(setup: Setup, spacing: Spacing) -> Bool {
-  every camera in 0..setup.cameras.size {
-    sight.all_show(
-      picture.shoot(setup, shapes.lay_out(setup, spacing), setup.cameras[camera]),
-      setup.allowance,
-    )
-  }
+  are_clear(setup, shapes.lay_out(setup, spacing), setup.room_for_error)
 }
 
 pub spec fn blocked_at(setup: Setup, spacing: Spacing) -> Int {
   number_blocked(setup, shapes.lay_out(setup, spacing))
 }
 
-// It blocks fewer dancers than the other spacing, or it blocks as many and is at least as tight.
-pub spec fn is_no_worse(setup: Setup, spacing: Spacing, other: Spacing) -> Bool {
+pub spec fn at_risk_at(setup: Setup, spacing: Spacing) -> Int {
+  number_at_risk(setup, shapes.lay_out(setup, spacing))
+}
+
+// It blocks fewer dancers than the other spacing, or it blocks as many and has fewer at risk.
+pub spec fn has_better_counts(setup: Setup, spacing: Spacing, other: Spacing) -> Bool {
   blocked_at(setup, spacing) < blocked_at(setup, other)
     or (blocked_at(setup, spacing) == blocked_at(setup, other)
+      and at_risk_at(setup, spacing) < at_risk_at(setup, other))
+}
+
+// It has better counts than the other spacing, or the same counts and is at least as tight.
+pub spec fn is_no_worse(setup: Setup, spacing: Spacing, other: Spacing) -> Bool {
+  has_better_counts(setup, spacing, other)
+    or (not has_better_counts(setup, other, spacing)
       and extent(shapes.lay_out(setup, spacing)) <= extent(shapes.lay_out(setup, other)))
 }
 
-fn Trial.rank(self) -> (Size, Int) { (@blocked_count, @extent) }
+pub fn Trial.is_clear(self) -> Bool { @blocked_count == 0 and @at_risk_count == 0 }
+
+fn Trial.counts(self) -> (Size, Size) { (@blocked_count, @at_risk_count) }
+
+fn Trial.rank(self) -> (Size, Size, Int) { (@blocked_count, @at_risk_count, @extent) }
 
 spec fn reports_on(trial: Trial, setup: Setup) -> Bool {
   fits(setup, trial.spacing)
     and trial.blocked_count == blocked_at(setup, trial.spacing)
-    and (trial.blocked_count == 0) == clears(setup, trial.spacing)
+    and trial.at_risk_count == at_risk_at(setup, trial.spacing)
+    and trial.is_clear() == clears(setup, trial.spacing)
     and trial.extent == extent(shapes.lay_out(setup, trial.spacing))
 }
 
@@ -135,11 +144,16 @@ fn try_one(setup: Setup, spacing: Spacing) -> Trial? {
 
   if spacing.back < setup.least_back { return none }
   plan = try Plan.of(setup, spacing)
-  Trial { spacing, blocked_count: plan.blocked_count(), extent: extent(plan.marks) }
+  Trial {
+    spacing,
+    blocked_count: plan.blocked_count(),
+    at_risk_count: plan.at_risk_count(),
+    extent: extent(plan.marks),
+  }
 }
 
-// If no spacing clears everyone, this is the tightest of those that block the fewest dancers. It's
-// on the map, unless one between the map's steps blocks fewer.
+// If no spacing clears everyone, this is the tightest of those with the best counts. It's on the
+// map, unless one between the map's steps has better counts.
 pub fn Survey.tightest(self) -> Spacing? {
   claim if result is some(best) { fits(@setup, best) }
   claim every spacing in all_spacings {
@@ -157,7 +171,7 @@ pub fn Survey.tightest(self) -> Spacing? {
   // No spacing at all would have given marks to people who get none, or shown more of them.
   claim every spacing: Spacing {
     if @is_finished() and fits(@setup, spacing) {
-      result is some(best) and blocked_at(@setup, best) <= blocked_at(@setup, spacing)
+      result is some(best) and not has_better_counts(@setup, spacing, best)
     }
   }
 
@@ -173,10 +187,15 @@ pub fn Survey.tightest(self) -> Spacing? {
     }
   }
 
-  mapped = @trials.min_by(trial => trial.rank()) else return @finest?.spacing
-  if @finest is some(finest) and finest.blocked_count < mapped.blocked_count {
-    return finest.spacing
+  // It leaves the map only for better counts.
+  claim if result is some(best) and not all_spacings.has(best) {
+    every spacing in all_spacings {
+      if fits(@setup, spacing) { has_better_counts(@setup, best, spacing) }
+    }
   }
+
+  mapped = @trials.min_by(trial => trial.rank()) else return @finest?.spacing
+  if @finest is some(finest) and finest.counts() < mapped.counts() { return finest.spacing }
 
   mapped.spacing
 }
@@ -255,5 +274,5 @@ pub fn Survey.plan_from(self, cameras: Cameras, own_spacing: Spacing?) -> Plan? 
 pub fn Survey.has_clear_spacing(self) -> Bool {
   claim result == any spacing in all_spacings { fits(@setup, spacing) and clears(@setup, spacing) }
 
-  @trials.any(trial => trial.blocked_count == 0)
+  @trials.any(trial => trial.is_clear())
 }

@@ -62,8 +62,13 @@ test "if nothing clears, the fewest dancers are left blocked" {
 
 test "blocking fewer dancers counts for more than being tight" {
   survey = Survey(Setup { ..example(), stage: Stage { width: 600, depth: 600 } })
-  expect survey.trials.min_by(trial => trial.extent)
-    == Trial { spacing: Spacing { across: 85, back: 65 }, blocked_count: 4, extent: 588 }
+  expect survey.trials.min_by(trial => trial.extent) == Trial {
+    spacing: Spacing { across: 85, back: 65 },
+    blocked_count: 4,
+    at_risk_count: 0,
+    extent: 588,
+  }
+
   expect survey.tightest() == Spacing { across: 85, back: 85 }
   expect survey.plan(none)?.blocked_count() == 2
 }
@@ -90,4 +95,30 @@ test "the step that's being changed is kept, and the other one gives way" {
 
 test "any setup can be searched" (setup: Setup) {
   if Survey(setup).tightest() is some(best) { expect Plan.of(setup, best) is not none }
+}
+
+fn finished_survey(setup: Setup) -> Survey {
+  var survey = Survey(setup)
+  while not survey.is_finished() { survey.look_closer() }
+  survey
+}
+
+test "the search leaves the map for fewer at risk" {
+  stage = Stage { width: 800, depth: 600 }
+  survey = finished_survey(Setup { ..example(), stage, room_for_error: 5 })
+  expect survey.trials.map(trial => trial.counts()).min() == (0, 1)
+  expect survey.tightest() == Spacing { across: 144, back: 60 }
+}
+
+test "blocking fewer counts for more than having fewer at risk" {
+  survey = finished_survey(Setup { ..example(), shape: :wedge, room_for_error: 5 })
+  expect survey.trials.any(trial => trial.blocked_count > 0 and trial.at_risk_count < 3)
+  expect survey.finest?.counts() == (0, 3)
+  expect survey.tightest() == Spacing { across: 90, back: 60 }
+}
+
+test "the search doesn't leave the map for a tighter spacing with the same counts" {
+  survey = finished_survey(Setup { ..example(), shape: :wedge, room_for_error: 4 })
+  expect survey.finest?.spacing == Spacing { across: 91, back: 60 }
+  expect survey.tightest() == Spacing { across: 95, back: 60 }
 }

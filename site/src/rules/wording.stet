@@ -26,17 +26,19 @@ fn dancers_are(count: Size) -> Text { count.with_noun("dancer is", "dancers are"
 
 // These speak of the map, since a spacing that has less than the least step back may do better, and
 // one that's between its steps may be tighter.
-pub table explanation(remark: Remark) -> Str {
-  :alone               => "A lone dancer stands at center stage."
-  :camera_moving       => "The marks stay until you let go."
-  :tightest            => "This is the tightest spacing on the map that passes for every face."
-  :still_looking       => "No spacing on the map clears everyone. Trying every centimeter between its steps…"
-  :between_steps       => "No multiple of 5 cm clears everyone, so this is the tightest spacing in whole centimeters."
-  :fewest_blocked      => "No spacing on the map or between its steps clears everyone, and this one blocks the fewest. Try having the front kneel, or raising a camera."
-  :own                 => "This is your own spacing."
-  :own_and_none_clears => "This is your own spacing. No other on the map clears everyone either."
-  :own_unfit           => "Your spacing no longer fits, so this is the nearest on the map."
-  :own_untried         => "Your spacing is between the map's steps, so this is the nearest on the map."
+pub table explanation(remark: Remark, room_for_error: Int) -> Str {
+  :alone               | _ => "A lone dancer stands at center stage."
+  :camera_moving       | _ => "The marks stay until you let go."
+  :tightest            | 0 => "This is the tightest spacing on the map that passes for every face."
+  :tightest            | _ => "This is the tightest spacing on the map that passes for every face, with the room for error."
+  :still_looking       | _ => "No spacing on the map clears everyone. Trying every centimeter between its steps…"
+  :between_steps       | _ => "No multiple of 5 cm clears everyone, so this is the tightest spacing in whole centimeters."
+  :fewest_blocked      | _ => "No spacing on the map or between its steps clears everyone, and this one blocks the fewest. Try having the front kneel, or raising a camera."
+  :fewest_at_risk      | _ => "No spacing on the map or between its steps clears everyone. Of those that block nobody, this one has the fewest at risk. Try having the front kneel, or raising a camera."
+  :own                 | _ => "This is your own spacing."
+  :own_and_none_clears | _ => "This is your own spacing. No other on the map clears everyone either."
+  :own_unfit           | _ => "Your spacing no longer fits, so this is the nearest on the map."
+  :own_untried         | _ => "Your spacing is between the map's steps, so this is the nearest on the map."
 }
 
 pub fn misfit_headline(reason: Misfit) -> Str {

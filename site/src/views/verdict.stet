@@ -17,7 +17,7 @@ pub view Verdict(height: F64?) {
       <Icon name={if plan.is_clear() { icons.eye } else { icons.eye_off }}/>
       <div role="status">
         <h2>{wording.headline(plan)}</h2>
-        <p>{wording.explanation(session.remark)}</p>
+        <p>{wording.explanation(session.remark, plan.setup.room_for_error)}</p>
       </div>
       <Figures plan={plan}/>
     </section>
