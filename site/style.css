@@ -2,12 +2,13 @@
 
 @palette { color: #9b6bff }
 
-/* Red is kept for a blocked face, so no camera or shirt has it. */
+/* Red is kept for a blocked face and orange for one at risk, so no camera or shirt has them. */
 :root, .app {
   --radius: 10px;
   --font-size: 14px;
   --clear: light-dark(#0b7a4b, #5fe3a1);
   --blocked: light-dark(#c81e3c, #ff6378);
+  --at-risk: light-dark(#a34f00, #ff9f43);
   --boards: light-dark(#f4f1fa, #241f33);
   --ink: #17131f;
 }

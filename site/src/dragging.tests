@@ -1,7 +1,9 @@
 import json
 import random
 import test_tabs { BrowserTab, css, open_tab, role, wait }
-import ./helpers { enter, explanation, figures, headline, open_saved, rows, thirty_in_rows }
+import ./helpers {
+  enter, explanation, figures, headline, holds_up_to, in_the_way, open_saved, rows, thirty_in_rows,
+}
 import ./rules/edits
 import ./rules/plan { Plan }
 import ./rules/search { Survey }
@@ -42,6 +44,17 @@ test "a dragged camera is searched for when it's let go, and the whole drag is o
   expect tab.value("Camera A sideways") == "-420" and tab.value("Camera A distance") == "150"
   tab.click("Undo")
   expect camera_a(tab) == "translate(0 650)" and tab.is_disabled("Undo")
+}
+
+test "a held camera updates who is at risk, and what the marks hold up to" {
+  tab = open_wide()
+  enter(tab, "Room for error", "5")
+  pull(tab, (300.0, 550.0), (340.0, 550.0))
+  expect figures(tab)[..2] == ["150 cm", "60 cm"] and holds_up_to(tab) == "3 cm"
+  expect headline(tab) == "Not clear: 1 dancer is at risk"
+  expect in_the_way(tab) == ["C Chaewon could be up to 6% hidden by Jiwoo (5)"]
+  tab.pointer_up()
+  expect figures(tab)[..2] == ["155 cm", "60 cm"] and headline(tab) == "Clear from every camera"
 }
 
 test "a camera stops a meter short of the stage" {
@@ -130,6 +143,9 @@ fn expect_true_answer(tab: BrowserTab, room: Setup) {
     "{plan.shots[at % plan.shots.size].sightings[at / plan.shots.size].hidden_percent}%"
   })
 
+  expect holds_up_to(tab) == plan.holds_up_to().map(most => "{most} cm")
+  expect in_the_way(tab).size == plan.blocked().size + plan.at_risk().size
+
   survey = Survey(room)
   if explanation(tab).contains("tightest") { expect survey.tightest() == spacing }
   if explanation(tab).contains("No ") { expect not survey.has_clear_spacing() }
@@ -137,14 +153,14 @@ fn expect_true_answer(tab: BrowserTab, room: Setup) {
   // The map may go without its shades, but mustn't keep those of another place.
   if tab.count(css("path.shade-clear")) > 0 {
     cells = (tab.attribute(css("path.shade-clear"), "d") else "").split('z').list().size - 1
-    expect cells == survey.trials.count(trial => trial.blocked_count == 0)
+    expect cells == survey.trials.count(trial => trial.is_clear())
   }
 }
 
 test "all through a camera's drag the answer is true, and letting go is like typing the place" {
   set_time_limit(120s)
   var rng = random.new(each(1, 2, 3))
-  var room = Setup { ..example(), shape: Shape.all[rng.below(4)] }
+  var room = Setup { ..example(), shape: Shape.all[rng.below(4)], room_for_error: each(0, 6) }
   if rng.chance(0.5) { room.own_spacing = Spacing { across: 90, back: 90 } }
   tab = open_saved(room)
   tab.resize(1440, 900)

@@ -29,7 +29,11 @@ pub fn headline(tab: BrowserTab) -> Text { tab.texts(css(".verdict h2")).join(""
 pub fn explanation(tab: BrowserTab) -> Text { tab.texts(css(".verdict p")).join("") }
 
 // The step across, the step back if there is one, and the width and depth.
-pub fn figures(tab: BrowserTab) -> List<Text> { tab.texts(css(".verdict dd")) }
+pub fn figures(tab: BrowserTab) -> List<Text> { tab.texts(css(".verdict div:not(.holds) > dd")) }
+
+pub fn holds_up_to(tab: BrowserTab) -> Text? { tab.texts(css(".verdict .holds dd")).first() }
+
+pub fn in_the_way(tab: BrowserTab) -> List<Text> { tab.texts(css(".in-the-way li")) }
 
 // The cells of the table in the section with this class, a row at a time.
 pub fn rows(tab: BrowserTab, section: Str) -> List<Text> {

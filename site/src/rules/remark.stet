@@ -34,7 +34,8 @@ pub fn Remark.on(survey: Survey, cameras: Cameras, own_spacing: Spacing?) -> Rem
   claim (result is :camera_moving) == (has_moved and not is_alone)
   claim (result is :own | :own_and_none_clears | :own_unfit | :own_untried) == is_own
   claim if result is :still_looking { not survey.is_finished() }
-  claim if result is :still_looking | :between_steps | :fewest_blocked | :fewest_at_risk | :own_and_none_clears {
+  claim if result is :still_looking | :between_steps | :fewest_blocked | :fewest_at_risk
+      | :own_and_none_clears {
     none_clears(asked)
   }
 

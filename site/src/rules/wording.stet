@@ -84,6 +84,16 @@ pub fn name_and_mark(setup: Setup, at: Size) -> Text {
   if name == "Dancer {at + 1}" { name } else { "{name} ({at + 1})" }
 }
 
+// The same, but with no number if the name is enough.
+pub fn own_name(setup: Setup, at: Size) -> Text {
+  name = dancer_name(setup, at)
+  is_shared = any other in 0..setup.dancers.size {
+    other != at and dancer_name(setup, other) == name
+  }
+
+  if is_shared { name_and_mark(setup, at) } else { name }
+}
+
 pub fn listed(items: [Text]) -> Text {
   if items.size < 2 { return items.join("") }
   "{items[..items.size - 1].join(", ")} and {items[items.size - 1]}"

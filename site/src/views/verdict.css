@@ -11,6 +11,7 @@
   background: linear-gradient(100deg, color-mix(in srgb, var(--tone) 16%, var(--card)), var(--card) 70%);
 }
 .verdict.clear { --tone: var(--clear); }
+.verdict.at-risk { --tone: var(--at-risk); border-style: dashed; border-color: var(--tone); }
 .verdict > :global(svg) { width: 2rem; height: 2rem; color: var(--tone); }
 [role="status"] { flex: 1 1 14rem; }
 h2 { margin: 0; font-size: 1.35rem; color: var(--tone); }

@@ -5,16 +5,29 @@ import ../rules/shapes
 import ../rules/wording
 import ../session
 
+type Outcome = clear | at_risk | blocked
+
+fn outcome_of(plan: Plan) -> Outcome {
+  if plan.blocked_count() > 0 { return :blocked }
+  if plan.is_clear() { :clear } else { :at_risk }
+}
+
 // With a `height`, it keeps that whatever it says.
 pub view Verdict(height: F64?) {
   if session.result is some(plan) {
+    outcome = outcome_of(plan)
     <section
       class="verdict"
-      class.clear={plan.is_clear()}
+      class.clear={outcome is :clear}
+      class.at-risk={outcome is :at_risk}
       style.height={if height is some(pixels) { "{pixels}px" }}
       aria-label="Verdict"
     >
-      <Icon name={if plan.is_clear() { icons.eye } else { icons.eye_off }}/>
+      match outcome {
+        :clear => <Icon name={icons.eye}/>
+        :at_risk => <Icon name={icons.triangle_alert}/>
+        :blocked => <Icon name={icons.eye_off}/>
+      }
       <div role="status">
         <h2>{wording.headline(plan)}</h2>
         <p>{wording.explanation(session.remark, plan.setup.room_for_error)}</p>
@@ -41,5 +54,8 @@ view Figures(plan: Plan) {
       <div><dt>"Step back"</dt><dd>"{plan.spacing.back} cm"</dd></div>
     }
     <div><dt>"Width × depth"</dt><dd>{wording.floor_used(plan)}</dd></div>
+    if shapes.has_steps(plan.setup) and plan.holds_up_to() is some(most) {
+      <div class="holds"><dt>"Holds up to"</dt><dd>"{most} cm"</dd></div>
+    }
   </dl>
 }
