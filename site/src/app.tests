@@ -20,6 +20,7 @@ test "each camera's view draws the dancers from far to near" {
 
 test "the page fits a phone, even with four cameras and a long name" {
   tab = open_tab("/")
+  enter(tab, "Room for error", each("0", "30"))
   tab.resize(360, 740)
   tab.click("Cameras")
   tab.click("Add a camera")
@@ -45,12 +46,14 @@ test "a long name doesn't push the tape marks out of sight" {
 }
 
 test "both tables fit any window and the printed sheet, with four cameras and the widest name" {
+  set_time_limit(120s)
   tab = open_tab("/")
+  enter(tab, "Room for error", each("0", "30"))
   tab.click("Cameras")
   tab.click("Add a camera")
   tab.click("Dancers")
   enter(tab, "Name on mark 1", "W".repeat(24))
-  for width in [360, 600, 900, 1280, 1440, 1920] {
+  for width in [360, 545, 600, 900, 1272, 1280, 1440, 1920] {
     tab.resize(width, 800)
     expect shows_whole_table(tab, ".tape") and shows_whole_table(tab, ".faces")
   }

@@ -140,8 +140,11 @@ test "the longest measurements show whole beside any name, in any window and in 
   set_time_limit(240s)
 
   // A touch screen gets larger type.
-  name = each("", "Chaewon", "W".repeat(24))
-  tab = open_saved(longest_measurements(name), has_touch: each(false, true))
+  (name, room_for_error) = each(("", 0), ("Chaewon", 0), ("W".repeat(24), 0), ("W".repeat(24), 30))
+  tab = open_saved(
+    Setup { ..longest_measurements(name), room_for_error },
+    has_touch: each(false, true),
+  )
   expect rows(tab, "tape")[17].ends_with("| 1440 cm stage right | 1350 cm upstage")
   expect rows(tab, "tape")[1].ends_with("| 1050 cm downstage")
   for is_printing in [false, true] {

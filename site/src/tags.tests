@@ -3,7 +3,7 @@ import random
 import test_tabs { BrowserTab, css }
 import ./helpers { open_saved, thirty_in_rows }
 import ./rules/plan { Plan }
-import ./rules/setup { Camera, Setup, Shape, Spacing }
+import ./rules/setup { Camera, RoomForError, Setup, Shape, Spacing }
 
 with test_tabs
 
@@ -27,11 +27,12 @@ test "with thirty dancers, camera C outlines two faces and no tag covers another
 }
 
 // Twenty dancers at a spacing that was picked blindly, from cameras that may be anywhere.
-fn any_crowd(edit rng: random.Rng) -> Plan {
+fn any_crowd(edit rng: random.Rng, room_for_error: RoomForError) -> Plan {
   loop {
     spacing = Spacing { across: 5 * rng.between(8, 30), back: 5 * rng.between(12, 30) }
     var crowd = Setup { ..thirty_in_rows(), shape: Shape.all[rng.below(4)], own_spacing: spacing }
     crowd.dancers.truncate(20)
+    crowd.room_for_error = room_for_error
     crowd.cameras = List.filled_by(rng.between(1, 4), _ => Camera {
       offset: rng.between(-1000, 1000),
       distance: rng.between(100, 1000),
@@ -42,15 +43,17 @@ fn any_crowd(edit rng: random.Rng) -> Plan {
   }
 }
 
-test "in any crowd, each blocked face has its outline, and a tag covers no tag or outline" {
+test "in any crowd, each face that's listed has its outline, and a tag covers no tag or outline" {
   set_time_limit(120s)
   var rng = random.new(each(1, 2, 3, 4))
-  plan = any_crowd(edit rng)
+  plan = any_crowd(edit rng, each(0, 8))
   tab = open_saved(plan.setup)
   tab.resize(rng.between(360, 1920), 800)
   for camera in 0..plan.shots.size {
-    shares =
-      plan.blocked().filter(it => it.camera == camera).map(it => "{it.sighting.hidden_percent}%")
+    shares = plan.blocked()
+        .filter(it => it.camera == camera)
+        .map(it => "{it.sighting.hidden_percent}%")
+      + plan.at_risk().filter(it => it.camera == camera).map(it => "≤{it.sighting.hidden_percent}%")
     outlined = tab.texts(css(".monitor.camera-{camera} .warning-ring"))
     expect outlined.size == shares.size
     for at, tag in outlined { expect tag == "" or tag == shares[at] }

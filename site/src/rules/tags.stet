@@ -1,4 +1,4 @@
-// Which of the blocked faces in a picture have room for a tag that gives their share.
+// Which of the outlined faces in a picture have room for a tag that gives their share.
 import ./rects { Rect }
 
 // The box that a tag takes up, margin included. `pixel` is how many of the picture's units it's

@@ -4,10 +4,10 @@ import extra/sortable/dragging { Point }
 import ../rules/edits
 import ../rules/marks { Mark }
 import ../rules/picture { spot_of }
-import ../rules/plan { Plan }
+import ../rules/plan { Plan, Warning }
 import ../rules/setup { Setup }
 import ../session
-import ./floor_parts { Boards, CameraMark, DancerMark, SightLines }
+import ./floor_parts { Boards, CameraMark, DancerMark, Key, SightLines }
 import ./frame { Frame }
 
 const aspect = 1.05
@@ -138,8 +138,9 @@ pub view Floor() {
     >
       <Boards stage={@setup.stage} frame={@frame}/>
       if session.result is some(plan) {
-        <SightLines plan={plan}/>
-        <Dancers plan={plan}/>
+        at_risk = plan.at_risk()
+        <SightLines plan={plan} at_risk={at_risk}/>
+        <Dancers plan={plan} at_risk={at_risk}/>
       }
       for at, camera in @setup.cameras key at {
         spot = spot_of(camera, @setup.stage)
@@ -151,11 +152,14 @@ pub view Floor() {
         />
       }
     </svg>
+    if @setup.room_for_error > 0 and session.result is not none {
+      <Key room_for_error={@setup.room_for_error}/>
+    }
     <p class="note hint">"Drag a camera to move it, or one dancer onto another to swap them."</p>
   </section>
 }
 
-view Dancers(plan: Plan) {
+view Dancers(plan: Plan, at_risk: [Warning]) {
   live target: Size? = if @held is some(from) and from.piece is :dancer(_) {
     mark_under(from)
   } else {
@@ -166,6 +170,7 @@ view Dancers(plan: Plan) {
     <DancerMark
       plan={plan}
       at={at}
+      is_at_risk={at_risk.any(it => it.dancer == at)}
       class.lifted={@held?.piece == Piece.dancer(at)}
       class.target={@target == at}
       on.pointerdown={press(:dancer(at), plan.marks[at], event)}

@@ -12,12 +12,16 @@ path, circle, rect { vector-effect: non-scaling-stroke; }
 
 .sight-line { stroke: var(--camera); opacity: 0.28; }
 .sight-line.blocked { stroke: var(--blocked); stroke-width: 2; stroke-dasharray: 5 4; opacity: 1; }
+.sight-line.at-risk { stroke: var(--at-risk); stroke-width: 2; stroke-dasharray: 0 5; stroke-linecap: round; opacity: 1; }
 
 .shoulders { fill: var(--shirt); }
 .ring { fill: none; stroke-width: 2.5; }
-.dancer.blocked .ring { stroke: var(--blocked); }
+.blocked .ring { stroke: var(--blocked); }
+.at-risk .ring { stroke: var(--at-risk); stroke-dasharray: 0 4.5; stroke-linecap: round; }
+.room-for-error { fill: #5a2fd066; stroke: #7c4dff; stroke-width: 1; pointer-events: none; }
 .mark-number { fill: var(--ink); font-weight: 700; }
-.name {
+.mark-number.beside { text-anchor: end; }
+.name, .mark-number.beside {
   font-size: 23px;
   fill: var(--foreground);
   stroke: var(--boards);
@@ -33,3 +37,7 @@ path, circle, rect { vector-effect: non-scaling-stroke; }
 .dancer.lifted { opacity: 0.35; }
 .dancer.target .ring { stroke: var(--foreground); }
 .sight-line, .boards { pointer-events: none; }
+
+ul.key { display: flex; flex-wrap: wrap; justify-content: center; gap: 0 1rem; margin-top: 0.4rem; padding: 0; list-style: none; }
+.key li { display: flex; align-items: center; gap: 0.3rem; margin: 0; }
+.key svg { width: 1.15rem; height: 1.15rem; }

@@ -1,7 +1,7 @@
 // The things that are drawn on the floor plan, in centimeters from center stage.
 import ../rules/marks { Mark }
 import ../rules/picture { spot_of }
-import ../rules/plan { Plan }
+import ../rules/plan { Plan, Warning }
 import ../rules/setup { Stage }
 import ../rules/wording { camera_letter, dancer_name }
 import ./frame { Frame }
@@ -34,31 +34,40 @@ pub view Boards(stage: Stage, frame: Frame) {
   </g>
 }
 
-pub view SightLines(plan: Plan) {
+pub view SightLines(plan: Plan, at_risk: [Warning]) {
   for camera, place in plan.setup.cameras key camera {
     spot = spot_of(place, plan.setup.stage)
     for at, mark in plan.marks key at {
       <path
         class="sight-line camera-{camera}"
         class.blocked={plan.is_blocked(at, camera)}
+        class.at-risk={at_risk.any(it => it.dancer == at and it.camera == camera)}
         d="M {spot.x} {spot.y} L {mark.x} {mark.y}"
       />
     }
   }
 }
 
-pub view DancerMark(plan: Plan, at: Size, ...g) {
+pub view DancerMark(plan: Plan, at: Size, is_at_risk: Bool, ...g) {
   live radius = F64(plan.setup.shoulders) / 2.0
+  live is_blocked = plan.most_hidden(at) > plan.setup.allowance
 
   <g
     class="dancer shirt-{plan.setup.dancers[at].id % 8}"
-    class.blocked={plan.most_hidden(at) > plan.setup.allowance}
+    class.blocked={@is_blocked}
+    class.at-risk={is_at_risk and not @is_blocked}
     transform="translate({plan.marks[at].x} {plan.marks[at].y})"
     ...
   >
-    <circle class="ring" r={@radius + 8.0}/>
+    <circle class="ring" r={max(@radius, F64(plan.setup.room_for_error)) + 8.0}/>
     <circle class="shoulders" r={@radius}/>
-    <text class="mark-number" dy="0.36em" font-size={@radius * 1.1}>"{at + 1}"</text>
+    // A number on the mark would cover a small circle.
+    if plan.setup.room_for_error > 0 {
+      <circle class="room-for-error" r={plan.setup.room_for_error}/>
+      <text class="mark-number beside" x={-@radius - 1.0} y={-@radius / 2.0}>"{at + 1}"</text>
+    } else {
+      <text class="mark-number" dy="0.36em" font-size={@radius * 1.1}>"{at + 1}"</text>
+    }
     <text class="name" y={@radius + 24.0}>{dancer_name(plan.setup, at)}</text>
   </g>
 }
@@ -75,4 +84,20 @@ pub view CameraMark(at: Size, spot: Mark, pixel: F64, ...g) {
       <text dy="0.36em">{camera_letter(at)}</text>
     </g>
   </g>
+}
+
+// What the circles and the rings mean, here and in the cameras' views.
+pub view Key(room_for_error: Int) {
+  <ul class="note key" aria-label="Key">
+    <li>
+      <svg viewBox="-8 -8 16 16" aria-hidden="true"><circle class="room-for-error" r="6"/></svg>
+      "Within {room_for_error} cm"
+    </li>
+    <li class="at-risk">
+      <svg viewBox="-8 -8 16 16" aria-hidden="true"><circle class="ring" r="6"/></svg>"At risk"
+    </li>
+    <li class="blocked">
+      <svg viewBox="-8 -8 16 16" aria-hidden="true"><circle class="ring" r="6"/></svg>"Blocked"
+    </li>
+  </ul>
 }

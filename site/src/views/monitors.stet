@@ -2,7 +2,7 @@
 import extra/zoomable { Zoomable }
 import ../rules/marks { Mark }
 import ../rules/picture { Figure }
-import ../rules/plan { Plan }
+import ../rules/plan { Plan, Warning }
 import ../rules/setup { Camera, Stage }
 import ../rules/tags
 import ../rules/wording { camera_letter }
@@ -10,12 +10,16 @@ import ./figure { Person, stretched_over }
 import ./frame { Frame }
 
 pub view Monitors(plan: Plan) {
+  live at_risk = plan.at_risk()
+
   <div class="monitors">
-    for camera in 0..plan.shots.size { <Monitor plan={plan} camera={camera}/> }
+    for camera in 0..plan.shots.size {
+      <Monitor plan={plan} camera={camera} at_risk={@at_risk.filter(it => it.camera == camera)}/>
+    }
   </div>
 }
 
-view Monitor(plan: Plan, camera: Size) {
+view Monitor(plan: Plan, camera: Size, at_risk: [Warning]) {
   live letter = camera_letter(camera)
   live shot = plan.shots[camera]
   live frame = frame_for(@shot.figures, plan.shots.size)
@@ -26,7 +30,10 @@ view Monitor(plan: Plan, camera: Size) {
       <h2>
         <span class="lens">{@letter}</span>" lens at {plan.setup.cameras[camera].height} cm"
       </h2>
-      <p class.short={@showing < plan.marks.size}>"{@showing} of {plan.marks.size} in view"</p>
+      <p class.short={@showing < plan.marks.size}>
+        "{@showing} of {plan.marks.size} in view"
+        if not at_risk.is_empty() { <span class="at-risk">", {at_risk.size} at risk"</span> }
+      </p>
     </header>
     <Zoomable label="Camera {@letter}'s picture">
       <svg viewBox={@frame.view_box()} role="img" aria-label="The dancers from camera {@letter}">
@@ -34,27 +41,32 @@ view Monitor(plan: Plan, camera: Size) {
         for at in far_to_near(@shot.figures) {
           <Person figure={@shot.figures[at]} dancer={plan.setup.dancers[at]} number={at + 1}/>
         }
-        <Warnings plan={plan} camera={camera} pixel={@frame.pixel()}/>
+        <Warnings plan={plan} camera={camera} at_risk={at_risk} pixel={@frame.pixel()}/>
       </svg>
     </Zoomable>
   </section>
 }
 
-// Outlines each blocked face, on top of whoever is in front of it, and tags it if there's room.
-view Warnings(plan: Plan, camera: Size, pixel: F64) {
+// Outlines each face that's blocked or at risk, on top of whoever is in front of it, and tags it if
+// there's room. The blocked ones have the first call on that.
+view Warnings(plan: Plan, camera: Size, at_risk: [Warning], pixel: F64) {
   unit = pixel.ceil().to_int() else panic("a frame isn't a number")
   blocked = plan.blocked().filter(it => it.camera == camera)
-  faces = blocked.map(it => plan.shots[camera].figures[it.dancer].face)
+  warnings = blocked + at_risk
+  faces = warnings.map(it => plan.shots[camera].figures[it.dancer].face)
   boxes = faces.map(face => tags.box_above(face, unit))
   has_tag = tags.with_room(boxes, faces)
 
-  for at, it in blocked key it.dancer {
-    <g class="warning-ring">
+  for at, it in warnings key it.dancer {
+    is_at_risk = at >= blocked.size
+    <g class="warning-ring" class.at-risk={is_at_risk}>
       <rect width="100" height="100" rx="30" ry="22" transform={stretched_over(faces[at])}/>
       if has_tag[at] {
         <g transform="translate({boxes[at].left} {-boxes[at].top}) scale({unit})">
           <rect class="tag" x="1" y="1" width="36" height="15" rx="4"/>
-          <text x="19" y="13">"{it.sighting.hidden_percent}%"</text>
+          <text x="19" y="13">
+            if is_at_risk { "≤" } "{it.sighting.hidden_percent}%"
+          </text>
         </g>
       }
     </g>

@@ -7,7 +7,8 @@ section :global(:is(table, tr, th)) { --row-background: var(--card); background:
 .sheet { margin-inline: 0; padding-inline: 0.25rem; }
 .name { display: inline-block; min-width: 4.6em; max-width: 11em; white-space: normal; overflow-wrap: anywhere; }
 .pose { display: inline-block; color: var(--primary-text); }
-.stage-size { margin: 0; }
+.stage-size, .stay { margin: 0; }
+.stay, .worst.over { font-weight: 700; }
 .camera-places { display: grid; gap: 0.3rem; margin: 0; padding: 0; list-style: none; }
 .camera-places li { display: flex; align-items: baseline; gap: 0.5rem; margin: 0; }
 .lens { flex: none; }
@@ -19,13 +20,18 @@ section :global(:is(table, tr, th)) { --row-background: var(--card); background:
 
 @media screen and (max-width: 34rem) {
   section :global(:is(th, td)) { padding-inline: 0.2rem; font-size: 0.8rem; white-space: normal; }
-  .faces :global(:is(th, td):last-child), .share svg { display: none; }
+  .faces:not(.has-worst) :global(:is(th, td):last-child),
+  .faces.has-worst :global(:is(th, td):nth-last-child(2)),
+  .share svg { display: none; }
 }
 
 /* A measurement never breaks, so the rest of the table has to make room for the longest. */
 @container (max-width: 31em) {
   section :global(:is(th, td)) { padding-inline: 0.25rem; font-size: 0.8rem; }
   .tape .name { min-width: 3.5em; }
+
+  /* To make room for one more column, a heading's arrow may go under it. */
+  .has-worst :global(th button) { flex-wrap: wrap; }
 }
 
 /* A phone has no room for both beside a name, so one goes under the other. */

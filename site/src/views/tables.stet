@@ -8,16 +8,18 @@ import ../rules/wording { camera_letter, dancer_name }
 import ./figure { Face, stretched_over }
 
 // The tables sort by these fields.
-data Row { mark: Size, name: Text, x: Int, y: Int, most_hidden: Int }
+data Row { mark: Size, name: Text, x: Int, y: Int, most_hidden: Int, worst: Int }
 Row is fields.Fields
 
 fn rows_of(plan: Plan) -> List<Row> {
+  worst = plan.highest_worst_shares()
   List.filled_by(plan.marks.size, at => Row {
     mark: at + 1,
     name: dancer_name(plan.setup, at),
     x: plan.marks[at].x,
     y: plan.marks[at].y,
     most_hidden: plan.most_hidden(at),
+    worst: worst[at],
   })
 }
 
@@ -47,6 +49,9 @@ pub view TapeTable(plan: Plan) {
       "From center stage. Left and right are the dancers' own, and downstage is toward the cameras. "
       "Lens heights are above the stage's floor."
     </p>
+    if plan.setup.room_for_error > 0 {
+      <p class="stay">"Stay within {plan.setup.room_for_error} cm of your mark."</p>
+    }
     <Room setup={plan.setup}/>
     <data_table.Table table={@table} class="sheet" label="Tape marks" cards={false}>
       view cell(row, field) {
@@ -88,16 +93,22 @@ view Room(setup: Setup) {
 
 pub view FaceTable(plan: Plan) {
   var query = everyone
+  live has_worst = plan.setup.room_for_error > 0
   live letters = List.filled_by(plan.shots.size, camera => camera_letter(camera))
   live columns = who_columns
     + @letters.map(letter => column(letter, "From {letter}", has_data: false))
-    + [column("most_hidden", "Most")]
+    + [column("most_hidden", "Most"), column("worst", "Worst", hidden: not @has_worst)]
   live table =
     data_table.table(rows_of(plan), row => "{row.mark}", @columns, @query, on.query: @query = value)
 
-  <section class="panel faces" aria-label="Hidden faces">
+  <section class="panel faces" class.has-worst={@has_worst} aria-label="Hidden faces">
     <h2>"How much of each face is hidden"</h2>
-    <p class="note">"Shares are rounded up. {wording.what_passes(plan.setup.allowance)}"</p>
+    <p class="note">
+      "Shares are rounded up. {wording.what_passes(plan.setup.allowance)}"
+      if @has_worst {
+        " Worst is an upper limit, with everyone within {plan.setup.room_for_error} cm of their mark."
+      }
+    </p>
     <data_table.Table table={@table} class="sheet" label="Hidden faces" cards={false}>
       view cell(row, field) {
         if @letters.find(field) is some(camera) {
@@ -105,6 +116,9 @@ pub view FaceTable(plan: Plan) {
         } else {
           match field {
             "most_hidden" => "{row.most_hidden}%"
+            "worst" => <span class="worst" class.over={row.worst > plan.setup.allowance}>
+              "{row.worst}%"
+            </span>
             "mark" => <MarkNumber plan={plan} mark={row.mark}/>
             else => <span class="name">{row.name}</span>
           }
