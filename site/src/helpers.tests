@@ -3,6 +3,7 @@ import json
 import test_tabs { BrowserTab, css, open_blank_tab }
 import ./rules/edits
 import ./rules/setup { Setup, example }
+import ./rules/shades { Shade }
 
 // The first visit, with thirty dancers in four rows.
 pub fn thirty_in_rows() -> Setup {
@@ -34,6 +35,15 @@ pub fn figures(tab: BrowserTab) -> List<Text> { tab.texts(css(".verdict div:not(
 pub fn holds_up_to(tab: BrowserTab) -> Text? { tab.texts(css(".verdict .holds dd")).first() }
 
 pub fn in_the_way(tab: BrowserTab) -> List<Text> { tab.texts(css(".in-the-way li")) }
+
+// The shades of the map that have the cell under the pin.
+pub fn shades_under_pin(tab: BrowserTab) -> List<Text> {
+  (cell, _) = (tab.attribute(css(".pin.outer"), "d") else "").cut('m')
+  Shade.all.map(shade => Text(shade.name)).filter(name => {
+    path = css("path.shade-{name}")
+    tab.count(path) == 1 and tab.attribute(path, "d")?.contains("{cell}h") == true
+  })
+}
 
 // The cells of the table in the section with this class, a row at a time.
 pub fn rows(tab: BrowserTab, section: Str) -> List<Text> {

@@ -1,7 +1,9 @@
 // Dancers who miss their marks, as the page shows them.
 import codec
 import test_tabs { BrowserTab, css, open_blank_tab, open_tab, role, wait }
-import ./helpers { enter, explanation, figures, headline, holds_up_to, in_the_way, rows }
+import ./helpers {
+  enter, explanation, figures, headline, holds_up_to, in_the_way, rows, shades_under_pin,
+}
 
 with test_tabs
 
@@ -249,4 +251,17 @@ test "the screen and the sheet say how near to stay, and give the new figures an
     expect holds_up_to(tab) == "0 cm" and in_the_way(tab).size == 2
     expect tab.texts(css(".faces .worst.over")) == ["6%", "22%"]
   }
+}
+
+test "the map has a shade for spacings that block nobody, but leave someone at risk" {
+  tab = open_at_step_across(130)
+  expect tab.texts(css(".legend span"))
+    == ["Clear", "At risk", "1 or 2 blocked", "3 or more", "Doesn't fit"]
+  for (notch, shade) in [(7, "near"), (13, "clear"), (9, "at_risk")] {
+    tab.type(role(:field, "Step across"), "{notch}")
+    expect shades_under_pin(tab) == [shade]
+  }
+
+  enter(tab, "Room for error", "0")
+  expect shades_under_pin(tab) == ["clear"] and not tab.is_visible("At risk")
 }

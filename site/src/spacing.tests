@@ -1,7 +1,9 @@
 import json
 import random
 import test_tabs { BrowserTab, css, open_blank_tab, open_tab, role, wait }
-import ./helpers { enter, explanation, figures, headline, rows }
+import ./helpers {
+  enter, explanation, figures, headline, open_saved, rows, shades_under_pin, thirty_in_rows,
+}
 import ./rules/search { Survey, gap_step }
 import ./rules/setup { Setup, Shape, Spacing, Stage, example }
 import ./rules/shapes { lay_out }
@@ -75,6 +77,18 @@ test "the map's shade under the pin agrees with the verdict" {
     expect tab.count(css(".floor .dancer.blocked")) == blocked
     expect (headline(tab) == "Clear from every camera") == (blocked == 0)
   }
+}
+
+test "with thirty dancers in four rows, the spacings that block fewer stand out on the map" {
+  tab = open_saved(thirty_in_rows())
+  expect tab.texts(css(".legend span"))
+    == ["Clear", "12 blocked", "13 to 17 blocked", "18 or more", "Doesn't fit"]
+  expect headline(tab) == "Not clear: 12 dancers are blocked"
+    and shades_under_pin(tab) == ["fewest"]
+  cells = ["fewest", "near", "far"].map(
+    shade => (tab.attribute(css("path.shade-{shade}"), "d") else "").split('z').list().size - 1
+  )
+  expect cells == [2, 140, 161]
 }
 
 // The notches start at 85, so 130 is nine along.

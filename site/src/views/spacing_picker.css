@@ -1,5 +1,7 @@
 section.spacing { gap: 0.5rem; }
 .shade-clear { --shade: var(--clear); }
+.shade-at_risk { --shade: #e08a35; }
+.shade-fewest { --shade: #f5a9c0; }
 .shade-near { --shade: #8a4a68; }
 .shade-far { --shade: #47294a; }
 .unjudged { --shade: var(--border); }
@@ -22,7 +24,7 @@ section.spacing { gap: 0.5rem; }
 .axis.up { writing-mode: vertical-rl; rotate: 180deg; }
 .axis.along { grid-column: 2; }
 
-p.legend { display: flex; flex-wrap: wrap; justify-content: space-between; gap: 0 0.5rem; font-size: 0.75rem; }
+p.legend { display: flex; flex-wrap: wrap; gap: 0 0.9rem; font-size: 0.75rem; }
 .legend span::before {
   content: "";
   display: inline-block;

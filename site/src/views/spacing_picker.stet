@@ -3,20 +3,9 @@ import icons { Icon }
 import ../rules/plan { Plan }
 import ../rules/search { Lead, Trial, gap_step }
 import ../rules/setup { Gap, Spacing }
+import ../rules/shades { Scale }
 import ../rules/shapes
 import ../session
-
-table Shade | label: Str {
-  clear     | "Clear"
-  near      | "1 or 2 blocked"
-  far       | "3 or more"
-}
-
-table shade_of(blocked_count: Size) -> Shade {
-  0     => :clear
-  1..=2 => :near
-  else  => :far
-}
 
 // The values of one step among the spacings that fit, in order. An arc may have none that fits
 // between two that do.
@@ -45,6 +34,8 @@ fn Reach.gap_at(self, share: F64) -> Gap {
 
 live across = Reach.of(session.survey.trials.map(trial => trial.spacing.across))
 live back = Reach.of(session.survey.trials.map(trial => trial.spacing.back))
+live scale = Scale.of(session.survey.trials)
+live shades_used = @scale.shades(session.survey.setup.room_for_error > 0)
 
 fn try_spacing(wanted: Spacing, lead: Lead) {
   spacing = session.survey.nearest(wanted, lead: lead)
@@ -144,8 +135,8 @@ view SpacingMap(chosen: Spacing, has_depth: Bool) {
       if session.is_camera_moving {
         <path class="cells unjudged" d={cells(session.survey.trials)}/>
       } else {
-        for shade in Shade.all {
-          shaded = session.survey.trials.filter(trial => shade_of(trial.blocked_count) == shade)
+        for shade in @shades_used {
+          shaded = session.survey.trials.filter(trial => @scale.shade_of(trial) == shade)
           <path class="cells shade-{shade.name}" d={cells(shaded)}/>
         }
       }
@@ -157,7 +148,7 @@ view SpacingMap(chosen: Spacing, has_depth: Bool) {
     </div>
   </div>
   <p class="note legend">
-    for shade in Shade.all { <span class="shade-{shade.name}">{shade.label}</span> }
+    for shade in @shades_used { <span class="shade-{shade.name}">{@scale.label(shade)}</span> }
     <span>"Doesn't fit"</span>
   </p>
 }
