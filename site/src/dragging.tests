@@ -227,6 +227,30 @@ test "the floor stays under the pointer while the verdict's words change" {
   expect tab.bounding_box(css("#floor-plan")) == before and camera_a(tab) == "translate(-300 450)"
 }
 
+// From 380, camera C blocks Chaewon. From 300 it blocks nobody, so the verdict gains a figure.
+test "a verdict that grows during a drag shows whole, and leaves the floor where it is" {
+  set_time_limit(120s)
+  var room = Setup {
+    ..example(),
+    room_for_error: 5,
+    own_spacing: Spacing { across: 130, back: 60 },
+  }
+
+  room.cameras[2].offset = 380
+  tab = open_saved(room)
+  tab.resize(each(360, 440, 1000, 1280), 900)
+  before = tab.bounding_box(css("#floor-plan"))
+  expect holds_up_to(tab) is none
+  pull(tab, (380.0, 550.0), (300.0, 550.0))
+  expect holds_up_to(tab) == "0 cm" and tab.bounding_box(css("#floor-plan")) == before
+
+  verdict = tab.bounding_box(css(".verdict"))
+  expect verdict.y >= 0.0 and not verdict.overlaps(tab.bounding_box(css(".floor")))
+  for words in tab.bounding_boxes(css(".verdict :is(h2, p, dt, dd)")) {
+    expect verdict.y < words.y and words.y + words.height < verdict.y + verdict.height
+  }
+}
+
 test "another tab's save during a drag is judged with the camera that's held" {
   tab = open_wide()
   pull(tab, (0.0, 650.0), (100.0, 500.0))

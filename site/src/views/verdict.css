@@ -1,5 +1,8 @@
+.berth { display: flex; flex-direction: column; justify-content: flex-end; }
 .verdict {
   --tone: var(--blocked);
+  position: relative;
+  flex: 1 0 auto;
   display: flex;
   flex-wrap: wrap;
   align-items: center;

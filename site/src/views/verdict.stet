@@ -12,15 +12,18 @@ fn outcome_of(plan: Plan) -> Outcome {
   if plan.is_clear() { :clear } else { :at_risk }
 }
 
-// With a `height`, it keeps that whatever it says.
+// With a `height`, it takes up just that whatever it says, and grows upward if it needs more.
 pub view Verdict(height: F64?) {
+  <div class="berth" style.height={if height is some(pixels) { "{pixels}px" }}><Answer/></div>
+}
+
+view Answer() {
   if session.result is some(plan) {
     outcome = outcome_of(plan)
     <section
       class="verdict"
       class.clear={outcome is :clear}
       class.at-risk={outcome is :at_risk}
-      style.height={if height is some(pixels) { "{pixels}px" }}
       aria-label="Verdict"
     >
       match outcome {
