@@ -58,7 +58,7 @@ await withPage(async (page) => {
   await page.click("Dancers");
   await page.enter("Head count", 30);
   await page.click("Cameras");
-  const search = await workDone(page, () => page.enter("Camera A height", 151));
+  let search = await workDone(page, () => page.enter("Camera A height", 151));
 
   async function expectToKeepUp(name, handle, follower) {
     const { work, furthest } = await drag(page, handle, follower);
@@ -73,4 +73,22 @@ await withPage(async (page) => {
   await expectToKeepUp("map's pin", ".map svg", ".pin");
   await expectToKeepUp("slider", ".slider input");
   await expectToKeepUp("dancer", ".dancer .shoulders", ".ghost-dancer");
+
+  // The most room for error makes the most work of worst shares.
+  await page.click("Find the tightest");
+  await page.click("Formation");
+  search = await workDone(page, () => page.enter("Room for error", 30));
+  await expectToKeepUp("camera, with room for error", ".floor .camera-0 circle", ".floor .camera-0 circle");
+  await page.drawn();
+  const [remark] = await page.texts(".verdict p");
+  assert(remark.includes("Trying every centimeter"), "the page didn't answer while it searched");
+  await page.searchEnded();
+  await expectToKeepUp("map's pin, with room for error", ".map svg", ".pin");
+
+  // With nobody blocked, each move also works out what the marks hold up to.
+  await page.click("Find the tightest");
+  await page.click("Cameras");
+  for (const letter of "ABCD") await page.enter(`Camera ${letter} height`, 1000);
+  await expectToKeepUp("camera, with nobody blocked", ".floor .camera-0 circle", ".floor .camera-0 circle");
+  assert((await page.texts(".verdict dt")).includes("Holds up to"));
 });
