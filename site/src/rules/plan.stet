@@ -121,7 +121,7 @@ spec fn fails_in(figures: [Figure], dancer: Int, allowance: Int) -> Bool {
 
 pub fn Plan.blocked_count(self) -> Size {
   claim result == number_blocked(@setup, @marks)
-  claim (result == 0) == @is_clear_with(0)
+  claim (result == 0) == @passes_on_marks()
 
   var count = 0
   for dancer in 0..@marks.size {
@@ -169,6 +169,8 @@ pub fn Plan.most_hidden(self, dancer: Size) -> Int {
 // Every face passes from every camera with the dancers on their marks, and none is at risk if they
 // may stray by the radius.
 pub spec fn are_clear(setup: Setup, places: [Mark], radius: RoomForError) -> Bool {
+  opaque
+
   (every camera in 0..setup.cameras.size {
     sight.all_show(picture.shoot(setup, places, setup.cameras[camera]), setup.allowance)
   }) and every dancer in 0..places.size { not could_fail_somewhere(setup, places, dancer, radius) }
@@ -191,6 +193,8 @@ spec fn could_fail_from(
   camera: Size,
   radius: RoomForError,
 ) -> Bool {
+  claim if radius == 0 { not result }
+
   if radius == 0 or places.size != setup.dancers.size or camera >= setup.cameras.size {
     return false
   }
@@ -199,16 +203,35 @@ spec fn could_fail_from(
   not risks_at_most(setup.allowance, reaches, dancer, radius)
 }
 
-pub fn Plan.is_clear(self) -> Bool { @is_clear_with(@setup.room_for_error) }
+pub fn Plan.is_clear(self) -> Bool {
+  claim result == are_clear(@setup, @marks, @setup.room_for_error)
+
+  @is_clear_with(@setup.room_for_error)
+}
 
 fn Plan.is_clear_with(self, radius: RoomForError) -> Bool {
   claim result == are_clear(@setup, @marks, radius)
 
-  if not @shots.all(shot => shot.passes(@setup.allowance)) { return false }
-  radius == 0 or @setup.cameras.all(camera => {
-    reaches = picture.reaches(@setup, @marks, camera, radius)
-    every dancer in 0..reaches.size { not @could_fail(reaches, dancer, radius) }
-  })
+  @passes_on_marks() and every camera in 0..@shots.size { @is_safe_from(camera, radius) }
+}
+
+fn Plan.passes_on_marks(self) -> Bool {
+  claim result == every camera in 0..@setup.cameras.size {
+    sight.all_show(picture.shoot(@setup, @marks, @setup.cameras[camera]), @setup.allowance)
+  }
+
+  @shots.all(shot => shot.passes(@setup.allowance))
+}
+
+fn Plan.is_safe_from(self, camera: Size, radius: RoomForError) -> Bool {
+  require camera < @shots.size
+  claim result == every dancer in 0..@marks.size {
+    not could_fail_from(@setup, @marks, dancer, camera, radius)
+  }
+
+  if radius == 0 { return true }
+  reaches = picture.reaches(@setup, @marks, @setup.cameras[camera], radius)
+  every dancer in 0..reaches.size { not @could_fail(reaches, dancer, radius) }
 }
 
 fn Plan.could_fail(self, reaches: [Reach], dancer: Size, radius: RoomForError) -> Bool {
@@ -235,6 +258,8 @@ pub fn Plan.holds_up_to(self) -> RoomForError? {
 
 // How many of the dancers on these marks are at risk from some camera, and blocked from none.
 pub spec fn number_at_risk(setup: Setup, places: [Mark]) -> Int {
+  opaque
+
   range_list(0, places.size).count(dancer => is_only_at_risk(setup, places, dancer))
 }
 
@@ -245,7 +270,7 @@ spec fn is_only_at_risk(setup: Setup, places: [Mark], dancer: Size) -> Bool {
 
 pub fn Plan.at_risk_count(self) -> Size {
   claim result == number_at_risk(@setup, @marks)
-  claim (result == 0 and @blocked_count() == 0) == @is_clear()
+  claim (result == 0 and @blocked_count() == 0) == are_clear(@setup, @marks, @setup.room_for_error)
   claim if @setup.room_for_error == 0 { result == 0 }
 
   radius = @setup.room_for_error
@@ -253,6 +278,15 @@ pub fn Plan.at_risk_count(self) -> Size {
   views = @setup.cameras.map(camera => picture.reaches(@setup, @marks, camera, radius))
   var count = 0
   for dancer in 0..@marks.size {
+    invariant count == range_list(0, dancer).count(it => is_only_at_risk(@setup, @marks, it))
+    invariant (count == 0)
+      == every earlier in 0..dancer { not is_only_at_risk(@setup, @marks, earlier) }
+
+    prove every camera in 0..views.size {
+      risks_at_most(@setup.allowance, views[camera], dancer, radius)
+        != could_fail_from(@setup, @marks, dancer, camera, radius)
+    }
+
     if @most_hidden(dancer) <= @setup.allowance
         and views.any(reaches => @could_fail(reaches, dancer, radius)) {
       count += 1
@@ -272,6 +306,13 @@ pub fn Plan.worst_sightings(self, camera: Size) -> List<Sighting> {
   } else {
     every dancer in 0..@marks.size {
       straying.describes(result[dancer], reached, dancer, @setup.room_for_error)
+    }
+  }
+
+  claim every dancer in 0..@marks.size {
+    if @setup.room_for_error > 0 {
+      (result[dancer].hidden_percent > @setup.allowance)
+        == could_fail_from(@setup, @marks, dancer, camera, @setup.room_for_error)
     }
   }
 
@@ -307,12 +348,32 @@ pub fn Plan.at_risk(self) -> List<Warning> {
 
   worst = List.filled_by(@shots.size, camera => @worst_sightings(camera))
   var found = List<Warning>()
-  for dancer in 0..@marks.size {
-    for camera in 0..@shots.size {
-      sighting = worst[camera][dancer]
-      if sighting.hidden_percent > @setup.allowance and not @is_blocked(dancer, camera) {
-        found.push(Warning { dancer, camera, sighting })
-      }
+  for dancer in 0..@marks.size { found.append(@risky_views_of(dancer, worst)) }
+
+  found
+}
+
+fn Plan.risky_views_of(self, dancer: Size, worst: [List<Sighting>]) -> List<Warning> {
+  require dancer < @marks.size
+  proved require worst.size == @shots.size
+  proved require every camera, seen in worst { seen == @worst_sightings(camera) }
+  claim every camera in 0..@shots.size {
+    @is_at_risk(dancer, camera) == lists(result, dancer, camera)
+  }
+
+  claim every it in result {
+    it.dancer == dancer
+      and it.camera < @shots.size
+      and it.sighting == worst[it.camera][dancer]
+      and not it.sighting.blockers.is_empty()
+  }
+
+  claim every at in 1..result.size { comes_before(result[at - 1], result[at]) }
+
+  var found = List<Warning>()
+  for camera, seen in worst {
+    if seen[dancer].hidden_percent > @setup.allowance and not @is_blocked(dancer, camera) {
+      found.push(Warning { dancer, camera, sighting: seen[dancer] })
     }
   }
 

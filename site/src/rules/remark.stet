@@ -40,7 +40,7 @@ pub fn Remark.on(survey: Survey, cameras: Cameras, own_spacing: Spacing?) -> Rem
   }
 
   claim if result is :tightest and survey.plan(own_spacing) is some(shown) {
-    shown.is_clear() and every tried in all_spacings {
+    clears(asked, shown.spacing) and every tried in all_spacings {
       if fits(asked, tried) and clears(asked, tried) {
         extent(shown.marks) <= extent(shapes.lay_out(asked, tried))
       }
@@ -48,7 +48,7 @@ pub fn Remark.on(survey: Survey, cameras: Cameras, own_spacing: Spacing?) -> Rem
   }
 
   claim if result is :between_steps and survey.plan(own_spacing) is some(shown) {
-    shown.is_clear() and every tried: Spacing {
+    clears(asked, shown.spacing) and every tried: Spacing {
       if fits(asked, tried) and blocked_at(asked, tried) == 0 and at_risk_at(asked, tried) == 0 {
         extent(shown.marks) <= extent(shapes.lay_out(asked, tried))
       }
@@ -56,15 +56,15 @@ pub fn Remark.on(survey: Survey, cameras: Cameras, own_spacing: Spacing?) -> Rem
   }
 
   claim if result is :fewest_blocked and survey.plan(own_spacing) is some(shown) {
-    not shown.is_clear() and shown.blocked_count() > 0 and every tried: Spacing {
+    not clears(asked, shown.spacing) and shown.blocked_count() > 0 and every tried: Spacing {
       if fits(asked, tried) { shown.blocked_count() <= blocked_at(asked, tried) }
     }
   }
 
   claim if result is :fewest_at_risk and survey.plan(own_spacing) is some(shown) {
-    shown.blocked_count() == 0 and shown.at_risk_count() > 0 and every tried: Spacing {
+    shown.blocked_count() == 0 and at_risk_at(asked, shown.spacing) > 0 and every tried: Spacing {
       if fits(asked, tried) and blocked_at(asked, tried) == 0 {
-        shown.at_risk_count() <= at_risk_at(asked, tried)
+        at_risk_at(asked, shown.spacing) <= at_risk_at(asked, tried)
       }
     }
   }
@@ -96,7 +96,7 @@ pub fn Remark.on(survey: Survey, cameras: Cameras, own_spacing: Spacing?) -> Rem
 fn on_search(survey: Survey) -> Remark {
   if survey.has_clear_spacing() { return :tightest }
   if not survey.is_finished() { return :still_looking }
-  best = survey.plan(none)
-  if best?.is_clear() == true { return :between_steps }
-  if best?.blocked_count() == 0 { :fewest_at_risk } else { :fewest_blocked }
+  best = survey.plan(none) else return :fewest_blocked
+  if best.blocked_count() > 0 { return :fewest_blocked }
+  if best.at_risk_count() > 0 { :fewest_at_risk } else { :between_steps }
 }

@@ -148,7 +148,9 @@ view SpacingMap(chosen: Spacing, has_depth: Bool) {
     </div>
   </div>
   <p class="note legend">
-    for shade in @shades_used { <span class="shade-{shade.name}">{@scale.label(shade)}</span> }
+    for shade in @shades_used {
+      <span class="shade-{shade.name}">{@scale.label(shade)}</span>
+    }
     <span>"Doesn't fit"</span>
   </p>
 }

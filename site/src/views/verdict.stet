@@ -14,7 +14,9 @@ fn outcome_of(plan: Plan) -> Outcome {
 
 // With a `height`, it takes up just that whatever it says, and grows upward if it needs more.
 pub view Verdict(height: F64?) {
-  <div class="berth" style.height={if height is some(pixels) { "{pixels}px" }}><Answer/></div>
+  <div class="berth" style.height={if height is some(pixels) { "{pixels}px" }}>
+    <Answer/>
+  </div>
 }
 
 view Answer() {
