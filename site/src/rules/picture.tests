@@ -403,3 +403,36 @@ test "with no room for error, the worst shares and names are those on the marks"
       == shot.sightings
   }
 }
+
+// Each is tried at the most that it holds up to, where a slip would show.
+test "in a formation that's called clear, every face passes wherever the dancers stray" {
+  set_time_limit(120s)
+  var rng = random.new(4), called_clear = 0
+  for _ in 0..100 {
+    allowance = if rng.chance(0.5) { 0 } else { rng.between(1, 50) }
+    studio = Setup { ..any_studio(edit rng), allowance, room_for_error: rng.between(1, 12) }
+    plan = Survey(studio).plan(none) else panic("eleven should fit")
+    if not plan.is_clear() { continue }
+    called_clear += 1
+    most = plan.holds_up_to() else panic("nobody is blocked")
+    expect most >= studio.room_for_error
+    for room_for_error in 0..=30 {
+      expect Plan.of(Setup { ..studio, room_for_error }, plan.spacing)?.is_clear()
+        == (room_for_error <= most)
+    }
+
+    for _ in 0..30 {
+      var people = List<List<Board>>()
+      for dancer in 0..11 {
+        people.push(strayed(boards_of(plan, dancer, studio.cameras[0]), most, edit rng))
+      }
+
+      for person in people {
+        shadow = shadow_on(person[0], people.flat_map(it => it))
+        expect 100.0 * shadow.area <= F64(allowance) * person[0].area()
+      }
+    }
+  }
+
+  expect called_clear > 40
+}

@@ -4,7 +4,7 @@ import ./picture { Figure, Reach }
 import ./setup { RoomForError, Setup, Spacing, rooms_for_error }
 import ./shapes
 import ./sight { Shot, Sighting }
-import ./straying { risks_at_most, worst_sighting }
+import ./straying { is_no_smaller, is_within, passes_anywhere, risks_at_most, worst_sighting }
 
 // The page draws and lists marks only from a Plan, and only this file can make one.
 pub type Plan {
@@ -201,6 +201,20 @@ spec fn could_fail_from(
 
   reaches = picture.reaches(setup, places, setup.cameras[camera], radius)
   not risks_at_most(setup.allowance, reaches, dancer, radius)
+}
+
+// What "clear" is for: in any picture of the dancers inside their reaches, every face passes. With an
+// allowance, that takes a face whose box is no smaller than at its furthest.
+pub proof fn clear_survives_straying(plan: Plan, radius: RoomForError, camera: Size, actual: [Figure], dancer: Size) {
+  require radius > 0 and camera < plan.shots.size and dancer < actual.size
+  spec reaches = picture.reaches(plan.setup, plan.marks, plan.setup.cameras[camera], radius)
+  require are_clear(plan.setup, plan.marks, radius) and is_within(actual, reaches, radius)
+  claim if plan.setup.allowance == 0 or is_no_smaller(actual[dancer].face, reaches[dancer].furthest_face) {
+    sight.hides_at_most(plan.setup.allowance, actual[dancer], actual)
+  }
+
+  prove not could_fail_from(plan.setup, plan.marks, dancer, camera, radius)
+  passes_anywhere(actual, reaches, dancer, radius, plan.setup.allowance)
 }
 
 pub fn Plan.is_clear(self) -> Bool {

@@ -79,13 +79,73 @@ spec fn covered_in_column(x: Int, bottom: Int, top: Int, covers: [Rect]) -> Int 
     + covered_in_column(x, bottom + 1, top, covers)
 }
 
-spec fn is_covered(x: Int, y: Int, covers: [Rect]) -> Bool {
+pub spec fn is_covered(x: Int, y: Int, covers: [Rect]) -> Bool {
   any cover in covers {
     cover.left <= x < cover.right and cover.bottom <= y < cover.top
   }
 }
 
-// The lemmas follow covered_area: a rectangle may be cut either way, a piece that's all alike is
+pub spec fn Rect.holds(self, other: Rect) -> Bool {
+  @left <= other.left and other.right <= @right and @bottom <= other.bottom and other.top <= @top
+}
+
+// A larger rectangle has no less covered, if what was covered still is.
+pub proof fn covered_grows(small: Rect, covers: [Rect], large: Rect, more: [Rect]) {
+  require large.holds(small)
+  require every x in small.left..small.right {
+    every y in small.bottom..small.top {
+      if is_covered(x, y, covers) { is_covered(x, y, more) }
+    }
+  }
+
+  claim 0 <= covered_squares(small, covers) <= covered_squares(large, more)
+  decreases large.right - large.left
+
+  if large.left < large.right {
+    rest = Rect { ..large, left: large.left + 1 }
+    if small.left == large.left and small.left < small.right {
+      column_grows(small.left, small.bottom, small.top, covers, large.bottom, large.top, more)
+      covered_grows(Rect { ..small, left: small.left + 1 }, covers, rest, more)
+    } else {
+      column_grows(
+        large.left,
+        large.bottom,
+        min(large.bottom, large.top),
+        covers,
+        large.bottom,
+        large.top,
+        more,
+      )
+      covered_grows(Rect { ..small, left: max(small.left, rest.left) }, covers, rest, more)
+    }
+  }
+}
+
+proof fn column_grows(
+  x: Int,
+  bottom: Int,
+  top: Int,
+  covers: [Rect],
+  lowest: Int,
+  highest: Int,
+  more: [Rect],
+) {
+  require lowest <= bottom and top <= highest
+  require every y in bottom..top {
+    if is_covered(x, y, covers) { is_covered(x, y, more) }
+  }
+
+  claim 0
+    <= covered_in_column(x, bottom, top, covers)
+    <= covered_in_column(x, lowest, highest, more)
+  decreases highest - lowest
+
+  if lowest < highest {
+    column_grows(x, max(bottom, lowest + 1), top, covers, lowest + 1, highest, more)
+  }
+}
+
+// The rest follow covered_area: a rectangle may be cut either way, a piece that's all alike is
 // easy to count, and a cover that misses a piece can be dropped.
 proof fn cut_upright(rect: Rect, covers: [Rect], x: Int) {
   require rect.left <= x <= rect.right

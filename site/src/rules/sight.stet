@@ -70,6 +70,6 @@ pub spec fn hides_at_most(percent: Int, figure: Figure, figures: [Figure]) -> Bo
     <= percent * ((face.right - face.left) * (face.top - face.bottom))
 }
 
-spec fn parts_in_the_way(figure: Figure, figures: [Figure]) -> [Rect] {
+pub spec fn parts_in_the_way(figure: Figure, figures: [Figure]) -> [Rect] {
   figures.filter(other => other.hides(figure)).flat_map(other => other.parts())
 }
