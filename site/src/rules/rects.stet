@@ -107,15 +107,6 @@ pub proof fn covered_grows(small: Rect, covers: [Rect], large: Rect, more: [Rect
       column_grows(small.left, small.bottom, small.top, covers, large.bottom, large.top, more)
       covered_grows(Rect { ..small, left: small.left + 1 }, covers, rest, more)
     } else {
-      column_grows(
-        large.left,
-        large.bottom,
-        min(large.bottom, large.top),
-        covers,
-        large.bottom,
-        large.top,
-        more,
-      )
       covered_grows(Rect { ..small, left: max(small.left, rest.left) }, covers, rest, more)
     }
   }

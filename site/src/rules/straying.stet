@@ -14,7 +14,6 @@ spec fn could_be_nearer(a: Int, b: Int, radius: Int) -> Bool {
 pub proof fn squaring_changes_nothing(a: Size, b: Size, radius: RoomForError) {
   claim could_be_nearer(a * a, b * b, radius) == (a - radius < b + radius)
 
-  squares_keep_order(a, b + 2 * radius)
   excess = a * a - b * b - 4 * radius * radius
   if excess >= 0 { squares_keep_order(excess, 4 * radius * b) }
 }
@@ -151,9 +150,6 @@ pub proof fn nothing_is_missed(
   (face, reach) = (actual[dancer].face, reaches[dancer].figure.face)
   covers = parts_in_the_way(actual[dancer], actual)
   more = reaches_in_the_way(reaches, reaches.size, dancer, radius)
-  prove every other in 0..actual.size {
-    if actual[other].hides(actual[dancer]) { could_hide(reaches, other, dancer, radius) }
-  }
 
   counts_each_part(reaches, reaches.size, dancer, radius)
   prove every cover in covers {
@@ -163,10 +159,6 @@ pub proof fn nothing_is_missed(
           or cover == actual[other].neck
           or cover == actual[other].body)
     }
-  }
-
-  prove every cover in covers {
-    any larger in more { larger.holds(cover) }
   }
 
   covered_grows(face, covers, reach, more)
@@ -184,15 +176,7 @@ proof fn counts_each_part(reaches: [Reach], count: Size, dancer: Size, radius: R
     }
   }
 
-  if count > 0 {
-    counts_each_part(reaches, count - 1, dancer, radius)
-    earlier = reaches_in_the_way(reaches, count - 1, dancer, radius)
-    prove if could_hide(reaches, count - 1, dancer, radius) {
-      counted == earlier + reaches[count - 1].figure.parts()
-    } else {
-      counted == earlier
-    }
-  }
+  if count > 0 { counts_each_part(reaches, count - 1, dancer, radius) }
 }
 
 // So a face whose worst share is within the allowance passes wherever they stood. With no
