@@ -1,6 +1,7 @@
 // What a crew needs in order to set up the room, on screen and in print.
 import test_tabs { BrowserTab, css, open_tab, wait }
 import ./helpers { enter, figures, headline, open_saved, rows, thirty_in_rows }
+import ./rules/edits
 import ./rules/setup { Camera, Dancer, Pose, Setup, Spacing, Stage, example }
 
 with test_tabs
@@ -121,6 +122,18 @@ test "thirty dancers' measurements show whole, whether or not Yuna kneels" {
     expect rows(tab, "tape")[0] == "1 | {yuna} | on the center line | 225 cm downstage"
     expect_whole_measurements(tab)
   }
+}
+
+// A4 is 717 by 1045 inside Chromium's margins, and a panel has a margin of 10 above it.
+test "the room, the room for error and thirty marks fit one printed page" {
+  set_time_limit(120s)
+  var thirty = Setup { ..thirty_in_rows(), room_for_error: 30 }
+  edits.add_camera(edit thirty)
+  tab = open_saved(thirty)
+  tab.resize(717, 1045)
+  tab.set_printing(true)
+  expect tab.is_visible("Stay within 30 cm of your mark.")
+  expect tab.bounding_box(css(".tape")).height <= 1035.0
 }
 
 // A wedge that fills the largest stage has four figures in both directions.

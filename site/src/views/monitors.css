@@ -6,9 +6,9 @@
   background: var(--card);
 }
 header { display: flex; align-items: center; justify-content: space-between; padding: 0.35rem 0.6rem; }
-h2 { display: flex; align-items: center; gap: 0.4rem; }
+h2 { display: flex; align-items: center; gap: 0.4rem; white-space: nowrap; }
 h2, p { margin: 0; font-size: 0.85rem; font-weight: 400; color: var(--muted-foreground); }
-p { color: var(--clear); font-weight: 600; }
+p { color: var(--clear); font-weight: 600; text-align: end; }
 p.short { color: var(--blocked); }
 p .at-risk { color: var(--at-risk); }
 

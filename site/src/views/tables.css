@@ -7,6 +7,7 @@ section :global(:is(table, tr, th)) { --row-background: var(--card); background:
 .sheet { margin-inline: 0; padding-inline: 0.25rem; }
 .name { display: inline-block; min-width: 4.6em; max-width: 11em; white-space: normal; overflow-wrap: anywhere; }
 .pose { display: inline-block; color: var(--primary-text); }
+section.tape > header { flex-wrap: wrap; row-gap: 0.2rem; }
 .stage-size, .stay { margin: 0; }
 .stay, .worst.over { font-weight: 700; }
 .camera-places { display: grid; gap: 0.3rem; margin: 0; padding: 0; list-style: none; }

@@ -44,14 +44,16 @@ pub view TapeTable(plan: Plan) {
   )
 
   <section class="panel tape" aria-label="Tape marks">
-    <h2>"Tape marks"</h2>
+    <header>
+      <h2>"Tape marks"</h2>
+      if plan.setup.room_for_error > 0 {
+        <p class="stay">"Stay within {plan.setup.room_for_error} cm of your mark."</p>
+      }
+    </header>
     <p class="note">
       "From center stage. Left and right are the dancers' own, and downstage is toward the cameras. "
       "Lens heights are above the stage's floor."
     </p>
-    if plan.setup.room_for_error > 0 {
-      <p class="stay">"Stay within {plan.setup.room_for_error} cm of your mark."</p>
-    }
     <Room setup={plan.setup}/>
     <data_table.Table table={@table} class="sheet" label="Tape marks" cards={false}>
       view cell(row, field) {
