@@ -21,8 +21,10 @@ finds the tightest spacing that clears everyone, and draws the floor and each ca
   The search runs when it's let go.
 - The map shows how every spacing in steps of 5 cm turned out. Press it, or use the sliders, to try
   one of your own. A lone dancer has no steps, map or sliders.
-- A camera's view outlines each blocked face. Its percent tag is left out if it would cover another
-  tag or outline, and **Who is in the way** has every share.
+- The map's shades are for clear, at risk, 1 or 2 blocked, and 3 or more. Where those would make it all
+  one shade of blocked, the fewest get a bright one, and the rest are split in the middle.
+- A camera's view outlines each face that's blocked or at risk. Its percent tag is left out if it would
+  cover another tag or outline, and **Who is in the way** has every share.
 - If nothing on the map is clear, the page goes on to try every centimeter, and says so meanwhile.
 - If no spacing is clear, the page shows the one that blocks the fewest dancers, and then has the
   fewest at risk. Having the front kneel, putting the shortest in front or raising a camera often helps.
@@ -56,6 +58,9 @@ have 0. The stage's edge and the least distance are still measured from the mark
   nobody is blocked, but not for a lone dancer.
 - With any room for error, the floor draws each dancer's circle, the table of shares has each dancer's
   highest worst share, and the tape marks say how near to stay. The views draw everyone on their marks.
+  A mark's number on the floor moves aside, since it would cover a small circle.
+- At risk is orange and dotted, and its tags begin with "≤". Blocked is red, with a solid outline.
+- In **Who is in the way**, a dancer at risk has their mark's number only if another has the same name.
 
 ## Its limits
 
@@ -96,7 +101,7 @@ The owner has settled these.
 - There can be up to 30 dancers. The largest setup took a third to a half of a second to search, and
   about 40 ms to redraw at each move of a camera, with no GPU. Trying every centimeter took up to two
   seconds for about eleven dancers and nine for the largest setup, and the page goes on answering
-  meanwhile.
+  meanwhile. With room for error, the largest setup took about 0.6 s, 45 ms and twelve seconds.
 
 ## The rules that it keeps
 
@@ -109,20 +114,33 @@ it fits and is one of those that are tried first.
 - In a camera's picture, each dancer has their true distance from the lens along the floor. Given
   their height in their pose, the top and bottom of their head, neck and body are right, and are
   rounded outward by no more than about a tenth of a millimeter at ten meters.
-- A formation is called clear if, and only if, every face passes in every camera's picture. With no
-  allowance, no part of anyone is then in front of any face in those pictures.
+- A formation is called clear if, and only if, every face passes in every camera's picture and none is
+  at risk. With no allowance, no part of anyone is then in front of any face in those pictures. With no
+  room for error, nobody is at risk.
 - In a picture, a face's hidden share is exactly the area that nearer dancers cover, rounded up. What
   two of them cover is counted once.
 - A dancer is listed as blocked once for each camera that they fail from, and for no other. They're
   listed with everyone who covers some of their face in that picture, once each, and nobody else.
   That's never an empty list.
+- Given the reaches, a worst share is exactly as it's defined above, and the highest is the highest of
+  the cameras'. A face is listed as at risk once for each camera that it's at risk from, and for no
+  other, with everyone whose reach counts toward it and nobody else. That's never an empty list.
+- Take any picture in which each dancer is inside their reach, and is nearer than another only if they
+  could be. Anyone who hides some of a face in it is among those who count toward that face's worst
+  share. If the formation was called clear, every face passes in it. With an allowance, that's for a
+  face whose box is no smaller than at its furthest.
+- **Holds up to** is the most room for error at which the marks are clear, and there's such a figure
+  if, and only if, nobody is blocked.
 - The number of blocked dancers is the number who fail from at least one camera, in the verdict and on
-  the map. A camera's count of faces in view is the number that pass from it.
+  the map. The number at risk is those who are at risk from some camera and blocked from none. A
+  camera's count of faces in view is the number that pass from it.
+- A spacing gets the map's shade for clear, or for at risk, if and only if that's what it is. If some
+  spacings block fewer than others, they don't all get one shade.
 - A formation's width and depth are those between its outermost marks, and its tightness is their sum.
-- Once the search has finished, there's a formation if any spacing fits, and none that fits blocks
-  fewer dancers. So the answer is clear if any of them is.
-- None on the map that blocks as few is tighter. One that's off the map may be, unless the answer is
-  off the map too.
+- Once the search has finished, there's a formation if any spacing fits, and none that fits has
+  better counts: fewer blocked, or as few blocked and fewer at risk. So the answer is clear if any is.
+- None on the map with counts as good is tighter. One that's off the map may be, unless the answer is
+  off the map too. It's off the map only if its counts are better than all of those on it.
 - A spacing of your own is kept if it's on the map, and otherwise gives way to the nearest that is. If
   the map is empty, it gives way to the search's answer.
 - When a camera is moved without a new search, the marks stay as they were, and the verdict and the
@@ -135,8 +153,8 @@ it fits and is one of those that are tried first.
   has room, whatever its step back.
 - Swapping two dancers moves just those two, and removing one removes nobody else. Putting the shortest
   in front loses nobody, and follows the order of the marks that the shape gives.
-- No two of the boxes that are kept for a view's tags overlap. One is left out only if it overlaps a
-  blocked face or another that's kept, and always then.
+- No two of the boxes that are kept for a view's tags overlap. One is left out only if it overlaps an
+  outlined face or another that's kept, and always then.
 
 These are **only tested**.
 
@@ -145,6 +163,11 @@ These are **only tested**.
   pose and over the whole range of heights, shoulders, stages and cameras. Anyone who shades a face by
   however little has to be named. Other names, and the share, may differ from the model's only by what
   the boxes add. There are also cases worked out by hand, and a ray tracer.
+- That a reach holds its part wherever the dancer stands in their circle, and is no larger than it has
+  to be. So surviving a missed mark is proved of the reaches, and tested of the room: the same model
+  moves everyone within their circles, and no shadow may be over a worst share, or cast by someone
+  unnamed, or over the allowance in a clear formation. That marks are clear with any less room for
+  error than they hold up to is tested too.
 - That the marks make the chosen shape and are centered, that the map's steps are the multiples of 5,
   and which marks are in front. Rows, wedges and single arcs are tried at generated sizes, and several
   arcs by examples.
@@ -160,12 +183,13 @@ These are **checked as the page runs**: that a setup is within its limits, wheth
 from a link, and that no number overflows and no face has an empty box.
 
 The printed layout has been looked at as Chromium's PDF, for 11 and 30 dancers on A4, but not on paper.
+With room for error, it has been looked at only with Chromium's print styles.
 
 ## The code
 
 site/src/rules has plain functions, with no page in them. Read setup, shapes, marks, picture, rects,
-sight, plan, search, remark, misfit and tags, in that order. site/src/session.stet has the state, and
-site/src/views draws it.
+sight, straying, plan, search, remark, misfit, shades and tags, in that order. site/src/session.stet
+has the state, and site/src/views draws it.
 
 The page uses Stet's look, icons, tabs, dialog, toasts, shortcuts, data_table, sortable, undo and
 zoomable. It leaves out these parts:

@@ -203,13 +203,23 @@ spec fn could_fail_from(
   not risks_at_most(setup.allowance, reaches, dancer, radius)
 }
 
-// What "clear" is for: in any picture of the dancers inside their reaches, every face passes. With an
-// allowance, that takes a face whose box is no smaller than at its furthest.
-pub proof fn clear_survives_straying(plan: Plan, radius: RoomForError, camera: Size, actual: [Figure], dancer: Size) {
+// What "clear" is for: in any picture of the dancers inside their reaches, every face passes. With
+// an allowance, that takes a face whose box is no smaller than at its furthest.
+pub proof fn clear_survives_straying(
+  plan: Plan,
+  radius: RoomForError,
+  camera: Size,
+  actual: [Figure],
+  dancer: Size,
+) {
   require radius > 0 and camera < plan.shots.size and dancer < actual.size
+
   spec reaches = picture.reaches(plan.setup, plan.marks, plan.setup.cameras[camera], radius)
+
   require are_clear(plan.setup, plan.marks, radius) and is_within(actual, reaches, radius)
-  claim if plan.setup.allowance == 0 or is_no_smaller(actual[dancer].face, reaches[dancer].furthest_face) {
+
+  claim if plan.setup.allowance == 0
+      or is_no_smaller(actual[dancer].face, reaches[dancer].furthest_face) {
     sight.hides_at_most(plan.setup.allowance, actual[dancer], actual)
   }
 

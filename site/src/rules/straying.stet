@@ -106,8 +106,8 @@ spec fn reaches_in_the_way(
     .flat_map(other => reaches[other].figure.parts())
 }
 
-// `actual` is a picture of the dancers as they really stood. Each is inside their reach, and nobody
-// is nearer than another unless they could be.
+// The rest shows that a worst share is enough. `actual` is a picture of the dancers as they really
+// stood. Each is inside their reach, and nobody is nearer than another unless they could be.
 pub spec fn is_within(actual: [Figure], reaches: [Reach], radius: RoomForError) -> Bool {
   actual.size == reaches.size
     and (every at, figure in actual {
