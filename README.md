@@ -62,6 +62,21 @@ have 0. The stage's edge and the least distance are still measured from the mark
 - At risk is orange and dotted, and its tags begin with "≤". Blocked is red, with a solid outline.
 - In **Who is in the way**, a dancer at risk has their mark's number only if another has the same name.
 
+## Rounded marks
+
+Round figures are quicker to tape. **Round marks to**, under Formation, is 1, 5 or 10 cm. Older saves
+and links have 1, and one with any other value is outside the limits.
+
+- Each of a mark's two measurements goes from its whole centimeters to the nearest multiple of the choice.
+  From side to side, a half goes away from the center line, so that the two sides still match. From front
+  to back, a half goes downstage. At 1 cm, nothing moves.
+- **The rounded marks are the only marks.** They're what's listed, drawn, measured and judged, at every
+  spacing that the search tries. So the stage's edge, the least distance, the shares, the room for error
+  and the verdict all hold for the tape as it's laid, and another choice may give another spacing.
+- The steps are those of the shape before it's rounded, and so is the least step back. Two rows that are
+  65 cm apart may be taped 60 apart.
+- At 5 or 10, the tape marks say what they're rounded to. The cameras and the stage's size aren't rounded.
+
 ## Its limits
 
 The owner has settled these.
