@@ -1,6 +1,7 @@
 // Steps and questions that the page's tests share.
+import codec
 import json
-import test_tabs { BrowserTab, css, open_blank_tab }
+import test_tabs { BrowserTab, css, open_blank_tab, open_tab }
 import ./rules/edits
 import ./rules/setup { Setup, example }
 import ./rules/shades { Shade }
@@ -16,6 +17,15 @@ pub fn open_saved(setup: Setup, has_touch: Bool = false) -> BrowserTab {
   tab = open_blank_tab()
   if has_touch { tab.add_touch_screen() }
   tab.store(:local, "setup", json.encode(setup))
+  tab.visit("/")
+  tab
+}
+
+// Opens a setup's JSON, from a link or from the browser's storage.
+pub fn open_text(saved: Str, is_linked: Bool) -> BrowserTab {
+  if is_linked { return open_tab("/#{codec.base64_url(saved)}") }
+  tab = open_blank_tab()
+  tab.store(:local, "setup", saved)
   tab.visit("/")
   tab
 }

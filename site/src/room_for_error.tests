@@ -1,8 +1,7 @@
 // Dancers who miss their marks, as the page shows them.
-import codec
-import test_tabs { BrowserTab, css, open_blank_tab, open_tab, role, wait }
+import test_tabs { BrowserTab, css, open_tab, role, wait }
 import ./helpers {
-  enter, explanation, figures, headline, holds_up_to, in_the_way, rows, shades_under_pin,
+  enter, explanation, figures, headline, holds_up_to, in_the_way, open_text, rows, shades_under_pin,
 }
 
 with test_tabs
@@ -49,16 +48,8 @@ const older_setup = `{"dancers":[{"id":0,"name":"Yuna","height":161,"pose":"knee
   + `"stage":{"width":800,"depth":600},"min_distance":80,"least_back":60,"shape":"wedge","rows":2,`
   + `"curve":90,"cameras":[{"offset":300,"distance":250,"height":120}],"allowance":0}`
 
-fn open_older(is_linked: Bool) -> BrowserTab {
-  if is_linked { return open_tab("/#{codec.base64_url(older_setup)}") }
-  tab = open_blank_tab()
-  tab.store(:local, "setup", older_setup)
-  tab.visit("/")
-  tab
-}
-
 test "an older save or link has no room for error, and the answer that it had" {
-  tab = open_older(each(false, true))
+  tab = open_text(older_setup, each(false, true))
   expect tab.value("Room for error") == "0" and tab.value("Stage width") == "800"
   expect headline(tab) == "Clear from every camera"
   expect figures(tab) == ["40 cm", "70 cm", "80 × 70 cm"]
@@ -144,7 +135,7 @@ test "a kneeling front row holds up to more than was asked for" {
 }
 
 test "a lone dancer is clear with any room for error, and holds up to nothing" {
-  tab = open_older(false)
+  tab = open_text(older_setup, false)
   enter(tab, "Room for error", "30")
   tab.click("Dancers")
   enter(tab, "Head count", "1")

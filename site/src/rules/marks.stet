@@ -1,5 +1,5 @@
 // Where a dancer may stand.
-import ./setup { Setup, Stage }
+import ./setup { Rounding, Setup, Stage }
 
 // A place on the floor, in centimeters from center stage. `x` grows to the audience's right, which
 // is stage left, and `y` grows toward the audience.
@@ -7,6 +7,18 @@ pub data Mark { x: Int, y: Int }
 
 pub fn Mark.squared_distance(self, other: Mark) -> Int {
   (@x - other.x) * (@x - other.x) + (@y - other.y) * (@y - other.y)
+}
+
+// From side to side, a half goes away from the center line, so that the two sides still match. From
+// front to back, it goes downstage.
+pub fn Mark.rounded_to(self, rounding: Rounding) -> Mark {
+  aside = nearest_multiple(@x.abs(), rounding)
+  Mark { x: if @x < 0 { -aside } else { aside }, y: nearest_multiple(@y, rounding) }
+}
+
+// A half goes up.
+fn nearest_multiple(length: Int, rounding: Rounding) -> Int {
+  (length + rounding / 2).floor_div(rounding) * rounding
 }
 
 // The rule for marks. Each dancer has one, their shoulders are inside the stage whichever way they

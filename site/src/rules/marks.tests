@@ -31,3 +31,16 @@ test "shoulders can't overlap, however small the chosen distance" {
 
 expect footprint([Mark { x: -30, y: 10 }, Mark { x: 50, y: 25 }, center])
   == Footprint { width: 80, depth: 25 }
+
+test "a half goes away from the center line, and downstage" {
+  expect Mark { x: 55, y: 45 }.rounded_to(10) == Mark { x: 60, y: 50 }
+  expect Mark { x: -55, y: -45 }.rounded_to(10) == Mark { x: -60, y: -40 }
+  expect Mark { x: -5, y: -5 }.rounded_to(10) == Mark { x: -10, y: 0 }
+}
+
+test "anything else goes to the nearest multiple" {
+  expect Mark { x: -54, y: -46 }.rounded_to(10) == Mark { x: -50, y: -50 }
+  expect Mark { x: 12, y: -13 }.rounded_to(5) == Mark { x: 10, y: -15 }
+  expect Mark { x: -13, y: -12 }.rounded_to(5) == Mark { x: -15, y: -10 }
+  expect Mark { x: -13, y: -12 }.rounded_to(1) == Mark { x: -13, y: -12 }
+}

@@ -20,6 +20,7 @@ pub const gaps = Limits { least: 20, most: 300 }
 pub const camera_offsets = Limits { least: -2000, most: 2000 }
 pub const camera_distances = Limits { least: 100, most: 3000 }
 pub const lens_heights = Limits { least: 20, most: 1000 }
+pub const roundings = [1, 5, 10]
 
 pub type Height = Int where heights.least <= it <= heights.most
 pub type Shoulders = Int where shoulder_widths.least <= it <= shoulder_widths.most
@@ -33,6 +34,7 @@ pub type Gap = Int where gaps.least <= it <= gaps.most
 pub type CameraOffset = Int where camera_offsets.least <= it <= camera_offsets.most
 pub type CameraDistance = Int where camera_distances.least <= it <= camera_distances.most
 pub type LensHeight = Int where lens_heights.least <= it <= lens_heights.most
+pub type Rounding = Int where roundings.has(it)
 
 // `percent` is how much of a dancer's height is left in that pose.
 pub table Pose | label: Str | percent: Int {
@@ -79,6 +81,8 @@ pub data Setup {
   allowance: Allowance,
   // How far each dancer may stand from their mark, in any direction.
   room_for_error: RoomForError = 0,
+  // Both measurements of every mark are multiples of this.
+  rounding: Rounding = 1,
   // This is none while the page chooses the spacing.
   own_spacing: Spacing? = none,
 }

@@ -8,8 +8,14 @@ data Slot { row: Int, half_steps: Int }
 
 data Point { x: F64, y: F64 }
 
-// The whole formation is centered on center stage.
+// The marks as they're taped. Rounding them here means that nothing is judged on other marks than
+// those that are listed.
 pub fn lay_out(setup: Setup, spacing: Spacing) -> List<Mark> {
+  unrounded(setup, spacing).map(mark => mark.rounded_to(setup.rounding))
+}
+
+// The formation in whole centimeters, centered on center stage.
+pub fn unrounded(setup: Setup, spacing: Spacing) -> List<Mark> {
   places = numbered_slots(setup)
   if setup.shape is :arc { return centered(bent(places, spacing, setup.curve)) }
 

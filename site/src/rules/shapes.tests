@@ -63,10 +63,32 @@ test "every shape has one mark for each dancer, and no two are the same" {
 
 type HeadCount = Int where 1 <= it <= setup.max_dancers
 
-test "every shape is centered, to within half a centimeter" (start: Setup, spacing: Spacing) {
-  found = lay_out(start, spacing)
-  for lengths in [found.map(mark => mark.x).sorted(), found.map(mark => mark.y).sorted()] {
-    expect (lengths[0] + lengths[lengths.size - 1]).abs() <= 1
+test "every shape is centered, to within half its rounding" (start: Setup, spacing: Spacing) {
+  for rounding in setup.roundings {
+    found = lay_out(Setup { ..start, rounding }, spacing)
+    for lengths in [found.map(mark => mark.x).sorted(), found.map(mark => mark.y).sorted()] {
+      expect (lengths[0] + lengths[lengths.size - 1]).abs() <= rounding
+    }
+  }
+}
+
+// A slow way to round: of the multiples near a length, the nearest, and then the one that's
+// favored.
+fn pick_multiple(length: Int, rounding: Int, favor: fn(Int) -> Int) -> Int? {
+  List
+    .filled_by(21, at => length - 10 + at)
+    .filter(it => it % rounding == 0)
+    .min_by(it => ((it - length).abs(), -favor(it)))
+}
+
+test "every mark is rounded from its whole centimeters" (start: Setup, spacing: Spacing) {
+  for rounding in [5, 10] {
+    found = lay_out(Setup { ..start, rounding }, spacing)
+    expect found.size == start.dancers.size
+    for at, mark in lay_out(Setup { ..start, rounding: 1 }, spacing) {
+      expect found[at].x == pick_multiple(mark.x, rounding, x => x.abs())
+      expect found[at].y == pick_multiple(mark.y, rounding, y => y)
+    }
   }
 }
 

@@ -1,6 +1,6 @@
 // The formation's shape, and the limits that its spacing has to keep.
 import ../rules/setup {
-  Dancer, Setup, Shape, Spacing, curves, gaps, min_distances, rooms_for_error, row_counts,
+  Dancer, Setup, Shape, Spacing, curves, gaps, min_distances, rooms_for_error, roundings, row_counts,
   stage_sides,
 }
 import ../rules/shapes
@@ -85,6 +85,16 @@ view Limits(setup: Setup) {
       limits={rooms_for_error}
       on.set={change(it => it.room_for_error = value)}
     />
+    <label>
+      "Round marks to"
+      <select
+        aria-label="Round marks to"
+        value={setup.rounding}
+        on.change={change(it => it.rounding = value)}
+      >
+        for choice in roundings { <option value="{choice}">"{choice} cm"</option> }
+      </select>
+    </label>
   </div>
   if setup.min_distance < setup.shoulders {
     <p class="note">"Marks stay {setup.shoulders} cm apart, so that shoulders don't collide."</p>

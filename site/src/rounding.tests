@@ -1,0 +1,146 @@
+// Marks that are rounded to 5 or 10 cm, as the page shows them.
+import json
+import test_tabs { BrowserTab, css, open_tab, role }
+import ./helpers { enter, figures, headline, open_text, rows }
+import ./rules/setup { Setup, example }
+
+with test_tabs
+
+fn round_to(tab: BrowserTab, centimeters: Int) { tab.type("Round marks to", "{centimeters} cm") }
+
+fn open_rounded(centimeters: Int) -> BrowserTab {
+  tab = open_tab("/")
+  round_to(tab, centimeters)
+  tab
+}
+
+test "the marks are listed, drawn and measured as they're rounded" {
+  tab = open_rounded(5)
+  expect headline(tab) == "Clear from every camera"
+  expect figures(tab) == ["130 cm", "60 cm", "670 × 130 cm"]
+  expect tab.attribute(css(".floor .dancer", showing: "Mina"), "transform") == "translate(-130 10)"
+  for is_printing in [false, true] {
+    tab.set_printing(is_printing)
+    expect rows(tab, "tape")[0] == "1 | Yuna | on the center line | 15 cm upstage"
+    expect rows(tab, "tape")[1] == "2 | Mina | 130 cm stage right | 10 cm downstage"
+    expect rows(tab, "tape")[10] == "11 | Eunji | 335 cm stage left | 65 cm downstage"
+  }
+}
+
+test "the choice is saved and linked" {
+  tab = open_rounded(5)
+  before = rows(tab, "tape")
+  tab.reload()
+  expect tab.value("Round marks to") == "5" and rows(tab, "tape") == before
+
+  tab.click("Copy link")
+  link = tab.copied() else panic("nothing was copied")
+  other = open_tab("/#{link.cut('#').1 else ""}", browser: "other")
+  expect other.value("Round marks to") == "5" and rows(other, "tape") == before
+}
+
+test "the choice starts at 1, and is one step to undo" {
+  tab = open_tab("/")
+  expect tab.texts(css("[aria-label='Round marks to'] option")) == ["1 cm", "5 cm", "10 cm"]
+  expect tab.value("Round marks to") == "1"
+  round_to(tab, 5)
+  tab.click("Undo")
+  expect tab.value("Round marks to") == "1" and tab.is_disabled("Undo")
+  expect rows(tab, "tape")[1] == "2 | Mina | 128 cm stage right | 8 cm downstage"
+}
+
+test "rounded marks keep their room for error" {
+  tab = open_tab("/")
+  enter(tab, "Room for error", "5")
+  round_to(tab, 5)
+  expect headline(tab) == "Clear from every camera"
+  expect figures(tab) == ["150 cm", "60 cm", "760 × 150 cm"]
+  expect rows(tab, "tape")[1] == "2 | Mina | 150 cm stage right | level with center"
+  expect rows(tab, "tape")[8] == "9 | Chaewon | 245 cm stage left | 25 cm upstage"
+  expect tab.is_visible("Stay within 5 cm of your mark.")
+}
+
+test "an upstage half goes downstage" {
+  tab = open_tab("/")
+  enter(tab, "Room for error", "10")
+  expect rows(tab, "tape")[7] == "8 | Seoyeon | 259 cm stage right | 25 cm upstage"
+  expect rows(tab, "tape")[9] == "10 | Bora | 404 cm stage right | 80 cm downstage"
+  round_to(tab, 10)
+  expect headline(tab) == "Clear from every camera"
+  expect figures(tab) == ["160 cm", "60 cm", "800 × 160 cm"]
+  expect rows(tab, "tape")[7] == "8 | Seoyeon | 260 cm stage right | 20 cm upstage"
+  expect rows(tab, "tape")[9] == "10 | Bora | 400 cm stage right | 80 cm downstage"
+}
+
+// The map of rows goes across from 80, and back from 60.
+test "at one's own spacing, both rows go downstage and the two sides still match" {
+  tab = open_tab("/")
+  tab.click("Rows")
+  tab.click("Dancers")
+  for mark in 1..=5 { tab.type("Pose on mark {mark}", "Kneels") }
+  tab.click("Formation")
+  tab.type(role(:field, "Step across"), "6")
+  tab.type(role(:field, "Step back"), "6")
+  for (choice, width, aside, front, back) in [(1, 550, 55, 45, 45), (10, 560, 60, 50, 40)] {
+    round_to(tab, choice)
+    expect headline(tab) == "Clear from every camera"
+    expect figures(tab) == ["110 cm", "90 cm", "{width} × 90 cm"]
+    listed = rows(tab, "tape")
+    expect listed[..5].all(it => it.ends_with("| {front} cm downstage"))
+    expect listed[5..].all(it => it.ends_with("| {back} cm upstage"))
+    expect listed[5].starts_with("6 | Nari | {aside} cm stage right")
+    expect listed[6].starts_with("7 | Dain | {aside} cm stage left")
+  }
+}
+
+test "the cameras and the stage's size aren't rounded" {
+  tab = open_rounded(5)
+  usual = rows(tab, "tape")
+  tab.click("Undo")
+  tab.click("Cameras")
+  enter(tab, "Camera A sideways", "3")
+  enter(tab, "Camera A height", "152")
+  tab.click("Formation")
+  round_to(tab, 5)
+  expect rows(tab, "tape") == usual
+  expect tab.texts(css(".camera-places li"))[0]
+    == "A 3 cm stage left, 650 cm downstage, lens at 152 cm"
+  enter(tab, "Stage width", "998")
+  enter(tab, "Stage depth", "604")
+  expect tab.texts(css(".stage-size")) == ["Stage width × depth: 998 × 604 cm"]
+  expect tab.texts(css(".camera-places li"))[0].contains("652 cm downstage")
+}
+
+// The page wrote this before it could round marks.
+const older_setup = `{"dancers":[{"id":0,"name":"Yuna","height":161,"pose":"standing"},`
+  + `{"id":1,"name":"Mina","height":163,"pose":"standing"},`
+  + `{"id":2,"name":"Sora","height":162,"pose":"standing"}],"shoulders":42,`
+  + `"stage":{"width":800,"depth":600},"min_distance":80,"least_back":60,"shape":"arc","rows":1,`
+  + `"curve":90,"cameras":[{"offset":300,"distance":250,"height":120}],"allowance":0,`
+  + `"room_for_error":5}`
+
+test "an older save or link has the answer that it had, and a lone dancer stays at center" {
+  tab = open_text(older_setup, each(false, true))
+  expect tab.value("Round marks to") == "1" and headline(tab) == "Clear from every camera"
+  expect figures(tab) == ["85 cm", "158 × 32 cm"]
+  tab.click("Dancers")
+  enter(tab, "Head count", "1")
+  tab.click("Formation")
+  round_to(tab, 10)
+  expect rows(tab, "tape") == ["1 | Yuna | on the center line | level with center"]
+}
+
+test "a save or a link with any other choice is refused" {
+  (choice, is_linked) = (each("7", "0", "-5", "20", "5.5"), each(false, true))
+  saved = json.encode(Setup { ..example(), shape: :rows, rounding: 10 })
+  tab = open_text(saved.replace(`"rounding":10`, `"rounding":` + choice), is_linked)
+  expect tab.is_visible(
+    if is_linked {
+      "That link is damaged, so nothing was opened."
+    } else {
+      "The saved formation couldn't be read, so this is the example."
+    }
+  )
+
+  expect tab.value("Round marks to") == "1" and figures(tab)[..2] == ["130 cm", "60 cm"]
+}
