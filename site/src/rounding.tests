@@ -1,8 +1,8 @@
 // Marks that are rounded to 5 or 10 cm, as the page shows them.
 import json
 import test_tabs { BrowserTab, css, open_tab, role }
-import ./helpers { enter, figures, headline, open_text, rows }
-import ./rules/setup { Setup, example }
+import ./helpers { enter, explanation, figures, headline, open_saved, open_text, rows }
+import ./rules/setup { Setup, Spacing, example }
 
 with test_tabs
 
@@ -91,6 +91,17 @@ test "at one's own spacing, both rows go downstage and the two sides still match
     expect listed[5].starts_with("6 | Nari | {aside} cm stage right")
     expect listed[6].starts_with("7 | Dain | {aside} cm stage left")
   }
+}
+
+// Rows that are 60 or 65 apart both round to 30 from center.
+test "a spacing that has given way isn't called one's own, even if it rounds to the same marks" {
+  own_spacing = Spacing { across: 120, back: 60 }
+  tab = open_saved(Setup { ..example(), shape: :rows, rounding: 10, own_spacing })
+  before = rows(tab, "tape")
+  expect explanation(tab).starts_with("This is your own spacing.")
+  enter(tab, "Least step back", "65")
+  expect figures(tab)[..2] == ["120 cm", "65 cm"] and rows(tab, "tape") == before
+  expect explanation(tab) == "Your spacing no longer fits, so this is the nearest on the map."
 }
 
 test "the cameras and the stage's size aren't rounded" {

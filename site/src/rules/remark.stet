@@ -70,7 +70,12 @@ pub fn Remark.on(survey: Survey, cameras: Cameras, own_spacing: Spacing?) -> Rem
   }
 
   claim if is_own and own_spacing is some(own) and survey.plan(own_spacing) is some(shown) {
-    (result is :own | :own_and_none_clears) == (shown.marks == shapes.lay_out(asked, own))
+    if result is :own | :own_and_none_clears {
+      shown.marks == shapes.lay_out(asked, own)
+        and shapes.unrounded(asked, shown.spacing) == shapes.unrounded(asked, own)
+    } else {
+      shapes.unrounded(asked, shown.spacing) != shapes.unrounded(asked, own)
+    }
   }
 
   claim if own_spacing is some(own) and result is :own_unfit { not fits(asked, own) }
@@ -85,8 +90,9 @@ pub fn Remark.on(survey: Survey, cameras: Cameras, own_spacing: Spacing?) -> Rem
   setup = survey.setup
   places = shapes.lay_out(setup, own)
 
-  // This compares marks, since a single row stays as it was when only its step back gives way.
-  if shapes.lay_out(setup, nearest) == places {
+  // This compares marks, since a single row stays as it was when only its step back gives way. It
+  // takes them unrounded, since two spacings whose steps differ may round to the same ones.
+  if shapes.unrounded(setup, nearest) == shapes.unrounded(setup, own) {
     return if survey.has_clear_spacing() { :own } else { :own_and_none_clears }
   }
 
