@@ -24,6 +24,7 @@ test "the marks are listed, drawn and measured as they're rounded" {
     expect rows(tab, "tape")[0] == "1 | Yuna | on the center line | 15 cm upstage"
     expect rows(tab, "tape")[1] == "2 | Mina | 130 cm stage right | 10 cm downstage"
     expect rows(tab, "tape")[10] == "11 | Eunji | 335 cm stage left | 65 cm downstage"
+    expect tab.texts(css(".tape .rounding")) == ["Marks are rounded to 5 cm."]
   }
 }
 
@@ -44,7 +45,9 @@ test "the choice starts at 1, and is one step to undo" {
   expect tab.texts(css("[aria-label='Round marks to'] option")) == ["1 cm", "5 cm", "10 cm"]
   expect tab.value("Round marks to") == "1"
   round_to(tab, 5)
+  expect tab.has_text(css(".tape"), "rounded")
   tab.click("Undo")
+  expect not tab.has_text(css(".tape"), "rounded")
   expect tab.value("Round marks to") == "1" and tab.is_disabled("Undo")
   expect rows(tab, "tape")[1] == "2 | Mina | 128 cm stage right | 8 cm downstage"
 }
@@ -70,6 +73,7 @@ test "an upstage half goes downstage" {
   expect figures(tab) == ["160 cm", "60 cm", "800 × 160 cm"]
   expect rows(tab, "tape")[7] == "8 | Seoyeon | 260 cm stage right | 20 cm upstage"
   expect rows(tab, "tape")[9] == "10 | Bora | 400 cm stage right | 80 cm downstage"
+  expect tab.is_visible("Marks are rounded to 10 cm.")
 }
 
 // The map of rows goes across from 80, and back from 60.

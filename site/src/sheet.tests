@@ -125,14 +125,16 @@ test "thirty dancers' measurements show whole, whether or not Yuna kneels" {
 }
 
 // A4 is 717 by 1045 inside Chromium's margins, and a panel has a margin of 10 above it.
-test "the room, the room for error and thirty marks fit one printed page" {
+test "the room, the room for error, the rounding and thirty marks fit one printed page" {
   set_time_limit(120s)
-  var thirty = Setup { ..thirty_in_rows(), room_for_error: 30 }
+  rounding = each(1, 10)
+  var thirty = Setup { ..thirty_in_rows(), room_for_error: 30, rounding }
   edits.add_camera(edit thirty)
   tab = open_saved(thirty)
   tab.resize(717, 1045)
   tab.set_printing(true)
   expect tab.is_visible("Stay within 30 cm of your mark.")
+  expect tab.is_visible("Marks are rounded to 10 cm.") == (rounding == 10)
   expect tab.bounding_box(css(".tape")).height <= 1035.0
 }
 

@@ -8,7 +8,7 @@ section :global(:is(table, tr, th)) { --row-background: var(--card); background:
 .name { display: inline-block; min-width: 4.6em; max-width: 11em; white-space: normal; overflow-wrap: anywhere; }
 .pose { display: inline-block; color: var(--primary-text); }
 section.tape > header { flex-wrap: wrap; row-gap: 0.2rem; }
-.stage-size, .stay { margin: 0; }
+.stage-size, .rounding, .stay { margin: 0; }
 .stay, .worst.over { font-weight: 700; }
 .camera-places { display: grid; gap: 0.3rem; margin: 0; padding: 0; list-style: none; }
 .camera-places li { display: flex; align-items: baseline; gap: 0.5rem; margin: 0; }

@@ -46,6 +46,9 @@ pub view TapeTable(plan: Plan) {
   <section class="panel tape" aria-label="Tape marks">
     <header>
       <h2>"Tape marks"</h2>
+      if plan.setup.rounding > 1 {
+        <p class="rounding">"Marks are rounded to {plan.setup.rounding} cm."</p>
+      }
       if plan.setup.room_for_error > 0 {
         <p class="stay">"Stay within {plan.setup.room_for_error} cm of your mark."</p>
       }
