@@ -1,7 +1,7 @@
 // Marks that are rounded to 5 or 10 cm, as the page shows them.
 import json
 import test_tabs { BrowserTab, css, open_tab, role }
-import ./helpers { enter, explanation, figures, headline, open_saved, open_text, rows }
+import ./helpers { enter, explanation, figures, headline, in_the_way, open_saved, open_text, rows }
 import ./rules/setup { Setup, Spacing, example }
 
 with test_tabs
@@ -95,6 +95,18 @@ test "at one's own spacing, both rows go downstage and the two sides still match
     expect listed[5].starts_with("6 | Nari | {aside} cm stage right")
     expect listed[6].starts_with("7 | Dain | {aside} cm stage left")
   }
+}
+
+// In whole centimeters, 130 by 60 is the first visit's answer.
+test "a spacing that rounding spoils isn't called clear, and the search finds another" {
+  own_spacing = Spacing { across: 130, back: 60 }
+  tab = open_saved(Setup { ..example(), own_spacing })
+  expect headline(tab) == "Clear from every camera"
+  round_to(tab, 10)
+  expect headline(tab) == "Not clear: 1 dancer is blocked"
+  expect in_the_way(tab) == ["C Chaewon (9) is 14% hidden by Jiwoo (5)"]
+  tab.click("Find the tightest")
+  expect headline(tab) == "Clear from every camera" and figures(tab)[..2] == ["120 cm", "60 cm"]
 }
 
 // Rows that are 60 or 65 apart both round to 30 from center.

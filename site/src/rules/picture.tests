@@ -225,9 +225,11 @@ test "from side to side, each box is the smallest that holds its part of the dan
 
 // The search closes every gap as far as it can, so its answers are where a sliver would be missed.
 test "no shadow falls on a face in a formation that the search calls clear" {
+  rounding = each(1, 5, 10)
   var rng = random.new(2), tally = Tally {}, called_clear = 0
   for _ in 0..300 {
-    plan = Survey(any_studio(edit rng)).plan(none) else panic("eleven should fit")
+    plan =
+      Survey(Setup { ..any_studio(edit rng), rounding }).plan(none) else panic("eleven should fit")
     tally.compare(plan)
     if not plan.is_clear() { continue }
     called_clear += 1

@@ -1,4 +1,4 @@
-import ./setup { Camera, Dancer, example }
+import ./setup { Camera, Dancer, Stage, example }
 
 const spacing = Spacing { across: 100, back: 100 }
 const center = Camera { offset: 0, distance: 300, height: 160 }
@@ -40,6 +40,23 @@ test "a face passes at exactly the allowance" {
 test "there's no plan at a spacing that's too tight, or too wide for the stage" {
   expect Plan.of(example(), Spacing { across: 75, back: 100 }) is none
   expect Plan.of(example(), Spacing { across: 250, back: 100 }) is none
+}
+
+// At a step of 85, the marks are at 85, 170, 255, 340 and 425. They round to 90, 170, 260, 340 and
+// 430, so some are 80 apart, and the last needs a stage of 902.
+test "there's no plan if rounding would put two dancers too near, or one off the stage" {
+  row = Setup { ..example(), shape: :rows, rows: 1 }
+  step = Spacing { across: 85, back: 60 }
+  for snug in [
+    Setup { ..row, min_distance: 81 },
+    Setup { ..row, stage: Stage { width: 901, depth: 600 } },
+  ] {
+    expect Plan.of(snug, step) is not none
+    expect Plan.of(Setup { ..snug, rounding: 10 }, step) is none
+  }
+
+  expect Plan.of(Setup { ..row, stage: Stage { width: 902, depth: 600 }, rounding: 10 }, step)
+    is not none
 }
 
 fn first_visit(room_for_error: RoomForError, across: Int, allowance: Int = 0) -> Plan {
