@@ -58,7 +58,8 @@ have 0. The stage's edge and the least distance are still measured from the mark
   nobody is blocked, but not for a lone dancer.
 - With any room for error, the floor draws each dancer's circle, the table of shares has each dancer's
   highest worst share, and the tape marks say how near to stay. The views draw everyone on their marks.
-  A mark's number on the floor moves aside, since it would cover a small circle.
+  A mark's number on the floor moves aside, since it would cover a small circle. It goes before its
+  dancer's name, as in "1 Yuna", and the two shrink, by up to two fifths, where they'd run into a neighbor's.
 - At risk is orange and dotted, and its tags begin with "≤". Blocked is red, with a solid outline.
 - In **Who is in the way**, a dancer at risk has their mark's number only if another has the same name.
 

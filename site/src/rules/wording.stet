@@ -78,10 +78,13 @@ pub fn front_to_back(mark: Mark) -> Text {
   "{mark.y.abs()} cm {if mark.y > 0 { "downstage" } else { "upstage" }}"
 }
 
+// Someone with no name is already called by their mark's number.
+pub fn needs_number(setup: Setup, at: Size) -> Bool { dancer_name(setup, at) != "Dancer {at + 1}" }
+
 // The mark's number tells two dancers of the same name apart.
 pub fn name_and_mark(setup: Setup, at: Size) -> Text {
   name = dancer_name(setup, at)
-  if name == "Dancer {at + 1}" { name } else { "{name} ({at + 1})" }
+  if needs_number(setup, at) { "{name} ({at + 1})" } else { name }
 }
 
 // The same, but with no number if the name is enough.

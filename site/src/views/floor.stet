@@ -56,9 +56,9 @@ fn frame_for(setup: Setup) -> Frame {
   Frame.around(spots + [(-x, -y), (x, y)], aspect, 0.055)
 }
 
-// This leaves room round each mark for the dancer's name.
+// This leaves room round each mark for the dancer's name, and for a number that goes with it.
 fn close_up(plan: Plan) -> Frame {
-  room = plan.setup.shoulders + 10
+  room = plan.setup.shoulders + if plan.setup.room_for_error > 0 { 30 } else { 10 }
   corners =
     plan.marks.flat_map(mark => [(mark.x - room, mark.y - room), (mark.x + room, mark.y + room)])
   Frame.around(corners, aspect, 0.01)

@@ -20,9 +20,8 @@ path, circle, rect { vector-effect: non-scaling-stroke; }
 .at-risk .ring { stroke: var(--at-risk); stroke-dasharray: 0 4.5; stroke-linecap: round; }
 .room-for-error { fill: #5a2fd066; stroke: #7c4dff; stroke-width: 1; pointer-events: none; }
 .mark-number { fill: var(--ink); font-weight: 700; }
-.mark-number.beside { text-anchor: end; }
-.name, .mark-number.beside {
-  font-size: 23px;
+.label .mark-number { fill: inherit; }
+.label {
   fill: var(--foreground);
   stroke: var(--boards);
   stroke-width: 6;

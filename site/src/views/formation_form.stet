@@ -1,7 +1,7 @@
 // The formation's shape, and the limits that its spacing has to keep.
 import ../rules/setup {
-  Dancer, Setup, Shape, Spacing, curves, gaps, min_distances, rooms_for_error, roundings, row_counts,
-  stage_sides,
+  Dancer, Setup, Shape, Spacing, curves, gaps, min_distances, rooms_for_error, roundings,
+  row_counts, stage_sides,
 }
 import ../rules/shapes
 import ../session { change }
