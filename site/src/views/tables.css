@@ -1,6 +1,5 @@
 section { display: grid; grid-template-columns: minmax(0, 1fr); gap: 0.4rem; align-content: start; }
 section :global(th), section :global(td) { padding-inline: 0.3rem; }
-.faces :global(th) { white-space: normal; }
 section :global(td) { height: 2.1rem; padding-block: 0; }
 section :global(:is(table, tr, th)) { --row-background: var(--card); background: var(--card); }
 .tape, .faces { container-type: inline-size; }
@@ -14,9 +13,12 @@ section.tape > header { flex-wrap: wrap; row-gap: 0.2rem; }
 .camera-places li { display: flex; align-items: baseline; gap: 0.5rem; margin: 0; }
 .lens { flex: none; }
 .measure { white-space: nowrap; }
-.share { display: inline-flex; flex-wrap: wrap; align-items: center; gap: 0 0.3rem; vertical-align: middle; color: var(--muted-foreground); }
+.share { display: inline-flex; align-items: center; gap: 0 0.2rem; vertical-align: middle; color: var(--muted-foreground); }
 .share.blocked { color: var(--blocked); font-weight: 700; }
 .share svg { width: 16px; height: 22px; }
+
+/* Each has room for "100%", so that all the cameras' columns are equally wide. */
+.percent { min-width: 2.6em; }
 .covers { fill: #e0203f; opacity: 0.85; }
 
 @media screen and (max-width: 34rem) {
@@ -24,15 +26,22 @@ section.tape > header { flex-wrap: wrap; row-gap: 0.2rem; }
   .faces:not(.has-worst) :global(:is(th, td):last-child),
   .faces.has-worst :global(:is(th, td):nth-last-child(2)),
   .share svg { display: none; }
+  .faces :global(th > span) { display: block; width: min-content; }
 }
 
 /* A measurement never breaks, so the rest of the table has to make room for the longest. */
 @container (max-width: 31em) {
   section :global(:is(th, td)) { padding-inline: 0.25rem; font-size: 0.8rem; }
   .tape .name { min-width: 3.5em; }
+}
 
-  /* To make room for one more column, a heading's arrow may go under it. */
-  .has-worst :global(th button) { flex-wrap: wrap; }
+/* To make room for the cameras, a heading's arrow goes under it. Four take more than that, so then
+   every share goes under its face, and every letter under its "From". */
+@container (max-width: 39em) {
+  .faces :global(th button) { position: relative; }
+  .faces :global(th button svg) { position: absolute; top: calc(50% + 0.4em); left: calc(50% - 0.4em); width: 0.8em; height: 0.8em; }
+  .has-most-cameras .share { flex-direction: column; align-items: start; padding-top: 0.2rem; }
+  .has-most-cameras :global(th > span) { display: block; width: min-content; white-space: normal; }
 }
 
 /* A phone has no room for both beside a name, so one goes under the other. */
@@ -46,6 +55,9 @@ section.tape > header { flex-wrap: wrap; row-gap: 0.2rem; }
   }
   .tape :global(tr > *) { height: auto; border: 0; box-shadow: none; }
   .tape :global(tr > :nth-child(-n + 2)) { grid-row: span 2; }
+
+  /* Four cameras' columns leave it little room too. */
+  section.has-most-cameras :global(:is(th, td)) { padding-inline: 0.15rem; }
 }
 
 /* So that the room and thirty marks fit one sheet of A4. */

@@ -3,7 +3,7 @@ import fields
 import extra/data_table { column }
 import ../rules/picture { spot_of }
 import ../rules/plan { Plan }
-import ../rules/setup { Setup, max_dancers }
+import ../rules/setup { Setup, max_cameras, max_dancers }
 import ../rules/wording { camera_letter, dancer_name }
 import ./figure { Face, stretched_over }
 
@@ -106,7 +106,7 @@ pub view FaceTable(plan: Plan) {
   live table =
     data_table.table(rows_of(plan), row => "{row.mark}", @columns, @query, on.query: @query = value)
 
-  <section class="panel faces" class.has-worst={@has_worst} aria-label="Hidden faces">
+  <section class="panel faces" class.has-worst={@has_worst} class.has-most-cameras={plan.shots.size == max_cameras} aria-label="Hidden faces">
     <h2>"How much of each face is hidden"</h2>
     <p class="note">
       "Shares are rounded up. {wording.what_passes(plan.setup.allowance)}"
@@ -159,6 +159,6 @@ view Share(plan: Plan, dancer: Size, camera: Size) {
         }
       </g>
     </svg>
-    "{sighting.hidden_percent}%"
+    <span class="percent">"{sighting.hidden_percent}%"</span>
   </span>
 }
