@@ -94,7 +94,8 @@ fn label_size(plan: Plan, at: Size) -> F64 {
   max(size, least_name_size)
 }
 
-// About how wide a label is. A letter of three bytes or more, as in Korean, is as wide as it's tall.
+// About how wide a label is. A letter of three bytes or more, as in Korean, is as wide as it's
+// tall.
 fn label_ems(setup: Setup, at: Size) -> F64 {
   var ems = if needs_number(setup, at) { 0.6 * F64("{at + 1}".size) + 0.3 } else { 0.0 }
   for letter in dancer_name(setup, at).chars {

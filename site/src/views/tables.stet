@@ -106,7 +106,12 @@ pub view FaceTable(plan: Plan) {
   live table =
     data_table.table(rows_of(plan), row => "{row.mark}", @columns, @query, on.query: @query = value)
 
-  <section class="panel faces" class.has-worst={@has_worst} class.has-most-cameras={plan.shots.size == max_cameras} aria-label="Hidden faces">
+  <section
+    class="panel faces"
+    class.has-worst={@has_worst}
+    class.has-most-cameras={plan.shots.size == max_cameras}
+    aria-label="Hidden faces"
+  >
     <h2>"How much of each face is hidden"</h2>
     <p class="note">
       "Shares are rounded up. {wording.what_passes(plan.setup.allowance)}"
