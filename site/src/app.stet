@@ -1,4 +1,5 @@
 import icons { Icon }
+import page
 import widgets/shortcuts { Command }
 import widgets/toasts
 import ./rules/shapes { has_steps }
@@ -27,6 +28,14 @@ fn run(command: Action) {
   }
 }
 
+const pressed_button = "main button:hover"
+
+// A number counts once its field is left, and that may move the results. So a press on one of their
+// buttons takes the focus from a field only at the click, or the button could slide from under it.
+fn is_leaving_field(event: PointerEvent) -> Bool {
+  event.click_count > 0 and page.exists("input:focus") and page.exists(pressed_button)
+}
+
 view Page() {
   var listener = shortcuts.Listener()
 
@@ -46,7 +55,11 @@ view Page() {
         <SpacingPicker plan={plan}/>
       }
     </aside>
-    <main>
+    // allow(a11y): this only passes the focus on to a button that a mouse has pressed.
+    <main
+      on.mousedown={if is_leaving_field(event) { event.prevent_default() }}
+      on.click={if is_leaving_field(event) { Window.focus_match(pressed_button, 0) }}
+    >
       if session.is_unreadable {
         <p class="alert warning">"The saved formation couldn't be read, so this is the example."</p>
       }

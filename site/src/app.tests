@@ -1,5 +1,5 @@
 import test_tabs { BrowserTab, css, open_tab }
-import ./helpers { enter }
+import ./helpers { enter, figures, rows }
 
 with test_tabs
 
@@ -61,6 +61,19 @@ test "both tables fit any window and the printed sheet, with four cameras and th
   tab.resize(700, 800)
   tab.set_printing(true)
   expect shows_whole_table(tab, ".tape") and shows_whole_table(tab, ".faces")
+}
+
+// The room for error adds a key under the floor, which moves the tables down.
+test "a click on a heading both sorts the table and enters the number that was being typed" {
+  tab = open_tab("/")
+  tab.resize(1280, 720)
+  tab.type("Room for error", "7")
+  heading = css(".tape th button", text: "Dancer")
+  before = tab.bounding_box(heading).y - tab.bounding_box(css("main")).y
+  tab.click(heading)
+  expect tab.bounding_box(heading).y - tab.bounding_box(css("main")).y > before + 20.0
+  expect rows(tab, "tape")[0].starts_with("10 | Bora") and tab.is_focused(heading)
+  expect figures(tab)[0] == "150 cm"
 }
 
 test "no run of clicks and entries makes the page panic" {
