@@ -12,8 +12,30 @@ pub fn Mark.squared_distance(self, other: Mark) -> Int {
 // From side to side, a half goes away from the center line, so that the two sides still match. From
 // front to back, it goes downstage.
 pub fn Mark.rounded_to(self, rounding: Rounding) -> Mark {
+  claim is_rounded_from(result, self, rounding)
+
   aside = nearest_multiple(@x.abs(), rounding)
   Mark { x: if @x < 0 { -aside } else { aside }, y: nearest_multiple(@y, rounding) }
+}
+
+pub spec fn is_on_grid(mark: Mark, rounding: Int) -> Bool {
+  rounding > 0 and mark.x % rounding == 0 and mark.y % rounding == 0
+}
+
+// Each measurement is a multiple that's at most half a rounding away. If it's just half, it's the
+// one that's further from the center line, or further downstage.
+pub spec fn is_rounded_from(taped: Mark, exact: Mark, rounding: Int) -> Bool {
+  (aside, ahead) = (2 * (taped.x - exact.x).abs(), 2 * (taped.y - exact.y).abs())
+  is_on_grid(taped, rounding)
+    and (aside < rounding or (aside == rounding and taped.x.abs() > exact.x.abs()))
+    and (ahead < rounding or (ahead == rounding and taped.y > exact.y))
+}
+
+// Rounding never makes a formation lopsided.
+pub proof fn mirrored_marks_still_match(mark: Mark, mirrored: Mark, rounding: Rounding) {
+  require mirrored.x == -mark.x and mirrored.y == mark.y
+  claim mirrored.rounded_to(rounding).x == -mark.rounded_to(rounding).x
+  claim mirrored.rounded_to(rounding).y == mark.rounded_to(rounding).y
 }
 
 // A half goes up.

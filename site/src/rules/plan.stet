@@ -1,5 +1,5 @@
 // A formation with its marks, and the verdict on it.
-import ./marks { Mark, are_legal }
+import ./marks { Mark, are_legal, is_on_grid }
 import ./picture { Figure, Reach }
 import ./setup { RoomForError, Setup, Spacing, rooms_for_error }
 import ./shapes
@@ -14,6 +14,7 @@ pub type Plan {
   pub readonly shots: List<Shot>,
 }
   claim are_legal(@setup, @marks)
+  claim every mark in @marks { is_on_grid(mark, @setup.rounding) }
   claim @shots.size == @setup.cameras.size
   claim every shot in @shots { shot.figures.size == @marks.size }
   claim every camera, shot in @shots {

@@ -1,5 +1,5 @@
-// Turns a shape and a spacing into marks. Nothing here is trusted: marks.fit judges the result.
-import ./marks { Mark }
+// Turns a shape and a spacing into marks. No shape is trusted: marks.fit judges the result.
+import ./marks { Mark, is_rounded_from }
 import ./setup { Setup, Spacing }
 
 // A place in a shape, before it has a size. `half_steps` goes across, so that a row can stand in
@@ -11,6 +11,11 @@ data Point { x: F64, y: F64 }
 // The marks as they're taped. Rounding them here means that nothing is judged on other marks than
 // those that are listed.
 pub fn lay_out(setup: Setup, spacing: Spacing) -> List<Mark> {
+  spec exact = unrounded(setup, spacing)
+  claim result.size == exact.size
+  claim every at, mark in result { is_rounded_from(mark, exact[at], setup.rounding) }
+  claim if setup.rounding == 1 { result == exact }
+
   unrounded(setup, spacing).map(mark => mark.rounded_to(setup.rounding))
 }
 
