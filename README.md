@@ -25,6 +25,8 @@ finds the tightest spacing that clears everyone, and draws the floor and each ca
   one shade of blocked, the fewest get a bright one, and the rest are split in the middle.
 - A camera's view outlines each face that's blocked or at risk. Its percent tag is left out if it would
   cover another tag or outline, and **Who is in the way** has every share.
+- In the table of shares, all the cameras' columns are laid out alike. With four cameras in a narrow
+  panel, every share goes under its face. A phone leaves the faces out.
 - If nothing on the map is clear, the page goes on to try every centimeter, and says so meanwhile.
 - If no spacing is clear, the page shows the one that blocks the fewest dancers, and then has the
   fewest at risk. Having the front kneel, putting the shortest in front or raising a camera often helps.
@@ -60,6 +62,7 @@ have 0. The stage's edge and the least distance are still measured from the mark
   highest worst share, and the tape marks say how near to stay. The views draw everyone on their marks.
   A mark's number on the floor moves aside, since it would cover a small circle. It goes before its
   dancer's name, as in "1 Yuna", and the two shrink, by up to two fifths, where they'd run into a neighbor's.
+  Someone with no name is just "Dancer 12".
 - At risk is orange and dotted, and its tags begin with "≤". Blocked is red, with a solid outline.
 - In **Who is in the way**, a dancer at risk has their mark's number only if another has the same name.
 
@@ -112,12 +115,13 @@ The owner has settled these.
   fewer at risk, or only that fits. The least step back stops a wedge from flattening into a line.
 - **The front** of an arc is its ends, so **Shortest in front** fills each arc from there, the front arc
   first. Its marks are numbered from the middle.
-- **Marks** are whole centimeters, and the formation is centered on center stage. Distances are from
-  mark to mark. Stage left is the dancers' left as they face the cameras.
+- **Marks** are whole centimeters, and the formation is centered on center stage before they're rounded.
+  Distances are from mark to mark. Stage left is the dancers' left as they face the cameras.
 - There can be up to 30 dancers. The largest setup took a third to a half of a second to search, and
   about 40 ms to redraw at each move of a camera, with no GPU. Trying every centimeter took up to two
   seconds for about eleven dancers and nine for the largest setup, and the page goes on answering
-  meanwhile. With room for error, the largest setup took about 0.6 s, 45 ms and twelve seconds.
+  meanwhile. With room for error, the largest setup took about 0.6 s, 45 ms and twelve seconds. A search
+  takes about as long with rounded marks.
 
 ## The rules that it keeps
 
@@ -127,6 +131,9 @@ it fits and is one of those that are tried first.
 
 - Every dancer has exactly one mark. Their shoulders are inside the stage, and they're at least the
   chosen distance from everyone else, and never less than a shoulders' width.
+- Both measurements of every mark are multiples of the rounding. Each is the nearest to the shape's whole
+  centimeters, with halves going outward and downstage, and two marks that mirrored each other still do.
+  At 1 cm they're the shape's own. Every other rule here is about those rounded marks.
 - In a camera's picture, each dancer has their true distance from the lens along the floor. Given
   their height in their pose, the top and bottom of their head, neck and body are right, and are
   rounded outward by no more than about a tenth of a millimeter at ten meters.
@@ -184,13 +191,13 @@ These are **only tested**.
   moves everyone within their circles, and no shadow may be over a worst share, or cast by someone
   unnamed, or over the allowance in a clear formation. That marks are clear with any less room for
   error than they hold up to is tested too.
-- That the marks make the chosen shape and are centered, that the map's steps are the multiples of 5,
-  and which marks are in front. Rows, wedges and single arcs are tried at generated sizes, and several
-  arcs by examples.
+- That the marks make the chosen shape before they're rounded, that they're centered to within half the
+  rounding, that the map's steps are the multiples of 5, and which marks are in front. Rows, wedges and
+  single arcs are tried at generated sizes, and several arcs by examples.
 - That the page gets to the end of the search, over many bursts, and shows it only for the setup that
   it was run on.
-- That the sheet lists the poses and the cameras that were judged, and that each tag is drawn in its
-  box.
+- That the sheet lists the marks, the poses and the cameras that were judged, and that each tag is drawn
+  in its box.
 - That in the largest setup, a move of any drag takes less than a third of the work of a search.
 - The words for each remark and reason, all that the page draws, its fields, dragging, undo, saving
   and links. That includes a lone dancer's being at center stage.
@@ -199,7 +206,7 @@ These are **checked as the page runs**: that a setup is within its limits, wheth
 from a link, and that no number overflows and no face has an empty box.
 
 The printed layout has been looked at as Chromium's PDF, for 11 and 30 dancers on A4, but not on paper.
-With room for error, it has been looked at only with Chromium's print styles.
+With room for error or rounded marks, it has been looked at only with Chromium's print styles.
 
 ## The code
 
