@@ -125,72 +125,97 @@ The owner has settled these.
 
 ## The rules that it keeps
 
-These are **proved**, for every call that returns. A spacing *fits* if its steps are whole centimeters
-from 20 to 300, it keeps the least step back, and its marks keep the first rule. It's *on the map* if
-it fits and is one of those that are tried first.
+The rules below are **proved**, for every call that returns. They share three gaps.
 
-- Every dancer has exactly one mark. Their shoulders are inside the stage, and they're at least the
-  chosen distance from everyone else, and never less than a shoulders' width.
-- Both measurements of every mark are multiples of the rounding. Each is the nearest to the shape's whole
-  centimeters, with halves going outward and downstage, and two marks that mirrored each other still do.
-  At 1 cm they're the shape's own. Every other rule here is about those rounded marks.
-- In a camera's picture, each dancer has their true distance from the lens along the floor. Given
-  their height in their pose, the top and bottom of their head, neck and body are right, and are
-  rounded outward by no more than about a tenth of a millimeter at ten meters.
-- A formation is called clear if, and only if, every face passes in every camera's picture and none is
-  at risk. With no allowance, no part of anyone is then in front of any face in those pictures. With no
-  room for error, nobody is at risk.
-- In a picture, a face's hidden share is exactly the area that nearer dancers cover, rounded up. What
-  two of them cover is counted once.
-- A dancer is listed as blocked once for each camera that they fail from, and for no other. They're
-  listed with everyone who covers some of their face in that picture, once each, and nobody else.
-  That's never an empty list.
-- Given the reaches, a worst share is exactly as it's defined above, and the highest is the highest of
-  the cameras'. A face is listed as at risk once for each camera that it's at risk from, and for no
-  other, with everyone whose reach counts toward it and nobody else. That's never an empty list.
-- Take any picture in which each dancer is inside their reach, and is nearer than another only if they
-  could be. Anyone who hides some of a face in it is among those who count toward that face's worst
-  share. If the formation was called clear, every face passes in it. With an allowance, that's for a
-  face whose box is no smaller than at its furthest.
-- **Holds up to** is the most room for error at which the marks are clear, and there's such a figure
-  if, and only if, nobody is blocked.
-- The number of blocked dancers is the number who fail from at least one camera, in the verdict and on
-  the map. The number at risk is those who are at risk from some camera and blocked from none. A
-  camera's count of faces in view is the number that pass from it.
-- A spacing gets the map's shade for clear, or for at risk, if and only if that's what it is. If some
-  spacings block fewer than others, they don't all get one shade.
-- A formation's width and depth are those between its outermost marks, and its tightness is their sum.
-- Once the search has finished, there's a formation if any spacing fits, and none that fits has
-  better counts: fewer blocked, or as few blocked and fewer at risk. So the answer is clear if any is.
-- None on the map with counts as good is tighter. One that's off the map may be, unless the answer is
-  off the map too. It's off the map only if its counts are better than all of those on it.
+- They're about each camera's *picture*, in which a dancer is three flat boxes and the lens takes in
+  everyone. Each dancer's distance and heights in it are proved. Where they are from side to side, and
+  their reach, are only tested. So "clear" is proved of the pictures, and tested of the room.
+- The search tries only the chosen shape, with the dancers in the order given. Another may do better.
+- They're about the answers that are worked out. That the page shows those answers is only tested.
+
+A spacing *fits* if its steps are whole centimeters from 20 to 300, its step back is at least the least
+step back, and its marks keep the first rule below. It's *on the map* if it fits and is one of those that
+are tried first. One spacing has *better counts* than another if it blocks fewer dancers, or as few with
+fewer at risk.
+
+**The marks**
+
+- Every dancer has exactly one mark. On it, their shoulders are inside the stage, and they're at least
+  the chosen distance from everyone else, and never less than a shoulders' width. Someone who strays
+  within the room for error may be nearer than that, or over the stage's edge.
+- Both measurements of every mark are the nearest multiples of the rounding, with halves going outward
+  and downstage. Two marks that mirrored each other still do, and at 1 cm nothing moves.
+- Every rule here is about the rounded marks, but the steps and the least step back are from before
+  rounding. So two rows may be taped closer than the least step back.
+- A formation's width and depth are those between its outermost marks. The less they add up to, the
+  tighter it is.
+
+**Who is blocked**
+
+- In a picture, each dancer has their true distance from the lens along the floor. Given their height in
+  their pose, the top and bottom of their head, neck and body are right, to about a tenth of a millimeter
+  at ten meters, and are rounded outward.
+- A face's hidden share is exactly the area that nearer dancers cover, rounded up. What two of them
+  cover is counted once.
+- A formation is called clear if, and only if, every face passes from every camera and none is at risk.
+  With no allowance, no part of anyone is then in front of any face.
+- A dancer is listed as blocked once for each camera that they fail from, and for no other. Each entry
+  names everyone who covers some of their face, once each, and nobody else. It always names someone.
+- The verdict and the map count a dancer as blocked if they fail from any camera, and as at risk if
+  they're at risk from some camera and blocked from none. A camera's faces in view are those that pass.
+
+**Room for error**
+
+- A worst share is exactly as it's defined above, and the table's is the highest of the cameras'. With
+  no room for error, nobody is at risk.
+- A face is listed as at risk once for each camera that it's at risk from, and for no other. Each entry
+  names everyone whose reach counts toward its worst share, and nobody else. It always names someone.
+- Suppose that the dancers stray, but each stays inside their reach, and gets nearer the lens than
+  another only where the room for error allows. Then anyone who hides part of a face was counted in its
+  worst share, and every face in a clear formation still passes. With an allowance, that's proved for a
+  face that looks no smaller than it does from the far side of its circle.
+- **Holds up to** is the most room for error, up to 30 cm, at which the marks are clear. There's such a
+  figure if, and only if, nobody is blocked.
+
+**The search**
+
+- Once the search has finished, there's an answer if any spacing fits, and none that fits has better
+  counts. So the answer is clear if any spacing that fits is.
+- No spacing on the map is tighter with counts as good, though one between the map's steps may be.
+- The answer is off the map only if it has better counts than everything on it. Then no spacing that fits
+  is tighter with counts as good. Such an answer is handed over only once every centimeter has been tried.
 - A spacing of your own is kept if it's on the map, and otherwise gives way to the nearest that is. If
   the map is empty, it gives way to the search's answer.
-- When a camera is moved without a new search, the marks stay as they were, and the verdict and the
-  shares are those from its new place.
-- The remark that's chosen to go under the verdict is true of the formation shown. One that speaks of
-  the search is never chosen for cameras that it wasn't run for.
-- The search through every centimeter hands over its answer only once it has finished.
-- A formation is said not to fit only if no spacing does. A step back that's advised is the longest of
-  the map's steps that has room. The stage and the distance are blamed only if none of the map's steps
-  has room, whatever its step back.
-- Swapping two dancers moves just those two, and removing one removes nobody else. Putting the shortest
-  in front loses nobody, and follows the order of the marks that the shape gives.
-- No two of the boxes that are kept for a view's tags overlap. One is left out only if it overlaps an
-  outlined face or another that's kept, and always then.
+- While a camera is held, the marks stay as they were, and the verdict and the shares are those from its
+  new place.
+- The remark that's chosen to go under the verdict is true of the formation shown. It never speaks of a
+  search that was run for other cameras.
+- A formation is said not to fit only if no spacing fits. If you're told to lower the least step back,
+  it's to the longest of the map's steps that has room. The stage and the distance are blamed only if
+  none of the map's steps has room, even with a lower least step back.
+
+**The map, the dancers' order and the tags**
+
+- A spacing gets the map's shade for clear, or for at risk, if and only if that's what it is. If some
+  spacings block fewer than others, they don't all get one shade.
+- Swapping two dancers moves just those two, and removing one removes nobody else. **Shortest in front**
+  loses nobody, and fills the marks from shortest to tallest, by each dancer's height in their pose.
+  Which marks count as the front is only tested.
+- No two of a view's percent tags overlap. One is left out if, and only if, it would cover an outlined
+  face or an earlier tag that's shown.
 
 These are **only tested**.
 
-- Where a dancer is from side to side in a picture, and how much height a pose leaves. So "clear" is
-  proved of the pictures, and tested of the room. A separate model casts exact shadows, for every
+- Where a dancer is from side to side in a picture. A separate model casts exact shadows, for every
   pose and over the whole range of heights, shoulders, stages and cameras. Anyone who shades a face by
   however little has to be named. Other names, and the share, may differ from the model's only by what
   the boxes add. There are also cases worked out by hand, and a ray tracer.
+- How much height a pose leaves. The page and that model both round it down to a whole centimeter, so
+  someone who bends, kneels or sits may hide a sliver that isn't counted.
 - That a reach holds its part wherever the dancer stands in their circle, and is no larger than it has
-  to be. So surviving a missed mark is proved of the reaches, and tested of the room: the same model
-  moves everyone within their circles, and no shadow may be over a worst share, or cast by someone
-  unnamed, or over the allowance in a clear formation. That marks are clear with any less room for
-  error than they hold up to is tested too.
+  to be. The same model moves everyone within their circles. No shadow may then be over a worst share,
+  or cast by someone unnamed, or over the allowance in a clear formation.
+- That marks are clear with any less room for error than they hold up to.
 - That the marks make the chosen shape before they're rounded, that they're centered to within half the
   rounding, that the map's steps are the multiples of 5, and which marks are in front. Rows, wedges and
   single arcs are tried at generated sizes, and several arcs by examples.
@@ -206,7 +231,6 @@ These are **checked as the page runs**: that a setup is within its limits, wheth
 from a link, and that no number overflows and no face has an empty box.
 
 The printed layout has been looked at as Chromium's PDF, for 11 and 30 dancers on A4, but not on paper.
-With room for error or rounded marks, it has been looked at only with Chromium's print styles.
 
 ## The code
 
