@@ -9,7 +9,8 @@ I drove the built page in Chromium, and found three bugs. None is in the marks, 
 - 804 generated setups, opened as links, over every shape, pose and rounding and out to the limits. For
   the 600 that fit, I checked the listed marks against the stage, the least distance and the rounding.
   I checked the shares, the names and the headline against a ray tracer of my own, on the marks and with
-  everyone at the edge of their room for error. All agreed. I didn't check the search's choice separately.
+  everyone at the edge of their room for error. They agreed to within a few points, and no face at 0% was
+  hidden at all. I didn't check the search's choice separately.
 - Odd and refused numbers, Korean typed as a search ends, drags and presses straight from a field, a
   double click on Remove, undo and redo, Start over, a link over saved work, older and refused links, a
   save that's cut short, and two copies of the page open at once.
