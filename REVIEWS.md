@@ -62,3 +62,72 @@ limits", which are settled.
   with its lens at 101. The front one is 177 and kneels, which is 130.98 cm, and the other is 157. It's
   clear at 20 by 100, and "holds up to 1 cm". Someone of 131 who stands there hides 2%. It never mattered
   in the generated setups.
+
+## 2027-01-09, of f40883f
+
+I drove the built page in Chromium where the review above didn't, and found five more bugs. One prints
+the wrong marks, and four are on the floor. I found none in the finished search. The code is the same as
+above, so those three bugs still stand.
+
+### What I tried
+
+- The search's choice, in 360 generated setups of 2 to 14 dancers, against a brute-force search of my own.
+  The counts and the tightness agreed in the 291 that fit, 21 of them between the map's steps, and so did
+  "Holds up to". Nothing fits in the other 69, as the page says. My search used the page's shapes and
+  boxes, so it checks the choice and not the geometry.
+- Touch on phones and tablets, scrolling during a drag, tight formations and full names on the floor, and
+  printing during a search or with a notice showing.
+- The keyboard on the sliders and the list of dancers, undo with a Korean layout and under the link's
+  dialog, Back after a link, storage that's full, and removing or moving a row that's being typed in.
+- The largest setup. Fast typing loses nothing, but two seconds of a held arrow key took 16 s to catch up.
+
+### Bugs, worst first
+
+Each starts from the first visit.
+
+1. **Correcting a name and clicking Print prints other marks, which aren't clear.**
+   - Input: set the stage's width to 700 and camera C's sideways to 290. Wait for "Clear from every
+     camera", at 127 by 60. Under Dancers, type "Yoona" over "Yuna", and click **Print** straight away.
+   - Right: the clear marks that were on the screen, with Eunji 329 cm stage left and 65 cm downstage. A
+     name moves nobody, and README.md says that Print gives a sheet to tape from.
+   - Seen: the sheet is for 120 by 60, with Eunji at 314 and 61, and Chaewon 9% hidden. Page 1 says "Not
+     clear" and "Trying every centimeter", but page 2, which has the tape marks, has no warning. The
+     screen goes back to the clear marks by itself.
+2. **In a tight formation, dragging one dancer onto another swaps two others.**
+   - Input: choose Rows, with a least distance of 50 and a least step back of 40, and remove cameras B and
+     C. It's clear at 50 by 45. In the close-up, drag from the middle of Mina's circle (2) to the middle
+     of Sora's (3).
+   - Right: Mina and Sora swap, as README.md and the hint under the floor say.
+   - Seen: Seoyeon and Dain swap, and that's saved. The back row's names lie across the front row's circles
+     and numbers, and a press on the middle of four of those five circles picks up someone else.
+3. **After a scroll during a drag, a dancer is dropped on someone else, or on nobody.**
+   - Input: in a window of 1280 by 720, which is too short for the floor, choose Rows and 3 rows. Pick up
+     Eunji, scroll down 300 pixels with the wheel, and let go on Yuna.
+   - Right: Eunji and Yuna swap, as they do with no scroll.
+   - Seen: Eunji and Seoyeon swap, and that's saved. With a scroll of 100 pixels, nobody does. The dragged
+     circle stays as far from the pointer as the page has scrolled.
+4. **With full names, the floor loses a mark's number and puts others against the wrong name.**
+   - Input: choose Rows, 1 row and a room for error of 5, which is clear at 80 across. Name mark 6 "Kim
+     Nari", 7 "Jung Dain", 8 "Lee Seoyeon", 9 "Kim Chaewon", 10 "Yoon Bora" and 11 "Jung Eunji".
+   - Right: every number can be read, beside its own name. The ticket says "Keep each number with its own
+     dancer's name".
+   - Seen: the 8 is covered altogether. The labels read "10 Yoon Bora Lee Seoyeon6 Kim Nari" and
+     "7 Jung Dai9 Kim Chaew11 Jung Eunji". The first visit's short names lose the 8 too, at 50 across.
+5. **On a phone, the floor slides from under the finger while a camera is dragged.**
+   - Input: on a touch screen of 390 by 844, set the stage to 1600 by 800 and the head count to 20. Scroll
+     until the floor is at the top of the screen, and drag camera C 60 pixels to the right.
+   - Right: the floor stays still and the camera stays under the finger, as they do when the form below
+     is out of sight.
+   - Seen: the page jumps at each line that **Who is in the way** gains or loses. The camera ends 142 pixels
+     above the finger, and the back of the stage is off the screen. With the first visit's eleven it's
+     about 30 pixels, on a tablet and in a narrow window too.
+
+### For the owner to decide
+
+- **Should the room for error keep dancers from colliding?** README.md says that it doesn't. Take two
+  dancers in Rows, with the front one sitting, a least distance of 50, a least step back of 40 and a room
+  for error of 30. It's clear at 20 by 75, and the sheet says "Stay within 30 cm of your mark". Two who do
+  so can be 16 cm apart, with shoulders of 42.
+- **Should the sheet tell nameless dancers apart?** Set the head count to 13, make Dancer 12 185 cm and
+  Dancer 13 150 cm, and click **Shortest in front**. They become "Dancer 7" and "Dancer 5". The sheet has
+  no heights, so it doesn't say which of them takes which mark, though the verdict depends on it.
