@@ -98,6 +98,12 @@ The owner has settled these.
   shoulders near a lens that's well above or below them: one test has 21% for a true 8%. A face's own box
   is a little large too, so about one share in 1,000 was too low, by under a tenth of a point. That
   matters only with an allowance, and is accepted.
+- **The room for error may reach past the stage's edge.** Only the marks are kept inside it.
+- **The room for error doesn't keep dancers from colliding.** A larger least distance does.
+- **A lens is taken to be wide enough** for everyone, however near it stands.
+- **The least step back is from before rounding,** so two rows may be taped closer than that.
+- **A pose's height is an estimate,** and stays rounded down to a whole centimeter.
+- **The sheet has no heights,** so name the dancers before reordering them.
 
 ## What the brief left open
 
@@ -107,9 +113,8 @@ The owner has settled these.
 - **A pose** leaves 86% of a dancer's height if they bend, 74% if they kneel and 52% if they sit.
 - **A face passes** if no more of it is hidden than the allowance, which starts at 0%. Shares are
   rounded up.
-- **A camera** stands at least a meter in front of the stage, and is taken to have a lens that's wide
-  enough for everyone. Its view is drawn as a panorama. Its place is in whole centimeters from center
-  stage, so a stage of odd depth brings it half a centimeter nearer.
+- **A camera** stands at least a meter in front of the stage. Its view is drawn as a panorama. Its place
+  is in whole centimeters from center stage, so a stage of odd depth brings it half a centimeter nearer.
 - **The tightest** formation has the least width plus depth. The steps across and back go from 20 to
   300 cm. A multiple of 5 is used unless another whole centimeter blocks fewer dancers, or as few with
   fewer at risk, or only that fits. The least step back stops a wedge from flattening into a line.
