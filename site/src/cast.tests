@@ -1,5 +1,5 @@
-import test_tabs { BrowserTab, css, open_tab }
-import ./helpers { enter, figures, headline, rows }
+import test_tabs { BrowserTab, css, open_tab, wait }
+import ./helpers { between_steps, enter, figures, headline, open_saved, rows }
 
 with test_tabs
 
@@ -101,4 +101,14 @@ test "there are from one to four cameras, each with its view" {
   enter(tab, "Camera A sideways", "-120")
   enter(tab, "Camera A distance", "410")
   expect tab.attribute(css(".floor .camera"), "transform") == "translate(-120 710)"
+}
+
+test "correcting a name keeps the marks that were found between the map's steps" {
+  tab = open_saved(between_steps())
+  wait(1s)
+  tab.click("Dancers")
+  enter(tab, "Name on mark 1", "Yoona")
+  expect headline(tab) == "Clear from every camera" and figures(tab)[..2] == ["127 cm", "60 cm"]
+  expect rows(tab, "tape")[0].starts_with("1 | Yoona | ")
+  expect rows(tab, "tape")[10] == "11 | Eunji | 329 cm stage left | 65 cm downstage"
 }

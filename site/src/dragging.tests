@@ -2,7 +2,7 @@ import json
 import random
 import test_tabs { BrowserTab, css, open_tab, role, wait }
 import ./helpers {
-  enter, explanation, figures, headline, holds_up_to, in_the_way, open_saved, rows, thirty_in_rows,
+  between_steps, enter, explanation, figures, headline, holds_up_to, in_the_way, open_saved, rows, thirty_in_rows,
 }
 import ./rules/edits
 import ./rules/plan { Plan }
@@ -186,13 +186,6 @@ test "all through a camera's drag the answer is true, and letting go is like typ
   enter(tab, "Camera A sideways", "{room.cameras[0].offset}")
   enter(tab, "Camera A distance", "{room.cameras[0].distance}")
   expect answer(tab) == dropped
-}
-
-// Nothing on the map is clear here, and 127 across is.
-fn between_steps() -> Setup {
-  var room = Setup { ..example(), stage: Stage { width: 700, depth: 600 } }
-  room.cameras[2].offset = 290
-  room
 }
 
 test "marks that were found between the map's steps stay during a drag, and after Escape" {

@@ -3,7 +3,7 @@ import codec
 import json
 import test_tabs { BrowserTab, css, open_blank_tab, open_tab }
 import ./rules/edits
-import ./rules/setup { Setup, example }
+import ./rules/setup { Setup, Stage, example }
 import ./rules/shades { Shade }
 
 // The first visit, with thirty dancers in four rows.
@@ -11,6 +11,13 @@ pub fn thirty_in_rows() -> Setup {
   var thirty = Setup { ..example(), shape: :rows, rows: 4 }
   edits.set_head_count(edit thirty, 30)
   thirty
+}
+
+// Nothing on the map is clear here, and 127 across is.
+pub fn between_steps() -> Setup {
+  var room = Setup { ..example(), stage: Stage { width: 700, depth: 600 } }
+  room.cameras[2].offset = 290
+  room
 }
 
 pub fn open_saved(setup: Setup, has_touch: Bool = false) -> BrowserTab {
