@@ -1,5 +1,7 @@
+import json
 import test_tabs { BrowserTab, css, open_tab, wait }
 import ./helpers { between_steps, enter, figures, headline, open_saved, rows }
+import ./rules/setup { Setup, Stage, example }
 
 with test_tabs
 
@@ -111,4 +113,48 @@ test "correcting a name keeps the marks that were found between the map's steps"
   expect headline(tab) == "Clear from every camera" and figures(tab)[..2] == ["127 cm", "60 cm"]
   expect rows(tab, "tape")[0].starts_with("1 | Yoona | ")
   expect rows(tab, "tape")[10] == "11 | Eunji | 329 cm stage left | 65 cm downstage"
+}
+
+// All of the answer that has no name in it.
+fn marks_and_verdict(tab: BrowserTab) -> List<Text> {
+  tab.texts(css(".verdict, .tape .measure, .share, .worst, .monitor header"))
+}
+
+// Its answer is on the map, is clear between its steps, fits only between them, or isn't clear.
+fn each_kind_of_answer() -> Setup {
+  each(
+    example(),
+    between_steps(),
+    Setup { ..example(), room_for_error: 5, stage: Stage { width: 800, depth: 600 } },
+    Setup { ..example(), shape: :wedge, stage: Stage { width: 522, depth: 362 } },
+    Setup { ..example(), stage: Stage { width: 600, depth: 600 } },
+  )
+}
+
+test "however a name changes, the marks and the verdict stay as they are at every moment" {
+  set_time_limit(120s)
+  var room = each_kind_of_answer()
+  tab = open_saved(room)
+  wait(1s)
+  tab.click("Dancers")
+  before = marks_and_verdict(tab)
+  always(
+    () => marks_and_verdict(tab) == before,
+    () => {
+      for (mark, typed, listed) in [
+        (1, "Yoona", "Yoona"), (11, "", "Dancer 11"), (6, "나리", "나리"),
+      ] {
+        enter(tab, "Name on mark {mark}", typed)
+        expect tab.texts(css(".tape .name"))[mark - 1] == listed
+      }
+
+      tab.click("Undo")
+      tab.click("Redo")
+      room.dancers[3].name = "Hana"
+      tab.store(:local, "setup", json.encode(room))
+      wait(1s)
+    },
+  )
+
+  expect tab.texts(css(".tape .name"))[3] == "Hana"
 }
