@@ -28,6 +28,7 @@ finds the tightest spacing that clears everyone, and draws the floor and each ca
 - In the table of shares, all the cameras' columns are laid out alike. With four cameras in a narrow
   panel, every share goes under its face. A phone leaves the faces out.
 - If nothing on the map is clear, the page goes on to try every centimeter, and says so meanwhile.
+- Changing a name never moves a mark or changes the verdict, and doesn't start the search again.
 - If no spacing is clear, the page shows the one that blocks the fewest dancers, and then has the
   fewest at risk. Having the front kneel, putting the shortest in front or raising a camera often helps.
 - If nothing fits, the page says why: the least step back is too long, or no spacing tried has room.

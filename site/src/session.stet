@@ -20,8 +20,9 @@ pub live can_undo = @history.can_undo()
 pub live can_redo = @history.can_redo()
 
 // A search is too slow to run at each move of a drag. So choosing a spacing by hand leaves this as
-// it is, and so does moving a camera until it's let go.
-live question = Setup { ..@current, cameras: @saved.value.cameras, own_spacing: none }
+// it is, and so does moving a camera until it's let go. It has no names, so that changing one
+// can't start the search again.
+live question = Setup { ..@current.without_names(), cameras: @saved.value.cameras, own_spacing: none }
 pub live is_camera_moving = @current.cameras != @question.cameras
 
 live mapped = Survey(@question)
@@ -36,6 +37,7 @@ pub live survey = if @closer is some(closer) and closer.setup == @question {
 }
 
 pub live result: Plan? = @survey.plan_from(@current.cameras, @current.own_spacing)
+  .map(plan => plan.with_names(@current.dancers.map(dancer => dancer.name)))
 pub live remark = Remark.on(@survey, @current.cameras, @current.own_spacing)
 pub live why_no_result: Misfit? = Misfit.of(@survey)
 

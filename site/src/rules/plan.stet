@@ -34,6 +34,24 @@ pub fn Plan.of(setup: Setup, spacing: Spacing) -> Plan? {
   Plan { setup, spacing, marks: places, shots }
 }
 
+// A name moves no mark, and changes no share and no verdict.
+pub fn Plan.with_names(self, names: [Text]) -> Plan {
+  require names.size == @marks.size
+  claim result.setup == @setup.with_names(names)
+  claim result.spacing == @spacing and result.marks == @marks and result.shots == @shots
+  claim result.blocked_count() == @blocked_count() and result.at_risk_count() == @at_risk_count()
+  claim result.is_clear() == @is_clear()
+
+  setup = @setup.with_names(names)
+  shots = setup.cameras.map(camera => Shot(picture.shoot(setup, @marks, camera)))
+  prove every at in 0..@marks.size { setup.dancers[at].top() == @setup.dancers[at].top() }
+  prove every camera in setup.cameras {
+    picture.shoot(setup, @marks, camera) == picture.shoot(@setup, @marks, camera)
+  }
+
+  Plan { ..self, setup, shots }
+}
+
 pub fn Plan.is_blocked(self, dancer: Size, camera: Size) -> Bool {
   require dancer < @marks.size and camera < @shots.size
   spec figures = @shots[camera].figures

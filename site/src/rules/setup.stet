@@ -96,6 +96,18 @@ fn have_own_ids(dancers: [Dancer]) -> Bool {
 // How far the top of the dancer's head is above the floor.
 pub fn Dancer.top(self) -> Int { @height * @pose.percent / 100 }
 
+// The same setup, with these names in the order of the marks.
+pub fn Setup.with_names(self, names: [Text]) -> Setup {
+  require names.size == @dancers.size
+  claim result == Setup { ..self, dancers: result.dancers } and result.dancers.size == names.size
+  claim every at, dancer in @dancers { result.dancers[at] == Dancer { ..dancer, name: names[at] } }
+
+  dancers = List.filled_by(names.size, at => Dancer { ..@dancers[at], name: names[at] })
+  Setup { ..self, dancers }
+}
+
+pub fn Setup.without_names(self) -> Setup { @with_names(List.filled(@dancers.size, "")) }
+
 // The eleven trainees of the first visit.
 pub fn example() -> Setup {
   trainees = [
