@@ -73,15 +73,39 @@ function pageFor(send) {
     await drawn();
   }
 
-  async function enter(label, number) {
+  function middleOf(css) {
+    return run((css) => {
+      const box = document.querySelector(css).getBoundingClientRect();
+      return { x: box.x + box.width / 2, y: box.y + box.height / 2 };
+    }, css);
+  }
+
+  async function mouse(type, point) {
+    const buttons = type === "mouseReleased" ? 0 : 1;
+    await send("Input.dispatchMouseEvent", { type, ...point, button: "left", buttons, clickCount: 1 });
+    await drawn();
+  }
+
+  // Unlike `click`, this is a real press, which takes the focus from a field.
+  async function pressOn(css) {
+    const point = await middleOf(css);
+    await mouse("mousePressed", point);
+    await mouse("mouseReleased", point);
+  }
+
+  async function type(label, text) {
     await run((label) => document.querySelector(`[aria-label="${label}"]`).focus(), label);
     await run(() => document.activeElement.select());
-    await send("Input.insertText", { text: `${number}` });
+    await send("Input.insertText", { text: `${text}` });
+  }
+
+  async function enter(label, number) {
+    await type(label, number);
     await run(() => document.activeElement.blur());
     await drawn();
   }
 
-  return { send, run, drawn, texts, until, searchEnded, click, enter };
+  return { send, run, drawn, texts, until, searchEnded, click, middleOf, mouse, pressOn, type, enter };
 }
 
 // Takes some steps on the first visit, in a window that's 1440 wide.

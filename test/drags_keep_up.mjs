@@ -15,34 +15,21 @@ async function workDone(page, steps) {
   return (await soFar()) - before;
 }
 
-function middleOf(page, css) {
-  return page.run((css) => {
-    const box = document.querySelector(css).getBoundingClientRect();
-    return { x: box.x + box.width / 2, y: box.y + box.height / 2 };
-  }, css);
-}
-
-async function mouse(page, type, point) {
-  const buttons = type === "mouseReleased" ? 0 : 1;
-  await page.send("Input.dispatchMouseEvent", { type, ...point, button: "left", buttons, clickCount: 1 });
-  await page.drawn();
-}
-
 // Returns the median work for a move, and how far the follower ever was from the pointer.
 async function drag(page, handle, follower) {
-  const start = await middleOf(page, handle);
-  await mouse(page, "mousePressed", start);
+  const start = await page.middleOf(handle);
+  await page.mouse("mousePressed", start);
   const works = [];
   let pointer, furthest = 0;
   for (let move = 1; move <= 11; move++) {
     pointer = { x: start.x + 7 * move, y: start.y - move };
-    works.push(await workDone(page, () => mouse(page, "mouseMoved", pointer)));
+    works.push(await workDone(page, () => page.mouse("mouseMoved", pointer)));
     if (!follower) continue;
-    const { x, y } = await middleOf(page, follower);
+    const { x, y } = await page.middleOf(follower);
     furthest = Math.max(furthest, Math.hypot(x - pointer.x, y - pointer.y));
   }
 
-  await mouse(page, "mouseReleased", pointer);
+  await page.mouse("mouseReleased", pointer);
   return { work: works.sort((a, b) => a - b)[5], furthest };
 }
 

@@ -1,0 +1,43 @@
+#!/usr/bin/env node
+// Print gives one sheet, with the marks that the search ends on. A page test can't see a printout.
+import assert from "node:assert/strict";
+import { withPage } from "./browser.mjs";
+
+// Takes the printer's place, and keeps what each sheet said.
+function catchSheets(page) {
+  return page.run(() => {
+    const texts = (css) => [...document.querySelectorAll(css)].map((it) => it.textContent);
+    window.sheets = [];
+    window.print = () => window.sheets.push({
+      verdict: [...texts(".verdict h2"), ...texts(".verdict dd").slice(0, 2)].join(", "),
+      names: texts(".tape .name"),
+      marks: texts(".tape td .measure"),
+    });
+  });
+}
+
+// Clicks Print straight from a field, and returns all that's printed by the end of the search.
+async function typeAndPrint(page, label, text) {
+  await catchSheets(page);
+  await page.type(label, text);
+  await page.pressOn(".toolbar button:last-child");
+  await page.searchEnded();
+  await page.run(() => new Promise((done) => setTimeout(done, 500)));
+  return page.run(() => window.sheets);
+}
+
+await withPage(async (page) => {
+  // So that the search outlasts the click on any machine.
+  await page.send("Emulation.setCPUThrottlingRate", { rate: 4 });
+  await page.enter("Stage width", 700);
+  await page.click("Cameras");
+  const afterNumber = await typeAndPrint(page, "Camera C sideways", 290);
+  await page.click("Dancers");
+  const afterName = await typeAndPrint(page, "Name on mark 1", "Yoona");
+
+  for (const [sheets, name] of [[afterNumber, "Yuna"], [afterName, "Yoona"]]) {
+    assert.deepEqual(sheets.map((it) => it.verdict), ["Clear from every camera, 127 cm, 60 cm"]);
+    assert.equal(sheets[0].names[0], name);
+    assert.deepEqual(sheets[0].marks.slice(20), ["329 cm stage left", "65 cm downstage"]);
+  }
+});
