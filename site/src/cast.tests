@@ -1,7 +1,6 @@
 import json
 import test_tabs { BrowserTab, css, open_tab, wait }
-import ./helpers { between_steps, enter, figures, headline, open_saved, rows }
-import ./rules/setup { Setup, Stage, example }
+import ./helpers { between_steps, each_kind_of_answer, enter, figures, headline, open_saved, rows }
 
 with test_tabs
 
@@ -118,17 +117,6 @@ test "correcting a name keeps the marks that were found between the map's steps"
 // All of the answer that has no name in it.
 fn marks_and_verdict(tab: BrowserTab) -> List<Text> {
   tab.texts(css(".verdict, .tape .measure, .share, .worst, .monitor header"))
-}
-
-// Its answer is on the map, is clear between its steps, fits only between them, or isn't clear.
-fn each_kind_of_answer() -> Setup {
-  each(
-    example(),
-    between_steps(),
-    Setup { ..example(), room_for_error: 5, stage: Stage { width: 800, depth: 600 } },
-    Setup { ..example(), shape: :wedge, stage: Stage { width: 522, depth: 362 } },
-    Setup { ..example(), stage: Stage { width: 600, depth: 600 } },
-  )
 }
 
 test "however a name changes, the marks and the verdict stay as they are at every moment" {

@@ -20,6 +20,17 @@ pub fn between_steps() -> Setup {
   room
 }
 
+// Its answer is on the map, is clear between its steps, fits only between them, or isn't clear.
+pub fn each_kind_of_answer() -> Setup {
+  each(
+    example(),
+    between_steps(),
+    Setup { ..example(), room_for_error: 5, stage: Stage { width: 800, depth: 600 } },
+    Setup { ..example(), shape: :wedge, stage: Stage { width: 522, depth: 362 } },
+    Setup { ..example(), stage: Stage { width: 600, depth: 600 } },
+  )
+}
+
 pub fn open_saved(setup: Setup, has_touch: Bool = false) -> BrowserTab {
   tab = open_blank_tab()
   if has_touch { tab.add_touch_screen() }
