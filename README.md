@@ -35,6 +35,9 @@ finds the tightest spacing that clears everyone, and draws the floor and each ca
 - The setup is saved in the browser. **Copy link** shares it, and **Print** gives a sheet to tape from.
   A number counts once you press Enter or leave its field. A tab that has missed another's change
   shows that change, and asks you to make yours again.
+- If the search could still move the marks, **Print** waits for it, says so, and then prints once. If the
+  browser's own command is used meanwhile, or during a drag, each page of tape marks says that they
+  aren't final.
 - The tape marks are enough to set up the room, on screen and in print. They give the stage's width
   and depth, each camera's place from center stage and its lens height, and who bends, kneels or sits.
   Those are the cameras and poses that the verdict was worked out from. Each measurement shows whole,

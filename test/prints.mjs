@@ -16,11 +16,13 @@ function catchSheets(page) {
   });
 }
 
-// Clicks Print straight from a field, and returns all that's printed by the end of the search.
-async function typeAndPrint(page, label, text) {
+const print = ".toolbar button:last-child";
+
+// Presses some buttons straight from a field, and returns all that's printed by the search's end.
+async function typeAndPress(page, label, text, buttons) {
   await catchSheets(page);
   await page.type(label, text);
-  await page.pressOn(".toolbar button:last-child");
+  for (const button of buttons) await page.pressOn(button);
   await page.searchEnded();
   await page.run(() => new Promise((done) => setTimeout(done, 500)));
   return page.run(() => window.sheets);
@@ -31,13 +33,23 @@ await withPage(async (page) => {
   await page.send("Emulation.setCPUThrottlingRate", { rate: 4 });
   await page.enter("Stage width", 700);
   await page.click("Cameras");
-  const afterNumber = await typeAndPrint(page, "Camera C sideways", 290);
+  const afterNumber = await typeAndPress(page, "Camera C sideways", 290, [print]);
   await page.click("Dancers");
-  const afterName = await typeAndPrint(page, "Name on mark 1", "Yoona");
+  const afterName = await typeAndPress(page, "Name on mark 1", "Yoona", [print]);
 
   for (const [sheets, name] of [[afterNumber, "Yuna"], [afterName, "Yoona"]]) {
     assert.deepEqual(sheets.map((it) => it.verdict), ["Clear from every camera, 127 cm, 60 cm"]);
     assert.equal(sheets[0].names[0], name);
     assert.deepEqual(sheets[0].marks.slice(20), ["329 cm stage left", "65 cm downstage"]);
   }
+
+  // Nothing on the map is clear for these thirty, and their search outlasts a second press.
+  await page.send("Emulation.setCPUThrottlingRate", { rate: 1 });
+  await page.enter("Head count", 30);
+  await page.click("Formation");
+  await page.enter("Number of rows", 4);
+  await page.enter("Room for error", 30);
+  await page.enter("Stage depth", 3000);
+  assert.equal((await typeAndPress(page, "Stage width", 3000, [print, print])).length, 1);
+  assert.deepEqual(await typeAndPress(page, "Stage width", 2900, [print, ".toast button"]), []);
 });

@@ -2,6 +2,7 @@ import icons { Icon }
 import page
 import widgets/shortcuts { Command }
 import widgets/toasts
+import ./printing
 import ./rules/shapes { has_steps }
 import ./session
 import ./sharing { OfferDialog }
@@ -13,6 +14,9 @@ import ./views/spacing_picker { SpacingPicker }
 import ./views/tables { FaceTable, TapeTable }
 import ./views/toolbar { Toolbar }
 import ./views/verdict { Verdict }
+
+// Nothing prints without waiting for the marks to be final.
+claim never uses Window.print except [printing.print_sheet]
 
 type Action = undo | redo
 
@@ -78,7 +82,7 @@ view Page() {
         }
       </div>
       if session.result is some(plan) {
-        <div class="pair"><TapeTable plan={plan}/><FaceTable plan={plan}/></div>
+        <div class="pair"><TapeTable plan={plan} is_final={session.are_marks_final}/><FaceTable plan={plan}/></div>
       }
     </main>
     <OfferDialog/>

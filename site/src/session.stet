@@ -41,6 +41,9 @@ pub live result: Plan? = @survey.plan_from(@current.cameras, @current.own_spacin
 pub live remark = Remark.on(@survey, @current.cameras, @current.own_spacing)
 pub live why_no_result: Misfit? = Misfit.of(@survey)
 
+// Neither the search nor the end of a drag could still move them.
+pub live are_marks_final = @draft is none and @survey.has_final_marks(@current.own_spacing)
+
 // This works in short bursts, so that the page still answers. It waits while a camera is moving, or
 // it would slow the drag and might move the marks.
 task finish_survey {

@@ -104,11 +104,26 @@ pub fn Survey.new(setup: Setup) -> Survey {
 
 pub fn Survey.is_finished(self) -> Bool { @next_across > gaps.most or @has_clear_spacing() }
 
+// Whether looking closer would leave the marks where they are. It can't move a spacing of one's own
+// that's taken from the map.
+pub fn Survey.has_final_marks(self, own_spacing: Spacing?) -> Bool {
+  claim if @is_finished() { result }
+
+  @is_finished() or (own_spacing is not none and not @trials.is_empty())
+}
+
 // Every whole centimeter takes 24 times as long as the map, so this tries just one more step
 // across, and the page stays free between calls.
 pub fn Survey.look_closer(edit self) {
   require not @is_finished()
   claim @setup == old @setup and @next_across == old @next_across + 1
+
+  // Marks that were called final stay so, and never move.
+  claim every own_spacing: Spacing? {
+    if (old self).has_final_marks(own_spacing) {
+      @has_final_marks(own_spacing) and @plan(own_spacing)?.marks == (old self).plan(own_spacing)?.marks
+    }
+  }
 
   across = @next_across
   spacings =

@@ -7,8 +7,8 @@ section :global(:is(table, tr, th)) { --row-background: var(--card); background:
 .name { display: inline-block; min-width: 4.6em; max-width: 11em; white-space: normal; overflow-wrap: anywhere; }
 .pose { display: inline-block; color: var(--primary-text); }
 section.tape > header { flex-wrap: wrap; row-gap: 0.2rem; }
-.stage-size, .rounding, .stay { margin: 0; }
-.stay, .worst.over { font-weight: 700; }
+.stage-size, .rounding, .stay, .not-final { margin: 0; }
+.stay, .not-final, .worst.over { font-weight: 700; }
 .camera-places { display: grid; gap: 0.3rem; margin: 0; padding: 0; list-style: none; }
 .camera-places li { display: flex; align-items: baseline; gap: 0.5rem; margin: 0; }
 .lens { flex: none; }
@@ -58,6 +58,16 @@ section.tape > header { flex-wrap: wrap; row-gap: 0.2rem; }
 
   /* Four cameras' columns leave it little room too. */
   section.has-most-cameras :global(:is(th, td)) { padding-inline: 0.15rem; }
+}
+
+/* The screen has the verdict to say this, and its table would jump as the search ended. */
+@media screen {
+  .not-final { display: none; }
+}
+
+/* A table that runs on to another page repeats its headings there. */
+@media print {
+  .unfinished :global(thead th:nth-child(2))::after { content: " (marks not final)"; }
 }
 
 /* So that the room and thirty marks fit one sheet of A4. */

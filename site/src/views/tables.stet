@@ -33,7 +33,7 @@ const tape_columns = who_columns + [column("x", "Side to side"), column("y", "Fr
 // A table has no pages, since the first one holds everyone.
 const everyone = data_table.Query { page_size: max_dancers }
 
-pub view TapeTable(plan: Plan) {
+pub view TapeTable(plan: Plan, is_final: Bool) {
   var query = everyone
   live table = data_table.table(
     rows_of(plan),
@@ -43,9 +43,10 @@ pub view TapeTable(plan: Plan) {
     on.query: @query = value,
   )
 
-  <section class="panel tape" aria-label="Tape marks">
+  <section class="panel tape" class.unfinished={not is_final} aria-label="Tape marks">
     <header>
       <h2>"Tape marks"</h2>
+      if not is_final { <p class="not-final">"These marks aren't final."</p> }
       if plan.setup.rounding > 1 {
         <p class="rounding">"Marks are rounded to {plan.setup.rounding} cm."</p>
       }

@@ -1,5 +1,6 @@
 import icons { Icon }
 import widgets/toasts
+import ../printing
 import ../rules/setup { example }
 import ../session
 import ../sharing
@@ -37,7 +38,10 @@ pub view Toolbar() {
     <button class="ghost" on.click={sharing.copy_link()}>
       <Icon name={icons.link}/>"Copy link"
     </button>
-    <button disabled={session.result is none} on.click={Window.print()}>
+    <button
+      disabled={session.result is none and session.are_marks_final}
+      on.click={printing.print_sheet()}
+    >
       <Icon name={icons.printer}/>"Print"
     </button>
   </div>
