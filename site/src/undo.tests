@@ -1,5 +1,5 @@
 // The keys for undo and redo, in and out of fields.
-import test_tabs { BrowserTab, css, open_tab }
+import test_tabs { BrowserTab, css, open_tab, role }
 import ./helpers { enter, figures, headline }
 
 with test_tabs
@@ -48,5 +48,73 @@ test "the field and the sheet agree after an undo, a redo, and an undo of typing
   tab.press("ctrl+z")
   expect_width(tab, 1200)
   tab.press("ctrl+z")
+  expect_width(tab, 1000)
+}
+
+// What's saved, and what these fields hold.
+fn state(tab: BrowserTab, labels: [Str]) -> List<Text> {
+  [tab.stored(:local, "setup") else ""] + labels.map(label => tab.value(role(:field, label)))
+}
+
+// The fields of one part of the setup, each with something new to type in it.
+fn each_part() -> (Str, List<(Str, Str)>) {
+  each(
+    ("Formation", [("Curve", "80"), ("Stage depth", "700"), ("Room for error", "3")]),
+    ("Dancers", [("Name on mark 2", "미나"), ("Height on mark 3", "150"), ("Head count", "4")]),
+    ("Cameras", [("Camera B sideways", "-300"), ("Allow part of a face to be hidden", "5")]),
+  )
+}
+
+test "after any entry, the keys do what the buttons do, wherever the focus is" {
+  set_time_limit(120s)
+  (part, entries) = each_part()
+  labels = entries.map(entry => entry.0) + ["Step across"]
+  tab = open_in_chromium()
+  enter(tab, "Stage width", "1100")
+  tab.click(part)
+  for (label, typed) in entries {
+    enter(tab, label, typed)
+    after = state(tab, labels)
+    tab.click("Undo")
+    before = state(tab, labels)
+    tab.click("Redo")
+    for focus in labels.map(it => role(:field, it)) + [role(:button, "Print")] {
+      tab.press_in(focus, "ctrl+z")
+      expect state(tab, labels) == before and before != after
+      tab.press("ctrl+shift+z")
+      expect state(tab, labels) == after
+    }
+  }
+}
+
+test "in a field with typing that hasn't been entered, the keys undo that and nothing else" {
+  set_time_limit(120s)
+  (part, entries) = each_part()
+  labels = entries.map(entry => entry.0)
+  tab = open_in_chromium()
+  enter(tab, "Stage width", "1100")
+  enter(tab, "Stage width", "1200")
+  tab.click("Undo")
+  tab.click(part)
+  before = state(tab, labels)
+  for (label, typed) in entries {
+    for text in [Text(typed), "", "-", tab.value(label)] {
+      tab.type(label, text)
+      tab.press("ctrl+shift+z")
+      tab.press("ctrl+z")
+      expect state(tab, labels) == before
+    }
+
+    tab.click(css("h1"))
+    expect state(tab, labels) == before and tab.count(css(".toast")) == 0
+  }
+}
+
+test "typing that's entered, or turned down, no longer stands in the way of an undo" {
+  tab = open_in_chromium()
+  enter(tab, "Stage width", "1200")
+  tab.type("Stage width", each("1200", "5"))
+  tab.press(each("enter", "tab"))
+  tab.press_in("Stage width", "ctrl+z")
   expect_width(tab, 1000)
 }
