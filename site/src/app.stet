@@ -1,11 +1,11 @@
 import icons { Icon }
 import page
-import widgets/shortcuts { Command }
 import widgets/toasts
 import ./printing
 import ./rules/shapes { has_steps }
 import ./session
 import ./sharing { OfferDialog }
+import ./undoing
 import ./views/blocked_list { BlockedList }
 import ./views/controls { Controls }
 import ./views/floor { Floor }
@@ -18,20 +18,6 @@ import ./views/verdict { Verdict }
 // Nothing prints without waiting for the marks to be final.
 claim never uses Window.print except [printing.print_sheet]
 
-type Action = undo | redo
-
-const commands = [
-  Command { id: Action.undo, label: "Undo", keys: "mod+z" },
-  Command { id: Action.redo, label: "Redo", keys: "mod+shift+z" },
-]
-
-fn run(command: Action) {
-  match command {
-    :undo => session.step_back()
-    :redo => session.step_forward()
-  }
-}
-
 const pressed_button = "main button:hover"
 
 // A number counts once its field is left, and that may move the results. So a press on one of their
@@ -41,11 +27,9 @@ fn is_leaving_field(event: PointerEvent) -> Bool {
 }
 
 view Page() {
-  var listener = shortcuts.Listener()
-
   <div
     class="app dark"
-    on.keydown={if @listener.press(event, commands) is some(command) { run(command) }}
+    on.keydown={undoing.obey(event)}
   >
     <header class="masthead">
       <h1><Icon name={icons.scan_face}/>"Every Face in View"</h1>

@@ -168,6 +168,16 @@ test "a link asks before it replaces someone's own work" {
   expect tab.value("Stage width") == "800"
 }
 
+test "the undo keys work while a link is waiting for an answer" {
+  link = link_to_narrow_stage()
+  tab = open_tab("/")
+  enter(tab, "Stage width", "900")
+  tab.visit(link)
+  tab.press_in("Keep mine", "ctrl+z")
+  tab.click("Keep mine")
+  expect tab.value("Stage width") == "1000"
+}
+
 test "a link that was cut short changes nothing" {
   tab = open_tab(link_to_narrow_stage()[..200])
   expect tab.is_visible("That link is damaged, so nothing was opened.")

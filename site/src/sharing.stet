@@ -6,6 +6,7 @@ import widgets/dialog
 import widgets/toasts
 import ./rules/setup { Setup, example }
 import ./session
+import ./undoing
 
 pub action copy_link() {
   skip if running
@@ -53,6 +54,7 @@ pub view OfferDialog() {
       class="confirm"
       aria-label="Open the shared formation?"
       on.close={@offer = none}
+      on.keydown={undoing.obey(event)}
     >
       <h2>"Open the shared formation?"</h2>
       <p>"It takes the place of the one that's saved in this browser."</p>

@@ -49,6 +49,8 @@ test "the field and the sheet agree after an undo, a redo, and an undo of typing
   expect_width(tab, 1200)
   tab.press("ctrl+z")
   expect_width(tab, 1000)
+  enter(tab, "Stage width", "1200")
+  expect_width(tab, 1200)
 }
 
 // What's saved, and what these fields hold.
@@ -117,4 +119,6 @@ test "typing that's entered, or turned down, no longer stands in the way of an u
   tab.press(each("enter", "tab"))
   tab.press_in("Stage width", "ctrl+z")
   expect_width(tab, 1000)
+  enter(tab, "Stage width", "1200")
+  expect_width(tab, 1200)
 }

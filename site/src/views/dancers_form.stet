@@ -6,6 +6,7 @@ import ../rules/edits
 import ../rules/setup { Dancer, Pose, Setup, head_counts, heights, shoulder_widths }
 import ../rules/wording { dancer_name }
 import ../session { change }
+import ./entry { Entry }
 import ./field { Field, NumberInput }
 
 pub view DancersForm() {
@@ -78,13 +79,13 @@ view DancerRow(dancer: Dancer) {
 
   <div class="dancer-row">
     <span class="chip-number shirt-{dancer.id % 8}">"{@number}"</span>
-    <input
+    <Entry
       id="name-{dancer.id}"
       aria-label="Name on mark {@number}"
       placeholder="Dancer {@number}"
       maxlength="24"
-      value={dancer.name}
-      on.change={change_dancer(it => it.name = copy value)}
+      text={dancer.name}
+      on.enter={change_dancer(it => it.name = copy value)}
     />
     <NumberInput
       name="Height on mark {@number}"

@@ -1,6 +1,7 @@
 // Fields for whole numbers. A bad entry is turned down, with a notice that says what would do.
 import widgets/toasts
 import ../rules/setup { Limits }
+import ./entry { Entry }
 
 // `name` is for screen readers and the notice, where the label alone wouldn't say enough.
 pub view Field(
@@ -32,12 +33,12 @@ pub view NumberInput(name: Str, number: Int, limits: Limits, on.set: Int) {
     }
   }
 
-  <input
+  <Entry
     type="number"
     aria-label={name}
     min={limits.least}
     max={limits.most}
-    value="{number}"
-    on.change={accept(value)}
+    text="{number}"
+    on.enter={accept(value)}
   />
 }

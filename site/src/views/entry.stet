@@ -1,0 +1,38 @@
+// Every field that's typed in. What's typed counts at Enter, or when the field is left.
+import browser
+import ../undoing { Step }
+
+pub view Entry(text: Str, on.enter: Text, ...input) {
+  var is_typing = false
+
+  // Typing that hasn't been entered is all that an undo takes back, and it leaves nothing to redo.
+  fn take_step(step: Step, handle: EventHandle) {
+    if not @is_typing { return undoing.take_step(step) }
+    if step is :redo { return }
+    field = browser.event_of(handle)?.target?.as<HTMLInputElement>() else panic("it's not a field")
+    field.value = text
+
+    // Until the field is left, Chromium compares the next entry with the text from before this one.
+    field.blur()
+    field.focus()
+  }
+
+  <input
+    value={text}
+    // After an on.input, the field would be set back to `text` at each key.
+    on.mount={element.on_input(_ => @is_typing = true)}
+    on.change={
+      @is_typing = false
+      on.enter(value)
+    }
+    on.blur={@is_typing = false}
+    on.keydown={
+      if event.key == "Enter" { @is_typing = false }
+      step = undoing.step_for_key(event) else return
+      event.stop_propagation()
+      take_step(step, event.handle)
+    }
+    on.beforeinput={if undoing.step_for_edit(event.handle) is some(step) { take_step(step, event.handle) }}
+    ...
+  />
+}
