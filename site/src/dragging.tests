@@ -2,7 +2,7 @@ import json
 import random
 import test_tabs { BrowserTab, css, open_tab, role, wait }
 import ./helpers {
-  between_steps, enter, explanation, figures, headline, holds_up_to, in_the_way, open_saved, rows, thirty_in_rows,
+  between_steps, enter, explanation, figures, headline, holds_up_to, in_the_way, open_saved, pull, rows, thirty_in_rows,
 }
 import ./rules/edits
 import ./rules/plan { Plan }
@@ -16,15 +16,6 @@ fn open_wide() -> BrowserTab {
   tab = open_tab("/")
   tab.resize(1440, 900)
   tab
-}
-
-// Presses at one point of the floor and moves to another, without letting go.
-fn pull(tab: BrowserTab, from: (F64, F64), to: (F64, F64)) {
-  floor = role(:img, "Floor plan")
-  tab.point_at(floor, from.0, from.1)
-  tab.pointer_down()
-  tab.point_at(floor, (from.0 + to.0) / 2.0, (from.1 + to.1) / 2.0)
-  tab.point_at(floor, to.0, to.1)
 }
 
 fn camera_a(tab: BrowserTab) -> Text? { tab.attribute(css(".floor .camera.camera-0"), "transform") }

@@ -1,7 +1,7 @@
 // Steps and questions that the page's tests share.
 import codec
 import json
-import test_tabs { BrowserTab, css, open_blank_tab, open_tab }
+import test_tabs { BrowserTab, css, open_blank_tab, open_tab, role }
 import ./rules/edits
 import ./rules/setup { Setup, Stage, example }
 import ./rules/shades { Shade }
@@ -52,6 +52,18 @@ pub fn enter(tab: BrowserTab, label: Str, text: Str) {
   tab.type(label, text)
   tab.press_in(label, "enter")
 }
+
+// Presses at one point of the floor and moves to another, without letting go.
+pub fn pull(tab: BrowserTab, from: (F64, F64), to: (F64, F64)) {
+  floor = role(:img, "Floor plan")
+  tab.point_at(floor, from.0, from.1)
+  tab.pointer_down()
+  tab.point_at(floor, (from.0 + to.0) / 2.0, (from.1 + to.1) / 2.0)
+  tab.point_at(floor, to.0, to.1)
+}
+
+// Who is on each mark.
+pub fn cast(tab: BrowserTab) -> List<Text> { tab.texts(css(".tape .name")) }
 
 pub fn headline(tab: BrowserTab) -> Text { tab.texts(css(".verdict h2")).join("") }
 
