@@ -1,19 +1,24 @@
 // The numbers and names on the floor, and who a press there picks up.
+import random
 import test_tabs { BrowserTab, css, role }
 import ./helpers { cast, figures, open_saved, pull }
 import ./rules/marks { Mark }
-import ./rules/setup { Setup, Spacing, example }
+import ./rules/plan { Plan }
+import ./rules/setup { Camera, Dancer, RoomForError, Setup, Shape, Spacing, Stage, example }
 import ./rules/shapes { lay_out }
 
 with test_tabs
 
-// Every mark's number is in sight, and no name or other number is over it.
+// Every mark's number is in sight, and no name or other number is over it. Someone with no name may
+// have theirs only in "Dancer 12".
 fn expect_readable_numbers(tab: BrowserTab, count: Size) {
-  expect tab.texts(css(".floor .mark-number")) == List.filled_by(count, at => "{at + 1}")
+  numbered = css(".floor .mark-number, .floor .dancer:not(:has(.mark-number)) .name")
+  named = css(".floor .dancer:has(.mark-number) .name")
+  expect tab.texts(numbered).map(it => it.replace("Dancer ", ""))
+    == List.filled_by(count, at => "{at + 1}")
   floor = tab.bounding_box(css("#floor-plan"))
-  numbers = tab.bounding_boxes(css(".floor .mark-number"))
-  has_names = tab.count(css(".floor .name")) > 0
-  names = if has_names { tab.bounding_boxes(css(".floor .name")) } else { [] }
+  numbers = tab.bounding_boxes(numbered)
+  names = if tab.count(named) > 0 { tab.bounding_boxes(named) } else { [] }
   for at, number in numbers {
     expect floor.x <= number.x and number.x + number.width <= floor.x + floor.width
     expect not (names + numbers[..at]).any(other => other.overlaps(number))
@@ -57,4 +62,49 @@ test "full names in one row leave every number readable, with room for error" {
   tab = open_saved(row)
   expect figures(tab)[0] == "80 cm"
   expect_readable_numbers(tab, 11)
+}
+
+const some_names = [
+  "", "Mina", "Park Chaeyoung", "김서연", "Ji", "WWWWWWWWWWWWWWWWWWWWWWWW", "🌸🌸🌸",
+]
+
+// Dancers of any name and width, about as close as they can stand. One camera is as near as it can
+// be and another as far, which draws the first one large enough to reach the stage.
+fn any_huddle(edit rng: random.Rng, room_for_error: RoomForError) -> Plan {
+  loop {
+    spacing = Spacing { across: 5 * rng.between(5, 20), back: 5 * rng.between(4, 16) }
+    huddle = Setup {
+      ..example(),
+      dancers: List.filled_by(rng.between(6, 14), id => {
+        Dancer { id, name: some_names[rng.below(some_names.size)], height: 170 }
+      }),
+      shoulders: rng.between(25, 60),
+      stage: Stage { width: 600, depth: 200 },
+      min_distance: 30,
+      least_back: 20,
+      shape: Shape.all[rng.below(4)],
+      rows: rng.between(1, 4),
+      cameras: [100, 3000].map(distance => Camera { offset: 0, distance, height: 150 }),
+      room_for_error,
+      own_spacing: spacing,
+    }
+
+    if Plan.of(huddle, spacing) is some(plan) { return plan }
+  }
+}
+
+test "in any huddle, every number can be read, and any part of a circle picks up its own dancer" {
+  set_time_limit(120s)
+  var rng = random.new(each(1, 2, 3, 4))
+  plan = any_huddle(edit rng, each(0, 30))
+  tab = open_saved(plan.setup)
+  tab.resize(1440, 1000)
+  for mark in plan.marks { expect_to_pick_up(tab, mark, 0.0, 0.0) }
+
+  tab.click("Close-up")
+  expect_readable_numbers(tab, plan.marks.size)
+  for mark in plan.marks {
+    (angle, reach) = (rng.float() * 6.3, 0.45 * F64(plan.setup.shoulders))
+    expect_to_pick_up(tab, mark, reach * angle.cos(), reach * angle.sin())
+  }
 }
