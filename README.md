@@ -19,6 +19,9 @@ finds the tightest spacing that clears everyone, and draws the floor and each ca
 - Drag a camera on the floor to move it, or one dancer onto another to swap them. While a camera is
   held, the marks stay where they were and are judged from its new place, and the map has no shades.
   The search runs when it's let go.
+- A press on a dancer's circle picks up that dancer, and no name covers a circle or a mark's number. A
+  name that's short of room shrinks by up to two fifths, is then shortened, as in "Lee S…", and at last
+  is left out. "Dancer 12" is never shortened. The tape marks have every name in full.
 - The map shows how every spacing in steps of 5 cm turned out. Press it, or use the sliders, to try
   one of your own. A lone dancer has no steps, map or sliders.
 - The map's shades are for clear, at risk, 1 or 2 blocked, and 3 or more. Where those would make it all
@@ -67,8 +70,8 @@ have 0. The stage's edge and the least distance are still measured from the mark
 - With any room for error, the floor draws each dancer's circle, the table of shares has each dancer's
   highest worst share, and the tape marks say how near to stay. The views draw everyone on their marks.
   A mark's number on the floor moves aside, since it would cover a small circle. It goes before its
-  dancer's name, as in "1 Yuna", and the two shrink, by up to two fifths, where they'd run into a neighbor's.
-  Someone with no name is just "Dancer 12".
+  dancer's name, as in "1 Yuna", or stays on the mark if the name is left out. Someone with no name is
+  just "Dancer 12".
 - At risk is orange and dotted, and its tags begin with "≤". Blocked is red, with a solid outline.
 - In **Who is in the way**, a dancer at risk has their mark's number only if another has the same name.
 

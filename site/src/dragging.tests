@@ -2,7 +2,8 @@ import json
 import random
 import test_tabs { BrowserTab, css, open_tab, role, wait }
 import ./helpers {
-  between_steps, enter, explanation, figures, headline, holds_up_to, in_the_way, open_saved, pull, rows, thirty_in_rows,
+  between_steps, enter, explanation, figures, headline, holds_up_to, in_the_way, open_saved, pull,
+  rows, thirty_in_rows,
 }
 import ./rules/edits
 import ./rules/plan { Plan }

@@ -47,6 +47,7 @@ test "in tight rows, every number can be read, and each circle picks up its own 
   places = lay_out(tight_rows(), Spacing { across: 50, back: 45 })
   for mark in places { expect_to_pick_up(tab, mark, 0.0, 0.0) }
   expect_readable_numbers(tab, 11)
+  expect tab.texts(css(".floor .name")) == cast(tab)[..5]
 
   var swapped = cast(tab)
   swapped.swap(1, 2)
@@ -62,6 +63,13 @@ test "full names in one row leave every number readable, with room for error" {
   tab = open_saved(row)
   expect figures(tab)[0] == "80 cm"
   expect_readable_numbers(tab, 11)
+  expect tab.texts(css(".floor .label"))[4..8] == ["5 Jiwoo", "6 Kim N…", "7 Jung…", "8 Lee S…"]
+}
+
+test "a name that has room is shown whole, at its usual size" {
+  tab = open_saved(example())
+  tab.click(each("Room", "Close-up"))
+  expect tab.texts(css(".floor .label[font-size='23']")) == cast(tab)
 }
 
 const some_names = [

@@ -58,7 +58,7 @@ test "a blocked dancer is listed, outlined and counted, from the camera that fai
     == ["3 of 4 in view", "4 of 4 in view", "4 of 4 in view"]
   expect tab.texts(css(".monitor.camera-0 .warning-ring")) == ["98%"]
   expect tab.count(css(".warning-ring")) == 1
-  expect tab.texts(css(".floor .dancer.blocked .name")) == ["Haeun"]
+  expect tab.texts(css(".floor .dancer.blocked .mark-number")) == ["4"]
   expect tab.attribute(css(".sight-line.blocked"), "d") == "M 0 450 L 0 -60"
 }
 

@@ -2,6 +2,7 @@
 import page
 import extra/sortable/dragging { Point }
 import ../rules/edits
+import ../rules/labels { Label }
 import ../rules/marks { Mark }
 import ../rules/picture { spot_of }
 import ../rules/plan { Plan, Warning }
@@ -38,6 +39,12 @@ live drag = dragging.drag<Piece>(
 
 live held: Grip? = if @drag.is_lifted { @grip } else { none }
 live frame = @held?.frame else frame_for(session.current)
+live captions: List<Label?> = if session.result is some(plan) {
+  labels.lay_out(plan, whole(@frame.left), whole(@frame.left + @frame.width))
+} else {
+  []
+}
+
 pub live verdict_height: F64? = @held?.verdict_height
 
 task cancel_at_escape {
@@ -47,6 +54,8 @@ task cancel_at_escape {
   @drag.stop()
   session.drop_preview()
 }
+
+fn whole(length: F64) -> Int { length.round().to_int() else panic("a length isn't a number") }
 
 fn frame_for(setup: Setup) -> Frame {
   if not @shows_room and session.result is some(plan) { return close_up(plan) }
@@ -115,6 +124,7 @@ fn put_down() {
 
 pub view Floor() {
   live setup = session.current
+  live at_risk: List<Warning> = session.result?.at_risk() else []
 
   <section class="panel floor" aria-label="Floor">
     <header>
@@ -137,11 +147,7 @@ pub view Floor() {
       on.touchmove={if @drag.is_pressed { event.prevent_default() }}
     >
       <Boards stage={@setup.stage} frame={@frame}/>
-      if session.result is some(plan) {
-        at_risk = plan.at_risk()
-        <SightLines plan={plan} at_risk={at_risk}/>
-        <Dancers plan={plan} at_risk={at_risk}/>
-      }
+      if session.result is some(plan) { <SightLines plan={plan} at_risk={@at_risk}/> }
       for at, camera in @setup.cameras key at {
         spot = spot_of(camera, @setup.stage)
         <CameraMark
@@ -151,6 +157,8 @@ pub view Floor() {
           on.pointerdown={press(:camera(at), spot, event)}
         />
       }
+      // In a large room a camera is drawn far larger than life, so the dancers go over it.
+      if session.result is some(plan) { <Dancers plan={plan} at_risk={@at_risk}/> }
     </svg>
     if @setup.room_for_error > 0 and session.result is not none {
       <Key room_for_error={@setup.room_for_error}/>
@@ -170,6 +178,7 @@ view Dancers(plan: Plan, at_risk: [Warning]) {
     <DancerMark
       plan={plan}
       at={at}
+      label={@captions[at]}
       is_at_risk={at_risk.any(it => it.dancer == at)}
       class.lifted={@held?.piece == Piece.dancer(at)}
       class.target={@target == at}

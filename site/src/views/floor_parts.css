@@ -15,7 +15,7 @@ path, circle, rect { vector-effect: non-scaling-stroke; }
 .sight-line.at-risk { stroke: var(--at-risk); stroke-width: 2; stroke-dasharray: 0 5; stroke-linecap: round; opacity: 1; }
 
 .shoulders { fill: var(--shirt); }
-.ring { fill: none; stroke-width: 2.5; }
+.ring { fill: none; stroke-width: 2.5; pointer-events: none; }
 .blocked .ring { stroke: var(--blocked); }
 .at-risk .ring { stroke: var(--at-risk); stroke-dasharray: 0 4.5; stroke-linecap: round; }
 .room-for-error { fill: #5a2fd066; stroke: #7c4dff; stroke-width: 1; pointer-events: none; }

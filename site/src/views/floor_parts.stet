@@ -1,14 +1,12 @@
 // The things that are drawn on the floor plan, in centimeters from center stage.
+import ../rules/labels { Label }
 import ../rules/marks { Mark }
 import ../rules/picture { spot_of }
 import ../rules/plan { Plan, Warning }
-import ../rules/setup { Setup, Stage }
-import ../rules/wording { camera_letter, dancer_name, needs_number }
+import ../rules/rects { Rect }
+import ../rules/setup { Stage }
+import ../rules/wording { camera_letter }
 import ./frame { Frame }
-
-const name_size = 23.0
-const least_name_size = 14.0
-const gap_ems = 0.7
 
 // The stage, with a line for every meter from its center.
 pub view Boards(stage: Stage, frame: Frame) {
@@ -52,7 +50,7 @@ pub view SightLines(plan: Plan, at_risk: [Warning]) {
   }
 }
 
-pub view DancerMark(plan: Plan, at: Size, is_at_risk: Bool, ...g) {
+pub view DancerMark(plan: Plan, at: Size, label: Label?, is_at_risk: Bool, ...g) {
   live radius = F64(plan.setup.shoulders) / 2.0
   live is_blocked = plan.most_hidden(at) > plan.setup.allowance
 
@@ -65,44 +63,27 @@ pub view DancerMark(plan: Plan, at: Size, is_at_risk: Bool, ...g) {
   >
     <circle class="ring" r={max(@radius, F64(plan.setup.room_for_error)) + 8.0}/>
     <circle class="shoulders" r={@radius}/>
-    // A number on the mark would cover a small circle, so there it goes with the name.
     if plan.setup.room_for_error > 0 {
       <circle class="room-for-error" r={plan.setup.room_for_error}/>
-      <text class="label" y={@radius + 24.0} font-size={label_size(plan, at)}>
-        if needs_number(plan.setup, at) { <tspan class="mark-number">"{at + 1}"</tspan> " " }
-        <tspan class="name">{dancer_name(plan.setup, at)}</tspan>
-      </text>
-    } else {
-      <text class="mark-number" dy="0.36em" font-size={@radius * 1.1}>"{at + 1}"</text>
-      <text class="label name" y={@radius + 24.0} font-size={name_size}>
-        {dancer_name(plan.setup, at)}
-      </text>
     }
+    if plan.setup.room_for_error == 0 or label is none {
+      <text class="mark-number" dy="0.36em" font-size={@radius * 1.1}>"{at + 1}"</text>
+    }
+    if label is some(shown) { <Caption label={shown} at={at} mark={plan.marks[at]}/> }
   </g>
 }
 
-// A numbered label shrinks, up to a point, to keep a gap from those on its line. Otherwise its
-// number would run into a neighbor's name.
-fn label_size(plan: Plan, at: Size) -> F64 {
-  var size = name_size
-  for other, mark in plan.marks {
-    if other == at or F64((mark.y - plan.marks[at].y).abs()) >= name_size { continue }
-    ems = (label_ems(plan.setup, at) + label_ems(plan.setup, other)) / 2.0 + gap_ems
-    size = min(size, F64((mark.x - plan.marks[at].x).abs()) / ems)
-  }
+// Its width is only estimated, so it's cut off at its box in case a font is much wider.
+view Caption(label: Label, at: Size, mark: Mark) {
+  Rect { left, right, bottom, top } = label.box
 
-  max(size, least_name_size)
-}
-
-// About how wide a label is. A letter of three bytes or more, as in Korean, is as wide as it's
-// tall.
-fn label_ems(setup: Setup, at: Size) -> F64 {
-  var ems = if needs_number(setup, at) { 0.6 * F64("{at + 1}".size) + 0.3 } else { 0.0 }
-  for letter in dancer_name(setup, at).chars {
-    ems += if letter.utf8_size() < 3 { 0.58 } else { 1.0 }
-  }
-
-  ems
+  <clipPath id="label-{at}">
+    <rect x={left - mark.x} y={bottom - mark.y} width={right - left} height={top - bottom}/>
+  </clipPath>
+  <text class="label" y={bottom - mark.y} dy="0.95em" font-size={label.size} clip-path="url(#label-{at})">
+    if label.has_number { <tspan class="mark-number">"{at + 1}"</tspan> " " }
+    <tspan class="name">{label.name}</tspan>
+  </text>
 }
 
 // The lens is turned toward center stage.
