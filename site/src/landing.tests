@@ -1,10 +1,11 @@
 // What's dragged on the floor stays under the pointer, and lands there.
+import random
 import test_tabs { BrowserTab, css, role, wait }
 import ./helpers { cast, open_saved, pull }
 import ./rules/edits
 import ./rules/marks { Mark }
 import ./rules/search { Survey }
-import ./rules/setup { Setup, Stage, example }
+import ./rules/setup { Setup, Spacing, Stage, example }
 
 with test_tabs
 
@@ -59,4 +60,66 @@ test "on a phone, the floor stays still while a camera changes the list under it
   expect tab.bounding_box(floor) == before
   tab.finger_up()
   expect tab.attribute(css(".floor .camera-2.camera"), "transform") == "translate(600 650)"
+}
+
+// Scrolls either way, or changes the floor's size.
+fn disturb(tab: BrowserTab, edit rng: random.Rng) {
+  if rng.chance(0.3) {
+    tab.resize(rng.between(1280, 1600), 720)
+  } else {
+    tab.scroll_by(floor, 0.0, F64(rng.between(-150, 150)))
+  }
+
+  wait(100ms)
+}
+
+test "however the floor moves, and wherever a dancer is held, they land on the circle under the pointer" {
+  set_time_limit(120s)
+  var rng = random.new(each(1, 2, 3))
+  own_spacing = Spacing { across: 45, back: 45 }
+  room = Setup { ..example(), shape: :rows, rows: 3, min_distance: 30, least_back: 20, own_spacing }
+  places = marks_of(room)
+  tab = open_saved(room)
+  tab.click("Close-up")
+  var expected = cast(tab)
+  for _ in 0..5 {
+    (from, to) = (rng.below(11), rng.below(11))
+    start = somewhere_on(places[from], edit rng)
+    pull(tab, start, (start.0 + 10.0, start.1))
+    disturb(tab, edit rng)
+    end = somewhere_on(places[to], edit rng)
+    tab.point_at(floor, end.0, end.1)
+    tab.pointer_up()
+    expected.swap(from, to)
+    expect cast(tab) == expected
+  }
+}
+
+// A point near the edge of the circle on this mark.
+fn somewhere_on(mark: Mark, edit rng: random.Rng) -> (F64, F64) {
+  angle = rng.float() * 6.3
+  (F64(mark.x) + 19.0 * angle.cos(), F64(mark.y) + 19.0 * angle.sin())
+}
+
+test "however the floor moves, a camera lands where it's let go" {
+  set_time_limit(120s)
+  var rng = random.new(each(1, 2, 3))
+  tab = open_saved(example())
+  pull(tab, (0.0, 650.0), (50.0, 600.0))
+  for _ in 0..3 { disturb(tab, edit rng) }
+  (x, y) = (5 * rng.between(-80, 80), 5 * rng.between(80, 120))
+  tab.point_at(floor, F64(x), F64(y))
+  tab.pointer_up()
+  expect tab.attribute(css(".floor .camera.camera-0"), "transform") == "translate({x} {y})"
+}
+
+test "a dancer who's held by their name swaps with the one whose name they're let go on" {
+  room = Setup { ..example(), shape: :rows, own_spacing: Spacing { across: 80, back: 70 } }
+  tab = open_saved(room)
+  var swapped = cast(tab)
+  swapped.swap(5, 6)
+  (nari, dain) = (marks_of(room)[5], marks_of(room)[6])
+  pull(tab, (F64(nari.x), F64(nari.y + 36)), (F64(dain.x + 15), F64(dain.y + 42)))
+  tab.pointer_up()
+  expect cast(tab) == swapped
 }
