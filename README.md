@@ -19,6 +19,8 @@ finds the tightest spacing that clears everyone, and draws the floor and each ca
 - Drag a camera on the floor to move it, or one dancer onto another to swap them. While a camera is
   held, the marks stay where they were and are judged from its new place, and the map has no shades.
   The search runs when it's let go.
+- What's dragged on the floor stays under the pointer, even if the page scrolls. A dancer lands on the
+  circle or the name that's under the pointer, or else on the nearest mark within a shoulders' width.
 - A press on a dancer's circle picks up that dancer, and no name covers a circle or a mark's number. A
   name that's short of room shrinks by up to two fifths, is then shortened, as in "Lee S…", and at last
   is left out. "Dancer 12" is never shortened. The tape marks have every name in full.

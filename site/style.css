@@ -36,6 +36,11 @@
   margin: 0 auto;
   padding: 1rem 1.25rem 2rem;
 }
+
+/* The list under the floor changes during a drag. The browser would scroll to keep what's below that
+   still, and so move the floor. */
+.app:has(.gripped) { overflow-anchor: none; }
+
 main, aside { display: grid; gap: 1rem; align-content: start; min-width: 0; }
 
 .masthead { grid-column: 1 / -1; display: flex; flex-wrap: wrap; align-items: center; gap: 0.25rem 1rem; }

@@ -33,8 +33,10 @@ test "after a scroll, a dancer swaps with the one they're let go on" {
   top = tab.bounding_box(floor).y
   pull(tab, (F64(eunji.x), F64(eunji.y)), (F64(eunji.x), F64(eunji.y) + 30.0))
   scroll = each(300.0, 100.0)
+  carried = middle(tab, ".ghost-dancer")
   tab.scroll_by(floor, 0.0, scroll)
   wait(1s)
+  expect_near(middle(tab, ".ghost-dancer"), carried)
   tab.point_at(floor, F64(yuna.x), F64(yuna.y))
   expect tab.bounding_box(floor).y == top - scroll
   expect_near(

@@ -1,6 +1,7 @@
 // The labels under the dancers' circles on the floor, in centimeters from center stage. One that's
 // short of room shrinks, is then cut short, and at last is left out.
 import unicode
+import ./marks { Mark }
 import ./plan { Plan }
 import ./rects { Rect }
 import ./setup { Setup }
@@ -46,6 +47,33 @@ pub fn lay_out(plan: Plan, left: Int, right: Int) -> List<Label?> {
   nowhere = Rect { left: 0, right: 0, bottom: 0, top: 0 }
   is_kept = tags.with_room(proposed.map(label => label?.box else nowhere), circles)
   List.filled_by(proposed.size, at => if is_kept[at] { proposed[at] } else { none })
+}
+
+// Who a press or a drop at this point means. That's the owner of the circle or the label that's
+// there, or else the nearest dancer within a shoulders' width.
+pub fn dancer_at(plan: Plan, labels: [Label?], point: Mark) -> Size? {
+  require labels.size == plan.marks.size
+  claim if result is some(found) { found < plan.marks.size }
+
+  // On anyone's circle, it's the dancer whose mark is nearest, whatever else is drawn there.
+  claim every mark in plan.marks {
+    if is_on_circle(plan.setup, mark.squared_distance(point)) {
+      result is some(found) and plan.marks[found].squared_distance(point) <= mark.squared_distance(point)
+    }
+  }
+
+  distances = plan.marks.map(mark => mark.squared_distance(point))
+  least = try distances.min()
+  if is_on_circle(plan.setup, least) { return distances.find(least) }
+  dot = Rect { left: point.x, right: point.x + 1, bottom: point.y, top: point.y + 1 }
+  if labels.find_where(it => it is some(label) and label.box.overlaps(dot)) is some(at) { return at }
+  if least <= Int(plan.setup.shoulders) * plan.setup.shoulders { distances.find(least) } else { none }
+}
+
+// A dancer's circle is their shoulders, or their room for error if that's larger.
+fn is_on_circle(setup: Setup, squared_distance: Int) -> Bool {
+  width: Int = max(setup.shoulders, 2 * setup.room_for_error)
+  4 * squared_distance <= width * width
 }
 
 // The largest label that goes no further than `reach` to each side, and stays off the circles.

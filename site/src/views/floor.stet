@@ -17,18 +17,14 @@ type Piece = camera(Size) | dancer(Size)
 
 // How things were when a piece was pressed. The frame stays as it was until the drop, or it would
 // follow a camera and slide the floor out from under the pointer. So does the height of the verdict
-// above it, whose words change during a drag.
-data Grip {
-  piece: Piece,
-  spot: Mark,
-  pointer: Point,
-  frame: Frame,
-  screen_width: F64,
-  verdict_height: F64?,
-}
+// above it, whose words change during a drag. `offset` is from the pointer to the piece's middle.
+data Grip { piece: Piece, offset: Point, frame: Frame, verdict_height: F64? }
 
 var shows_room = true
 var grip: Grip? = none
+
+// Where the floor is in the window, as of the latest press or move.
+var drawn = page.Rect { x: 0.0, y: 0.0, width: 1.0, height: 1.0 }
 
 live drag = dragging.drag<Piece>(
   on.lift: follow(),
@@ -46,6 +42,13 @@ live captions: List<Label?> = if session.result is some(plan) {
 }
 
 pub live verdict_height: F64? = @held?.verdict_height
+
+// A scroll moves the floor under a pointer that's still.
+task follow_floor {
+  run while @drag.is_lifted
+
+  await page.watch_rect("#floor-plan", _ => follow())
+}
 
 task cancel_at_escape {
   run while @drag.is_lifted
@@ -73,39 +76,46 @@ fn close_up(plan: Plan) -> Frame {
   Frame.around(corners, aspect, 0.01)
 }
 
-fn press(piece: Piece, spot: Mark, event: PointerEvent) {
-  drawn = page.rect("#floor-plan") else return
+fn measure() { @drawn = page.rect("#floor-plan") else panic("the floor is always drawn") }
+
+// The point of the floor that's at this place in the window.
+fn floor_at(x: F64, y: F64) -> Point {
+  scale = @frame.width / @drawn.width
+  Point { x: @frame.left + (x - @drawn.x) * scale, y: @frame.top + (y - @drawn.y) * scale }
+}
+
+fn dancer_at(point: Point) -> Size? {
+  labels.dancer_at(try session.result, @captions, Mark { x: whole(point.x), y: whole(point.y) })
+}
+
+fn press_camera(at: Size, spot: Mark, event: PointerEvent) {
+  measure()
+  pressed = floor_at(event.client_x, event.client_y)
+  grab(:camera(at), Point { x: F64(spot.x) - pressed.x, y: F64(spot.y) - pressed.y }, event)
+}
+
+// Two rooms for error may overlap, so this doesn't go by who is drawn on top. A dancer is carried by
+// their middle, so that it's the pointer that chooses where they land.
+fn press_dancer(on_top: Size, event: PointerEvent) {
+  measure()
+  at = dancer_at(floor_at(event.client_x, event.client_y)) else on_top
+  grab(:dancer(at), Point { x: 0.0, y: 0.0 }, event)
+}
+
+fn grab(piece: Piece, offset: Point, event: PointerEvent) {
   if @drag.begin(piece, event.handle, on_handle: true) {
-    @grip = Grip {
-      piece,
-      spot,
-      pointer: Point { x: event.client_x, y: event.client_y },
-      frame: @frame,
-      screen_width: drawn.width,
-      verdict_height: page.rect(".verdict")?.height,
-    }
+    @grip = Grip { piece, offset, frame: @frame, verdict_height: page.rect(".verdict")?.height }
   }
 }
 
 // Where on the floor the piece has been dragged to.
 fn dragged_to(from: Grip) -> Point {
-  scale = from.frame.width / from.screen_width
-  Point {
-    x: F64(from.spot.x) + (@drag.pointer.x - from.pointer.x) * scale,
-    y: F64(from.spot.y) + (@drag.pointer.y - from.pointer.y) * scale,
-  }
-}
-
-// The mark that a dancer has been dragged onto, if there is one.
-fn mark_under(from: Grip) -> Size? {
-  plan = try session.result
-  point = dragged_to(from)
-  distances = plan.marks.map(mark => (F64(mark.x) - point.x).hypot(F64(mark.y) - point.y))
-  nearest = try distances.min()
-  if nearest <= F64(plan.setup.shoulders) { distances.find(nearest) } else { none }
+  under = floor_at(@drag.pointer.x, @drag.pointer.y)
+  Point { x: under.x + from.offset.x, y: under.y + from.offset.y }
 }
 
 fn follow() {
+  measure()
   from = @grip else return
   :camera(at) = from.piece else return
   point = dragged_to(from)
@@ -113,10 +123,11 @@ fn follow() {
 }
 
 fn put_down() {
+  measure()
   from = @grip else return
   match from.piece {
     :camera(_) => session.keep_preview()
-    :dancer(at) => if mark_under(from) is some(other) {
+    :dancer(at) => if dancer_at(dragged_to(from)) is some(other) {
       session.change(it => edits.swap_dancers(edit it, at, other))
     }
   }
@@ -143,6 +154,7 @@ pub view Floor() {
       viewBox={@frame.view_box()}
       role="img"
       aria-label="Floor plan"
+      class.gripped={@drag.is_pressed}
       class.spills={@shows_room and @held is not none}
       on.touchmove={if @drag.is_pressed { event.prevent_default() }}
     >
@@ -154,7 +166,7 @@ pub view Floor() {
           at={at}
           spot={spot}
           pixel={@frame.pixel()}
-          on.pointerdown={press(:camera(at), spot, event)}
+          on.pointerdown={press_camera(at, spot, event)}
         />
       }
       // In a large room a camera is drawn far larger than life, so the dancers go over it.
@@ -169,7 +181,7 @@ pub view Floor() {
 
 view Dancers(plan: Plan, at_risk: [Warning]) {
   live target: Size? = if @held is some(from) and from.piece is :dancer(_) {
-    mark_under(from)
+    dancer_at(dragged_to(from))
   } else {
     none
   }
@@ -182,15 +194,15 @@ view Dancers(plan: Plan, at_risk: [Warning]) {
       is_at_risk={at_risk.any(it => it.dancer == at)}
       class.lifted={@held?.piece == Piece.dancer(at)}
       class.target={@target == at}
-      on.pointerdown={press(:dancer(at), plan.marks[at], event)}
+      on.pointerdown={press_dancer(at, event)}
     />
-    if @held is some(from) and from.piece == Piece.dancer(at) {
-      <circle
-        class="ghost-dancer shirt-{dancer.id % 8}"
-        cx={dragged_to(from).x}
-        cy={dragged_to(from).y}
-        r={plan.setup.shoulders / 2}
-      />
-    }
+  }
+  if @held is some(from) and from.piece is :dancer(at) and plan.setup.dancers.get(at) is some(dancer) {
+    <circle
+      class="ghost-dancer shirt-{dancer.id % 8}"
+      cx={dragged_to(from).x}
+      cy={dragged_to(from).y}
+      r={plan.setup.shoulders / 2}
+    />
   }
 }

@@ -18,7 +18,7 @@ path, circle, rect { vector-effect: non-scaling-stroke; }
 .ring { fill: none; stroke-width: 2.5; pointer-events: none; }
 .blocked .ring { stroke: var(--blocked); }
 .at-risk .ring { stroke: var(--at-risk); stroke-dasharray: 0 4.5; stroke-linecap: round; }
-.room-for-error { fill: #5a2fd066; stroke: #7c4dff; stroke-width: 1; pointer-events: none; }
+.room-for-error { fill: #5a2fd066; stroke: #7c4dff; stroke-width: 1; }
 .mark-number { fill: var(--ink); font-weight: 700; }
 .label .mark-number { fill: inherit; }
 .label {
