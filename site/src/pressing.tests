@@ -1,6 +1,9 @@
 // A press that comes straight after typing, with no Enter in between.
-import test_tabs { BrowserTab, css, open_tab, role, wait }
-import ./helpers { cast, explanation, figures, headline, open_saved }
+import json
+import test_tabs { BrowserTab, css, role, wait }
+import ./helpers { between_steps, cast, explanation, figures, headline, open_saved }
+import ./rules/edits
+import ./rules/search { Survey }
 import ./rules/setup { Setup, Spacing, example }
 
 with test_tabs
@@ -33,4 +36,104 @@ test "a click on Find the tightest isn't lost, and the head count counts" {
   tab.pointer_up()
   expect cast(tab).size == 12 and headline(tab) == "Clear from every camera"
   expect figures(tab)[..2] == ["135 cm", "60 cm"]
+}
+
+fn saved(tab: BrowserTab) -> Setup { json.decode<Setup>(tab.stored(:local, "setup") else "") }
+
+// Presses at one point of the target and lets go at another, by mouse or by finger.
+fn press(tab: BrowserTab, target: Str, from: (F64, F64), to: (F64, F64), is_touch: Bool) {
+  before = tab.bounding_box(target)
+  if is_touch {
+    tab.finger_down(target, from.0, from.1)
+    if to != from { tab.finger_move(target, to.0, to.1) }
+  } else {
+    tab.point_at(target, from.0, from.1)
+    tab.pointer_down()
+    tab.point_at(target, to.0, to.1)
+  }
+
+  expect tab.bounding_box(target) == before
+  if is_touch { tab.finger_up() } else { tab.pointer_up() }
+  wait(1s)
+}
+
+// With 150 by 100, Yuna is at (0, 1) and Mina at (-148, 24). Camera A is at (0, 650).
+fn each_press() -> (Text, (F64, F64), (F64, F64)) {
+  each(
+    (map, (6.5, 40.5), (6.5, 40.5)),
+    (map, (6.5, 40.5), (9.5, 44.5)),
+    (role(:field, "Step across"), (30.0, 8.0), (30.0, 8.0)),
+    (role(:field, "Step back"), (20.0, 8.0), (10.0, 8.0)),
+    (role(:button, "Find the tightest"), (20.0, 10.0), (20.0, 10.0)),
+    (role(:button, "Remove mark 2"), (10.0, 10.0), (10.0, 10.0)),
+    (role(:img, "Floor plan"), (0.0, 1.0), (-148.0, 24.0)),
+    (role(:img, "Floor plan"), (0.0, 650.0), (-100.0, 500.0)),
+  )
+}
+
+test "any press does what it would have done, and the number that was being typed counts too" {
+  set_time_limit(240s)
+  (target, from, to) = each_press()
+  is_touch = each(false, true)
+  start = Setup { ..example(), own_spacing: Spacing { across: 150, back: 100 } }
+  tab = open_tall(start)
+  press(tab, target, from, to, is_touch)
+  alone = saved(tab)
+  expect alone != start
+
+  for count in [13, 9] {
+    tab.store(:local, "setup", json.encode(start))
+    tab.type("Head count", "{count}")
+    press(tab, target, from, to, is_touch)
+    both = saved(tab)
+    expect both.dancers.size == count - (11 - alone.dancers.size)
+    expect both.dancers[..8] == alone.dancers[..8] and both.cameras == alone.cameras
+    expect both.own_spacing == alone.own_spacing
+
+    // They're two steps to undo, and the number came first.
+    tab.click("Undo")
+    expect cast(tab).size == count and saved(tab).own_spacing == start.own_spacing
+  }
+}
+
+// Eleven fit at 180 by 60, and thirteen don't.
+test "a pressed spacing that no longer fits gives way to the nearest that does" {
+  var room = example()
+  tab = open_tall(room)
+  tab.type("Head count", "13")
+  press(tab, map, (19.5, 48.5), (19.5, 48.5), false)
+  edits.set_head_count(edit room, 13)
+  nearest = Survey(room).nearest(Spacing { across: 180, back: 60 }) else panic("nothing fits")
+  expect nearest.across < 180 and saved(tab).own_spacing == nearest
+  expect figures(tab)[..2] == ["{nearest.across} cm", "{nearest.back} cm"]
+}
+
+test "a press on a dancer whom the number removes changes nobody else" {
+  set_time_limit(120s)
+  tab = open_tall(example())
+  (target, from, to) = each(
+    (role(:button, "Remove mark 11"), (10.0, 10.0), (10.0, 10.0)),
+    (role(:field, "Height on mark 11"), (43.0, 12.0), (43.0, 12.0)),
+    (css(".roster li:last-child > button"), (10.0, 10.0), (10.0, -200.0)),
+    (role(:img, "Floor plan"), (336.0, 67.0), (0.0, -13.0)),
+  )
+
+  tab.type("Head count", "9")
+  tab.point_at(target, from.0, from.1)
+  tab.pointer_down()
+  if to != from { tab.point_at(target, to.0, to.1) }
+  expect tab.value("Head count") == "9"
+  tab.pointer_up()
+  expect saved(tab).dancers == example().dancers[..9] and cast(tab).size == 9
+}
+
+test "a search that ends during a press doesn't move the marks from under it" {
+  tab = open_saved(between_steps())
+  tab.hover(css(".dancer.shirt-4 .mark-number"))
+  tab.pointer_down()
+  wait(1s)
+  expect figures(tab)[0] == "120 cm"
+  tab.pointer_up()
+  wait(1s)
+  expect figures(tab)[0] == "127 cm"
 }
