@@ -40,6 +40,9 @@ finds the tightest spacing that clears everyone, and draws the floor and each ca
 - The setup is saved in the browser. **Copy link** shares it, and **Print** gives a sheet to tape from.
   A number counts once you press Enter or leave its field. A tab that has missed another's change
   shows that change, and asks you to make yours again.
+- A press straight after typing enters what was typed, and acts on what was under the pointer. The page
+  holds still until the press is over, and so does a search that ends meanwhile. A pressed spacing that
+  no longer fits gives way to the nearest that does. The entry and the press are two steps to undo.
 - Ctrl+Z does what **Undo** does, wherever the focus is, and Ctrl+Shift+Z or Ctrl+Y what **Redo** does.
   In a field with typing that hasn't been entered, Ctrl+Z undoes just that typing, and redo does nothing.
 - If the search could still move the marks, **Print** waits for it, says so, and then prints once. If the

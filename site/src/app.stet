@@ -1,5 +1,4 @@
 import icons { Icon }
-import page
 import widgets/toasts
 import ./printing
 import ./rules/shapes { has_steps }
@@ -18,19 +17,8 @@ import ./views/verdict { Verdict }
 // Nothing prints without waiting for the marks to be final.
 claim never uses Window.print except [printing.print_sheet]
 
-const pressed_button = "main button:hover"
-
-// A number counts once its field is left, and that may move the results. So a press on one of their
-// buttons takes the focus from a field only at the click, or the button could slide from under it.
-fn is_leaving_field(event: PointerEvent) -> Bool {
-  event.click_count > 0 and page.exists("input:focus") and page.exists(pressed_button)
-}
-
 view Page() {
-  <div
-    class="app dark"
-    on.keydown={undoing.obey(event)}
-  >
+  <div class="app dark" on.keydown={undoing.obey(event)}>
     <header class="masthead">
       <h1><Icon name={icons.scan_face}/>"Every Face in View"</h1>
       <p>"Space a formation so that every camera sees every dancer."</p>
@@ -43,11 +31,7 @@ view Page() {
         <SpacingPicker plan={plan}/>
       }
     </aside>
-    // allow(a11y): this only passes the focus on to a button that a mouse has pressed.
-    <main
-      on.mousedown={if is_leaving_field(event) { event.prevent_default() }}
-      on.click={if is_leaving_field(event) { Window.focus_match(pressed_button, 0) }}
-    >
+    <main>
       if session.is_unreadable {
         <p class="alert warning">"The saved formation couldn't be read, so this is the example."</p>
       }
@@ -66,7 +50,9 @@ view Page() {
         }
       </div>
       if session.result is some(plan) {
-        <div class="pair"><TapeTable plan={plan} is_final={session.are_marks_final}/><FaceTable plan={plan}/></div>
+        <div class="pair">
+          <TapeTable plan={plan} is_final={session.are_marks_final}/><FaceTable plan={plan}/>
+        </div>
       }
     </main>
     <OfferDialog/>

@@ -42,7 +42,7 @@ fn saved(tab: BrowserTab) -> Setup { json.decode<Setup>(tab.stored(:local, "setu
 
 // Presses at one point of the target and lets go at another, by mouse or by finger.
 fn press(tab: BrowserTab, target: Str, from: (F64, F64), to: (F64, F64), is_touch: Bool) {
-  before = tab.bounding_box(target)
+  before = tab.bounding_boxes(css(".spacing, #floor-plan"))
   if is_touch {
     tab.finger_down(target, from.0, from.1)
     if to != from { tab.finger_move(target, to.0, to.1) }
@@ -52,7 +52,7 @@ fn press(tab: BrowserTab, target: Str, from: (F64, F64), to: (F64, F64), is_touc
     tab.point_at(target, to.0, to.1)
   }
 
-  expect tab.bounding_box(target) == before
+  expect tab.bounding_boxes(css(".spacing, #floor-plan")) == before
   if is_touch { tab.finger_up() } else { tab.pointer_up() }
   wait(1s)
 }

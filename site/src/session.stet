@@ -2,19 +2,29 @@
 import storage
 import extra/undo
 import widgets/toasts
+import ./pressing
+import ./rules/edits
 import ./rules/misfit { Misfit }
 import ./rules/plan { Plan }
 import ./rules/remark { Remark }
-import ./rules/search { Survey }
-import ./rules/setup { Setup, example }
+import ./rules/search { Lead, Survey }
+import ./rules/setup { Setup, Spacing, example }
 
 live saved = storage.slot("setup", example(), on.outside_change: forget_own_steps())
 var history = undo.History<Setup>.new()
 
-// What a drag has made of the setup so far. It's kept only if the drag is finished.
-var draft: Setup? = none
+// What a drag asks for: a camera at a point of the floor, or the nearest spacing that fits.
+pub type Draft = camera(at: Size, x: F64, y: F64) | spacing(wanted: Spacing, lead: Lead)
 
-pub live current = @draft else @saved.value
+// It's kept only if the drag is finished.
+var draft: Draft? = none
+
+// The setup from before an entry that a press has made, which is shown until that press is over.
+var held: Setup? = none
+
+live shown = @held else @saved.value
+pub live current = with_draft(@shown)
+pub live is_held = @held is not none
 pub live is_unreadable = @saved.is_unreadable
 pub live can_undo = @history.can_undo()
 pub live can_redo = @history.can_redo()
@@ -22,7 +32,7 @@ pub live can_redo = @history.can_redo()
 // A search is too slow to run at each move of a drag. So choosing a spacing by hand leaves this as
 // it is, and so does moving a camera until it's let go. It has no names, so that changing one
 // can't start the search again.
-live question = Setup { ..@current.without_names(), cameras: @saved.value.cameras, own_spacing: none }
+live question = Setup { ..@shown.without_names(), own_spacing: none }
 pub live is_camera_moving = @current.cameras != @question.cameras
 
 live mapped = Survey(@question)
@@ -38,14 +48,16 @@ pub live survey = if @closer is some(closer) and closer.setup == @question {
 
 pub live result: Plan? = @survey.plan_from(@current.cameras, @current.own_spacing)
   .map(plan => plan.with_names(@current.dancers.map(dancer => dancer.name)))
+
 pub live remark = Remark.on(@survey, @current.cameras, @current.own_spacing)
 pub live why_no_result: Misfit? = Misfit.of(@survey)
 
-// Neither the search nor the end of a drag could still move them.
-pub live are_marks_final = @draft is none and @survey.has_final_marks(@current.own_spacing)
+// Neither the search nor the end of a press could still move them.
+pub live are_marks_final =
+  @draft is none and not @is_held and @survey.has_final_marks(@current.own_spacing)
 
 // This works in short bursts, so that the page still answers. It waits while a camera is moving, or
-// it would slow the drag and might move the marks.
+// it would slow the drag, and doesn't move the marks from under a press.
 task finish_survey {
   restart on @question
 
@@ -58,6 +70,7 @@ task finish_survey {
     while not looking.is_finished() and Clock.monotonic() < rest_at { looking.look_closer() }
   }
 
+  await until not pressing.is_down
   show_finished(looking)
 }
 
@@ -68,22 +81,46 @@ fn show_finished(finished: Survey) {
   @closer = finished
 }
 
+fn with_draft(take setup: Setup) -> Setup {
+  match @draft {
+    some(:camera(at, x, y)) => edits.move_camera(edit setup, at, x, y)
+    some(:spacing(wanted, lead)) => setup.own_spacing = @mapped.nearest(wanted, lead: lead)
+    none => {}
+  }
+
+  setup
+}
+
+// A press that leaves a field enters what was typed there, and that may move anything on the page.
+// So it's saved at once, but isn't shown until the press has acted on what was under it.
+pub action hold_still_for_press() {
+  skip if running
+
+  pressing.look_for_press()
+  if not pressing.is_down { return }
+  @held = @saved.value
+  await until not pressing.is_down
+  @held = none
+}
+
 pub fn change(make_change: fn(edit Setup)) {
-  preview(make_change)
-  keep_preview()
-}
-
-pub fn preview(make_change: fn(edit Setup)) {
-  var next = copy @current
+  var next = copy @saved.value
   make_change(edit next)
-  @draft = next
-}
-
-pub fn keep_preview() {
-  next = @draft.take() else return
   if next == @saved.value or catch_up() { return }
   @history.record(@saved.value)
   @saved.set(next)
+}
+
+pub fn preview(wanted: Draft) { @draft = wanted }
+
+// What fits may have changed with an entry that isn't shown yet.
+pub action keep_preview() {
+  skip if running
+
+  await until not @is_held
+  next = copy @current
+  drop_preview()
+  change(it => it = copy next)
 }
 
 pub fn drop_preview() { @draft = none }
@@ -105,15 +142,16 @@ pub fn step_forward() {
 // Undo, or the end of a drag, would erase what another tab has saved.
 fn forget_own_steps() {
   @history.clear()
+  @held = none
   drop_preview()
 }
 
 // A frozen tab misses what the others save. Returns true if this one had, and then the change that
 // it was about to save is for a setup that has gone.
 fn catch_up() -> Bool {
-  shown = copy @saved.value
+  known = copy @saved.value
   @saved.read_again()
-  if @saved.value == shown { return false }
+  if @saved.value == known { return false }
   forget_own_steps()
   toasts.show(
     "Another tab has changed the formation. Here it is, so try that again.",

@@ -20,7 +20,12 @@ pub data Label { has_number: Bool, name: Text, size: Int, box: Rect }
 // The square that holds a dancer's shoulders, and any number that's on them.
 pub fn circle_box(plan: Plan, at: Size) -> Rect {
   (mark, radius) = (plan.marks[at], plan.setup.shoulders.ceil_div(2))
-  Rect { left: mark.x - radius, right: mark.x + radius, bottom: mark.y - radius, top: mark.y + radius }
+  Rect {
+    left: mark.x - radius,
+    right: mark.x + radius,
+    bottom: mark.y - radius,
+    top: mark.y + radius,
+  }
 }
 
 // Each dancer's label, if it has room. `left` and `right` are the edges of the drawing.
@@ -58,7 +63,8 @@ pub fn dancer_at(plan: Plan, labels: [Label?], point: Mark) -> Size? {
   // On anyone's circle, it's the dancer whose mark is nearest, whatever else is drawn there.
   claim every mark in plan.marks {
     if is_on_circle(plan.setup, mark.squared_distance(point)) {
-      result is some(found) and plan.marks[found].squared_distance(point) <= mark.squared_distance(point)
+      result is some(found)
+        and plan.marks[found].squared_distance(point) <= mark.squared_distance(point)
     }
   }
 
@@ -66,8 +72,15 @@ pub fn dancer_at(plan: Plan, labels: [Label?], point: Mark) -> Size? {
   least = try distances.min()
   if is_on_circle(plan.setup, least) { return distances.find(least) }
   dot = Rect { left: point.x, right: point.x + 1, bottom: point.y, top: point.y + 1 }
-  if labels.find_where(it => it is some(label) and label.box.overlaps(dot)) is some(at) { return at }
-  if least <= Int(plan.setup.shoulders) * plan.setup.shoulders { distances.find(least) } else { none }
+  if labels.find_where(it => it is some(label) and label.box.overlaps(dot)) is some(at) {
+    return at
+  }
+
+  if least <= Int(plan.setup.shoulders) * plan.setup.shoulders {
+    distances.find(least)
+  } else {
+    none
+  }
 }
 
 // A dancer's circle is their shoulders, or their room for error if that's larger.
@@ -84,7 +97,8 @@ fn propose(plan: Plan, at: Size, circles: [Rect], reach: Int) -> Label? {
     line = Rect { left: x - reach, right: x + reach, bottom, top: bottom + line_height(size) }
     room = circles.filter(it => it.overlaps(line)).map(it => max(it.left - x, x - it.right)).min()
       else reach
-    fitting = name_within(setup, at, 200 * room / size - gap_width - number_width(setup, at)) else continue
+    fitting =
+      name_within(setup, at, 200 * room / size - gap_width - number_width(setup, at)) else continue
     if fitting != dancer_name(setup, at) and size > least_size { continue }
 
     // The box has some slack for a wider font.
@@ -107,7 +121,8 @@ fn share_of_line(plan: Plan, at: Size, widths: [Int]) -> Int {
     apart = (mark.x - plan.marks[at].x).abs()
     own = min(apart / 2, (least_size * widths[at]).ceil_div(200))
     theirs = min(apart / 2, (least_size * widths[other]).ceil_div(200))
-    share = min(share, (apart * widths[at] / (widths[at] + widths[other])).clamp(own, apart - theirs))
+    share =
+      min(share, (apart * widths[at] / (widths[at] + widths[other])).clamp(own, apart - theirs))
   }
 
   share

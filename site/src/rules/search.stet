@@ -121,7 +121,8 @@ pub fn Survey.look_closer(edit self) {
   // Marks that were called final stay so, and never move.
   claim every own_spacing: Spacing? {
     if (old self).has_final_marks(own_spacing) {
-      @has_final_marks(own_spacing) and @plan(own_spacing)?.marks == (old self).plan(own_spacing)?.marks
+      @has_final_marks(own_spacing)
+        and @plan(own_spacing)?.marks == (old self).plan(own_spacing)?.marks
     }
   }
 

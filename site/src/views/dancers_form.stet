@@ -66,7 +66,13 @@ view DancerRow(dancer: Dancer) {
   live at = place_of(dancer)
   live number = @at + 1
 
-  fn change_dancer(make_change: fn(edit Dancer)) { change(it => make_change(edit it.dancers[@at])) }
+  // A row outlasts its dancer while the page is held still.
+  fn change_dancer(make_change: fn(edit Dancer)) {
+    change(it => {
+      place = it.dancers.find_where(other => other.id == dancer.id) else return
+      make_change(edit it.dancers[place])
+    })
+  }
 
   // A field reports at Enter or when it loses the focus, and leaving the page does neither. A
   // number isn't kept like this, since half of a head count would remove dancers for good.

@@ -1,9 +1,25 @@
 // Every field that's typed in. What's typed counts at Enter, or when the field is left.
 import browser
+import ../session
 import ../undoing { Step }
 
 pub view Entry(text: Str, on.enter: Text, ...input) {
   var is_typing = false
+
+  // What has been entered, while the rest of the page is held still and `text` is out of date.
+  var entered: Text? = none
+
+  action enter(typed: Text) {
+    restart if running
+
+    @is_typing = false
+    session.hold_still_for_press()
+    on.enter(typed)
+    if not session.is_held { return }
+    @entered = typed
+    await until not session.is_held
+    @entered = none
+  }
 
   // Typing that hasn't been entered is all that an undo takes back, and it leaves nothing to redo.
   fn take_step(step: Step, handle: EventHandle) {
@@ -18,13 +34,10 @@ pub view Entry(text: Str, on.enter: Text, ...input) {
   }
 
   <input
-    value={text}
+    value={@entered else text}
     // After an on.input, the field would be set back to `text` at each key.
     on.mount={element.on_input(_ => @is_typing = true)}
-    on.change={
-      @is_typing = false
-      on.enter(value)
-    }
+    on.change={enter(value)}
     on.blur={@is_typing = false}
     on.keydown={
       if event.key == "Enter" { @is_typing = false }
@@ -32,7 +45,9 @@ pub view Entry(text: Str, on.enter: Text, ...input) {
       event.stop_propagation()
       take_step(step, event.handle)
     }
-    on.beforeinput={if undoing.step_for_edit(event.handle) is some(step) { take_step(step, event.handle) }}
+    on.beforeinput={
+      if undoing.step_for_edit(event.handle) is some(step) { take_step(step, event.handle) }
+    }
     ...
   />
 }

@@ -1,6 +1,7 @@
 // The floor from above, with the audience at the bottom. Cameras and dancers can be dragged on it.
 import page
 import extra/sortable/dragging { Point }
+import ../pressing
 import ../rules/edits
 import ../rules/labels { Label }
 import ../rules/marks { Mark }
@@ -35,6 +36,7 @@ live drag = dragging.drag<Piece>(
 
 live held: Grip? = if @drag.is_lifted { @grip } else { none }
 live frame = @held?.frame else frame_for(session.current)
+
 live captions: List<Label?> = if session.result is some(plan) {
   labels.lay_out(plan, whole(@frame.left), whole(@frame.left + @frame.width))
 } else {
@@ -55,10 +57,13 @@ task cancel_at_escape {
 
   await Window.wait_for_key("Escape")
   @drag.stop()
+  pressing.end()
   session.drop_preview()
 }
 
-fn whole(length: F64) -> Int { length.round().to_int() else panic("a length isn't a number") }
+fn whole(length: F64) -> Int {
+  length.round().to_int() else panic("a length isn't a number")
+}
 
 fn frame_for(setup: Setup) -> Frame {
   if not @shows_room and session.result is some(plan) { return close_up(plan) }
@@ -76,7 +81,9 @@ fn close_up(plan: Plan) -> Frame {
   Frame.around(corners, aspect, 0.01)
 }
 
-fn measure() { @drawn = page.rect("#floor-plan") else panic("the floor is always drawn") }
+fn measure() {
+  @drawn = page.rect("#floor-plan") else panic("the floor is always drawn")
+}
 
 // The point of the floor that's at this place in the window.
 fn floor_at(x: F64, y: F64) -> Point {
@@ -94,8 +101,8 @@ fn press_camera(at: Size, spot: Mark, event: PointerEvent) {
   grab(:camera(at), Point { x: F64(spot.x) - pressed.x, y: F64(spot.y) - pressed.y }, event)
 }
 
-// Two rooms for error may overlap, so this doesn't go by who is drawn on top. A dancer is carried by
-// their middle, so that it's the pointer that chooses where they land.
+// Two rooms for error may overlap, so this doesn't go by who is drawn on top. A dancer is carried
+// by their middle, so that it's the pointer that chooses where they land.
 fn press_dancer(on_top: Size, event: PointerEvent) {
   measure()
   at = dancer_at(floor_at(event.client_x, event.client_y)) else on_top
@@ -119,7 +126,7 @@ fn follow() {
   from = @grip else return
   :camera(at) = from.piece else return
   point = dragged_to(from)
-  session.preview(it => edits.move_camera(edit it, at, point.x, point.y))
+  session.preview(:camera(at, point.x, point.y))
 }
 
 fn put_down() {
@@ -197,7 +204,9 @@ view Dancers(plan: Plan, at_risk: [Warning]) {
       on.pointerdown={press_dancer(at, event)}
     />
   }
-  if @held is some(from) and from.piece is :dancer(at) and plan.setup.dancers.get(at) is some(dancer) {
+  if @held is some(from)
+      and from.piece is :dancer(at)
+      and plan.setup.dancers.get(at) is some(dancer) {
     <circle
       class="ghost-dancer shirt-{dancer.id % 8}"
       cx={dragged_to(from).x}

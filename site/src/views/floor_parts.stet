@@ -80,7 +80,13 @@ view Caption(label: Label, at: Size, mark: Mark) {
   <clipPath id="label-{at}">
     <rect x={left - mark.x} y={bottom - mark.y} width={right - left} height={top - bottom}/>
   </clipPath>
-  <text class="label" y={bottom - mark.y} dy="0.95em" font-size={label.size} clip-path="url(#label-{at})">
+  <text
+    class="label"
+    y={bottom - mark.y}
+    dy="0.95em"
+    font-size={label.size}
+    clip-path="url(#label-{at})"
+  >
     if label.has_number { <tspan class="mark-number">"{at + 1}"</tspan> " " }
     <tspan class="name">{label.name}</tspan>
   </text>

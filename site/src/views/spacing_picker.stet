@@ -37,10 +37,7 @@ live back = Reach.of(session.survey.trials.map(trial => trial.spacing.back))
 live scale = Scale.of(session.survey.trials)
 live shades_used = @scale.shades(session.survey.setup.room_for_error > 0)
 
-fn try_spacing(wanted: Spacing, lead: Lead) {
-  spacing = session.survey.nearest(wanted, lead: lead)
-  session.preview(it => it.own_spacing = spacing)
-}
+fn try_spacing(wanted: Spacing, lead: Lead) { session.preview(:spacing(wanted, lead)) }
 
 pub view SpacingPicker(plan: Plan) {
   <section class="panel form spacing" aria-label="Spacing">
