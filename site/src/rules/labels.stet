@@ -3,9 +3,7 @@
 import unicode
 import ./marks { Mark }
 import ./plan { Plan }
-import ./rects { Rect }
 import ./setup { Setup }
-import ./tags
 import ./wording { dancer_name, needs_number }
 
 const usual_size = 23
@@ -14,44 +12,65 @@ const least_size = 14
 // Widths of text are in hundredths of its size. This is the gap between two labels.
 const gap_width = 70
 
-// None of a label is drawn outside its box, whose `bottom` is the side that's next to its circle.
-pub data Label { has_number: Bool, name: Text, size: Int, box: Rect }
+// A piece of the floor. It isn't a picture's Rect, since using those here too made a browser's
+// search take nearly twice as long.
+pub data Patch { back: Int, front: Int, left: Int, right: Int }
+
+fn Patch.overlaps(self, other: Patch) -> Bool {
+  max(@left, other.left) < min(@right, other.right)
+    and max(@back, other.back) < min(@front, other.front)
+}
+
+// None of a label is drawn outside its box.
+pub data Label { has_number: Bool, name: Text, size: Int, box: Patch }
 
 // The square that holds a dancer's shoulders, and any number that's on them.
-pub fn circle_box(plan: Plan, at: Size) -> Rect {
+fn circle_box(plan: Plan, at: Size) -> Patch {
   (mark, radius) = (plan.marks[at], plan.setup.shoulders.ceil_div(2))
-  Rect {
+  Patch {
     left: mark.x - radius,
     right: mark.x + radius,
-    bottom: mark.y - radius,
-    top: mark.y + radius,
+    back: mark.y - radius,
+    front: mark.y + radius,
+  }
+}
+
+// No label lies over any dancer's circle, or over another label.
+spec fn are_apart(labels: [Label?], plan: Plan) -> Bool {
+  every at in 0..labels.size {
+    if labels[at] is some(label) {
+      (every other in 0..plan.marks.size { not label.box.overlaps(circle_box(plan, other)) })
+        and every earlier in 0..at {
+          if labels[earlier] is some(next) { not label.box.overlaps(next.box) }
+        }
+    }
   }
 }
 
 // Each dancer's label, if it has room. `left` and `right` are the edges of the drawing.
 pub fn lay_out(plan: Plan, left: Int, right: Int) -> List<Label?> {
   claim result.size == plan.marks.size
-
-  // No label lies over any dancer's circle, or over another label.
-  claim every at in 0..result.size {
-    every other in 0..result.size {
-      if result[at] is some(label) {
-        not label.box.overlaps(circle_box(plan, other))
-          and not (other != at and result[other] is some(next) and label.box.overlaps(next.box))
-      }
-    }
-  }
+  claim are_apart(result, plan)
 
   circles = List.filled_by(plan.marks.size, at => circle_box(plan, at))
   widths = List.filled_by(plan.marks.size, at => whole_width(plan.setup, at))
-  proposed = List.filled_by(plan.marks.size, at => {
-    x = plan.marks[at].x
-    propose(plan, at, circles, min(share_of_line(plan, at, widths), min(x - left, right - x)))
-  })
+  var kept = List<Label?>()
+  for at, mark in plan.marks {
+    invariant kept.size == at and are_apart(kept, plan)
 
-  nowhere = Rect { left: 0, right: 0, bottom: 0, top: 0 }
-  is_kept = tags.with_room(proposed.map(label => label?.box else nowhere), circles)
-  List.filled_by(proposed.size, at => if is_kept[at] { proposed[at] } else { none })
+    reach = min(share_of_line(plan, at, widths), min(mark.x - left, right - mark.x))
+    proposed = propose(plan, at, circles, reach)
+    kept.push(
+      if proposed is some(label) and is_free(label.box, circles, kept) { proposed } else { none }
+    )
+  }
+
+  kept
+}
+
+fn is_free(box: Patch, circles: [Patch], labels: [Label?]) -> Bool {
+  not circles.any(circle => box.overlaps(circle))
+    and not labels.any(it => it is some(label) and box.overlaps(label.box))
 }
 
 // Who a press or a drop at this point means. That's the owner of the circle or the label that's
@@ -71,7 +90,7 @@ pub fn dancer_at(plan: Plan, labels: [Label?], point: Mark) -> Size? {
   distances = plan.marks.map(mark => mark.squared_distance(point))
   least = try distances.min()
   if is_on_circle(plan.setup, least) { return distances.find(least) }
-  dot = Rect { left: point.x, right: point.x + 1, bottom: point.y, top: point.y + 1 }
+  dot = Patch { left: point.x, right: point.x + 1, back: point.y, front: point.y + 1 }
   if labels.find_where(it => it is some(label) and label.box.overlaps(dot)) is some(at) {
     return at
   }
@@ -90,11 +109,11 @@ fn is_on_circle(setup: Setup, squared_distance: Int) -> Bool {
 }
 
 // The largest label that goes no further than `reach` to each side, and stays off the circles.
-fn propose(plan: Plan, at: Size, circles: [Rect], reach: Int) -> Label? {
+fn propose(plan: Plan, at: Size, circles: [Patch], reach: Int) -> Label? {
   (setup, x) = (plan.setup, plan.marks[at].x)
   for size in reverse least_size..=usual_size {
-    bottom = circles[at].top + 2
-    line = Rect { left: x - reach, right: x + reach, bottom, top: bottom + line_height(size) }
+    back = circles[at].front + 2
+    line = Patch { left: x - reach, right: x + reach, back, front: back + line_height(size) }
     room = circles.filter(it => it.overlaps(line)).map(it => max(it.left - x, x - it.right)).min()
       else reach
     fitting =
@@ -103,7 +122,7 @@ fn propose(plan: Plan, at: Size, circles: [Rect], reach: Int) -> Label? {
 
     // The box has some slack for a wider font.
     half = min(room, size * whole_width(setup, at) / 200 + size)
-    box = Rect { ..line, left: x - half, right: x + half }
+    box = Patch { ..line, left: x - half, right: x + half }
     return Label { has_number: has_number(setup, at), name: fitting, size, box }
   }
 

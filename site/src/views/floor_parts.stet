@@ -1,9 +1,8 @@
 // The things that are drawn on the floor plan, in centimeters from center stage.
-import ../rules/labels { Label }
+import ../rules/labels { Label, Patch }
 import ../rules/marks { Mark }
 import ../rules/picture { spot_of }
 import ../rules/plan { Plan, Warning }
-import ../rules/rects { Rect }
 import ../rules/setup { Stage }
 import ../rules/wording { camera_letter }
 import ./frame { Frame }
@@ -75,14 +74,14 @@ pub view DancerMark(plan: Plan, at: Size, label: Label?, is_at_risk: Bool, ...g)
 
 // Its width is only estimated, so it's cut off at its box in case a font is much wider.
 view Caption(label: Label, at: Size, mark: Mark) {
-  Rect { left, right, bottom, top } = label.box
+  Patch { back, front, left, right } = label.box
 
   <clipPath id="label-{at}">
-    <rect x={left - mark.x} y={bottom - mark.y} width={right - left} height={top - bottom}/>
+    <rect x={left - mark.x} y={back - mark.y} width={right - left} height={front - back}/>
   </clipPath>
   <text
     class="label"
-    y={bottom - mark.y}
+    y={back - mark.y}
     dy="0.95em"
     font-size={label.size}
     clip-path="url(#label-{at})"
