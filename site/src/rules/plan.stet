@@ -13,6 +13,7 @@ pub type Plan {
   pub readonly marks: List<Mark>,
   pub readonly shots: List<Shot>,
 }
+  claim @marks == shapes.lay_out(@setup, @spacing)
   claim are_legal(@setup, @marks)
   claim every mark in @marks { is_on_grid(mark, @setup.rounding) }
   claim @shots.size == @setup.cameras.size
@@ -34,22 +35,22 @@ pub fn Plan.of(setup: Setup, spacing: Spacing) -> Plan? {
   Plan { setup, spacing, marks: places, shots }
 }
 
-// A name moves no mark, and changes no share and no verdict.
+// A name moves no mark, and changes no picture.
 pub fn Plan.with_names(self, names: [Text]) -> Plan {
   require names.size == @marks.size
   claim result.setup == @setup.with_names(names)
-  claim result.spacing == @spacing and result.marks == @marks and result.shots == @shots
-  claim result.blocked_count() == @blocked_count() and result.at_risk_count() == @at_risk_count()
-  claim result.is_clear() == @is_clear()
+  claim result.spacing == @spacing and result.marks == @marks
+  claim every camera, shot in @shots { result.shots[camera].figures == shot.figures }
 
   setup = @setup.with_names(names)
-  shots = setup.cameras.map(camera => Shot(picture.shoot(setup, @marks, camera)))
+  named = Plan.of(setup, @spacing) else panic("the marks fit whatever the names are")
   prove every at in 0..@marks.size { setup.dancers[at].top() == @setup.dancers[at].top() }
+  prove named.marks == @marks
   prove every camera in setup.cameras {
     picture.shoot(setup, @marks, camera) == picture.shoot(@setup, @marks, camera)
   }
 
-  Plan { ..self, setup, shots }
+  named
 }
 
 pub fn Plan.is_blocked(self, dancer: Size, camera: Size) -> Bool {

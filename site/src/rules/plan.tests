@@ -101,3 +101,11 @@ test "how much room for error some marks hold up to doesn't depend on the settin
     == [none, some(0), some(7), some(11)]
   expect first_visit(7, 150).is_clear() and not first_visit(8, 150).is_clear()
 }
+
+test "names change no share and no verdict" (names: [Text; 11], room_for_error: RoomForError) {
+  plan = plan_for(Setup { ..example(), room_for_error })
+  named = plan.with_names(names)
+  expect named.setup.dancers.map(dancer => dancer.name) == names and named.shots == plan.shots
+  expect named.blocked() == plan.blocked() and named.at_risk() == plan.at_risk()
+  expect named.is_clear() == plan.is_clear() and named.holds_up_to() == plan.holds_up_to()
+}
