@@ -178,3 +178,21 @@ test "the longest measurements show whole beside any name, in any window and in 
     }
   }
 }
+
+test "thirty marks fit one printed page with full names, whatever the poses" {
+  set_time_limit(120s)
+  (name, pose) =
+    (each("Park Chaeyoung", "Anastasia Wolfeschlegels"), each(Pose.kneeling, Pose.sitting))
+  dancers = List.filled_by(30, id => Dancer {
+    id,
+    name,
+    height: 168,
+    pose: if id < 10 { pose } else { :standing },
+  })
+
+  stage = Stage { width: 2000, depth: 1000 }
+  tab = open_saved(Setup { ..example(), dancers, shape: :rows, rows: 3, stage, rounding: 5 })
+  tab.resize(717, 1045)
+  tab.set_printing(true)
+  expect tab.bounding_box(css(".tape")).height <= 1035.0
+}
