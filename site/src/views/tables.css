@@ -73,4 +73,5 @@ section.tape > header { flex-wrap: wrap; row-gap: 0.2rem; }
 /* So that the room and thirty marks fit one sheet of A4. */
 @media print {
   section :global(td) { height: 1.55rem; }
+  .tape .name { max-width: none; }
 }
