@@ -207,13 +207,16 @@ fewer at risk.
   the map is empty, it gives way to the search's answer.
 - While a camera is held, the marks stay as they were, and the verdict and the shares are those from its
   new place.
+- Once the marks are called final, which is what **Print** waits for, no more of the search moves them.
+  They're final at the latest when it has finished. Nothing in the page prints but that button's action.
+- Putting names on a formation moves no mark and changes no camera's picture.
 - The remark that's chosen to go under the verdict is true of the formation shown. It never speaks of a
   search that was run for other cameras.
 - A formation is said not to fit only if no spacing fits. If you're told to lower the least step back,
   it's to the longest of the map's steps that has room. The stage and the distance are blamed only if
   none of the map's steps has room, even with a lower least step back.
 
-**The map, the dancers' order and the tags**
+**The map, the dancers' order, the tags and the labels**
 
 - A spacing gets the map's shade for clear, or for at risk, if and only if that's what it is. If some
   spacings block fewer than others, they don't all get one shade.
@@ -222,6 +225,10 @@ fewer at risk.
   Which marks count as the front is only tested.
 - No two of a view's percent tags overlap. One is left out if, and only if, it would cover an outlined
   face or an earlier tag that's shown.
+- On the floor, the box for a dancer's name overlaps nobody's shoulders and no other name's box. Which
+  names have room, and that each is drawn inside its box, are only tested.
+- A point on anyone's circle means the dancer whose mark is nearest, whatever names are there. Finding
+  the point that's under the pointer is only tested.
 
 These are **only tested**.
 
@@ -240,6 +247,10 @@ These are **only tested**.
   single arcs are tried at generated sizes, and several arcs by examples.
 - That the page gets to the end of the search, over many bursts, and shows it only for the setup that
   it was run on.
+- That a name changes no share and no verdict, and doesn't start the search again.
+- That **Print** waits for final marks and prints once, and that any other printout has its warning.
+- That the undo keys do what the buttons do, and that a press straight after typing acts on what was
+  under it, by mouse and by an emulated finger.
 - That the sheet lists the marks, the poses and the cameras that were judged, and that each tag is drawn
   in its box.
 - That in the largest setup, a move of any drag takes less than a third of the work of a search.
@@ -247,15 +258,17 @@ These are **only tested**.
   and links. That includes a lone dancer's being at center stage.
 
 These are **checked as the page runs**: that a setup is within its limits, whether it's typed, saved or
-from a link, and that no number overflows and no face has an empty box.
+from a link, that the marks still fit once they have their names, and that no number overflows and no
+face has an empty box.
 
 The printed layout has been looked at as Chromium's PDF, for 11 and 30 dancers on A4, but not on paper.
 
 ## The code
 
 site/src/rules has plain functions, with no page in them. Read setup, shapes, marks, picture, rects,
-sight, straying, plan, search, remark, misfit, shades and tags, in that order. site/src/session.stet
-has the state, and site/src/views draws it.
+sight, straying, plan, search, remark, misfit, shades, tags and labels, in that order.
+site/src/session.stet has the state, and site/src/views draws it. Beside the state, pressing follows
+each press, undoing has the keys for undo, and printing has **Print**.
 
 The page uses Stet's look, icons, tabs, dialog, toasts, shortcuts, data_table, sortable, undo and
 zoomable. It leaves out these parts:

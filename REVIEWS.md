@@ -1,5 +1,8 @@
 # Reviews
 
+The bugs in the two reviews below have been fixed, and their questions are settled under "Its limits" in
+README.md.
+
 ## 2027-01-09, of 59df3db
 
 I drove the built page in Chromium, and found three bugs. None is in the marks, the shares or the verdict.
