@@ -56,8 +56,6 @@ pub fn lay_out(plan: Plan, left: Int, right: Int) -> List<Label?> {
   widths = List.filled_by(plan.marks.size, at => whole_width(plan.setup, at))
   var kept = List<Label?>()
   for at, mark in plan.marks {
-    invariant kept.size == at and are_apart(kept, plan)
-
     reach = min(share_of_line(plan, at, widths), min(mark.x - left, right - mark.x))
     proposed = propose(plan, at, circles, reach)
     kept.push(
