@@ -26,6 +26,10 @@ pub data Label { has_number: Bool, name: Text, size: Int, box: Patch }
 
 // The square that holds a dancer's shoulders, and any number that's on them.
 fn circle_box(plan: Plan, at: Size) -> Patch {
+  spec middle = plan.marks[at]
+  claim 2 * min(middle.x - result.left, result.right - middle.x) >= plan.setup.shoulders
+  claim 2 * min(middle.y - result.back, result.front - middle.y) >= plan.setup.shoulders
+
   (mark, radius) = (plan.marks[at], plan.setup.shoulders.ceil_div(2))
   Patch {
     left: mark.x - radius,
