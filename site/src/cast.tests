@@ -1,20 +1,20 @@
 import json
 import test_tabs { BrowserTab, css, open_tab, wait }
-import ./helpers { between_steps, each_kind_of_answer, enter, figures, headline, open_saved, rows }
+import ./helpers {
+  between_steps, cast, each_kind_of_answer, enter, figures, floor_names, headline, open_saved, rows,
+}
 
 with test_tabs
-
-fn names(tab: BrowserTab) -> List<Text> { tab.texts(css(".floor .dancer .name")) }
 
 test "the head count adds and removes dancers at the end" {
   tab = open_tab("/")
   tab.click("Dancers")
   enter(tab, "Head count", "2")
   enter(tab, "Head count", "3")
-  expect names(tab) == ["Yuna", "Mina", "Dancer 3"]
+  expect floor_names(tab) == ["Yuna", "Mina", "Dancer 3"]
   for mistake in ["0", "31"] {
     enter(tab, "Head count", mistake)
-    expect names(tab).size == 3
+    expect floor_names(tab).size == 3
   }
 }
 
@@ -24,9 +24,9 @@ test "a dancer can be renamed or removed, but the last one stays" {
   enter(tab, "Head count", "3")
   enter(tab, "Name on mark 3", " 하은 ")
   tab.click("Remove mark 2")
-  expect names(tab) == ["Yuna", "하은"] and tab.value("Height on mark 2") == "162"
+  expect floor_names(tab) == ["Yuna", "하은"] and tab.value("Height on mark 2") == "162"
   tab.click("Remove mark 1")
-  expect names(tab) == ["하은"] and tab.is_disabled("Remove mark 1")
+  expect floor_names(tab) == ["하은"] and tab.is_disabled("Remove mark 1")
   expect figures(tab) == ["0 × 0 cm"]
 }
 
@@ -36,14 +36,15 @@ test "the shortest dancers can be put in front" {
   tab.click("Dancers")
   enter(tab, "Height on mark 1", "180")
   tab.click("Shortest in front")
-  expect names(tab)[..5] == ["Dain", "Jiwoo", "Haeun", "Sora", "Mina"]
-  expect names(tab)[5..] == ["Bora", "Yuna", "Seoyeon", "Eunji", "Nari", "Chaewon"]
+  expect floor_names(tab)[..5] == ["Dain", "Jiwoo", "Haeun", "Sora", "Mina"]
+  expect floor_names(tab)[5..] == ["Bora", "Yuna", "Seoyeon", "Eunji", "Nari", "Chaewon"]
 
   tab.click("Formation")
   tab.click("Rows")
   tab.click("Dancers")
   tab.click("Shortest in front")
-  expect names(tab)[..4] == ["Sora", "Mina", "Jiwoo", "Haeun"] and names(tab)[10] == "Yuna"
+  expect floor_names(tab)[..4] == ["Sora", "Mina", "Jiwoo", "Haeun"]
+    and floor_names(tab)[10] == "Yuna"
 }
 
 // Yuna is the shortest, and Bora is the tallest.
@@ -62,7 +63,7 @@ test "a dancer can be moved down the list by the keys" {
   tab.click("Dancers")
   tab.focus(css(".roster li:first-child > button"))
   for key in ["space", "down", "space"] { tab.press(key) }
-  expect names(tab)[..3] == ["Mina", "Yuna", "Sora"]
+  expect floor_names(tab)[..3] == ["Mina", "Yuna", "Sora"]
 }
 
 test "wider shoulders need a wider step" {
@@ -133,7 +134,7 @@ test "however a name changes, the marks and the verdict stay as they are at ever
         (1, "Yoona", "Yoona"), (11, "", "Dancer 11"), (6, "나리", "나리"),
       ] {
         enter(tab, "Name on mark {mark}", typed)
-        expect tab.texts(css(".tape .name"))[mark - 1] == listed
+        expect cast(tab)[mark - 1] == listed
       }
 
       tab.click("Undo")
@@ -144,5 +145,5 @@ test "however a name changes, the marks and the verdict stay as they are at ever
     },
   )
 
-  expect tab.texts(css(".tape .name"))[3] == "Hana"
+  expect cast(tab)[3] == "Hana"
 }

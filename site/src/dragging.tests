@@ -2,8 +2,8 @@ import json
 import random
 import test_tabs { BrowserTab, css, open_tab, role, wait }
 import ./helpers {
-  between_steps, enter, explanation, figures, headline, holds_up_to, in_the_way, open_saved, pull,
-  rows, thirty_in_rows,
+  between_steps, cells_shaded, enter, explanation, figures, floor_names, headline, holds_up_to,
+  in_the_way, open_saved, pull, rows, thirty_in_rows,
 }
 import ./rules/edits
 import ./rules/plan { Plan }
@@ -20,8 +20,6 @@ fn open_wide() -> BrowserTab {
 }
 
 fn camera_a(tab: BrowserTab) -> Text? { tab.attribute(css(".floor .camera.camera-0"), "transform") }
-
-fn front_three(tab: BrowserTab) -> List<Text> { tab.texts(css(".floor .name"))[..3] }
 
 test "a dragged camera is searched for when it's let go, and the whole drag is one step to undo" {
   tab = open_wide()
@@ -75,11 +73,11 @@ test "a dancer swaps with the one they're dropped on, and stays put if dropped e
   tab = open_wide()
   pull(tab, (0.0, -13.0), (0.0, 200.0))
   tab.pointer_up()
-  expect front_three(tab) == ["Yuna", "Mina", "Sora"] and tab.is_disabled("Undo")
+  expect floor_names(tab)[..3] == ["Yuna", "Mina", "Sora"] and tab.is_disabled("Undo")
   pull(tab, (0.0, -13.0), (120.0, 15.0))
   expect tab.texts(css(".dancer.target .name")) == ["Sora"]
   tab.pointer_up()
-  expect front_three(tab) == ["Sora", "Mina", "Yuna"] and tab.count(css(".ghost-dancer")) == 0
+  expect floor_names(tab)[..3] == ["Sora", "Mina", "Yuna"] and tab.count(css(".ghost-dancer")) == 0
 }
 
 // The marks reach 336 to each side, and 52 more is left for the names.
@@ -89,7 +87,7 @@ test "the close-up frames the dancers, who can still be swapped there" {
   expect tab.attribute(role(:img, "Floor plan"), "viewBox") == "-395.9 -377.1 791.8 754.1"
   pull(tab, (0.0, -13.0), (-128.0, 8.0))
   tab.pointer_up()
-  expect front_three(tab) == ["Mina", "Yuna", "Sora"]
+  expect floor_names(tab)[..3] == ["Mina", "Yuna", "Sora"]
 }
 
 test "a finished touch is saved, and an interrupted one changes nothing, whatever it drags" {
@@ -144,8 +142,7 @@ fn expect_true_answer(tab: BrowserTab, room: Setup) {
 
   // The map may go without its shades, but mustn't keep those of another place.
   if tab.count(css("path.shade-clear")) > 0 {
-    cells = (tab.attribute(css("path.shade-clear"), "d") else "").split('z').list().size - 1
-    expect cells == survey.trials.count(trial => trial.is_clear())
+    expect cells_shaded(tab, "clear") == survey.trials.count(trial => trial.is_clear())
   }
 }
 

@@ -32,25 +32,39 @@ pub fn each_kind_of_answer() -> Setup {
 }
 
 pub fn open_saved(setup: Setup, has_touch: Bool = false) -> BrowserTab {
+  open_saved_json(json.encode(setup), has_touch: has_touch)
+}
+
+pub fn open_saved_json(text: Str, has_touch: Bool = false) -> BrowserTab {
   tab = open_blank_tab()
   if has_touch { tab.add_touch_screen() }
-  tab.store(:local, "setup", json.encode(setup))
+  tab.store(:local, "setup", text)
   tab.visit("/")
   tab
 }
 
 // Opens a setup's JSON, from a link or from the browser's storage.
-pub fn open_text(saved: Str, is_linked: Bool) -> BrowserTab {
-  if is_linked { return open_tab("/#{codec.base64_url(saved)}") }
-  tab = open_blank_tab()
-  tab.store(:local, "setup", saved)
-  tab.visit("/")
-  tab
+pub fn open_json(text: Str, is_linked: Bool) -> BrowserTab {
+  if is_linked { open_tab("/#{codec.base64_url(text)}") } else { open_saved_json(text) }
 }
 
 pub fn enter(tab: BrowserTab, label: Str, text: Str) {
   tab.type(label, text)
   tab.press_in(label, "enter")
+}
+
+// Chooses Rows, and has the five in front kneel. It ends under Dancers.
+pub fn kneel_front_row(tab: BrowserTab) {
+  tab.click("Rows")
+  tab.click("Dancers")
+  for mark in 1..=5 { tab.type("Pose on mark {mark}", "Kneels") }
+}
+
+// Clicks Copy link, and returns an address that another tab can open.
+pub fn copy_link(tab: BrowserTab) -> Text {
+  tab.click("Copy link")
+  link = tab.copied() else panic("nothing was copied")
+  "/#{link.cut('#').1 else ""}"
 }
 
 // Presses at one point of the floor and moves to another, without letting go.
@@ -62,8 +76,15 @@ pub fn pull(tab: BrowserTab, from: (F64, F64), to: (F64, F64)) {
   tab.point_at(floor, to.0, to.1)
 }
 
-// Who is on each mark.
+pub fn saved_setup(tab: BrowserTab) -> Setup {
+  json.decode<Setup>(tab.stored(:local, "setup") else "")
+}
+
+// Who is on each mark, with their pose if the sheet gives one.
 pub fn cast(tab: BrowserTab) -> List<Text> { tab.texts(css(".tape .name")) }
+
+// The names that have room on the floor.
+pub fn floor_names(tab: BrowserTab) -> List<Text> { tab.texts(css(".floor .dancer .name")) }
 
 pub fn headline(tab: BrowserTab) -> Text { tab.texts(css(".verdict h2")).join("") }
 
@@ -83,6 +104,11 @@ pub fn shades_under_pin(tab: BrowserTab) -> List<Text> {
     path = css("path.shade-{name}")
     tab.count(path) == 1 and tab.attribute(path, "d")?.contains("{cell}h") == true
   })
+}
+
+// How many of the map's cells have this shade.
+pub fn cells_shaded(tab: BrowserTab, shade: Str) -> Int {
+  (tab.attribute(css("path.shade-{shade}"), "d") else "").split('z').list().size - 1
 }
 
 // The cells of the table in the section with this class, a row at a time.

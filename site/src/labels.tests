@@ -1,7 +1,7 @@
 // The numbers and names on the floor, and who a press there picks up.
 import random
 import test_tabs { BrowserTab, css, role }
-import ./helpers { cast, figures, open_saved, pull }
+import ./helpers { cast, figures, floor_names, open_saved, pull }
 import ./rules/marks { Mark }
 import ./rules/plan { Plan }
 import ./rules/setup { Camera, Dancer, RoomForError, Setup, Shape, Spacing, Stage, example }
@@ -47,7 +47,7 @@ test "in tight rows, every number can be read, and each circle picks up its own 
   places = lay_out(tight_rows(), Spacing { across: 50, back: 45 })
   for mark in places { expect_to_pick_up(tab, mark, 0.0, 0.0) }
   expect_readable_numbers(tab, 11)
-  expect tab.texts(css(".floor .name")) == cast(tab)[..5]
+  expect floor_names(tab) == cast(tab)[..5]
 
   var swapped = cast(tab)
   swapped.swap(1, 2)

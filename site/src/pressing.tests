@@ -1,7 +1,7 @@
 // A press that comes straight after typing, with no Enter in between.
 import json
 import test_tabs { BrowserTab, css, role, wait }
-import ./helpers { between_steps, cast, explanation, figures, headline, open_saved }
+import ./helpers { between_steps, cast, explanation, figures, headline, open_saved, saved_setup }
 import ./rules/edits
 import ./rules/search { Survey }
 import ./rules/setup { Setup, Spacing, example }
@@ -37,8 +37,6 @@ test "a click on Find the tightest isn't lost, and the head count counts" {
   expect cast(tab).size == 12 and headline(tab) == "Clear from every camera"
   expect figures(tab)[..2] == ["135 cm", "60 cm"]
 }
-
-fn saved(tab: BrowserTab) -> Setup { json.decode<Setup>(tab.stored(:local, "setup") else "") }
 
 // Presses at one point of the target and lets go at another, by mouse or by finger.
 fn press(tab: BrowserTab, target: Str, from: (F64, F64), to: (F64, F64), is_touch: Bool) {
@@ -78,21 +76,21 @@ test "any press does what it would have done, and the number that was being type
   start = Setup { ..example(), own_spacing: Spacing { across: 150, back: 100 } }
   tab = open_tall(start)
   press(tab, target, from, to, is_touch)
-  alone = saved(tab)
+  alone = saved_setup(tab)
   expect alone != start
 
   for count in [13, 9] {
     tab.store(:local, "setup", json.encode(start))
     tab.type("Head count", "{count}")
     press(tab, target, from, to, is_touch)
-    both = saved(tab)
+    both = saved_setup(tab)
     expect both.dancers.size == count - (11 - alone.dancers.size)
     expect both.dancers[..8] == alone.dancers[..8] and both.cameras == alone.cameras
     expect both.own_spacing == alone.own_spacing
 
     // They're two steps to undo, and the number came first.
     tab.click("Undo")
-    expect cast(tab).size == count and saved(tab).own_spacing == start.own_spacing
+    expect cast(tab).size == count and saved_setup(tab).own_spacing == start.own_spacing
   }
 }
 
@@ -104,7 +102,7 @@ test "a pressed spacing that no longer fits gives way to the nearest that does" 
   press(tab, map, (19.5, 48.5), (19.5, 48.5), false)
   edits.set_head_count(edit room, 13)
   nearest = Survey(room).nearest(Spacing { across: 180, back: 60 }) else panic("nothing fits")
-  expect nearest.across < 180 and saved(tab).own_spacing == nearest
+  expect nearest.across < 180 and saved_setup(tab).own_spacing == nearest
   expect figures(tab)[..2] == ["{nearest.across} cm", "{nearest.back} cm"]
 }
 
@@ -124,7 +122,7 @@ test "a press on a dancer whom the number removes changes nobody else" {
   if to != from { tab.point_at(target, to.0, to.1) }
   expect tab.value("Head count") == "9"
   tab.pointer_up()
-  expect saved(tab).dancers == example().dancers[..9] and cast(tab).size == 9
+  expect saved_setup(tab).dancers == example().dancers[..9] and cast(tab).size == 9
 }
 
 test "a search that ends during a press doesn't move the marks from under it" {

@@ -1,7 +1,7 @@
 // Printed tape marks are the finished answer, or say that they aren't.
 // The Print button is tested in test/prints.mjs.
 import test_tabs { BrowserTab, css, role, wait }
-import ./helpers { between_steps, each_kind_of_answer, enter, open_saved }
+import ./helpers { between_steps, each_kind_of_answer, open_saved }
 import ./rules/setup { Setup, Spacing, Stage, example }
 
 with test_tabs

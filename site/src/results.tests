@@ -1,5 +1,5 @@
 import test_tabs { BrowserTab, css, open_tab }
-import ./helpers { enter, figures, headline, rows }
+import ./helpers { enter, figures, headline, in_the_way, rows }
 
 with test_tabs
 
@@ -50,7 +50,7 @@ test "the floor draws each dancer on the listed mark, with stage right on the au
 test "a blocked dancer is listed, outlined and counted, from the camera that fails" {
   tab = open_diamond()
   expect headline(tab) == "Not clear: 1 dancer is blocked"
-  expect tab.texts(css(".in-the-way li")) == ["A Haeun (4) is 98% hidden by Yuna (1)"]
+  expect in_the_way(tab) == ["A Haeun (4) is 98% hidden by Yuna (1)"]
   expect rows(tab, "faces")[0] == "1 | Yuna | 0% | 0% | 0% | 0%"
   expect rows(tab, "faces")[3] == "4 | Haeun | 98% | 0% | 0% | 98%"
   expect tab.texts(css(".share.blocked")) == ["98%"]
@@ -69,7 +69,7 @@ test "a face that's within the allowance passes, and its share is still shown" {
   enter(tab, "Height on mark 4", "180")
   tab.click("Cameras")
   enter(tab, "Allow part of a face to be hidden", "29")
-  expect tab.texts(css(".in-the-way li")) == ["A Haeun (4) is 30% hidden by Yuna (1)"]
+  expect in_the_way(tab) == ["A Haeun (4) is 30% hidden by Yuna (1)"]
   enter(tab, "Allow part of a face to be hidden", "30")
   expect headline(tab) == "Clear from every camera" and tab.is_visible("Nobody is blocked.")
   expect rows(tab, "faces")[3] == "4 | Haeun | 30% | 0% | 0% | 30%"
@@ -127,7 +127,7 @@ test "everyone who is in the way is named, with the camera that they block" {
   tab.click("Cameras")
   enter(tab, "Camera B sideways", "2000")
   enter(tab, "Camera B distance", "100")
-  expect tab.texts(css(".in-the-way li"))[1] == "B Mina (2) is 59% hidden by Yuna (1) and Sora (3)"
+  expect in_the_way(tab)[1] == "B Mina (2) is 59% hidden by Yuna (1) and Sora (3)"
 }
 
 test "the stage is drawn at its size, round center stage" {

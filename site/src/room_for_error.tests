@@ -1,7 +1,8 @@
 // Dancers who miss their marks, as the page shows them.
 import test_tabs { BrowserTab, css, open_tab, role, wait }
 import ./helpers {
-  enter, explanation, figures, headline, holds_up_to, in_the_way, open_text, rows, shades_under_pin,
+  copy_link, enter, explanation, figures, headline, holds_up_to, in_the_way, kneel_front_row,
+  open_json, open_saved_json, rows, shades_under_pin,
 }
 
 with test_tabs
@@ -21,9 +22,7 @@ test "the room for error starts at 0, and is undone, saved and linked" {
   tab.reload()
   expect tab.value("Room for error") == "5"
 
-  tab.click("Copy link")
-  link = tab.copied() else panic("nothing was copied")
-  other = open_tab("/#{link.cut('#').1 else ""}", browser: "other")
+  other = open_tab(copy_link(tab), browser: "other")
   expect other.value("Room for error") == "5" and figures(other) == figures(tab)
 }
 
@@ -49,7 +48,7 @@ const older_setup = `{"dancers":[{"id":0,"name":"Yuna","height":161,"pose":"knee
   + `"curve":90,"cameras":[{"offset":300,"distance":250,"height":120}],"allowance":0}`
 
 test "an older save or link has no room for error, and the answer that it had" {
-  tab = open_text(older_setup, each(false, true))
+  tab = open_json(older_setup, each(false, true))
   expect tab.value("Room for error") == "0" and tab.value("Stage width") == "800"
   expect headline(tab) == "Clear from every camera"
   expect figures(tab) == ["40 cm", "70 cm", "80 × 70 cm"]
@@ -123,9 +122,7 @@ test "the verdict says how much room for error the marks hold up to" {
 
 test "a kneeling front row holds up to more than was asked for" {
   tab = open_tab("/")
-  tab.click("Rows")
-  tab.click("Dancers")
-  for mark in 1..=5 { tab.type("Pose on mark {mark}", "Kneels") }
+  kneel_front_row(tab)
   tab.click("Formation")
   for (room, across, back, most) in [(0, 80, 70, 20), (10, 80, 70, 20), (30, 110, 95, 30)] {
     enter(tab, "Room for error", "{room}")
@@ -135,7 +132,7 @@ test "a kneeling front row holds up to more than was asked for" {
 }
 
 test "a lone dancer is clear with any room for error, and holds up to nothing" {
-  tab = open_text(older_setup, false)
+  tab = open_saved_json(older_setup)
   enter(tab, "Room for error", "30")
   tab.click("Dancers")
   enter(tab, "Head count", "1")
@@ -218,9 +215,7 @@ test "on the floor, each number stays with its own dancer's name" {
   expect_numbers_with_names(tab)
 
   // At 80 across, the longer names have no room for a number at their usual size.
-  tab.click("Rows")
-  tab.click("Dancers")
-  for mark in 1..=5 { tab.type("Pose on mark {mark}", "Kneels") }
+  kneel_front_row(tab)
   expect figures(tab)[0] == "80 cm"
   expect_numbers_with_names(tab)
   enter(tab, "Name on mark 10", "김서연")

@@ -1,7 +1,10 @@
 // Marks that are rounded to 5 or 10 cm, as the page shows them.
 import json
 import test_tabs { BrowserTab, css, open_tab, role }
-import ./helpers { enter, explanation, figures, headline, in_the_way, open_saved, open_text, rows }
+import ./helpers {
+  copy_link, enter, explanation, figures, headline, in_the_way, kneel_front_row, open_json,
+  open_saved, rows,
+}
 import ./rules/setup { Setup, Spacing, example }
 
 with test_tabs
@@ -34,9 +37,7 @@ test "the choice is saved and linked" {
   tab.reload()
   expect tab.value("Round marks to") == "5" and rows(tab, "tape") == before
 
-  tab.click("Copy link")
-  link = tab.copied() else panic("nothing was copied")
-  other = open_tab("/#{link.cut('#').1 else ""}", browser: "other")
+  other = open_tab(copy_link(tab), browser: "other")
   expect other.value("Round marks to") == "5" and rows(other, "tape") == before
 }
 
@@ -79,9 +80,7 @@ test "an upstage half goes downstage" {
 // The map of rows goes across from 80, and back from 60.
 test "at one's own spacing, both rows go downstage and the two sides still match" {
   tab = open_tab("/")
-  tab.click("Rows")
-  tab.click("Dancers")
-  for mark in 1..=5 { tab.type("Pose on mark {mark}", "Kneels") }
+  kneel_front_row(tab)
   tab.click("Formation")
   tab.type(role(:field, "Step across"), "6")
   tab.type(role(:field, "Step back"), "6")
@@ -147,7 +146,7 @@ const older_setup = `{"dancers":[{"id":0,"name":"Yuna","height":161,"pose":"stan
   + `"room_for_error":5}`
 
 test "an older save or link has the answer that it had, and a lone dancer stays at center" {
-  tab = open_text(older_setup, each(false, true))
+  tab = open_json(older_setup, each(false, true))
   expect tab.value("Round marks to") == "1" and headline(tab) == "Clear from every camera"
   expect figures(tab) == ["85 cm", "158 × 32 cm"]
   tab.click("Dancers")
@@ -160,7 +159,7 @@ test "an older save or link has the answer that it had, and a lone dancer stays 
 test "a save or a link with any other choice is refused" {
   (choice, is_linked) = (each("7", "0", "-5", "20", "5.5"), each(false, true))
   saved = json.encode(Setup { ..example(), shape: :rows, rounding: 10 })
-  tab = open_text(saved.replace(`"rounding":10`, `"rounding":` + choice), is_linked)
+  tab = open_json(saved.replace(`"rounding":10`, `"rounding":` + choice), is_linked)
   expect tab.is_visible(
     if is_linked {
       "That link is damaged, so nothing was opened."

@@ -1,5 +1,5 @@
 import test_tabs { BrowserTab, css, open_blank_tab, open_tab, role }
-import ./helpers { enter, figures, rows }
+import ./helpers { copy_link, enter, figures, floor_names, rows }
 
 with test_tabs
 
@@ -17,7 +17,7 @@ test "a name that's still being typed outlasts a reload" {
   tab.click("Dancers")
   tab.type("Name on mark 11", "은지")
   tab.reload()
-  expect tab.texts(css(".floor .name"))[10] == "은지"
+  expect floor_names(tab)[10] == "은지"
 }
 
 test "however the page is left, a typed name is kept, and half a number changes nothing" {
@@ -32,7 +32,7 @@ test "however the page is left, a typed name is kept, and half a number changes 
   enter(tab, "Head count", "2")
   tab.type(label, typed)
   if each(true, false) { tab.close() } else { tab.reload() }
-  expect open_tab("/").texts(css(".floor .name")).join(", ") == mark_names
+  expect floor_names(open_tab("/")).join(", ") == mark_names
 }
 
 test "each change is one step to undo, and a change to nothing is none" {
@@ -83,7 +83,7 @@ test "a tab that has been asleep doesn't erase what another saved meanwhile" {
   expect tab.is_visible("Another tab has changed the formation. Here it is, so try that again.")
   enter(tab, "Stage depth", "500")
   tab.reload()
-  expect tab.texts(css(".floor .name"))[0] == "Yuri" and tab.value("Stage depth") == "500"
+  expect floor_names(tab)[0] == "Yuri" and tab.value("Stage depth") == "500"
 }
 
 type Move = type_in | remove_camera | start_over | undo | redo | drag
@@ -111,7 +111,7 @@ test "nothing that's done in a tab erases a save that it hasn't shown" {
       }
 
       expect tab.stored(:local, "setup")?.contains("Yuri") == true
-      expect tab.texts(css(".floor .name"))[0] == "Yuri" and tab.is_disabled("Undo")
+      expect floor_names(tab)[0] == "Yuri" and tab.is_disabled("Undo")
       tab.click("Formation")
     }
   }
@@ -142,15 +142,13 @@ fn link_to_narrow_stage() -> Text {
   enter(sender, "Stage width", "800")
   sender.click("Dancers")
   enter(sender, "Name on mark 1", "유나")
-  sender.click("Copy link")
-  link = sender.copied() else panic("nothing was copied")
-  "/#{link.cut('#').1 else ""}"
+  copy_link(sender)
 }
 
 test "a link opens the same formation in another browser, and only once" {
   tab = open_tab(link_to_narrow_stage())
   expect tab.value("Stage width") == "800" and tab.address() == "/"
-  expect tab.texts(css(".floor .name"))[0] == "유나"
+  expect floor_names(tab)[0] == "유나"
   enter(tab, "Stage width", "900")
   tab.reload()
   expect tab.value("Stage width") == "900"

@@ -1,6 +1,8 @@
 // What a crew needs in order to set up the room, on screen and in print.
 import test_tabs { BrowserTab, css, open_tab, wait }
-import ./helpers { enter, figures, headline, open_saved, rows, thirty_in_rows }
+import ./helpers {
+  cast, enter, figures, headline, kneel_front_row, open_saved, rows, thirty_in_rows,
+}
 import ./rules/edits
 import ./rules/setup { Camera, Dancer, Pose, Setup, Spacing, Stage, example }
 
@@ -9,9 +11,6 @@ with test_tabs
 fn stage(tab: BrowserTab) -> List<Text> { tab.texts(css(".tape .stage-size")) }
 
 fn cameras(tab: BrowserTab) -> List<Text> { tab.texts(css(".tape .camera-places li")) }
-
-// Each dancer's name, with their pose if the sheet gives one.
-fn dancers(tab: BrowserTab) -> List<Text> { tab.texts(css(".tape .name")) }
 
 test "the sheet gives the stage and each camera's place, and no pose for those who stand" {
   tab = open_tab("/")
@@ -23,7 +22,7 @@ test "the sheet gives the stage and each camera's place, and no pose for those w
       "B 250 cm stage right, 600 cm downstage, lens at 170 cm",
       "C 300 cm stage left, 550 cm downstage, lens at 220 cm",
     ]
-    expect dancers(tab) == example().dancers.map(dancer => dancer.name)
+    expect cast(tab) == example().dancers.map(dancer => dancer.name)
   }
 }
 
@@ -56,9 +55,7 @@ test "a camera is listed where the floor draws it, on a stage of odd depth too" 
 test "those who kneel are said to, however the tape marks are sorted" {
   set_time_limit(120s)
   tab = open_tab("/")
-  tab.click("Rows")
-  tab.click("Dancers")
-  for mark in 1..=5 { tab.type("Pose on mark {mark}", "Kneels") }
+  kneel_front_row(tab)
   expect headline(tab) == "Clear from every camera" and figures(tab)[..2] == ["80 cm", "70 cm"]
 
   by_mark: List<Text> = [
@@ -66,12 +63,12 @@ test "those who kneel are said to, however the tape marks are sorted" {
     "Seoyeon", "Chaewon", "Bora", "Eunji",
   ]
 
-  expect dancers(tab) == by_mark
+  expect cast(tab) == by_mark
   tab.set_printing(true)
-  expect dancers(tab) == by_mark
+  expect cast(tab) == by_mark
   tab.set_printing(false)
   tab.click(css(".tape th button", text: "Dancer"))
-  expect dancers(tab) == by_mark.sorted()
+  expect cast(tab) == by_mark.sorted()
 }
 
 test "each pose has its word, which goes with its dancer to another mark" {
@@ -79,9 +76,9 @@ test "each pose has its word, which goes with its dancer to another mark" {
   tab.click("Dancers")
   enter(tab, "Head count", "4")
   for at, pose in ["Stands", "Bends", "Kneels", "Sits"] { tab.type("Pose on mark {at + 1}", pose) }
-  expect dancers(tab) == ["Yuna", "Mina Bends", "Sora Kneels", "Haeun Sits"]
+  expect cast(tab) == ["Yuna", "Mina Bends", "Sora Kneels", "Haeun Sits"]
   tab.click("Remove mark 2")
-  expect dancers(tab) == ["Yuna", "Sora Kneels", "Haeun Sits"]
+  expect cast(tab) == ["Yuna", "Sora Kneels", "Haeun Sits"]
   expect rows(tab, "tape")[1].starts_with("2 | Sora Kneels | ")
 }
 

@@ -1,8 +1,9 @@
 import json
 import random
-import test_tabs { BrowserTab, css, open_blank_tab, open_tab, role, wait }
+import test_tabs { BrowserTab, css, open_tab, role, wait }
 import ./helpers {
-  enter, explanation, figures, headline, open_saved, rows, shades_under_pin, thirty_in_rows,
+  cells_shaded, enter, explanation, figures, headline, open_saved, rows, saved_setup,
+  shades_under_pin, thirty_in_rows,
 }
 import ./rules/search { Survey, gap_step }
 import ./rules/setup { Setup, Shape, Spacing, Stage, example }
@@ -68,12 +69,7 @@ test "the map's shade under the pin agrees with the verdict" {
     (100, "far", 3),
   ] {
     slide(tab, "Step across", gap)
-    (cell, _) = (tab.attribute(css(".pin.outer"), "d") else "").cut('m')
-    for other in ["clear", "near", "far"] {
-      cells = tab.attribute(css("path.shade-{other}"), "d") else ""
-      expect cells.contains("{cell}h") == (other == shade)
-    }
-
+    expect shades_under_pin(tab) == [shade]
     expect tab.count(css(".floor .dancer.blocked")) == blocked
     expect (headline(tab) == "Clear from every camera") == (blocked == 0)
   }
@@ -85,10 +81,7 @@ test "with thirty dancers in four rows, the spacings that block fewer stand out 
     == ["Clear", "12 blocked", "13 to 17 blocked", "18 or more", "Doesn't fit"]
   expect headline(tab) == "Not clear: 12 dancers are blocked"
     and shades_under_pin(tab) == ["fewest"]
-  cells = ["fewest", "near", "far"].map(
-    shade => (tab.attribute(css("path.shade-{shade}"), "d") else "").split('z').list().size - 1
-  )
-  expect cells == [2, 140, 161]
+  expect ["fewest", "near", "far"].map(shade => cells_shaded(tab, shade)) == [2, 140, 161]
 }
 
 // The notches start at 85, so 130 is nine along.
@@ -270,9 +263,7 @@ test "the arrow keys visit every step on the map, in both directions" {
   set_time_limit(120s)
   var rng = random.new(each(1, 2, 3))
   room = any_arcs_with_a_gap(edit rng)
-  tab = open_blank_tab()
-  tab.store(:local, "setup", json.encode(room))
-  tab.visit("/")
+  tab = open_saved(room)
   for at, steps in steps_on_map(room) {
     for (start, arrow, expected) in [("home", "right", steps), ("end", "left", steps.reversed())] {
       tab.press_in(role(:field, ["Step across", "Step back"][at]), start)
@@ -301,16 +292,13 @@ test "however one's own spacing is picked, a step back that isn't shown stays at
     Setup { ..example(), shape: :wedge, dancers: example().dancers[..2], least_back: 100 },
   )
 
-  tab = open_blank_tab()
-  tab.store(:local, "setup", json.encode(flat))
-  tab.visit("/")
+  tab = open_saved(flat)
   for height in [5.0, 20.0, 35.0] {
     tab.point_at(role(:img, "Map of spacings"), 1.5, height)
     tab.pointer_down()
     tab.pointer_up()
     tab.press_in(role(:field, "Step across"), "left")
-    saved = json.decode<Setup>(tab.stored(:local, "setup") else "")
-    expect saved.own_spacing?.back == flat.least_back
+    expect saved_setup(tab).own_spacing?.back == flat.least_back
   }
 }
 

@@ -1,12 +1,7 @@
+import ./helpers { finished_survey }
 import ./setup { Shape, Stage, example }
 
-fn finished(setup: Setup) -> Survey {
-  var survey = Survey(setup)
-  while not survey.is_finished() { survey.look_closer() }
-  survey
-}
-
-fn misfit(setup: Setup) -> Misfit? { Misfit.of(finished(setup)) }
+fn misfit(setup: Setup) -> Misfit? { Misfit.of(finished_survey(setup)) }
 
 // A wedge of eleven is five steps deep, and 600 less the shoulders leaves 558, or 111 for each.
 test "a least step back that's too long is named, with the longest that would do" {
@@ -22,20 +17,20 @@ test "a step that fits is found, even if it's not on the map" {
   expect misfit(Setup { ..row, stage: Stage { width: 951, depth: 600 } }) is some(:no_room)
   snug = Setup { ..row, stage: Stage { width: each(952, 960, 991), depth: 600 } }
   expect Misfit.of(Survey(snug)) is some(:still_looking)
-  expect finished(snug).tightest() is some(Spacing { across: 91, .. })
+  expect finished_survey(snug).tightest() is some(Spacing { across: 91, .. })
   expect misfit(Setup { ..row, stage: Stage { width: 992, depth: 600 } }) is none
 }
 
 // There's room for 48 across and 64 back, and that diagonal is exactly 80.
 test "both steps may be between the map's" {
   wedge = Setup { ..example(), shape: :wedge, stage: Stage { width: 522, depth: 362 } }
-  expect finished(wedge).tightest() == Spacing { across: 48, back: 64 }
+  expect finished_survey(wedge).tightest() == Spacing { across: 48, back: 64 }
 }
 
 // Two chords of 81 that turn 60 degrees each are 140 wide, and two of 85 are 147.
 test "an arc may fit between the steps too" {
   arc = Setup { ..example(), dancers: example().dancers[..3], rows: 1, curve: 120, shoulders: 60 }
-  expect finished(Setup { ..arc, stage: Stage { width: 200, depth: 600 } }).tightest()
+  expect finished_survey(Setup { ..arc, stage: Stage { width: 200, depth: 600 } }).tightest()
     is some(Spacing { across: 81, .. })
 }
 

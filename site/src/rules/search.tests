@@ -1,3 +1,4 @@
+import ./helpers { finished_survey }
 import ./setup { Camera, Dancer, Stage, example }
 
 // Three dancers of the same height in a wedge, with the lens on a level with their faces.
@@ -95,12 +96,6 @@ test "the step that's being changed is kept, and the other one gives way" {
 
 test "any setup can be searched" (setup: Setup) {
   if Survey(setup).tightest() is some(best) { expect Plan.of(setup, best) is not none }
-}
-
-fn finished_survey(setup: Setup) -> Survey {
-  var survey = Survey(setup)
-  while not survey.is_finished() { survey.look_closer() }
-  survey
 }
 
 test "the search leaves the map for fewer at risk" {
