@@ -10,10 +10,17 @@ function catchSheets(page) {
     window.sheets = [];
     window.print = () => window.sheets.push({
       verdict: [...texts(".verdict h2"), ...texts(".verdict dd").slice(0, 2)].join(", "),
+      stage: texts(".stage-size .measure")[0],
       names: texts(".tape .name"),
       marks: texts(".tape td .measure"),
     });
   });
+}
+
+async function sheetsPrinted(page) {
+  await page.searchEnded();
+  await page.run(() => new Promise((done) => setTimeout(done, 500)));
+  return page.run(() => window.sheets);
 }
 
 const print = ".toolbar button:last-child";
@@ -23,9 +30,7 @@ async function typeAndPress(page, label, text, buttons) {
   await catchSheets(page);
   await page.type(label, text);
   for (const button of buttons) await page.pressOn(button);
-  await page.searchEnded();
-  await page.run(() => new Promise((done) => setTimeout(done, 500)));
-  return page.run(() => window.sheets);
+  return sheetsPrinted(page);
 }
 
 await withPage(async (page) => {
@@ -52,4 +57,24 @@ await withPage(async (page) => {
   await page.enter("Stage depth", 3000);
   assert.equal((await typeAndPress(page, "Stage width", 3000, [print, print])).length, 1);
   assert.deepEqual(await typeAndPress(page, "Stage width", 2900, [print, ".toast button"]), []);
+});
+
+// An undo while Print is waiting gets one sheet, for the setup that the undo brings back.
+await withPage(async (page) => {
+  // So that the search outlasts both the click and the keys.
+  await page.send("Emulation.setCPUThrottlingRate", { rate: 8 });
+  await catchSheets(page);
+  await page.click("Cameras");
+  await page.enter("Camera C sideways", 290);
+  await page.click("Formation");
+  await page.type("Stage width", 700);
+  await page.pressOn(print);
+  assert.match((await page.texts(".toast")).join(), /Print is waiting/);
+  await page.send("Input.dispatchKeyEvent", { type: "rawKeyDown", key: "z", code: "KeyZ", modifiers: 2 });
+
+  const sheets = await sheetsPrinted(page);
+  assert.deepEqual(sheets.map((it) => it.verdict), ["Clear from every camera, 130 cm, 60 cm"]);
+  assert.equal(sheets[0].stage, "1000 × 600 cm");
+  assert.equal(sheets[0].names[10], "Eunji");
+  assert.deepEqual(sheets[0].marks.slice(20), ["336 cm stage left", "67 cm downstage"]);
 });

@@ -1,7 +1,8 @@
 import json
 import test_tabs { BrowserTab, css, open_tab, wait }
 import ./helpers {
-  between_steps, cast, each_kind_of_answer, enter, figures, floor_names, headline, open_saved, rows,
+  between_steps, cast, each_kind_of_answer, enter, expect_clear_at, figures, floor_names, headline,
+  open_saved, rows,
 }
 
 with test_tabs
@@ -110,7 +111,7 @@ test "correcting a name keeps the marks that were found between the map's steps"
   wait(1s)
   tab.click("Dancers")
   enter(tab, "Name on mark 1", "Yoona")
-  expect headline(tab) == "Clear from every camera" and figures(tab)[..2] == ["127 cm", "60 cm"]
+  expect_clear_at(tab, 127, 60)
   expect rows(tab, "tape")[0].starts_with("1 | Yoona | ")
   expect rows(tab, "tape")[10] == "11 | Eunji | 329 cm stage left | 65 cm downstage"
 }

@@ -1,5 +1,5 @@
 import test_tabs { css, open_tab, wait }
-import ./helpers { enter, explanation, figures, headline }
+import ./helpers { enter, explanation, figures, headline, holds_up_to, round_to }
 
 with test_tabs
 
@@ -93,4 +93,17 @@ test "a distance that's less than the shoulders' width gives way to it" {
   enter(tab, "Least distance apart", "30")
   expect figures(tab)[0] == "45 cm"
   expect tab.is_visible("Marks stay 42 cm apart, so that shoulders don't collide.")
+}
+
+test "a row that only just fits has no marks once they're rounded" {
+  tab = open_tab("/")
+  tab.click("Rows")
+  enter(tab, "Number of rows", "1")
+  enter(tab, "Least distance apart", "85")
+  enter(tab, "Stage width", "900")
+  expect headline(tab) == "Clear from every camera"
+  expect figures(tab)[0] == "85 cm" and holds_up_to(tab) == "18 cm"
+  round_to(tab, 10)
+  wait(1s)
+  expect headline(tab) == "This formation doesn't fit" and tab.count(css(".tape")) == 0
 }

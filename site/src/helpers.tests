@@ -31,6 +31,14 @@ pub fn each_kind_of_answer() -> Setup {
   )
 }
 
+// The simulated browser has no undo of a field's own, and no real presses. Asking for a layout
+// takes a test to Chromium.
+pub fn open_in_chromium() -> BrowserTab {
+  tab = open_tab("/")
+  _ = tab.bounding_box(css("h1"))
+  tab
+}
+
 pub fn open_saved(setup: Setup, has_touch: Bool = false) -> BrowserTab {
   open_saved_json(json.encode(setup), has_touch: has_touch)
 }
@@ -51,6 +59,10 @@ pub fn open_json(text: Str, is_linked: Bool) -> BrowserTab {
 pub fn enter(tab: BrowserTab, label: Str, text: Str) {
   tab.type(label, text)
   tab.press_in(label, "enter")
+}
+
+pub fn round_to(tab: BrowserTab, centimeters: Int) {
+  tab.type("Round marks to", "{centimeters} cm")
 }
 
 // Chooses Rows, and has the five in front kneel. It ends under Dancers.
@@ -83,6 +95,10 @@ pub fn saved_setup(tab: BrowserTab) -> Setup {
 // Who is on each mark, with their pose if the sheet gives one.
 pub fn cast(tab: BrowserTab) -> List<Text> { tab.texts(css(".tape .name")) }
 
+pub fn stage_size(tab: BrowserTab) -> Text { tab.texts(css(".stage-size .measure")).join("") }
+
+pub fn camera_places(tab: BrowserTab) -> List<Text> { tab.texts(css(".tape .camera-places li")) }
+
 // The names that have room on the floor.
 pub fn floor_names(tab: BrowserTab) -> List<Text> { tab.texts(css(".floor .dancer .name")) }
 
@@ -92,6 +108,11 @@ pub fn explanation(tab: BrowserTab) -> Text { tab.texts(css(".verdict p")).join(
 
 // The step across, the step back if there is one, and the width and depth.
 pub fn figures(tab: BrowserTab) -> List<Text> { tab.texts(css(".verdict div:not(.holds) > dd")) }
+
+pub fn expect_clear_at(tab: BrowserTab, across: Int, back: Int) {
+  expect headline(tab) == "Clear from every camera"
+  expect figures(tab)[..2] == ["{across} cm", "{back} cm"]
+}
 
 pub fn holds_up_to(tab: BrowserTab) -> Text? { tab.texts(css(".verdict .holds dd")).first() }
 

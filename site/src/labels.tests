@@ -1,7 +1,7 @@
 // The numbers and names on the floor, and who a press there picks up.
 import random
 import test_tabs { BrowserTab, css, role }
-import ./helpers { cast, figures, floor_names, open_saved, pull }
+import ./helpers { cast, enter, expect_clear_at, figures, floor_names, open_saved, pull }
 import ./rules/marks { Mark }
 import ./rules/plan { Plan }
 import ./rules/setup { Camera, Dancer, RoomForError, Setup, Shape, Spacing, Stage, example }
@@ -115,4 +115,15 @@ test "in any huddle, every number can be read, and any part of a circle picks up
     (angle, reach) = (rng.float() * 6.3, 0.45 * F64(plan.setup.shoulders))
     expect_to_pick_up(tab, mark, reach * angle.cos(), reach * angle.sin())
   }
+}
+
+test "a name of only spaces is no name, and a mark with no label has its number on its circle" {
+  tab = open_saved(Setup { ..tight_rows(), room_for_error: 1 })
+  tab.click("Dancers")
+  enter(tab, "Name on mark 1", "   ")
+  tab.click("Close-up")
+  expect_clear_at(tab, 55, 45)
+  expect cast(tab)[0] == "Dancer 1"
+  expect tab.texts(css(".floor .label")) == ["2 Mi…", "3 Sora", "4 Ha…", "5 Ji…"]
+  expect tab.texts(css(".floor .dancer > .mark-number")) == ["1", "6", "7", "8", "9", "10", "11"]
 }

@@ -1,7 +1,10 @@
 // A press that comes straight after typing, with no Enter in between.
 import json
-import test_tabs { BrowserTab, css, role, wait }
-import ./helpers { between_steps, cast, explanation, figures, headline, open_saved, saved_setup }
+import test_tabs { BrowserTab, css, open_tab, role, wait }
+import ./helpers {
+  between_steps, camera_places, cast, copy_link, enter, expect_clear_at, explanation, figures,
+  headline, open_in_chromium, open_saved, pull, saved_setup, stage_size,
+}
 import ./rules/edits
 import ./rules/search { Survey }
 import ./rules/setup { Setup, Spacing, example }
@@ -134,4 +137,60 @@ test "a search that ends during a press doesn't move the marks from under it" {
   tab.pointer_up()
   wait(1s)
   expect figures(tab)[0] == "127 cm"
+}
+
+test "a link that's copied straight after typing has what was typed" {
+  tab = open_in_chromium()
+  tab.click("Dancers")
+  tab.type("Head count", "12")
+  other = open_tab(copy_link(tab), browser: "other")
+  expect cast(other).size == 12
+  expect_clear_at(other, 135, 60)
+}
+
+test "a click on Undo straight after typing undoes that entry, and Redo brings it back" {
+  tab = open_in_chromium()
+  enter(tab, "Stage width", "1200")
+  tab.type("Stage depth", "700")
+  tab.click("Undo")
+  expect stage_size(tab) == "1200 × 600 cm"
+  tab.click("Redo")
+  expect stage_size(tab) == "1200 × 700 cm"
+}
+
+test "a number that's turned down gets its notice, and the press is the only change" {
+  tab = open_in_chromium()
+  tab.type("Stage width", "5")
+  tab.click("Wedge")
+  expect tab.is_visible("Stage width has to be a whole number from 200 to 3000.")
+  expect tab.value("Stage width") == "1000" and saved_setup(tab).shape is :wedge
+  expect_clear_at(tab, 85, 60)
+  tab.click("Undo")
+  expect saved_setup(tab).shape is :arc and tab.is_disabled("Undo")
+  expect_clear_at(tab, 130, 60)
+}
+
+test "a typed height stays with its camera when the press removes an earlier one" {
+  tab = open_in_chromium()
+  tab.click("Cameras")
+  tab.type("Camera C height", "300")
+  tab.click("Remove camera A")
+  expect camera_places(tab) == [
+    "A 250 cm stage right, 600 cm downstage, lens at 170 cm",
+    "B 300 cm stage left, 550 cm downstage, lens at 300 cm",
+  ]
+  expect_clear_at(tab, 120, 60)
+}
+
+// Yuna is at (0, -13), and Sora is at (128, 8).
+test "a dancer who's dragged straight after being renamed keeps the name, as a change of its own" {
+  tab = open_tall(example())
+  tab.type("Name on mark 1", "유나")
+  pull(tab, (0.0, -13.0), (128.0, 8.0))
+  tab.pointer_up()
+  expect cast(tab)[..3] == ["Sora", "Mina", "유나"]
+  tab.click("Undo")
+  expect cast(tab)[..3] == ["유나", "Mina", "Sora"]
+  tab.click("Undo")
+  expect cast(tab)[..3] == ["Yuna", "Mina", "Sora"]
 }

@@ -1,8 +1,8 @@
 // Dancers who miss their marks, as the page shows them.
 import test_tabs { BrowserTab, css, open_tab, role, wait }
 import ./helpers {
-  copy_link, enter, explanation, figures, headline, holds_up_to, in_the_way, kneel_front_row,
-  open_json, open_saved_json, rows, shades_under_pin,
+  copy_link, enter, expect_clear_at, explanation, figures, headline, holds_up_to, in_the_way,
+  kneel_front_row, open_json, open_saved_json, rows, shades_under_pin,
 }
 
 with test_tabs
@@ -80,7 +80,7 @@ test "the search opens the formation up for more room for error" {
   expect explanation(tab)
     == "This is the tightest spacing on the map that passes for every face, with the room for error."
   enter(tab, "Room for error", "10")
-  expect headline(tab) == "Clear from every camera" and figures(tab)[..2] == ["160 cm", "60 cm"]
+  expect_clear_at(tab, 160, 60)
 }
 
 test "every centimeter is tried if everything on the map leaves someone at risk" {

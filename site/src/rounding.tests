@@ -2,14 +2,12 @@
 import json
 import test_tabs { BrowserTab, css, open_tab, role }
 import ./helpers {
-  copy_link, enter, explanation, figures, headline, in_the_way, kneel_front_row, open_json,
-  open_saved, rows,
+  camera_places, copy_link, enter, expect_clear_at, explanation, figures, headline, in_the_way,
+  kneel_front_row, open_json, open_saved, round_to, rows,
 }
 import ./rules/setup { Setup, Spacing, example }
 
 with test_tabs
-
-fn round_to(tab: BrowserTab, centimeters: Int) { tab.type("Round marks to", "{centimeters} cm") }
 
 fn open_rounded(centimeters: Int) -> BrowserTab {
   tab = open_tab("/")
@@ -105,7 +103,7 @@ test "a spacing that rounding spoils isn't called clear, and the search finds an
   expect headline(tab) == "Not clear: 1 dancer is blocked"
   expect in_the_way(tab) == ["C Chaewon (9) is 14% hidden by Jiwoo (5)"]
   tab.click("Find the tightest")
-  expect headline(tab) == "Clear from every camera" and figures(tab)[..2] == ["120 cm", "60 cm"]
+  expect_clear_at(tab, 120, 60)
 }
 
 // Rows that are 60 or 65 apart both round to 30 from center.
@@ -129,12 +127,11 @@ test "the cameras and the stage's size aren't rounded" {
   tab.click("Formation")
   round_to(tab, 5)
   expect rows(tab, "tape") == usual
-  expect tab.texts(css(".camera-places li"))[0]
-    == "A 3 cm stage left, 650 cm downstage, lens at 152 cm"
+  expect camera_places(tab)[0] == "A 3 cm stage left, 650 cm downstage, lens at 152 cm"
   enter(tab, "Stage width", "998")
   enter(tab, "Stage depth", "604")
   expect tab.texts(css(".stage-size")) == ["Stage width × depth: 998 × 604 cm"]
-  expect tab.texts(css(".camera-places li"))[0].contains("652 cm downstage")
+  expect camera_places(tab)[0].contains("652 cm downstage")
 }
 
 // The page wrote this before it could round marks.

@@ -1,7 +1,8 @@
 // What a crew needs in order to set up the room, on screen and in print.
 import test_tabs { BrowserTab, css, open_tab, wait }
 import ./helpers {
-  cast, enter, figures, headline, kneel_front_row, open_saved, rows, thirty_in_rows,
+  camera_places, cast, enter, expect_clear_at, figures, headline, kneel_front_row, open_saved, rows,
+  thirty_in_rows,
 }
 import ./rules/edits
 import ./rules/setup { Camera, Dancer, Pose, Setup, Spacing, Stage, example }
@@ -10,14 +11,12 @@ with test_tabs
 
 fn stage(tab: BrowserTab) -> List<Text> { tab.texts(css(".tape .stage-size")) }
 
-fn cameras(tab: BrowserTab) -> List<Text> { tab.texts(css(".tape .camera-places li")) }
-
 test "the sheet gives the stage and each camera's place, and no pose for those who stand" {
   tab = open_tab("/")
   for is_printing in [false, true] {
     tab.set_printing(is_printing)
     expect stage(tab) == ["Stage width × depth: 1000 × 600 cm"]
-    expect cameras(tab) == [
+    expect camera_places(tab) == [
       "A on the center line, 650 cm downstage, lens at 150 cm",
       "B 250 cm stage right, 600 cm downstage, lens at 170 cm",
       "C 300 cm stage left, 550 cm downstage, lens at 220 cm",
@@ -30,11 +29,11 @@ test "the cameras' places follow the stage's depth, and their letters follow a r
   tab = open_tab("/")
   enter(tab, "Stage depth", "601")
   expect stage(tab) == ["Stage width × depth: 1000 × 601 cm"]
-  expect cameras(tab)[0] == "A on the center line, 650 cm downstage, lens at 150 cm"
+  expect camera_places(tab)[0] == "A on the center line, 650 cm downstage, lens at 150 cm"
   enter(tab, "Stage depth", "700")
   tab.click("Cameras")
   tab.click("Remove camera B")
-  expect cameras(tab) == [
+  expect camera_places(tab) == [
     "A on the center line, 700 cm downstage, lens at 150 cm",
     "B 300 cm stage left, 600 cm downstage, lens at 220 cm",
   ]
@@ -48,7 +47,7 @@ test "a camera is listed where the floor draws it, on a stage of odd depth too" 
     cameras: [camera],
   })
 
-  expect cameras(tab) == ["A 2000 cm stage right, 3301 cm downstage, lens at 1000 cm"]
+  expect camera_places(tab) == ["A 2000 cm stage right, 3301 cm downstage, lens at 1000 cm"]
   expect tab.attribute(css(".floor .camera"), "transform") == "translate(-2000 3301)"
 }
 
@@ -56,7 +55,7 @@ test "those who kneel are said to, however the tape marks are sorted" {
   set_time_limit(120s)
   tab = open_tab("/")
   kneel_front_row(tab)
-  expect headline(tab) == "Clear from every camera" and figures(tab)[..2] == ["80 cm", "70 cm"]
+  expect_clear_at(tab, 80, 70)
 
   by_mark: List<Text> = [
     "Yuna Kneels", "Mina Kneels", "Sora Kneels", "Haeun Kneels", "Jiwoo Kneels", "Nari", "Dain",

@@ -2,8 +2,8 @@ import json
 import random
 import test_tabs { BrowserTab, css, open_tab, role, wait }
 import ./helpers {
-  cells_shaded, enter, explanation, figures, headline, open_saved, rows, saved_setup,
-  shades_under_pin, thirty_in_rows,
+  cells_shaded, enter, expect_clear_at, explanation, figures, headline, open_saved, rows,
+  saved_setup, shades_under_pin, thirty_in_rows,
 }
 import ./rules/search { Survey, gap_step }
 import ./rules/setup { Setup, Shape, Spacing, Stage, example }
@@ -119,7 +119,7 @@ fn open_between_steps() -> BrowserTab {
 test "a clear spacing is found even if it's between the map's steps" {
   tab = open_between_steps()
   wait(1s)
-  expect headline(tab) == "Clear from every camera" and figures(tab)[..2] == ["127 cm", "60 cm"]
+  expect_clear_at(tab, 127, 60)
   expect explanation(tab)
     == "No multiple of 5 cm clears everyone, so this is the tightest spacing in whole centimeters."
   expect tab.attribute(css(".pin.outer"), "d")?.starts_with("M 8.4 ") == true

@@ -1,6 +1,6 @@
 // The keys for undo and redo, in and out of fields.
 import test_tabs { BrowserTab, css, open_tab, role }
-import ./helpers { enter, figures, headline }
+import ./helpers { enter, expect_clear_at, open_in_chromium, stage_size }
 
 with test_tabs
 
@@ -8,14 +8,7 @@ fn expect_first_eleven(tab: BrowserTab) {
   expect tab.value("Head count") == "11"
   expect tab.value("Name on mark 10") == "Bora" and tab.value("Height on mark 10") == "174"
   expect tab.value("Name on mark 11") == "Eunji" and tab.value("Height on mark 11") == "173"
-  expect headline(tab) == "Clear from every camera" and figures(tab)[..2] == ["130 cm", "60 cm"]
-}
-
-// A field's own undo is the browser's, so this asks for a layout, which takes a test to Chromium.
-fn open_in_chromium() -> BrowserTab {
-  tab = open_tab("/")
-  _ = tab.bounding_box(css("h1"))
-  tab
+  expect_clear_at(tab, 130, 60)
 }
 
 test "Ctrl+Z after a lower head count brings back the dancers' names and heights" {
@@ -34,7 +27,7 @@ test "Ctrl+Z after a lower head count brings back the dancers' names and heights
 
 fn expect_width(tab: BrowserTab, width: Int) {
   expect tab.value("Stage width") == "{width}"
-  expect tab.texts(css(".stage-size .measure")) == ["{width} × 600 cm"]
+  expect stage_size(tab) == "{width} × 600 cm"
 }
 
 test "the field and the sheet agree after an undo, a redo, and an undo of typing" {
