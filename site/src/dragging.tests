@@ -1,17 +1,21 @@
+// Dragging a camera or a dancer on the floor: what the page shows meanwhile, and where they land.
 import json
 import random
 import test_tabs { BrowserTab, css, open_tab, role, wait }
 import ./helpers {
-  between_steps, cells_shaded, enter, explanation, figures, floor_names, headline, holds_up_to,
-  in_the_way, open_saved, pull, rows, thirty_in_rows,
+  between_steps, cast, cells_shaded, enter, explanation, figures, floor_names, headline,
+  holds_up_to, in_the_way, open_saved, pull, rows, thirty_in_rows,
 }
 import ./rules/edits
+import ./rules/marks { Mark }
 import ./rules/plan { Plan }
 import ./rules/search { Survey }
 import ./rules/setup { Camera, Setup, Shape, Spacing, Stage, example }
 import ./rules/wording
 
 with test_tabs
+
+const floor = role(:img, "Floor plan")
 
 fn open_wide() -> BrowserTab {
   tab = open_tab("/")
@@ -61,8 +65,8 @@ test "Escape, or a touch that's interrupted, puts a camera back" {
   tab.pointer_up()
   expect camera_a(tab) == "translate(0 650)" and tab.is_disabled("Undo")
 
-  tab.finger_down(role(:img, "Floor plan"), 0.0, 650.0)
-  tab.finger_move(role(:img, "Floor plan"), 100.0, 500.0)
+  tab.finger_down(floor, 0.0, 650.0)
+  tab.finger_move(floor, 100.0, 500.0)
   expect camera_a(tab) == "translate(100 500)"
   tab.cancel_touch()
   expect camera_a(tab) == "translate(0 650)" and tab.is_disabled("Undo")
@@ -84,7 +88,7 @@ test "a dancer swaps with the one they're dropped on, and stays put if dropped e
 test "the close-up frames the dancers, who can still be swapped there" {
   tab = open_wide()
   tab.click("Close-up")
-  expect tab.attribute(role(:img, "Floor plan"), "viewBox") == "-395.9 -377.1 791.8 754.1"
+  expect tab.attribute(floor, "viewBox") == "-395.9 -377.1 791.8 754.1"
   pull(tab, (0.0, -13.0), (-128.0, 8.0))
   tab.pointer_up()
   expect floor_names(tab)[..3] == ["Mina", "Yuna", "Sora"]
@@ -94,8 +98,8 @@ test "a finished touch is saved, and an interrupted one changes nothing, whateve
   set_time_limit(120s)
   tab = open_wide()
   for (target, from, to) in [
-    (role(:img, "Floor plan"), (0.0, 650.0), (-420.0, 450.0)),
-    (role(:img, "Floor plan"), (0.0, -13.0), (128.0, 8.0)),
+    (floor, (0.0, 650.0), (-420.0, 450.0)),
+    (floor, (0.0, -13.0), (128.0, 8.0)),
     (role(:img, "Map of spacings"), (5.5, 40.5), (8.5, 40.5)),
     (role(:field, "Step across"), (20.0, 8.0), (60.0, 8.0)),
     (role(:field, "Step back"), (20.0, 8.0), (60.0, 8.0)),
@@ -155,7 +159,6 @@ test "all through a camera's drag the answer is true, and letting go is like typ
   tab.resize(1440, 900)
   before = answer(tab)
 
-  floor = role(:img, "Floor plan")
   tab.point_at(floor, 0.0, 650.0)
   tab.pointer_down()
   for _ in 0..4 {
@@ -240,7 +243,7 @@ test "another tab's save during a drag is judged with the camera that's held" {
   tab.store(:local, "setup", json.encode(room))
   expect camera_a(tab) == "translate(0 650)"
   expect_true_answer(tab, room)
-  tab.point_at(role(:img, "Floor plan"), -300.0, 450.0)
+  tab.point_at(floor, -300.0, 450.0)
   room.cameras[0] = Camera { offset: -300, distance: 150, height: 150 }
   expect_true_answer(tab, room)
 }
@@ -265,4 +268,119 @@ test "in the largest setup, a drag ends as typing would, and one undo puts the c
   enter(tab, "Camera A sideways", "900")
   enter(tab, "Camera A distance", "200")
   expect answer(tab) == dropped
+}
+
+fn marks_of(setup: Setup) -> List<Mark> {
+  Survey(setup).plan(setup.own_spacing)?.marks else panic("nothing fits")
+}
+
+fn middle(tab: BrowserTab, selector: Str) -> (F64, F64) {
+  box = tab.bounding_box(css(selector))
+  (box.x + box.width / 2.0, box.y + box.height / 2.0)
+}
+
+fn expect_near(a: (F64, F64), b: (F64, F64)) { expect (a.0 - b.0).hypot(a.1 - b.1) < 3.0 }
+
+test "after a scroll, a dancer swaps with the one they're let go on" {
+  room = Setup { ..example(), shape: :rows, rows: 3 }
+  tab = open_saved(room)
+  tab.resize(1280, 720)
+  wait(1s)
+  var swapped = cast(tab)
+  swapped.swap(0, 10)
+  (yuna, eunji) = (marks_of(room)[0], marks_of(room)[10])
+  top = tab.bounding_box(floor).y
+  pull(tab, (F64(eunji.x), F64(eunji.y)), (F64(eunji.x), F64(eunji.y) + 30.0))
+  scroll = each(300.0, 100.0)
+  carried = middle(tab, ".ghost-dancer")
+  tab.scroll_by(floor, 0.0, scroll)
+  wait(1s)
+  expect_near(middle(tab, ".ghost-dancer"), carried)
+  tab.point_at(floor, F64(yuna.x), F64(yuna.y))
+  expect tab.bounding_box(floor).y == top - scroll
+  expect_near(
+    middle(tab, ".ghost-dancer"),
+    middle(tab, ".dancer[transform='translate({yuna.x} {yuna.y})'] .shoulders"),
+  )
+  tab.pointer_up()
+  expect cast(tab) == swapped
+}
+
+test "on a phone, the floor stays still while a camera changes the list under it" {
+  var room = Setup { ..example(), stage: Stage { width: 1600, depth: 800 } }
+  edits.set_head_count(edit room, 20)
+  tab = open_saved(room, has_touch: true)
+  tab.resize(390, 844)
+  wait(1s)
+  tab.scroll_by(floor, 0.0, tab.bounding_box(css(".floor")).y)
+  wait(1s)
+  (before, list) = (tab.bounding_box(floor), tab.bounding_box(css(".in-the-way")))
+  tab.finger_down(floor, 300.0, 650.0)
+  tab.finger_move(floor, 600.0, 650.0)
+  expect tab.bounding_box(css(".in-the-way")).height != list.height
+  expect tab.bounding_box(floor) == before
+  tab.finger_up()
+  expect tab.attribute(css(".floor .camera-2.camera"), "transform") == "translate(600 650)"
+}
+
+// Scrolls either way, or changes the floor's size.
+fn disturb(tab: BrowserTab, edit rng: random.Rng) {
+  if rng.chance(0.3) {
+    tab.resize(rng.between(1280, 1600), 720)
+  } else {
+    tab.scroll_by(floor, 0.0, F64(rng.between(-150, 150)))
+  }
+
+  wait(100ms)
+}
+
+test "however the floor moves, and wherever a dancer is held, they land on the circle under the pointer" {
+  set_time_limit(120s)
+  var rng = random.new(each(1, 2, 3))
+  own_spacing = Spacing { across: 45, back: 45 }
+  room = Setup { ..example(), shape: :rows, rows: 3, min_distance: 30, least_back: 20, own_spacing }
+  places = marks_of(room)
+  tab = open_saved(room)
+  tab.click("Close-up")
+  var expected = cast(tab)
+  for _ in 0..5 {
+    (from, to) = (rng.below(11), rng.below(11))
+    start = somewhere_on(places[from], edit rng)
+    pull(tab, start, (start.0 + 10.0, start.1))
+    disturb(tab, edit rng)
+    end = somewhere_on(places[to], edit rng)
+    tab.point_at(floor, end.0, end.1)
+    tab.pointer_up()
+    expected.swap(from, to)
+    expect cast(tab) == expected
+  }
+}
+
+// A point near the edge of the circle on this mark.
+fn somewhere_on(mark: Mark, edit rng: random.Rng) -> (F64, F64) {
+  angle = rng.float() * 6.3
+  (F64(mark.x) + 19.0 * angle.cos(), F64(mark.y) + 19.0 * angle.sin())
+}
+
+test "however the floor moves, a camera lands where it's let go" {
+  set_time_limit(120s)
+  var rng = random.new(each(1, 2, 3))
+  tab = open_saved(example())
+  pull(tab, (0.0, 650.0), (50.0, 600.0))
+  for _ in 0..3 { disturb(tab, edit rng) }
+  (x, y) = (5 * rng.between(-80, 80), 5 * rng.between(80, 120))
+  tab.point_at(floor, F64(x), F64(y))
+  tab.pointer_up()
+  expect camera_a(tab) == "translate({x} {y})"
+}
+
+test "a dancer who's held by their name swaps with the one whose name they're let go on" {
+  room = Setup { ..example(), shape: :rows, own_spacing: Spacing { across: 80, back: 70 } }
+  tab = open_saved(room)
+  var swapped = cast(tab)
+  swapped.swap(5, 6)
+  (nari, dain) = (marks_of(room)[5], marks_of(room)[6])
+  pull(tab, (F64(nari.x), F64(nari.y + 36)), (F64(dain.x + 15), F64(dain.y + 42)))
+  tab.pointer_up()
+  expect cast(tab) == swapped
 }

@@ -56,6 +56,20 @@ pub fn open_json(text: Str, is_linked: Bool) -> BrowserTab {
   if is_linked { open_tab("/#{codec.base64_url(text)}") } else { open_saved_json(text) }
 }
 
+pub fn open_with_room(centimeters: Int) -> BrowserTab {
+  tab = open_tab("/")
+  enter(tab, "Room for error", "{centimeters}")
+  tab
+}
+
+// The first visit's map goes across from 85, and its bottom row is 60 back.
+pub fn open_at_step_across(across: Int) -> BrowserTab {
+  tab = open_with_room(5)
+  tab.type(role(:field, "Step across"), "{(across - 85) / 5}")
+  expect figures(tab)[..2] == ["{across} cm", "60 cm"]
+  tab
+}
+
 pub fn enter(tab: BrowserTab, label: Str, text: Str) {
   tab.type(label, text)
   tab.press_in(label, "enter")

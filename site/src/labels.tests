@@ -1,7 +1,10 @@
 // The numbers and names on the floor, and who a press there picks up.
 import random
-import test_tabs { BrowserTab, css, role }
-import ./helpers { cast, enter, expect_clear_at, figures, floor_names, open_saved, pull }
+import test_tabs { BrowserTab, css }
+import ./helpers {
+  cast, enter, expect_clear_at, figures, floor_names, kneel_front_row, open_at_step_across,
+  open_saved, open_with_room, pull,
+}
 import ./rules/marks { Mark }
 import ./rules/plan { Plan }
 import ./rules/setup { Camera, Dancer, RoomForError, Setup, Shape, Spacing, Stage, example }
@@ -70,6 +73,48 @@ test "a name that has room is shown whole, at its usual size" {
   tab = open_saved(example())
   tab.click(each("Room", "Close-up"))
   expect tab.texts(css(".floor .label[font-size='23']")) == cast(tab)
+}
+
+// Each number is just before its own name, and over twice as far from any other name on its line.
+fn expect_numbers_with_names(tab: BrowserTab) {
+  names = tab.bounding_boxes(css(".floor .name"))
+  numbers = tab.bounding_boxes(css(".floor .mark-number"))
+  expect names.size == 11 and numbers.size == 11
+  for at, number in numbers {
+    own_gap = names[at].x - (number.x + number.width)
+    expect 0.0 < own_gap < number.height / 2.0 and (names[at].y - number.y).abs() < 1.0
+    for other, name in names {
+      if other == at or (name.y - number.y).abs() > 0.8 * number.height { continue }
+      expect max(name.x - (number.x + number.width), number.x - (name.x + name.width))
+        > 2.0 * own_gap
+    }
+  }
+}
+
+test "on the floor, each number stays with its own dancer's name" {
+  set_time_limit(120s)
+  tab = open_at_step_across(120)
+  tab.resize(1280, 900)
+  tab.click(each("Room", "Close-up"))
+  expect tab.texts(css(".floor .label"))[..2] == ["1 Yuna", "2 Mina"]
+  expect_numbers_with_names(tab)
+
+  // At 80 across, the longer names have no room for a number at their usual size.
+  kneel_front_row(tab)
+  expect figures(tab)[0] == "80 cm"
+  expect_numbers_with_names(tab)
+  enter(tab, "Name on mark 10", "김서연")
+  expect_numbers_with_names(tab)
+}
+
+test "a close-up has room for the outermost number, and one that's in a name isn't given twice" {
+  tab = open_with_room(5)
+  tab.click("Close-up")
+  tab.click("Dancers")
+  enter(tab, "Name on mark 10", "Chaewon")
+  enter(tab, "Name on mark 11", "")
+  expect tab.texts(css(".floor .label"))[9..] == ["10 Chaewon", "Dancer 11"]
+  expect tab.bounding_boxes(css(".floor .label"))[9].x >= tab.bounding_box(css("#floor-plan")).x
 }
 
 const some_names = [

@@ -1,17 +1,12 @@
 // Dancers who miss their marks, as the page shows them.
-import test_tabs { BrowserTab, css, open_tab, role, wait }
+import test_tabs { css, open_tab, role, wait }
 import ./helpers {
   copy_link, enter, expect_clear_at, explanation, figures, headline, holds_up_to, in_the_way,
-  kneel_front_row, open_json, open_saved_json, rows, shades_under_pin,
+  kneel_front_row, open_at_step_across, open_json, open_saved_json, open_with_room, rows,
+  shades_under_pin,
 }
 
 with test_tabs
-
-fn open_with_room(centimeters: Int) -> BrowserTab {
-  tab = open_tab("/")
-  enter(tab, "Room for error", "{centimeters}")
-  tab
-}
 
 test "the room for error starts at 0, and is undone, saved and linked" {
   expect open_tab("/").value("Room for error") == "0"
@@ -52,14 +47,6 @@ test "an older save or link has no room for error, and the answer that it had" {
   expect tab.value("Room for error") == "0" and tab.value("Stage width") == "800"
   expect headline(tab) == "Clear from every camera"
   expect figures(tab) == ["40 cm", "70 cm", "80 × 70 cm"]
-}
-
-// The first visit's map goes across from 85, and its bottom row is 60 back.
-fn open_at_step_across(across: Int) -> BrowserTab {
-  tab = open_with_room(5)
-  tab.type(role(:field, "Step across"), "{(across - 85) / 5}")
-  expect figures(tab)[..2] == ["{across} cm", "60 cm"]
-  tab
 }
 
 test "the headline counts those who are blocked and those who are at risk" {
@@ -188,48 +175,6 @@ test "the floor draws each dancer's circle, if there's any room for error" {
   expect tab.count(css(".floor .dancer .room-for-error[r='12']")) == 11
   expect tab.texts(css(".floor .mark-number")) == List.filled_by(11, at => "{at + 1}")
   expect tab.texts(css(".floor .key li")) == ["Within 12 cm", "At risk", "Blocked"]
-}
-
-// Each number is just before its own name, and over twice as far from any other name on its line.
-fn expect_numbers_with_names(tab: BrowserTab) {
-  names = tab.bounding_boxes(css(".floor .name"))
-  numbers = tab.bounding_boxes(css(".floor .mark-number"))
-  expect names.size == 11 and numbers.size == 11
-  for at, number in numbers {
-    own_gap = names[at].x - (number.x + number.width)
-    expect 0.0 < own_gap < number.height / 2.0 and (names[at].y - number.y).abs() < 1.0
-    for other, name in names {
-      if other == at or (name.y - number.y).abs() > 0.8 * number.height { continue }
-      expect max(name.x - (number.x + number.width), number.x - (name.x + name.width))
-        > 2.0 * own_gap
-    }
-  }
-}
-
-test "on the floor, each number stays with its own dancer's name" {
-  set_time_limit(120s)
-  tab = open_at_step_across(120)
-  tab.resize(1280, 900)
-  tab.click(each("Room", "Close-up"))
-  expect tab.texts(css(".floor .label"))[..2] == ["1 Yuna", "2 Mina"]
-  expect_numbers_with_names(tab)
-
-  // At 80 across, the longer names have no room for a number at their usual size.
-  kneel_front_row(tab)
-  expect figures(tab)[0] == "80 cm"
-  expect_numbers_with_names(tab)
-  enter(tab, "Name on mark 10", "김서연")
-  expect_numbers_with_names(tab)
-}
-
-test "a close-up has room for the outermost number, and one that's in a name isn't given twice" {
-  tab = open_with_room(5)
-  tab.click("Close-up")
-  tab.click("Dancers")
-  enter(tab, "Name on mark 10", "Chaewon")
-  enter(tab, "Name on mark 11", "")
-  expect tab.texts(css(".floor .label"))[9..] == ["10 Chaewon", "Dancer 11"]
-  expect tab.bounding_boxes(css(".floor .label"))[9].x >= tab.bounding_box(css("#floor-plan")).x
 }
 
 // Dain is at (69, -64) and Seoyeon at (-201, -21). Cameras B and C are over (-250, 600) and (300,
