@@ -31,6 +31,14 @@ pub fn each_kind_of_answer() -> Setup {
   )
 }
 
+// The page wrote this before it had a room for error.
+pub const json_before_room_for_error =
+  `{"dancers":[{"id":0,"name":"Yuna","height":161,"pose":"kneeling"},`
+    + `{"id":1,"name":"Mina","height":163,"pose":"standing"},`
+    + `{"id":2,"name":"Sora","height":162,"pose":"standing"}],"shoulders":42,`
+    + `"stage":{"width":800,"depth":600},"min_distance":80,"least_back":60,"shape":"wedge","rows":2,`
+    + `"curve":90,"cameras":[{"offset":300,"distance":250,"height":120}],"allowance":0}`
+
 // The simulated browser has no undo of a field's own, and no real presses. Asking for a layout
 // takes a test to Chromium.
 pub fn open_in_chromium() -> BrowserTab {
@@ -67,6 +75,12 @@ pub fn open_at_step_across(across: Int) -> BrowserTab {
   tab = open_with_room(5)
   tab.type(role(:field, "Step across"), "{(across - 85) / 5}")
   expect figures(tab)[..2] == ["{across} cm", "60 cm"]
+  tab
+}
+
+pub fn open_rounded(centimeters: Int) -> BrowserTab {
+  tab = open_tab("/")
+  round_to(tab, centimeters)
   tab
 }
 

@@ -1,25 +1,12 @@
 // Dancers who miss their marks, as the page shows them.
 import test_tabs { css, open_tab, role, wait }
 import ./helpers {
-  copy_link, enter, expect_clear_at, explanation, figures, headline, holds_up_to, in_the_way,
-  kneel_front_row, open_at_step_across, open_json, open_saved_json, open_with_room, rows,
-  shades_under_pin,
+  enter, expect_clear_at, explanation, figures, headline, holds_up_to, in_the_way,
+  json_before_room_for_error, kneel_front_row, open_at_step_across, open_saved_json, open_with_room,
+  rows, shades_under_pin,
 }
 
 with test_tabs
-
-test "the room for error starts at 0, and is undone, saved and linked" {
-  expect open_tab("/").value("Room for error") == "0"
-  tab = open_with_room(5)
-  enter(tab, "Room for error", "10")
-  tab.click("Undo")
-  expect tab.value("Room for error") == "5"
-  tab.reload()
-  expect tab.value("Room for error") == "5"
-
-  other = open_tab(copy_link(tab), browser: "other")
-  expect other.value("Room for error") == "5" and figures(other) == figures(tab)
-}
 
 test "a room for error that's out of range, blank or not whole changes nothing" {
   tab = open_with_room(5)
@@ -33,20 +20,6 @@ test "a room for error that's out of range, blank or not whole changes nothing" 
 
     wait(10s)
   }
-}
-
-// The page wrote this before it had a room for error.
-const older_setup = `{"dancers":[{"id":0,"name":"Yuna","height":161,"pose":"kneeling"},`
-  + `{"id":1,"name":"Mina","height":163,"pose":"standing"},`
-  + `{"id":2,"name":"Sora","height":162,"pose":"standing"}],"shoulders":42,`
-  + `"stage":{"width":800,"depth":600},"min_distance":80,"least_back":60,"shape":"wedge","rows":2,`
-  + `"curve":90,"cameras":[{"offset":300,"distance":250,"height":120}],"allowance":0}`
-
-test "an older save or link has no room for error, and the answer that it had" {
-  tab = open_json(older_setup, each(false, true))
-  expect tab.value("Room for error") == "0" and tab.value("Stage width") == "800"
-  expect headline(tab) == "Clear from every camera"
-  expect figures(tab) == ["40 cm", "70 cm", "80 × 70 cm"]
 }
 
 test "the headline counts those who are blocked and those who are at risk" {
@@ -119,7 +92,7 @@ test "a kneeling front row holds up to more than was asked for" {
 }
 
 test "a lone dancer is clear with any room for error, and holds up to nothing" {
-  tab = open_saved_json(older_setup)
+  tab = open_saved_json(json_before_room_for_error)
   enter(tab, "Room for error", "30")
   tab.click("Dancers")
   enter(tab, "Head count", "1")

@@ -1,19 +1,12 @@
 // Marks that are rounded to 5 or 10 cm, as the page shows them.
-import json
-import test_tabs { BrowserTab, css, open_tab, role }
+import test_tabs { css, open_tab, role }
 import ./helpers {
-  camera_places, copy_link, enter, expect_clear_at, explanation, figures, headline, in_the_way,
-  kneel_front_row, open_json, open_saved, round_to, rows,
+  camera_places, enter, expect_clear_at, explanation, figures, headline, in_the_way,
+  kneel_front_row, open_rounded, open_saved, round_to, rows,
 }
 import ./rules/setup { Setup, Spacing, example }
 
 with test_tabs
-
-fn open_rounded(centimeters: Int) -> BrowserTab {
-  tab = open_tab("/")
-  round_to(tab, centimeters)
-  tab
-}
 
 test "the marks are listed, drawn and measured as they're rounded" {
   tab = open_rounded(5)
@@ -27,28 +20,6 @@ test "the marks are listed, drawn and measured as they're rounded" {
     expect rows(tab, "tape")[10] == "11 | Eunji | 335 cm stage left | 65 cm downstage"
     expect tab.texts(css(".tape .rounding")) == ["Marks are rounded to 5 cm."]
   }
-}
-
-test "the choice is saved and linked" {
-  tab = open_rounded(5)
-  before = rows(tab, "tape")
-  tab.reload()
-  expect tab.value("Round marks to") == "5" and rows(tab, "tape") == before
-
-  other = open_tab(copy_link(tab), browser: "other")
-  expect other.value("Round marks to") == "5" and rows(other, "tape") == before
-}
-
-test "the choice starts at 1, and is one step to undo" {
-  tab = open_tab("/")
-  expect tab.texts(css("[aria-label='Round marks to'] option")) == ["1 cm", "5 cm", "10 cm"]
-  expect tab.value("Round marks to") == "1"
-  round_to(tab, 5)
-  expect tab.has_text(css(".tape"), "rounded")
-  tab.click("Undo")
-  expect not tab.has_text(css(".tape"), "rounded")
-  expect tab.value("Round marks to") == "1" and tab.is_disabled("Undo")
-  expect rows(tab, "tape")[1] == "2 | Mina | 128 cm stage right | 8 cm downstage"
 }
 
 test "rounded marks keep their room for error" {
@@ -132,38 +103,4 @@ test "the cameras and the stage's size aren't rounded" {
   enter(tab, "Stage depth", "604")
   expect tab.texts(css(".stage-size")) == ["Stage width × depth: 998 × 604 cm"]
   expect camera_places(tab)[0].contains("652 cm downstage")
-}
-
-// The page wrote this before it could round marks.
-const older_setup = `{"dancers":[{"id":0,"name":"Yuna","height":161,"pose":"standing"},`
-  + `{"id":1,"name":"Mina","height":163,"pose":"standing"},`
-  + `{"id":2,"name":"Sora","height":162,"pose":"standing"}],"shoulders":42,`
-  + `"stage":{"width":800,"depth":600},"min_distance":80,"least_back":60,"shape":"arc","rows":1,`
-  + `"curve":90,"cameras":[{"offset":300,"distance":250,"height":120}],"allowance":0,`
-  + `"room_for_error":5}`
-
-test "an older save or link has the answer that it had, and a lone dancer stays at center" {
-  tab = open_json(older_setup, each(false, true))
-  expect tab.value("Round marks to") == "1" and headline(tab) == "Clear from every camera"
-  expect figures(tab) == ["85 cm", "158 × 32 cm"]
-  tab.click("Dancers")
-  enter(tab, "Head count", "1")
-  tab.click("Formation")
-  round_to(tab, 10)
-  expect rows(tab, "tape") == ["1 | Yuna | on the center line | level with center"]
-}
-
-test "a save or a link with any other choice is refused" {
-  (choice, is_linked) = (each("7", "0", "-5", "20", "5.5"), each(false, true))
-  saved = json.encode(Setup { ..example(), shape: :rows, rounding: 10 })
-  tab = open_json(saved.replace(`"rounding":10`, `"rounding":` + choice), is_linked)
-  expect tab.is_visible(
-    if is_linked {
-      "That link is damaged, so nothing was opened."
-    } else {
-      "The saved formation couldn't be read, so this is the example."
-    }
-  )
-
-  expect tab.value("Round marks to") == "1" and figures(tab)[..2] == ["130 cm", "60 cm"]
 }

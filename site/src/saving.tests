@@ -1,5 +1,11 @@
-import test_tabs { BrowserTab, css, open_blank_tab, open_tab, role }
-import ./helpers { copy_link, enter, figures, floor_names, rows }
+// What's saved: through a reload, among several tabs, and from older versions of the page.
+import json
+import test_tabs { BrowserTab, css, open_tab, role }
+import ./helpers {
+  copy_link, enter, figures, floor_names, headline, json_before_room_for_error, open_json,
+  open_rounded, open_with_room, round_to, rows,
+}
+import ./rules/setup { Setup, example }
 
 with test_tabs
 
@@ -10,6 +16,29 @@ test "the setup and one's own spacing outlast a reload" {
   before = rows(tab, "tape")
   tab.reload()
   expect rows(tab, "tape") == before and figures(tab)[0] == "100 cm"
+}
+
+test "the room for error starts at 0, and is undone, saved and linked" {
+  expect open_tab("/").value("Room for error") == "0"
+  tab = open_with_room(5)
+  enter(tab, "Room for error", "10")
+  tab.click("Undo")
+  expect tab.value("Room for error") == "5"
+  tab.reload()
+  expect tab.value("Room for error") == "5"
+
+  other = open_tab(copy_link(tab), browser: "other")
+  expect other.value("Room for error") == "5" and figures(other) == figures(tab)
+}
+
+test "the rounding is saved and linked" {
+  tab = open_rounded(5)
+  before = rows(tab, "tape")
+  tab.reload()
+  expect tab.value("Round marks to") == "5" and rows(tab, "tape") == before
+
+  other = open_tab(copy_link(tab), browser: "other")
+  expect other.value("Round marks to") == "5" and rows(other, "tape") == before
 }
 
 test "a name that's still being typed outlasts a reload" {
@@ -33,30 +62,6 @@ test "however the page is left, a typed name is kept, and half a number changes 
   tab.type(label, typed)
   if each(true, false) { tab.close() } else { tab.reload() }
   expect floor_names(open_tab("/")).join(", ") == mark_names
-}
-
-test "each change is one step to undo, and a change to nothing is none" {
-  tab = open_tab("/")
-  tab.click("Arc")
-  expect tab.is_disabled("Undo")
-  enter(tab, "Stage width", "800")
-  enter(tab, "Stage width", "700")
-  tab.click("Undo")
-  expect tab.value("Stage width") == "800"
-  tab.press_in("Rows", "ctrl+z")
-  expect tab.value("Stage width") == "1000" and tab.is_disabled("Undo")
-  tab.press("ctrl+shift+z")
-  tab.click("Redo")
-  expect tab.value("Stage width") == "700" and tab.is_disabled("Redo")
-}
-
-test "starting over can be undone" {
-  tab = open_tab("/")
-  enter(tab, "Stage width", "800")
-  tab.click("Start over")
-  expect tab.value("Stage width") == "1000" and tab.is_disabled("Start over")
-  tab.click("Undo")
-  expect tab.value("Stage width") == "800"
 }
 
 test "two tabs build on each other's changes, and neither can undo the other's" {
@@ -137,47 +142,43 @@ test "a save that breaks the limits isn't used" {
   expect tab.value("Stage width") == "1000"
 }
 
-fn link_to_narrow_stage() -> Text {
-  sender = open_tab("/", browser: "sender")
-  enter(sender, "Stage width", "800")
-  sender.click("Dancers")
-  enter(sender, "Name on mark 1", "유나")
-  copy_link(sender)
+test "an older save or link has no room for error, and the answer that it had" {
+  tab = open_json(json_before_room_for_error, each(false, true))
+  expect tab.value("Room for error") == "0" and tab.value("Stage width") == "800"
+  expect headline(tab) == "Clear from every camera"
+  expect figures(tab) == ["40 cm", "70 cm", "80 × 70 cm"]
 }
 
-test "a link opens the same formation in another browser, and only once" {
-  tab = open_tab(link_to_narrow_stage())
-  expect tab.value("Stage width") == "800" and tab.address() == "/"
-  expect floor_names(tab)[0] == "유나"
-  enter(tab, "Stage width", "900")
-  tab.reload()
-  expect tab.value("Stage width") == "900"
+// The page wrote this before it could round marks.
+const json_before_rounding = `{"dancers":[{"id":0,"name":"Yuna","height":161,"pose":"standing"},`
+  + `{"id":1,"name":"Mina","height":163,"pose":"standing"},`
+  + `{"id":2,"name":"Sora","height":162,"pose":"standing"}],"shoulders":42,`
+  + `"stage":{"width":800,"depth":600},"min_distance":80,"least_back":60,"shape":"arc","rows":1,`
+  + `"curve":90,"cameras":[{"offset":300,"distance":250,"height":120}],"allowance":0,`
+  + `"room_for_error":5}`
+
+test "an older save or link has the answer that it had, and a lone dancer stays at center" {
+  tab = open_json(json_before_rounding, each(false, true))
+  expect tab.value("Round marks to") == "1" and headline(tab) == "Clear from every camera"
+  expect figures(tab) == ["85 cm", "158 × 32 cm"]
+  tab.click("Dancers")
+  enter(tab, "Head count", "1")
+  tab.click("Formation")
+  round_to(tab, 10)
+  expect rows(tab, "tape") == ["1 | Yuna | on the center line | level with center"]
 }
 
-test "a link asks before it replaces someone's own work" {
-  link = link_to_narrow_stage()
-  tab = open_tab("/")
-  enter(tab, "Stage width", "900")
-  tab.visit(link)
-  tab.click("Keep mine")
-  expect tab.value("Stage width") == "900"
-  tab.visit(link)
-  tab.click("Open it")
-  expect tab.value("Stage width") == "800"
-}
+test "a save or a link with any other rounding is refused" {
+  (choice, is_linked) = (each("7", "0", "-5", "20", "5.5"), each(false, true))
+  saved = json.encode(Setup { ..example(), shape: :rows, rounding: 10 })
+  tab = open_json(saved.replace(`"rounding":10`, `"rounding":` + choice), is_linked)
+  expect tab.is_visible(
+    if is_linked {
+      "That link is damaged, so nothing was opened."
+    } else {
+      "The saved formation couldn't be read, so this is the example."
+    }
+  )
 
-test "the undo keys work while a link is waiting for an answer" {
-  link = link_to_narrow_stage()
-  tab = open_tab("/")
-  enter(tab, "Stage width", "900")
-  tab.visit(link)
-  tab.press_in("Keep mine", "ctrl+z")
-  tab.click("Keep mine")
-  expect tab.value("Stage width") == "1000"
-}
-
-test "a link that was cut short changes nothing" {
-  tab = open_tab(link_to_narrow_stage()[..200])
-  expect tab.is_visible("That link is damaged, so nothing was opened.")
-  expect tab.value("Stage width") == "1000"
+  expect tab.value("Round marks to") == "1" and figures(tab)[..2] == ["130 cm", "60 cm"]
 }

@@ -1,8 +1,44 @@
-// The keys for undo and redo, in and out of fields.
+// Undo and redo, by the buttons and by the keys, in and out of fields.
 import test_tabs { BrowserTab, css, open_tab, role }
-import ./helpers { enter, expect_clear_at, open_in_chromium, stage_size }
+import ./helpers { enter, expect_clear_at, open_in_chromium, round_to, rows, stage_size }
 
 with test_tabs
+
+test "each change is one step to undo, and a change to nothing is none" {
+  tab = open_tab("/")
+  tab.click("Arc")
+  expect tab.is_disabled("Undo")
+  enter(tab, "Stage width", "800")
+  enter(tab, "Stage width", "700")
+  tab.click("Undo")
+  expect tab.value("Stage width") == "800"
+  tab.press_in("Rows", "ctrl+z")
+  expect tab.value("Stage width") == "1000" and tab.is_disabled("Undo")
+  tab.press("ctrl+shift+z")
+  tab.click("Redo")
+  expect tab.value("Stage width") == "700" and tab.is_disabled("Redo")
+}
+
+test "starting over can be undone" {
+  tab = open_tab("/")
+  enter(tab, "Stage width", "800")
+  tab.click("Start over")
+  expect tab.value("Stage width") == "1000" and tab.is_disabled("Start over")
+  tab.click("Undo")
+  expect tab.value("Stage width") == "800"
+}
+
+test "the rounding starts at 1, and is one step to undo" {
+  tab = open_tab("/")
+  expect tab.texts(css("[aria-label='Round marks to'] option")) == ["1 cm", "5 cm", "10 cm"]
+  expect tab.value("Round marks to") == "1"
+  round_to(tab, 5)
+  expect tab.has_text(css(".tape"), "rounded")
+  tab.click("Undo")
+  expect not tab.has_text(css(".tape"), "rounded")
+  expect tab.value("Round marks to") == "1" and tab.is_disabled("Undo")
+  expect rows(tab, "tape")[1] == "2 | Mina | 128 cm stage right | 8 cm downstage"
+}
 
 fn expect_first_eleven(tab: BrowserTab) {
   expect tab.value("Head count") == "11"
