@@ -3,7 +3,7 @@ import json
 import test_tabs { BrowserTab, css, open_tab, role, wait }
 import ./helpers {
   between_steps, camera_places, cast, copy_link, enter, expect_clear_at, explanation, figures,
-  headline, open_in_chromium, open_saved, pull, saved_setup, stage_size,
+  headline, open_in_chromium, open_saved, pull, rows, saved_setup, stage_size,
 }
 import ./rules/edits
 import ./rules/search { Survey }
@@ -193,4 +193,17 @@ test "a dancer who's dragged straight after being renamed keeps the name, as a c
   expect cast(tab)[..3] == ["유나", "Mina", "Sora"]
   tab.click("Undo")
   expect cast(tab)[..3] == ["Yuna", "Mina", "Sora"]
+}
+
+// The room for error adds a key under the floor, which moves the tables down.
+test "a click on a heading both sorts the table and enters the number that was being typed" {
+  tab = open_tab("/")
+  tab.resize(1280, 720)
+  tab.type("Room for error", "7")
+  heading = css(".tape th button", text: "Dancer")
+  before = tab.bounding_box(heading).y - tab.bounding_box(css("main")).y
+  tab.click(heading)
+  expect tab.bounding_box(heading).y - tab.bounding_box(css("main")).y > before + 20.0
+  expect rows(tab, "tape")[0].starts_with("10 | Bora") and tab.is_focused(heading)
+  expect figures(tab)[0] == "150 cm"
 }
