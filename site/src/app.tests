@@ -10,14 +10,6 @@ test "the first visit shows eleven trainees in a clear formation" {
   expect tab.count(css(".sight-line")) == 33 and tab.count(css(".floor .blocked")) == 0
 }
 
-// From camera B, marks 11 and 9 are 792 and 777 cm away, and marks 10 and 4 are 540 and 533.
-test "each camera's view draws the dancers from far to near" {
-  tab = open_tab("/")
-  expect tab.texts(css(".monitor header p")) == List.filled(3, "11 of 11 in view")
-  from_b = tab.texts(css(".monitor.camera-1 .person text"))
-  expect from_b.size == 11 and from_b[..2] == ["11", "9"] and from_b[9..] == ["10", "4"]
-}
-
 test "no run of clicks and entries makes the page panic" {
   set_time_limit(120s)
   open_tab("/").run_random_steps(80)

@@ -84,6 +84,26 @@ pub fn open_rounded(centimeters: Int) -> BrowserTab {
   tab
 }
 
+// Four dancers in three rows, on a stage so small that they have little choice. The marks are
+// (0, 60), (-55, 0), (55, 0) and (0, -60), and camera A is over (0, 450) with its lens at 150.
+// The other two cameras are high enough to see over everyone.
+pub fn open_diamond() -> BrowserTab {
+  tab = open_tab("/")
+  tab.click("Dancers")
+  enter(tab, "Head count", "4")
+  enter(tab, "Shoulder width", "80")
+  tab.click("Formation")
+  tab.click("Rows")
+  enter(tab, "Number of rows", "3")
+  enter(tab, "Least distance apart", "81")
+  enter(tab, "Stage width", "200")
+  enter(tab, "Stage depth", "200")
+  tab.click("Cameras")
+  enter(tab, "Camera B height", "400")
+  enter(tab, "Camera C height", "400")
+  tab
+}
+
 pub fn enter(tab: BrowserTab, label: Str, text: Str) {
   tab.type(label, text)
   tab.press_in(label, "enter")

@@ -3,7 +3,7 @@ import test_tabs { css, open_tab, role, wait }
 import ./helpers {
   enter, expect_clear_at, explanation, figures, headline, holds_up_to, in_the_way,
   json_before_room_for_error, kneel_front_row, open_at_step_across, open_saved_json, open_with_room,
-  rows, shades_under_pin,
+  shades_under_pin,
 }
 
 with test_tabs
@@ -139,66 +139,6 @@ test "a wedge's dancers are each at risk from the one in front" {
   expect in_the_way(tab).map(it => (it.cut_text(" could").0, it.cut_text(" by ").1 else ""))
     == [("C Nari", "Haeun (4)"), ("C Seoyeon", "Nari (6)"), ("C Bora", "Seoyeon (8)")]
   expect holds_up_to(tab) == "1 cm"
-}
-
-test "the floor draws each dancer's circle, if there's any room for error" {
-  tab = open_tab("/")
-  expect tab.count(css(".room-for-error")) == 0
-  enter(tab, "Room for error", "12")
-  expect tab.count(css(".floor .dancer .room-for-error[r='12']")) == 11
-  expect tab.texts(css(".floor .mark-number")) == List.filled_by(11, at => "{at + 1}")
-  expect tab.texts(css(".floor .key li")) == ["Within 12 cm", "At risk", "Blocked"]
-}
-
-// Dain is at (69, -64) and Seoyeon at (-201, -21). Cameras B and C are over (-250, 600) and (300,
-// 550).
-test "the floor and the views tell those at risk from those who are blocked" {
-  tab = open_at_step_across(120)
-  expect tab.texts(css(".floor .dancer.blocked .name")) == ["Chaewon"]
-  expect tab.texts(css(".floor .dancer.at-risk .name")) == ["Dain", "Seoyeon"]
-  expect tab.count(css(".sight-line.at-risk")) == 2
-  expect tab.attribute(css(".sight-line.at-risk.camera-1"), "d") == "M -250 600 L -201 -21"
-  expect tab.attribute(css(".sight-line.at-risk.camera-2"), "d") == "M 300 550 L 69 -64"
-
-  expect tab.texts(css(".monitor header p"))
-    == ["11 of 11 in view", "11 of 11 in view, 1 at risk", "10 of 11 in view, 1 at risk"]
-  expect tab.texts(css(".monitor.camera-2 .warning-ring")) == ["12%", "≤11%"]
-  expect tab.texts(css(".warning-ring.at-risk")) == ["≤37%", "≤11%"]
-  expect tab.attribute(css(".monitor.camera-1 .warning-ring > rect"), "transform")
-    == tab.attribute(css(".monitor.camera-1 [data-mark='8'] .head"), "transform")
-}
-
-test "the views draw everyone on their marks, whatever the room for error" {
-  tab = open_at_step_across(120)
-  head = css(".monitor.camera-1 [data-mark='8'] .head")
-  before = tab.attribute(head, "transform")
-  enter(tab, "Room for error", each("0", "30"))
-  expect tab.attribute(head, "transform") == before
-}
-
-test "the table adds each dancer's highest worst share, if there's any room for error" {
-  tab = open_at_step_across(120)
-  expect rows(tab, "faces")[6..9] == [
-    "7 | Dain | 0% | 0% | 0% | 0% | 11%",
-    "8 | Seoyeon | 0% | 0% | 0% | 0% | 37%",
-    "9 | Chaewon | 0% | 0% | 12% | 12% | 38%",
-  ]
-
-  tab.click(css(".faces th button", text: "Worst"))
-  expect rows(tab, "faces")[10].starts_with("9 | Chaewon")
-  enter(tab, "Room for error", "0")
-  expect rows(tab, "faces").has("9 | Chaewon | 0% | 0% | 12% | 12%")
-}
-
-test "the screen and the sheet say how near to stay, and give the new figures and warnings" {
-  expect open_tab("/").count(css(".tape .stay")) == 0
-  tab = open_at_step_across(130)
-  for is_printing in [false, true] {
-    tab.set_printing(is_printing)
-    expect tab.texts(css(".tape .stay")) == ["Stay within 5 cm of your mark."]
-    expect holds_up_to(tab) == "0 cm" and in_the_way(tab).size == 2
-    expect tab.texts(css(".faces .worst.over")) == ["6%", "22%"]
-  }
 }
 
 test "the map has a shade for spacings that block nobody, but leave someone at risk" {

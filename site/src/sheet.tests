@@ -1,9 +1,37 @@
 // What a crew needs in order to set up the room, on screen and in print.
 import test_tabs { BrowserTab, css, open_tab }
-import ./helpers { camera_places, cast, enter, expect_clear_at, kneel_front_row, open_saved, rows }
+import ./helpers {
+  camera_places, cast, enter, expect_clear_at, figures, holds_up_to, in_the_way, kneel_front_row,
+  open_at_step_across, open_diamond, open_saved, rows,
+}
 import ./rules/setup { Camera, Setup, Stage, example }
 
 with test_tabs
+
+test "the tape marks are measured from center stage, in the dancers' directions" {
+  tab = open_diamond()
+  expect figures(tab) == ["110 cm", "60 cm", "110 × 120 cm"]
+  expect rows(tab, "tape") == [
+    "1 | Yuna | on the center line | 60 cm downstage",
+    "2 | Mina | 55 cm stage right | level with center",
+    "3 | Sora | 55 cm stage left | level with center",
+    "4 | Haeun | on the center line | 60 cm upstage",
+  ]
+}
+
+test "sorting the tape marks keeps each dancer with their mark" {
+  tab = open_diamond()
+  tab.click(css(".tape th button", text: "Side to side"))
+  expect rows(tab, "tape")[0] == "2 | Mina | 55 cm stage right | level with center"
+}
+
+test "a full stage of thirty has thirty tape marks" {
+  tab = open_tab("/")
+  enter(tab, "Number of rows", "4")
+  tab.click("Dancers")
+  enter(tab, "Head count", "30")
+  expect rows(tab, "tape").size == 30 and rows(tab, "faces").size == 30
+}
 
 fn stage(tab: BrowserTab) -> List<Text> { tab.texts(css(".tape .stage-size")) }
 
@@ -75,4 +103,15 @@ test "each pose has its word, which goes with its dancer to another mark" {
   tab.click("Remove mark 2")
   expect cast(tab) == ["Yuna", "Sora Kneels", "Haeun Sits"]
   expect rows(tab, "tape")[1].starts_with("2 | Sora Kneels | ")
+}
+
+test "the screen and the sheet say how near to stay, and give the new figures and warnings" {
+  expect open_tab("/").count(css(".tape .stay")) == 0
+  tab = open_at_step_across(130)
+  for is_printing in [false, true] {
+    tab.set_printing(is_printing)
+    expect tab.texts(css(".tape .stay")) == ["Stay within 5 cm of your mark."]
+    expect holds_up_to(tab) == "0 cm" and in_the_way(tab).size == 2
+    expect tab.texts(css(".faces .worst.over")) == ["6%", "22%"]
+  }
 }

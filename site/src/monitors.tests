@@ -1,11 +1,44 @@
-// The outlines and the percent tags in the cameras' views.
+// The cameras' views, with their outlines and percent tags.
 import random
-import test_tabs { BrowserTab, css }
-import ./helpers { open_saved, thirty_in_rows }
+import test_tabs { BrowserTab, css, open_tab }
+import ./helpers { enter, open_at_step_across, open_diamond, open_saved, thirty_in_rows }
 import ./rules/plan { Plan }
 import ./rules/setup { Camera, RoomForError, Setup, Shape, Spacing }
 
 with test_tabs
+
+// From camera B, marks 11 and 9 are 792 and 777 cm away, and marks 10 and 4 are 540 and 533.
+test "each camera's view draws the dancers from far to near" {
+  tab = open_tab("/")
+  expect tab.texts(css(".monitor header p")) == List.filled(3, "11 of 11 in view")
+  from_b = tab.texts(css(".monitor.camera-1 .person text"))
+  expect from_b.size == 11 and from_b[..2] == ["11", "9"] and from_b[9..] == ["10", "4"]
+}
+
+// Yuna's head is 8 either side at 390, which is an angle of 0.02051, and its top slopes by 11
+// / 390.
+test "a head is drawn where the camera sees it" {
+  tab = open_diamond()
+  expect tab.attribute(css(".monitor.camera-0 [data-mark='1'] .head"), "transform")
+    == "translate(-2051 -2821) scale(41.02 56.42)"
+}
+
+// The stage's far left corner is 100 aside and 550 away, and the floor is 150 below the lens.
+test "a camera's view has the stage, and the outline is on the face that's blocked" {
+  tab = open_diamond()
+  outline = tab.attribute(css(".monitor.camera-0 polygon"), "points") else ""
+  expect outline.starts_with("-17985,26833 ")
+  expect tab.attribute(css(".warning-ring > rect"), "transform")
+    == tab.attribute(css(".monitor.camera-0 .shirt-3[data-mark='4'] .head"), "transform")
+}
+
+test "the views draw everyone on their marks, whatever the room for error" {
+  tab = open_at_step_across(120)
+  head = css(".monitor.camera-1 [data-mark='8'] .head")
+  before = tab.attribute(head, "transform")
+  enter(tab, "Room for error", each("0", "30"))
+  expect tab.attribute(head, "transform") == before
+}
 
 // Returns how many tags there are in the view.
 fn expect_readable_tags(tab: BrowserTab, camera: Size) -> Size {
