@@ -1,3 +1,4 @@
+// The page as a whole. Each of its parts has a file of tests beside this one.
 import test_tabs { css, open_tab }
 import ./helpers { enter }
 

@@ -1,3 +1,4 @@
+// The fields under Dancers and Cameras.
 import json
 import test_tabs { BrowserTab, css, open_tab, wait }
 import ./helpers {

@@ -1,5 +1,6 @@
+// The fields under Formation, and what the page says when nothing fits.
 import test_tabs { css, open_tab, wait }
-import ./helpers { enter, explanation, figures, headline, holds_up_to, round_to }
+import ./helpers { enter, explanation, figures, headline, holds_up_to, open_with_room, round_to }
 
 with test_tabs
 
@@ -82,6 +83,20 @@ test "an entry that's out of range, blank or not whole changes nothing" {
       css(".toast"),
       showing: "Stage width has to be a whole number from 200 to 3000.",
     ) == 1
+    wait(10s)
+  }
+}
+
+test "a room for error that's out of range, blank or not whole changes nothing" {
+  tab = open_with_room(5)
+  for mistake in ["31", "-1", "", "2.5"] {
+    enter(tab, "Room for error", mistake)
+    tab.focus("Stage depth")
+    expect tab.value("Room for error") == "5"
+    expect tab.texts(css(".toast")).count(it => {
+      it.contains("Room for error has to be a whole number from 0 to 30.")
+    }) == 1
+
     wait(10s)
   }
 }

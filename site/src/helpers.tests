@@ -113,6 +113,17 @@ pub fn round_to(tab: BrowserTab, centimeters: Int) {
   tab.type("Round marks to", "{centimeters} cm")
 }
 
+pub fn slide(tab: BrowserTab, label: Str, gap: Int) {
+  slider = role(:field, label)
+  for _ in 0..57 {
+    now = tab.attribute(slider, "aria-valuetext")?.strip_suffix(" cm")?.to_int() else break
+    if now == gap { return }
+    tab.press_in(slider, if now < gap { "right" } else { "left" })
+  }
+
+  panic("the slider never reached {gap}")
+}
+
 // Chooses Rows, and has the five in front kneel. It ends under Dancers.
 pub fn kneel_front_row(tab: BrowserTab) {
   tab.click("Rows")

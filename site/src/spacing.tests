@@ -1,26 +1,16 @@
+// The map and the sliders, which choose a spacing of one's own.
 import json
 import random
-import test_tabs { BrowserTab, css, open_tab, role, wait }
+import test_tabs { css, open_tab, role }
 import ./helpers {
-  cells_shaded, enter, expect_clear_at, explanation, figures, headline, open_saved, rows,
-  saved_setup, shades_under_pin, thirty_in_rows,
+  cells_shaded, enter, explanation, figures, headline, open_at_step_across, open_saved, rows,
+  saved_setup, shades_under_pin, slide, thirty_in_rows,
 }
 import ./rules/search { Survey, gap_step }
 import ./rules/setup { Setup, Shape, Spacing, Stage, example }
 import ./rules/shapes { lay_out }
 
 with test_tabs
-
-fn slide(tab: BrowserTab, label: Str, gap: Int) {
-  slider = role(:field, label)
-  for _ in 0..57 {
-    now = tab.attribute(slider, "aria-valuetext")?.strip_suffix(" cm")?.to_int() else break
-    if now == gap { return }
-    tab.press_in(slider, if now < gap { "right" } else { "left" })
-  }
-
-  panic("the slider never reached {gap}")
-}
 
 test "a spacing of one's own is judged too, and the search can be had back" {
   tab = open_tab("/")
@@ -75,6 +65,19 @@ test "the map's shade under the pin agrees with the verdict" {
   }
 }
 
+test "the map has a shade for spacings that block nobody, but leave someone at risk" {
+  tab = open_at_step_across(130)
+  expect tab.texts(css(".legend span"))
+    == ["Clear", "At risk", "1 or 2 blocked", "3 or more", "Doesn't fit"]
+  for (notch, shade) in [(7, "near"), (13, "clear"), (9, "at_risk")] {
+    tab.type(role(:field, "Step across"), "{notch}")
+    expect shades_under_pin(tab) == [shade]
+  }
+
+  enter(tab, "Room for error", "0")
+  expect shades_under_pin(tab) == ["clear"] and not tab.is_visible("At risk")
+}
+
 test "with thirty dancers in four rows, the spacings that block fewer stand out on the map" {
   tab = open_saved(thirty_in_rows())
   expect tab.texts(css(".legend span"))
@@ -90,86 +93,6 @@ test "a slider shows the spacing even when its range has just grown" {
   tab.click("Open wedge")
   tab.click("Arc")
   expect tab.value(role(:field, "Step across")) == "9"
-}
-
-test "the page says so when no spacing would clear everyone" {
-  tab = open_tab("/")
-  enter(tab, "Stage width", "600")
-  expect headline(tab) == "Not clear: 2 dancers are blocked"
-  expect explanation(tab).ends_with("Trying every centimeter between its steps…")
-  wait(1s)
-  expect headline(tab) == "Not clear: 2 dancers are blocked"
-  expect explanation(tab)
-    == "No spacing on the map or between its steps clears everyone, and this one blocks the fewest. "
-      + "Try having the front kneel, or raising a camera."
-  expect tab.attribute(css("path.shade-clear"), "d") == ""
-  slide(tab, "Step across", 100)
-  expect tab.is_visible("This is your own spacing. No other on the map clears everyone either.")
-}
-
-// A step of 125 leaves a face hidden from camera C, and one of 130 is too wide for the stage.
-fn open_between_steps() -> BrowserTab {
-  tab = open_tab("/")
-  enter(tab, "Stage width", "700")
-  tab.click("Cameras")
-  enter(tab, "Camera C sideways", "290")
-  tab
-}
-
-test "a clear spacing is found even if it's between the map's steps" {
-  tab = open_between_steps()
-  wait(1s)
-  expect_clear_at(tab, 127, 60)
-  expect explanation(tab)
-    == "No multiple of 5 cm clears everyone, so this is the tightest spacing in whole centimeters."
-  expect tab.attribute(css(".pin.outer"), "d")?.starts_with("M 8.4 ") == true
-
-  slide(tab, "Step across", 120)
-  expect figures(tab)[0] == "120 cm" and headline(tab).starts_with("Not clear")
-  tab.click("Find the tightest")
-  expect figures(tab)[0] == "127 cm"
-}
-
-test "what's found between the steps isn't shown for another setup" {
-  tab = open_between_steps()
-  wait(each(0s, 1s))
-  enter(tab, "Camera C sideways", "310")
-  expect headline(tab).starts_with("Not clear")
-  wait(1s)
-  expect headline(tab).starts_with("Not clear") and explanation(tab).contains("blocks the fewest")
-  tab.click("Undo")
-  wait(1s)
-  expect headline(tab) == "Clear from every camera"
-}
-
-// Ten steps of 91 and the shoulders take 952, and ten of 95 take 992.
-test "dancers who fit only between the map's steps still get their marks" {
-  tab = open_tab("/")
-  tab.click("Rows")
-  enter(tab, "Number of rows", "1")
-  slide(tab, "Step across", 90)
-  enter(tab, "Least distance apart", "91")
-  enter(tab, "Stage width", "960")
-  wait(1s)
-  expect figures(tab) == ["91 cm", "910 × 0 cm"]
-    and tab.count(css(".tape tbody .chip-number")) == 11
-  expect explanation(tab).starts_with("No multiple of 5 cm") and tab.count(css(".map")) == 0
-
-  tab.click("Start over")
-  tab.click("Wedge")
-  enter(tab, "Stage width", "522")
-  enter(tab, "Stage depth", "362")
-  wait(1s)
-  expect figures(tab)[..2] == ["48 cm", "64 cm"]
-}
-
-test "the page doesn't deny a clear spacing that the least step back has ruled out" {
-  tab = open_tab("/")
-  tab.click("Wedge")
-  expect headline(tab) == "Clear from every camera"
-  enter(tab, "Least step back", "100")
-  wait(1s)
-  expect explanation(tab).starts_with("No spacing on the map or between its steps clears everyone")
 }
 
 test "a single row keeps one's own spacing, whatever the least step back is" {

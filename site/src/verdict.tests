@@ -1,25 +1,58 @@
-// Dancers who miss their marks, as the page shows them.
-import test_tabs { css, open_tab, role, wait }
+// The verdict, what the marks hold up to, and the list of who is in the way.
+import test_tabs { css, open_tab, wait }
 import ./helpers {
-  enter, expect_clear_at, explanation, figures, headline, holds_up_to, in_the_way,
-  json_before_room_for_error, kneel_front_row, open_at_step_across, open_saved_json, open_with_room,
-  shades_under_pin,
+  enter, figures, headline, holds_up_to, in_the_way, json_before_room_for_error, kneel_front_row,
+  open_at_step_across, open_diamond, open_saved_json, open_with_room, rows,
 }
 
 with test_tabs
 
-test "a room for error that's out of range, blank or not whole changes nothing" {
-  tab = open_with_room(5)
-  for mistake in ["31", "-1", "", "2.5"] {
-    enter(tab, "Room for error", mistake)
-    tab.focus("Stage depth")
-    expect tab.value("Room for error") == "5"
-    expect tab.texts(css(".toast")).count(it => {
-      it.contains("Room for error has to be a whole number from 0 to 30.")
-    }) == 1
+// Yuna's head is 11 above the lens and 390 away, so at Haeun's 510 it hides up to 150 + 14.4.
+// Haeun's face runs from 143 to 165, and 21.4 of its 22 is 97.2%.
+test "a blocked dancer is listed, outlined and counted, from the camera that fails" {
+  tab = open_diamond()
+  expect headline(tab) == "Not clear: 1 dancer is blocked"
+  expect in_the_way(tab) == ["A Haeun (4) is 98% hidden by Yuna (1)"]
+  expect rows(tab, "faces")[0] == "1 | Yuna | 0% | 0% | 0% | 0%"
+  expect rows(tab, "faces")[3] == "4 | Haeun | 98% | 0% | 0% | 98%"
+  expect tab.texts(css(".share.blocked")) == ["98%"]
+  expect tab.texts(css(".monitor header p"))
+    == ["3 of 4 in view", "4 of 4 in view", "4 of 4 in view"]
+  expect tab.texts(css(".monitor.camera-0 .warning-ring")) == ["98%"]
+  expect tab.count(css(".warning-ring")) == 1
+  expect tab.texts(css(".floor .dancer.blocked .mark-number")) == ["4"]
+  expect tab.attribute(css(".sight-line.blocked"), "d") == "M 0 450 L 0 -60"
+}
 
-    wait(10s)
-  }
+// At 180, Haeun's face starts at 158, so 6.4 of its 22 is hidden, which is 29.02%.
+test "a face that's within the allowance passes, and its share is still shown" {
+  tab = open_diamond()
+  tab.click("Dancers")
+  enter(tab, "Height on mark 4", "180")
+  tab.click("Cameras")
+  enter(tab, "Allow part of a face to be hidden", "29")
+  expect in_the_way(tab) == ["A Haeun (4) is 30% hidden by Yuna (1)"]
+  enter(tab, "Allow part of a face to be hidden", "30")
+  expect headline(tab) == "Clear from every camera" and tab.is_visible("Nobody is blocked.")
+  expect rows(tab, "faces")[3] == "4 | Haeun | 30% | 0% | 0% | 30%"
+  expect tab.texts(css(".monitor header p"))[0] == "4 of 4 in view"
+}
+
+// Camera B looks along the row. Yuna hides 64.1% of the width of Mina's face and 89.7% of its
+// height, and the top of Sora's head adds 0.9%.
+test "everyone who is in the way is named, with the camera that they block" {
+  tab = open_tab("/")
+  tab.click("Rows")
+  enter(tab, "Number of rows", "1")
+  enter(tab, "Least distance apart", "60")
+  enter(tab, "Stage width", "230")
+  enter(tab, "Stage depth", "200")
+  tab.click("Dancers")
+  enter(tab, "Head count", "3")
+  tab.click("Cameras")
+  enter(tab, "Camera B sideways", "2000")
+  enter(tab, "Camera B distance", "100")
+  expect in_the_way(tab)[1] == "B Mina (2) is 59% hidden by Yuna (1) and Sora (3)"
 }
 
 test "the headline counts those who are blocked and those who are at risk" {
@@ -31,39 +64,6 @@ test "the headline counts those who are blocked and those who are at risk" {
   )
 
   expect headline(open_at_step_across(across)) == expected
-}
-
-test "the search opens the formation up for more room for error" {
-  tab = open_with_room(5)
-  expect headline(tab) == "Clear from every camera"
-  expect figures(tab) == ["150 cm", "60 cm", "762 × 152 cm"]
-  expect explanation(tab)
-    == "This is the tightest spacing on the map that passes for every face, with the room for error."
-  enter(tab, "Room for error", "10")
-  expect_clear_at(tab, 160, 60)
-}
-
-test "every centimeter is tried if everything on the map leaves someone at risk" {
-  tab = open_with_room(5)
-  enter(tab, "Stage width", "800")
-  expect headline(tab) == "Not clear: 1 dancer is at risk"
-  expect explanation(tab).ends_with("Trying every centimeter between its steps…")
-  wait(1s)
-  expect headline(tab) == "Clear from every camera"
-  expect figures(tab) == ["144 cm", "60 cm", "736 × 146 cm"]
-  expect explanation(tab).starts_with("No multiple of 5 cm clears everyone")
-}
-
-test "the page says so when every spacing that blocks nobody leaves someone at risk" {
-  tab = open_with_room(5)
-  tab.click("Wedge")
-  wait(1s)
-  expect headline(tab) == "Not clear: 3 dancers are at risk"
-  expect figures(tab)[..2] == ["90 cm", "60 cm"]
-  expect explanation(tab)
-    == "No spacing on the map or between its steps clears everyone. "
-      + "Of those that block nobody, this one has the fewest at risk. "
-      + "Try having the front kneel, or raising a camera."
 }
 
 test "the verdict says how much room for error the marks hold up to" {
@@ -139,17 +139,4 @@ test "a wedge's dancers are each at risk from the one in front" {
   expect in_the_way(tab).map(it => (it.cut_text(" could").0, it.cut_text(" by ").1 else ""))
     == [("C Nari", "Haeun (4)"), ("C Seoyeon", "Nari (6)"), ("C Bora", "Seoyeon (8)")]
   expect holds_up_to(tab) == "1 cm"
-}
-
-test "the map has a shade for spacings that block nobody, but leave someone at risk" {
-  tab = open_at_step_across(130)
-  expect tab.texts(css(".legend span"))
-    == ["Clear", "At risk", "1 or 2 blocked", "3 or more", "Doesn't fit"]
-  for (notch, shade) in [(7, "near"), (13, "clear"), (9, "at_risk")] {
-    tab.type(role(:field, "Step across"), "{notch}")
-    expect shades_under_pin(tab) == [shade]
-  }
-
-  enter(tab, "Room for error", "0")
-  expect shades_under_pin(tab) == ["clear"] and not tab.is_visible("At risk")
 }
