@@ -2,9 +2,10 @@ import icons { Icon }
 import widgets/toasts
 import ./printing
 import ./rules/shapes { has_steps }
+import ./saving
 import ./session
 import ./sharing { OfferDialog }
-import ./undoing
+import ./undo_keys
 import ./views/blocked_list { BlockedList }
 import ./views/controls { Controls }
 import ./views/floor { Floor }
@@ -18,7 +19,7 @@ import ./views/verdict { Verdict }
 claim never uses Window.print except [printing.print_sheet]
 
 view Page() {
-  <div class="app dark" on.keydown={undoing.obey(event)}>
+  <div class="app dark" on.keydown={undo_keys.obey(event)}>
     <header class="masthead">
       <h1><Icon name={icons.scan_face}/>"Every Face in View"</h1>
       <p>"Space a formation so that every camera sees every dancer."</p>
@@ -32,7 +33,7 @@ view Page() {
       }
     </aside>
     <main>
-      if session.is_unreadable {
+      if saving.is_unreadable {
         <p class="alert warning">"The saved formation couldn't be read, so this is the example."</p>
       }
       <Verdict height={floor.verdict_height}/>

@@ -1,17 +1,12 @@
 // The page's state. Everything that's shown is worked out from the setup.
-import storage
-import extra/undo
-import widgets/toasts
 import ./pressing
 import ./rules/edits
 import ./rules/misfit { Misfit }
 import ./rules/plan { Plan }
 import ./rules/remark { Remark }
 import ./rules/search { Lead, Survey }
-import ./rules/setup { Setup, Spacing, example }
-
-live saved = storage.slot("setup", example(), on.outside_change: forget_own_steps())
-var history = undo.History<Setup>.new()
+import ./rules/setup { Setup, Spacing }
+import ./saving
 
 // What a drag asks for: a camera at a point of the floor, or the nearest spacing that fits.
 pub type Draft = camera(at: Size, x: F64, y: F64) | spacing(wanted: Spacing, lead: Lead)
@@ -22,12 +17,9 @@ var draft: Draft? = none
 // The setup from before an entry that a press has made, which is shown until that press is over.
 var held: Setup? = none
 
-live shown = @held else @saved.value
+live shown = @held else saving.saved_setup
 pub live current = with_draft(@shown)
 pub live is_held = @held is not none
-pub live is_unreadable = @saved.is_unreadable
-pub live can_undo = @history.can_undo()
-pub live can_redo = @history.can_redo()
 
 // A search is too slow to run at each move of a drag. So choosing a spacing by hand leaves this as
 // it is, and so does moving a camera until it's let go. It has no names, so that changing one
@@ -98,18 +90,12 @@ pub action hold_still_for_press() {
 
   pressing.look_for_press()
   if not pressing.is_down { return }
-  @held = @saved.value
+  @held = saving.saved_setup
   await until not pressing.is_down
   @held = none
 }
 
-pub fn change(make_change: fn(edit Setup)) {
-  var next = copy @saved.value
-  make_change(edit next)
-  if next == @saved.value or catch_up() { return }
-  @history.record(@saved.value)
-  @saved.set(next)
-}
+pub fn stop_holding_still() { @held = none }
 
 pub fn preview(wanted: Draft) { @draft = wanted }
 
@@ -120,42 +106,7 @@ pub action keep_preview() {
   await until not @is_held
   next = copy @current
   drop_preview()
-  change(it => it = copy next)
+  saving.change(it => it = copy next)
 }
 
 pub fn drop_preview() { @draft = none }
-
-pub fn step_back() {
-  drop_preview()
-  if catch_up() { return }
-  var setup = copy @saved.value
-  if @history.undo(edit setup) { @saved.set(setup) }
-}
-
-pub fn step_forward() {
-  drop_preview()
-  if catch_up() { return }
-  var setup = copy @saved.value
-  if @history.redo(edit setup) { @saved.set(setup) }
-}
-
-// Undo, or the end of a drag, would erase what another tab has saved.
-fn forget_own_steps() {
-  @history.clear()
-  @held = none
-  drop_preview()
-}
-
-// A frozen tab misses what the others save. Returns true if this one had, and then the change that
-// it was about to save is for a setup that has gone.
-fn catch_up() -> Bool {
-  known = copy @saved.value
-  @saved.read_again()
-  if @saved.value == known { return false }
-  forget_own_steps()
-  toasts.show(
-    "Another tab has changed the formation. Here it is, so try that again.",
-    kind: :warning,
-  )
-  true
-}

@@ -5,8 +5,9 @@ import router
 import widgets/dialog
 import widgets/toasts
 import ./rules/setup { Setup, example }
+import ./saving
 import ./session
-import ./undoing
+import ./undo_keys
 
 pub action copy_link() {
   skip if running
@@ -45,7 +46,7 @@ task open_link {
 
 fn accept_offer() {
   shared = @offer.take() else return
-  session.change(it => it = copy shared)
+  saving.change(it => it = copy shared)
 }
 
 pub view OfferDialog() {
@@ -54,7 +55,7 @@ pub view OfferDialog() {
       class="confirm"
       aria-label="Open the shared formation?"
       on.close={@offer = none}
-      on.keydown={undoing.obey(event)}
+      on.keydown={undo_keys.obey(event)}
     >
       <h2>"Open the shared formation?"</h2>
       <p>"It takes the place of the one that's saved in this browser."</p>

@@ -5,7 +5,8 @@ import ../rules/setup {
   Camera, max_cameras, allowances, camera_distances, camera_offsets, lens_heights,
 }
 import ../rules/wording { camera_letter }
-import ../session { change }
+import ../saving { change }
+import ../session
 import ./field { Field }
 
 pub view CamerasForm() {

@@ -5,7 +5,8 @@ import extra/sortable { Sortable }
 import ../rules/edits
 import ../rules/setup { Dancer, Pose, Setup, head_counts, heights, shoulder_widths }
 import ../rules/wording { dancer_name }
-import ../session { change }
+import ../saving { change }
+import ../session
 import ./entry { Entry }
 import ./field { Field, NumberInput }
 

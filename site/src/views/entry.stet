@@ -1,7 +1,8 @@
 // Every field that's typed in. What's typed counts at Enter, or when the field is left.
 import browser
+import ../saving { Direction }
 import ../session
-import ../undoing { Step }
+import ../undo_keys
 
 pub view Entry(text: Str, on.enter: Text, ...input) {
   var is_typing = false
@@ -22,9 +23,9 @@ pub view Entry(text: Str, on.enter: Text, ...input) {
   }
 
   // Typing that hasn't been entered is all that an undo takes back, and it leaves nothing to redo.
-  fn take_step(step: Step, handle: EventHandle) {
-    if not @is_typing { return undoing.take_step(step) }
-    if step is :redo { return }
+  fn retrace(direction: Direction, handle: EventHandle) {
+    if not @is_typing { return saving.retrace(direction) }
+    if direction is :redo { return }
     field = browser.event_of(handle)?.target?.as<HTMLInputElement>() else panic("it's not a field")
     field.value = text
 
@@ -41,12 +42,14 @@ pub view Entry(text: Str, on.enter: Text, ...input) {
     on.blur={@is_typing = false}
     on.keydown={
       if event.key == "Enter" { @is_typing = false }
-      step = undoing.step_for_key(event) else return
+      direction = undo_keys.direction_for_key(event) else return
       event.stop_propagation()
-      take_step(step, event.handle)
+      retrace(direction, event.handle)
     }
     on.beforeinput={
-      if undoing.step_for_edit(event.handle) is some(step) { take_step(step, event.handle) }
+      if undo_keys.direction_for_edit(event.handle) is some(direction) {
+        retrace(direction, event.handle)
+      }
     }
     ...
   />

@@ -8,6 +8,7 @@ import ../rules/marks { Mark }
 import ../rules/picture { spot_of }
 import ../rules/plan { Plan, Warning }
 import ../rules/setup { Setup }
+import ../saving
 import ../session
 import ./floor_parts { Boards, CameraMark, DancerMark, Key, SightLines }
 import ./frame { Frame }
@@ -135,7 +136,7 @@ fn put_down() {
   match from.piece {
     :camera(_) => session.keep_preview()
     :dancer(at) => if dancer_at(dragged_to(from)) is some(other) {
-      session.change(it => edits.swap_dancers(edit it, at, other))
+      saving.change(it => edits.swap_dancers(edit it, at, other))
     }
   }
 }

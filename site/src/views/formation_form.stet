@@ -4,7 +4,8 @@ import ../rules/setup {
   row_counts, stage_sides,
 }
 import ../rules/shapes
-import ../session { change }
+import ../saving { change }
+import ../session
 import ./field { Field }
 import ./frame { Frame }
 

@@ -5,6 +5,7 @@ import ../rules/search { Lead, Trial, gap_step }
 import ../rules/setup { Gap, Spacing }
 import ../rules/shades { Scale }
 import ../rules/shapes
+import ../saving
 import ../session
 
 // The values of one step among the spacings that fit, in order. An arc may have none that fits
@@ -47,7 +48,7 @@ pub view SpacingPicker(plan: Plan) {
         class="small"
         class.primary={session.current.own_spacing is not none}
         disabled={session.current.own_spacing is none}
-        on.click={session.change(it => it.own_spacing = none)}
+        on.click={saving.change(it => it.own_spacing = none)}
       >
         <Icon name={icons.sparkles}/>"Find the tightest"
       </button>

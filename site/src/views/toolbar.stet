@@ -2,11 +2,12 @@ import icons { Icon }
 import widgets/toasts
 import ../printing
 import ../rules/setup { example }
+import ../saving
 import ../session
 import ../sharing
 
 fn start_over() {
-  session.change(it => it = example())
+  saving.change(it => it = example())
   if session.current == example() {
     toasts.show("This is the example again. Undo brings your formation back.")
   }
@@ -18,8 +19,8 @@ pub view Toolbar() {
       class="ghost icon"
       aria-label="Undo"
       title="Undo"
-      disabled={not session.can_undo}
-      on.click={session.step_back()}
+      disabled={not saving.can_undo}
+      on.click={saving.retrace(:undo)}
     >
       <Icon name={icons.undo_2}/>
     </button>
@@ -27,8 +28,8 @@ pub view Toolbar() {
       class="ghost icon"
       aria-label="Redo"
       title="Redo"
-      disabled={not session.can_redo}
-      on.click={session.step_forward()}
+      disabled={not saving.can_redo}
+      on.click={saving.retrace(:redo)}
     >
       <Icon name={icons.redo_2}/>
     </button>
