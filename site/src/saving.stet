@@ -3,6 +3,7 @@
 import storage
 import extra/undo
 import widgets/toasts
+import ./pressing
 import ./rules/setup { Setup, example }
 import ./session
 
@@ -41,7 +42,7 @@ pub fn retrace(direction: Direction) {
 // Undo, or the end of a drag, would erase what another tab has saved.
 fn forget_own_changes() {
   @history.clear()
-  session.stop_holding_still()
+  pressing.stop_holding_still()
   session.drop_preview()
 }
 

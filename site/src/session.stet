@@ -14,17 +14,12 @@ pub type Draft = camera(at: Size, x: F64, y: F64) | spacing(wanted: Spacing, lea
 // It's kept only if the drag is finished.
 var draft: Draft? = none
 
-// The setup from before an entry that a press has made, which is shown until that press is over.
-var held: Setup? = none
-
-live shown = @held else saving.saved_setup
-pub live current = with_draft(@shown)
-pub live is_held = @held is not none
+pub live current = with_draft(pressing.steady_setup)
 
 // A search is too slow to run at each move of a drag. So choosing a spacing by hand leaves this as
 // it is, and so does moving a camera until it's let go. It has no names, so that changing one
 // can't start the search again.
-live question = Setup { ..@shown.without_names(), own_spacing: none }
+live question = Setup { ..pressing.steady_setup.without_names(), own_spacing: none }
 pub live is_camera_moving = @current.cameras != @question.cameras
 
 live mapped = Survey(@question)
@@ -46,7 +41,7 @@ pub live why_no_result: Misfit? = Misfit.of(@survey)
 
 // Neither the search nor the end of a press could still move them.
 pub live are_marks_final =
-  @draft is none and not @is_held and @survey.has_final_marks(@current.own_spacing)
+  @draft is none and not pressing.is_holding_still and @survey.has_final_marks(@current.own_spacing)
 
 // This works in short bursts, so that the page still answers. It waits while a camera is moving, or
 // it would slow the drag, and doesn't move the marks from under a press.
@@ -83,27 +78,13 @@ fn with_draft(take setup: Setup) -> Setup {
   setup
 }
 
-// A press that leaves a field enters what was typed there, and that may move anything on the page.
-// So it's saved at once, but isn't shown until the press has acted on what was under it.
-pub action hold_still_for_press() {
-  skip if running
-
-  pressing.look_for_press()
-  if not pressing.is_down { return }
-  @held = saving.saved_setup
-  await until not pressing.is_down
-  @held = none
-}
-
-pub fn stop_holding_still() { @held = none }
-
 pub fn preview(wanted: Draft) { @draft = wanted }
 
 // What fits may have changed with an entry that isn't shown yet.
 pub action keep_preview() {
   skip if running
 
-  await until not @is_held
+  await until not pressing.is_holding_still
   next = copy @current
   drop_preview()
   saving.change(it => it = copy next)

@@ -1,26 +1,12 @@
 // Every field that's typed in. What's typed counts at Enter, or when the field is left.
 import browser
+import ../pressing
 import ../saving { Direction }
-import ../session
 import ../undo_keys
 
 pub view Entry(text: Str, on.enter: Text, ...input) {
   var is_typing = false
-
-  // What has been entered, while the rest of the page is held still and `text` is out of date.
-  var entered: Text? = none
-
-  action enter(typed: Text) {
-    restart if running
-
-    @is_typing = false
-    session.hold_still_for_press()
-    on.enter(typed)
-    if not session.is_held { return }
-    @entered = typed
-    await until not session.is_held
-    @entered = none
-  }
+  live entry = pressing.entry(on.enter: on.enter(value))
 
   // Typing that hasn't been entered is all that an undo takes back, and it leaves nothing to redo.
   fn retrace(direction: Direction, handle: EventHandle) {
@@ -35,10 +21,13 @@ pub view Entry(text: Str, on.enter: Text, ...input) {
   }
 
   <input
-    value={@entered else text}
+    value={@entry.unshown else text}
     // After an on.input, the field would be set back to `text` at each key.
     on.mount={element.on_input(_ => @is_typing = true)}
-    on.change={enter(value)}
+    on.change={
+      @is_typing = false
+      @entry.enter(value)
+    }
     on.blur={@is_typing = false}
     on.keydown={
       if event.key == "Enter" { @is_typing = false }

@@ -58,7 +58,7 @@ task cancel_at_escape {
 
   await Window.wait_for_key("Escape")
   @drag.stop()
-  pressing.end()
+  pressing.call_off()
   session.drop_preview()
 }
 
