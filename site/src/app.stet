@@ -3,6 +3,7 @@ import widgets/toasts
 import ./printing
 import ./rules/shapes { has_steps }
 import ./saving
+import ./searching
 import ./session
 import ./sharing { OfferDialog }
 import ./undo_keys
@@ -27,7 +28,7 @@ view Page() {
     </header>
     <aside>
       <Controls/>
-      has_map = has_steps(session.current) and not session.survey.trials.is_empty()
+      has_map = has_steps(session.shown_setup) and not searching.survey.trials.is_empty()
       if session.result is some(plan) and has_map {
         <SpacingPicker plan={plan}/>
       }

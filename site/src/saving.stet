@@ -3,9 +3,9 @@
 import storage
 import extra/undo
 import widgets/toasts
+import ./drafts
 import ./pressing
 import ./rules/setup { Setup, example }
-import ./session
 
 // Which way to go through the changes that have been made.
 pub type Direction = undo | redo
@@ -28,7 +28,7 @@ pub fn change(make_change: fn(edit Setup)) {
 
 // Undoes or redoes one change.
 pub fn retrace(direction: Direction) {
-  session.drop_preview()
+  drafts.discard()
   if catch_up() { return }
   var setup = copy @slot.value
   has_moved = match direction {
@@ -43,7 +43,7 @@ pub fn retrace(direction: Direction) {
 fn forget_own_changes() {
   @history.clear()
   pressing.stop_holding_still()
-  session.drop_preview()
+  drafts.discard()
 }
 
 // A frozen tab misses what the others save. Returns true if this one had, and then the change that

@@ -13,7 +13,7 @@ pub action copy_link() {
   skip if running
 
   (page, _) = Window.address().cut('#')
-  if await Clipboard.write("{page}#{codec.base64_url(json.encode(session.current))}") {
+  if await Clipboard.write("{page}#{codec.base64_url(json.encode(session.shown_setup))}") {
     toasts.show("Link copied.", kind: :success)
   } else {
     toasts.show("This browser wouldn't copy the link.", kind: :error)
@@ -38,7 +38,7 @@ task open_link {
     toasts.show("That link is damaged, so nothing was opened.", kind: :error)
   }
 
-  if session.current == example() or session.current == @offer { accept_offer() }
+  if session.shown_setup == example() or session.shown_setup == @offer { accept_offer() }
 
   // Otherwise a reload would open the link again, over any later changes.
   router.replace("/")

@@ -10,7 +10,7 @@ import ../session
 import ./field { Field }
 
 pub view CamerasForm() {
-  live cameras = session.current.cameras
+  live cameras = session.shown_setup.cameras
 
   <p class="note">
     "Measure in cm from the center line, the stage's front edge and its floor. "
@@ -26,7 +26,7 @@ pub view CamerasForm() {
   <Field
     label="Allow part of a face to be hidden"
     unit="%"
-    number={session.current.allowance}
+    number={session.shown_setup.allowance}
     limits={allowances}
     on.set={change(it => it.allowance = value)}
   />
@@ -62,7 +62,7 @@ view CameraFields(at: Size, camera: Camera) {
     <button
       class="ghost icon small"
       aria-label="Remove camera {@letter}"
-      disabled={session.current.cameras.size == 1}
+      disabled={session.shown_setup.cameras.size == 1}
       on.click={change(it => edits.remove_camera(edit it, at))}
     >
       <Icon name={icons.x}/>

@@ -11,7 +11,7 @@ import ./entry { Entry }
 import ./field { Field, NumberInput }
 
 pub view DancersForm() {
-  live setup = session.current
+  live setup = session.shown_setup
 
   <div class="fields">
     <Field
@@ -58,10 +58,10 @@ fn moved(take dancers: List<Dancer>, move: sortable.Move<Size>) -> List<Dancer> 
 
 // A row that's being removed may ask once more, and its answer is never drawn.
 fn place_of(dancer: Dancer) -> Size {
-  session.current.dancers.find_where(other => other.id == dancer.id) else 0
+  session.shown_setup.dancers.find_where(other => other.id == dancer.id) else 0
 }
 
-fn name_of(dancer: Dancer) -> Text { dancer_name(session.current, place_of(dancer)) }
+fn name_of(dancer: Dancer) -> Text { dancer_name(session.shown_setup, place_of(dancer)) }
 
 view DancerRow(dancer: Dancer) {
   live at = place_of(dancer)
@@ -110,7 +110,7 @@ view DancerRow(dancer: Dancer) {
     <button
       class="ghost icon small"
       aria-label="Remove mark {@number}"
-      disabled={session.current.dancers.size == 1}
+      disabled={session.shown_setup.dancers.size == 1}
       on.click={change(it => edits.remove_dancer(edit it, dancer.id))}
     >
       <Icon name={icons.x}/>

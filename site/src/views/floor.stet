@@ -1,6 +1,7 @@
 // The floor from above, with the audience at the bottom. Cameras and dancers can be dragged on it.
 import page
 import extra/sortable/dragging { Point }
+import ../drafts
 import ../pressing
 import ../rules/edits
 import ../rules/labels { Label }
@@ -32,11 +33,11 @@ live drag = dragging.drag<Piece>(
   on.lift: follow(),
   on.follow: follow(),
   on.drop: put_down(),
-  on.cancel: session.drop_preview(),
+  on.cancel: drafts.discard(),
 )
 
 live held: Grip? = if @drag.is_lifted { @grip } else { none }
-live frame = @held?.frame else frame_for(session.current)
+live frame = @held?.frame else frame_for(session.shown_setup)
 
 live captions: List<Label?> = if session.result is some(plan) {
   labels.lay_out(plan, whole(@frame.left), whole(@frame.left + @frame.width))
@@ -59,7 +60,7 @@ task cancel_at_escape {
   await Window.wait_for_key("Escape")
   @drag.stop()
   pressing.call_off()
-  session.drop_preview()
+  drafts.discard()
 }
 
 fn whole(length: F64) -> Int {
@@ -127,14 +128,14 @@ fn follow() {
   from = @grip else return
   :camera(at) = from.piece else return
   point = dragged_to(from)
-  session.preview(:camera(at, point.x, point.y))
+  drafts.show(:camera(at, point.x, point.y))
 }
 
 fn put_down() {
   measure()
   from = @grip else return
   match from.piece {
-    :camera(_) => session.keep_preview()
+    :camera(_) => drafts.keep()
     :dancer(at) => if dancer_at(dragged_to(from)) is some(other) {
       saving.change(it => edits.swap_dancers(edit it, at, other))
     }
@@ -142,7 +143,7 @@ fn put_down() {
 }
 
 pub view Floor() {
-  live setup = session.current
+  live setup = session.shown_setup
   live at_risk: List<Warning> = session.result?.at_risk() else []
 
   <section class="panel floor" aria-label="Floor">

@@ -10,7 +10,7 @@ import ./field { Field }
 import ./frame { Frame }
 
 pub view FormationForm() {
-  live setup = session.current
+  live setup = session.shown_setup
 
   <div class="shapes" role="group" aria-label="Shape">
     for shape in Shape.all {
@@ -44,7 +44,9 @@ pub view FormationForm() {
 
 // A spacing that was picked for one shape means little for another.
 fn choose(shape: Shape) {
-  if shape != session.current.shape { change(it => it = Setup { ..it, shape, own_spacing: none }) }
+  if shape != session.shown_setup.shape {
+    change(it => it = Setup { ..it, shape, own_spacing: none })
+  }
 }
 
 view Limits(setup: Setup) {

@@ -1,11 +1,13 @@
 // A map of every spacing that fits, and sliders to choose one by hand.
 import icons { Icon }
+import ../drafts
 import ../rules/plan { Plan }
 import ../rules/search { Lead, Trial, gap_step }
 import ../rules/setup { Gap, Spacing }
 import ../rules/shades { Scale }
 import ../rules/shapes
 import ../saving
+import ../searching
 import ../session
 
 // The values of one step among the spacings that fit, in order. An arc may have none that fits
@@ -33,12 +35,12 @@ fn Reach.gap_at(self, share: F64) -> Gap {
   @least + gap_step * (share * F64(@cells())).floor().to_int_clamped(0, @cells() - 1)
 }
 
-live across = Reach.of(session.survey.trials.map(trial => trial.spacing.across))
-live back = Reach.of(session.survey.trials.map(trial => trial.spacing.back))
-live scale = Scale.of(session.survey.trials)
-live shades_used = @scale.shades(session.survey.setup.room_for_error > 0)
+live across = Reach.of(searching.survey.trials.map(trial => trial.spacing.across))
+live back = Reach.of(searching.survey.trials.map(trial => trial.spacing.back))
+live scale = Scale.of(searching.survey.trials)
+live shades_used = @scale.shades(searching.survey.setup.room_for_error > 0)
 
-fn try_spacing(wanted: Spacing, lead: Lead) { session.preview(:spacing(wanted, lead)) }
+fn try_spacing(wanted: Spacing, lead: Lead) { drafts.show(:spacing(wanted, lead)) }
 
 pub view SpacingPicker(plan: Plan) {
   <section class="panel form spacing" aria-label="Spacing">
@@ -46,8 +48,8 @@ pub view SpacingPicker(plan: Plan) {
       <h2>"Spacing"</h2>
       <button
         class="small"
-        class.primary={session.current.own_spacing is not none}
-        disabled={session.current.own_spacing is none}
+        class.primary={session.shown_setup.own_spacing is not none}
+        disabled={session.shown_setup.own_spacing is none}
         on.click={saving.change(it => it.own_spacing = none)}
       >
         <Icon name={icons.sparkles}/>"Find the tightest"
@@ -85,9 +87,9 @@ view Slider(label: Str, reach: Reach, gap: Gap, on.slide: Gap) {
       max={reach.gaps.size - 1}
       value={reach.gaps.find_last_where(it => it <= gap) else 0}
       on.input={on.slide(reach.gaps[value])}
-      on.change={session.keep_preview()}
-      on.pointerup={session.keep_preview()}
-      on.pointercancel={session.drop_preview()}
+      on.change={drafts.keep()}
+      on.pointerup={drafts.keep()}
+      on.pointercancel={drafts.discard()}
     />
     <span class="number">"{gap} cm"</span>
   </div>
@@ -122,19 +124,19 @@ view SpacingMap(chosen: Spacing, has_depth: Bool) {
       on.pointermove={if @is_pressed { pick(event) }}
       on.pointerup={
         @is_pressed = false
-        session.keep_preview()
+        drafts.keep()
       }
       on.pointercancel={
         @is_pressed = false
-        session.drop_preview()
+        drafts.discard()
       }
     >
       // What fits is the same from anywhere, but the shades are for where the camera was.
-      if session.is_camera_moving {
-        <path class="cells unjudged" d={cells(session.survey.trials)}/>
+      if searching.is_camera_moving {
+        <path class="cells unjudged" d={cells(searching.survey.trials)}/>
       } else {
         for shade in @shades_used {
-          shaded = session.survey.trials.filter(trial => @scale.shade_of(trial) == shade)
+          shaded = searching.survey.trials.filter(trial => @scale.shade_of(trial) == shade)
           <path class="cells shade-{shade.name}" d={cells(shaded)}/>
         }
       }

@@ -8,7 +8,7 @@ import ../sharing
 
 fn start_over() {
   saving.change(it => it = example())
-  if session.current == example() {
+  if session.shown_setup == example() {
     toasts.show("This is the example again. Undo brings your formation back.")
   }
 }
@@ -33,7 +33,7 @@ pub view Toolbar() {
     >
       <Icon name={icons.redo_2}/>
     </button>
-    <button class="ghost" disabled={session.current == example()} on.click={start_over()}>
+    <button class="ghost" disabled={session.shown_setup == example()} on.click={start_over()}>
       "Start over"
     </button>
     <button class="ghost" on.click={sharing.copy_link()}>

@@ -44,7 +44,7 @@ view Answer() {
       <Icon name={icons.ruler}/>
       <div role="status">
         <h2>{wording.misfit_headline(reason)}</h2>
-        <p>{wording.why_nothing_fits(session.current, reason)}</p>
+        <p>{wording.why_nothing_fits(session.shown_setup, reason)}</p>
       </div>
     </section>
   }
