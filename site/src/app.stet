@@ -41,19 +41,20 @@ view Page() {
       <div class="pair">
         <div class="plan-column">
           <Floor/>
-          if session.result is some(plan) { <BlockedList plan={plan}/> }
+          if session.report is some(report) { <BlockedList report={report}/> }
         </div>
-        if session.result is some(plan) {
-          <Monitors plan={plan}/>
+        if session.report is some(report) {
+          <Monitors report={report}/>
         } else {
           <p class="panel empty">
             "The cameras' views and the tape marks appear once everyone fits."
           </p>
         }
       </div>
-      if session.result is some(plan) {
+      if session.report is some(report) {
         <div class="pair">
-          <TapeTable plan={plan} is_final={session.are_marks_final}/><FaceTable plan={plan}/>
+          <TapeTable report={report} is_final={session.are_marks_final}/>
+          <FaceTable report={report}/>
         </div>
       }
     </main>

@@ -9,6 +9,7 @@ import ./helpers {
 import ./rules/edits
 import ./rules/marks { Mark }
 import ./rules/plan { Plan }
+import ./rules/report { Report }
 import ./rules/search { Survey }
 import ./rules/setup { Camera, Setup, Shape, Spacing, Stage, example }
 import ./rules/wording
@@ -138,7 +139,7 @@ fn expect_true_answer(tab: BrowserTab, room: Setup) {
   })
 
   expect holds_up_to(tab) == plan.holds_up_to().map(most => "{most} cm")
-  expect in_the_way(tab).size == plan.blocked().size + plan.at_risk().size
+  expect in_the_way(tab).size == Report.of(plan).warnings().size
 
   survey = Survey(room)
   if explanation(tab).contains("tightest") { expect survey.tightest() == spacing }

@@ -3,6 +3,7 @@ import random
 import test_tabs { BrowserTab, css, open_tab }
 import ./helpers { enter, open_at_step_across, open_diamond, open_saved, thirty_in_rows }
 import ./rules/plan { Plan }
+import ./rules/report { Report }
 import ./rules/setup { Camera, RoomForError, Setup, Shape, Spacing }
 
 with test_tabs
@@ -83,10 +84,10 @@ test "in any crowd, each face that's listed has its outline, and a tag covers no
   tab = open_saved(plan.setup)
   tab.resize(rng.between(360, 1920), 800)
   for camera in 0..plan.shots.size {
-    shares = plan.blocked()
-        .filter(it => it.camera == camera)
-        .map(it => "{it.sighting.hidden_percent}%")
-      + plan.at_risk().filter(it => it.camera == camera).map(it => "≤{it.sighting.hidden_percent}%")
+    shares = Report.of(plan)
+      .warnings()
+      .filter(it => it.camera == camera)
+      .map(it => "{if it.outcome is :at_risk { "≤" } else { "" }}{it.sighting.hidden_percent}%")
     outlined = tab.texts(css(".monitor.camera-{camera} .warning-ring"))
     expect outlined.size == shares.size
     for at, tag in outlined { expect tag == "" or tag == shares[at] }

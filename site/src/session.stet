@@ -9,6 +9,7 @@ import ./pressing
 import ./rules/misfit { Misfit }
 import ./rules/plan { Plan }
 import ./rules/remark { Remark }
+import ./rules/report { Report }
 import ./searching
 
 pub live shown_setup = drafts.applied_to(pressing.steady_setup)
@@ -16,6 +17,7 @@ pub live shown_setup = drafts.applied_to(pressing.steady_setup)
 pub live result: Plan? = searching.survey.plan_from(@shown_setup.cameras, @shown_setup.own_spacing)
   .map(plan => plan.with_names(@shown_setup.dancers.map(dancer => dancer.name)))
 
+pub live report: Report? = @result.map(plan => Report.of(plan))
 pub live remark = Remark.on(searching.survey, @shown_setup.cameras, @shown_setup.own_spacing)
 pub live why_no_result: Misfit? = Misfit.of(searching.survey)
 

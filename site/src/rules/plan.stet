@@ -67,72 +67,12 @@ pub fn Plan.is_blocked(self, dancer: Size, camera: Size) -> Bool {
   @shots[camera].sightings[dancer].hidden_percent > @setup.allowance
 }
 
-// A face that's blocked, or at risk, from one camera. The numbers are positions in the setup's
-// lists.
-pub data Warning { dancer: Size, camera: Size, sighting: Sighting }
-
-pub fn Plan.blocked(self) -> List<Warning> {
-  claim every dancer in 0..@marks.size {
-    every camera in 0..@shots.size { @is_blocked(dancer, camera) == lists(result, dancer, camera) }
-  }
-
-  claim every it in result {
-    it.dancer < @marks.size
-      and it.camera < @shots.size
-      and it.sighting == @shots[it.camera].sightings[it.dancer]
-  }
-
-  // The list is in order, so nobody is in it twice for the same camera.
-  claim every at in 1..result.size { comes_before(result[at - 1], result[at]) }
-
-  // Nobody is told that they're blocked without being told by whom.
-  claim every it in result { not it.sighting.blockers.is_empty() }
-
-  var found = List<Warning>()
-  for dancer in 0..@marks.size { found.append(@blocked_views_of(dancer)) }
-
-  found
-}
-
-spec fn lists(found: [Warning], dancer: Int, camera: Int) -> Bool {
-  any it in found { it.dancer == dancer and it.camera == camera }
-}
-
-spec fn comes_before(a: Warning, b: Warning) -> Bool {
-  a.dancer < b.dancer or (a.dancer == b.dancer and a.camera < b.camera)
-}
-
-fn Plan.blocked_views_of(self, dancer: Size) -> List<Warning> {
-  require dancer < @marks.size
-  claim every camera in 0..@shots.size {
-    @is_blocked(dancer, camera) == lists(result, dancer, camera)
-  }
-
-  claim every it in result {
-    it.dancer == dancer
-      and it.camera < @shots.size
-      and it.sighting == @shots[it.camera].sightings[dancer]
-      and @is_blocked(dancer, it.camera)
-  }
-
-  claim every at in 1..result.size { comes_before(result[at - 1], result[at]) }
-
-  var found = List<Warning>()
-  for camera, shot in @shots {
-    if @is_blocked(dancer, camera) {
-      found.push(Warning { dancer, camera, sighting: shot.sightings[dancer] })
-    }
-  }
-
-  found
-}
-
 // How many of the dancers on these marks fail from at least one camera.
 pub spec fn number_blocked(setup: Setup, places: [Mark]) -> Int {
   range_list(0, places.size).count(dancer => fails_somewhere(setup, places, dancer))
 }
 
-spec fn fails_somewhere(setup: Setup, places: [Mark], dancer: Int) -> Bool {
+pub spec fn fails_somewhere(setup: Setup, places: [Mark], dancer: Int) -> Bool {
   places.size == setup.dancers.size and any camera in 0..setup.cameras.size {
     fails_in(picture.shoot(setup, places, setup.cameras[camera]), dancer, setup.allowance)
   }

@@ -92,7 +92,7 @@ pub spec fn number_at_risk(setup: Setup, places: [Mark]) -> Int {
   range_list(0, places.size).count(dancer => is_only_at_risk(setup, places, dancer))
 }
 
-spec fn is_only_at_risk(setup: Setup, places: [Mark], dancer: Size) -> Bool {
+pub spec fn is_only_at_risk(setup: Setup, places: [Mark], dancer: Size) -> Bool {
   not fails_somewhere(setup, places, dancer)
     and could_fail_somewhere(setup, places, dancer, setup.room_for_error)
 }
@@ -152,75 +152,9 @@ pub fn Plan.worst_sightings(self, camera: Size) -> List<Sighting> {
 }
 
 // A dancer who's blocked from one camera may still be at risk from another.
-spec fn Plan.is_at_risk(self, dancer: Size, camera: Size) -> Bool {
+pub spec fn Plan.is_at_risk(self, dancer: Size, camera: Size) -> Bool {
   dancer < @marks.size
     and camera < @shots.size
     and not @is_blocked(dancer, camera)
     and could_fail_from(@setup, @marks, dancer, camera, @setup.room_for_error)
-}
-
-pub fn Plan.at_risk(self) -> List<Warning> {
-  claim every dancer in 0..@marks.size {
-    every camera in 0..@shots.size { @is_at_risk(dancer, camera) == lists(result, dancer, camera) }
-  }
-
-  claim every it in result {
-    it.dancer < @marks.size
-      and it.camera < @shots.size
-      and it.sighting == @worst_sightings(it.camera)[it.dancer]
-  }
-
-  claim every at in 1..result.size { comes_before(result[at - 1], result[at]) }
-
-  // Nobody is warned without being told of whom.
-  claim every it in result { not it.sighting.blockers.is_empty() }
-
-  worst = List.filled_by(@shots.size, camera => @worst_sightings(camera))
-  var found = List<Warning>()
-  for dancer in 0..@marks.size { found.append(@risky_views_of(dancer, worst)) }
-
-  found
-}
-
-fn Plan.risky_views_of(self, dancer: Size, worst: [List<Sighting>]) -> List<Warning> {
-  require dancer < @marks.size
-  proved require worst.size == @shots.size
-  proved require every camera, seen in worst { seen == @worst_sightings(camera) }
-  claim every camera in 0..@shots.size {
-    @is_at_risk(dancer, camera) == lists(result, dancer, camera)
-  }
-
-  claim every it in result {
-    it.dancer == dancer
-      and it.camera < @shots.size
-      and it.sighting == worst[it.camera][dancer]
-      and not it.sighting.blockers.is_empty()
-  }
-
-  claim every at in 1..result.size { comes_before(result[at - 1], result[at]) }
-
-  var found = List<Warning>()
-  for camera, seen in worst {
-    if seen[dancer].hidden_percent > @setup.allowance and not @is_blocked(dancer, camera) {
-      found.push(Warning { dancer, camera, sighting: seen[dancer] })
-    }
-  }
-
-  found
-}
-
-// Each dancer's worst share from the camera where it's highest.
-pub fn Plan.highest_worst_shares(self) -> List<Int> {
-  claim result.size == @marks.size
-  claim every dancer, highest in result {
-    (every camera in 0..@shots.size { @worst_sightings(camera)[dancer].hidden_percent <= highest })
-      and any camera in 0..@shots.size {
-        @worst_sightings(camera)[dancer].hidden_percent == highest
-      }
-  }
-
-  worst = List.filled_by(@shots.size, camera => @worst_sightings(camera))
-  List.filled_by(@marks.size, dancer => {
-    worst.map(seen => seen[dancer].hidden_percent).max() else panic("there's no camera")
-  })
 }

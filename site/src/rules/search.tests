@@ -1,15 +1,5 @@
-import ./helpers { finished_survey }
+import ./helpers { finished_survey, trio, warned }
 import ./setup { Camera, Dancer, Stage, example }
-
-// Three dancers of the same height in a wedge, with the lens on a level with their faces.
-fn trio() -> Setup {
-  Setup {
-    ..example(),
-    dancers: List.filled_by(3, id => Dancer { id, name: "", height: 170 }),
-    shape: :wedge,
-    cameras: [Camera { offset: 0, distance: 300, height: 160 }],
-  }
-}
 
 test "spacings go from 20 to 300 each way, in fives" {
   expect all_spacings.size == 57 * 57 and Set.of(all_spacings).size == all_spacings.size
@@ -58,7 +48,7 @@ test "if nothing clears, the fewest dancers are left blocked" {
   dancers = List.filled_by(4, id => Dancer { id, name: "", height: 170 })
   diamond = Setup { ..trio(), dancers, shape: :rows, rows: 3 }
   best = Survey(diamond).tightest() else panic("something should fit")
-  expect Plan.of(diamond, best)?.blocked().map(it => it.dancer) == [3]
+  expect Plan.of(diamond, best).map(plan => warned(plan, :blocked)) == [(3, 0)]
 }
 
 test "blocking fewer dancers counts for more than being tight" {

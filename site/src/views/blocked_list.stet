@@ -1,13 +1,16 @@
 // Each face that's blocked, and then each that's at risk, with whoever is in the way.
-import ../rules/plan { Plan, Warning }
+import ../rules/report { Report, Warning }
+import ../rules/setup { Setup }
 import ../rules/wording { camera_letter, name_and_mark, own_name }
 
-pub view BlockedList(plan: Plan) {
+pub view BlockedList(report: Report) {
+  setup = report.plan.setup
+
   <section class="panel in-the-way" aria-label="Who is in the way">
     <h2>"Who is in the way"</h2>
-    if plan.is_clear() {
+    if report.formation_outcome() is :clear {
       <p class="note">
-        if plan.setup.room_for_error == 0 {
+        if setup.room_for_error == 0 {
           "Nobody is blocked."
         } else {
           "Nobody is blocked or at risk."
@@ -15,31 +18,28 @@ pub view BlockedList(plan: Plan) {
       </p>
     } else {
       <ul>
-        for it in plan.blocked() key (it.dancer, it.camera) {
-          <Entry plan={plan} warning={it} name={name_and_mark(plan.setup, it.dancer)} verb="is"/>
-        }
-        for it in plan.at_risk() key (it.dancer, it.camera) {
-          <Entry
-            class="at-risk"
-            plan={plan}
-            warning={it}
-            name={own_name(plan.setup, it.dancer)}
-            verb="could be up to"
-          />
+        for it in report.warnings() key (it.dancer, it.camera) {
+          <WarningLine setup={setup} warning={it}/>
         }
       </ul>
     }
   </section>
 }
 
-view Entry(plan: Plan, warning: Warning, name: Str, verb: Str, ...li) {
-  blockers = warning.sighting.blockers.map(at => name_and_mark(plan.setup, at))
+view WarningLine(setup: Setup, warning: Warning) {
+  Warning { dancer, camera, outcome, sighting } = warning
+  (name, verb) = if outcome is :blocked {
+    (name_and_mark(setup, dancer), "is")
+  } else {
+    (own_name(setup, dancer), "could be up to")
+  }
 
-  <li ...>
-    <span class="lens camera-{warning.camera}">{camera_letter(warning.camera)}</span>
+  blockers = sighting.blockers.map(at => name_and_mark(setup, at))
+
+  <li class.at-risk={outcome is :at_risk}>
+    <span class="lens camera-{camera}">{camera_letter(camera)}</span>
     <span>
-      " " <b>{name}</b>
-      " {verb} {warning.sighting.hidden_percent}% hidden by {wording.listed(blockers)}"
+      " " <b>{name}</b> " {verb} {sighting.hidden_percent}% hidden by {wording.listed(blockers)}"
     </span>
   </li>
 }

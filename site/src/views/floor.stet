@@ -7,7 +7,8 @@ import ../rules/edits
 import ../rules/labels { Label }
 import ../rules/marks { Mark }
 import ../rules/picture { spot_of }
-import ../rules/plan { Plan, Warning }
+import ../rules/plan { Plan }
+import ../rules/report { Report }
 import ../rules/setup { Setup }
 import ../saving
 import ../session
@@ -144,7 +145,6 @@ fn put_down() {
 
 pub view Floor() {
   live setup = session.shown_setup
-  live at_risk: List<Warning> = session.result?.at_risk() else []
 
   <section class="panel floor" aria-label="Floor">
     <header>
@@ -168,7 +168,7 @@ pub view Floor() {
       on.touchmove={if @drag.is_pressed { event.prevent_default() }}
     >
       <Boards stage={@setup.stage} frame={@frame}/>
-      if session.result is some(plan) { <SightLines plan={plan} at_risk={@at_risk}/> }
+      if session.report is some(report) { <SightLines report={report}/> }
       for at, camera in @setup.cameras key at {
         spot = spot_of(camera, @setup.stage)
         <CameraMark
@@ -179,7 +179,7 @@ pub view Floor() {
         />
       }
       // In a large room a camera is drawn far larger than life, so the dancers go over it.
-      if session.result is some(plan) { <Dancers plan={plan} at_risk={@at_risk}/> }
+      if session.report is some(report) { <Dancers report={report}/> }
     </svg>
     if @setup.room_for_error > 0 and session.result is not none {
       <Key room_for_error={@setup.room_for_error}/>
@@ -188,19 +188,20 @@ pub view Floor() {
   </section>
 }
 
-view Dancers(plan: Plan, at_risk: [Warning]) {
+view Dancers(report: Report) {
   live target: Size? = if @held is some(from) and from.piece is :dancer(_) {
     dancer_at(dragged_to(from))
   } else {
     none
   }
 
+  plan = report.plan
+
   for at, dancer in plan.setup.dancers {
     <DancerMark
-      plan={plan}
+      report={report}
       at={at}
       label={@captions[at]}
-      is_at_risk={at_risk.any(it => it.dancer == at)}
       class.lifted={@held?.piece == Piece.dancer(at)}
       class.target={@target == at}
       on.pointerdown={press_dancer(at, event)}

@@ -2,7 +2,7 @@
 import ../rules/labels { Label, Patch }
 import ../rules/marks { Mark }
 import ../rules/picture { spot_of }
-import ../rules/plan { Plan, Warning }
+import ../rules/report { Report }
 import ../rules/setup { Stage }
 import ../rules/wording { camera_letter }
 import ./frame { Frame }
@@ -35,38 +35,42 @@ pub view Boards(stage: Stage, frame: Frame) {
   </g>
 }
 
-pub view SightLines(plan: Plan, at_risk: [Warning]) {
+pub view SightLines(report: Report) {
+  plan = report.plan
+
   for camera, place in plan.setup.cameras key camera {
     spot = spot_of(place, plan.setup.stage)
     for at, mark in plan.marks key at {
+      outcome = report.face_outcome(at, camera)
       <path
         class="sight-line camera-{camera}"
-        class.blocked={plan.is_blocked(at, camera)}
-        class.at-risk={at_risk.any(it => it.dancer == at and it.camera == camera)}
+        class.blocked={outcome is :blocked}
+        class.at-risk={outcome is :at_risk}
         d="M {spot.x} {spot.y} L {mark.x} {mark.y}"
       />
     }
   }
 }
 
-pub view DancerMark(plan: Plan, at: Size, label: Label?, is_at_risk: Bool, ...g) {
-  live radius = F64(plan.setup.shoulders) / 2.0
-  live is_blocked = plan.most_hidden(at) > plan.setup.allowance
+pub view DancerMark(report: Report, at: Size, label: Label?, ...g) {
+  plan = report.plan
+  radius = F64(plan.setup.shoulders) / 2.0
+  outcome = report.dancer_outcome(at)
 
   <g
     class="dancer shirt-{plan.setup.dancers[at].id % 8}"
-    class.blocked={@is_blocked}
-    class.at-risk={is_at_risk and not @is_blocked}
+    class.blocked={outcome is :blocked}
+    class.at-risk={outcome is :at_risk}
     transform="translate({plan.marks[at].x} {plan.marks[at].y})"
     ...
   >
-    <circle class="ring" r={max(@radius, F64(plan.setup.room_for_error)) + 8.0}/>
-    <circle class="shoulders" r={@radius}/>
+    <circle class="ring" r={max(radius, F64(plan.setup.room_for_error)) + 8.0}/>
+    <circle class="shoulders" r={radius}/>
     if plan.setup.room_for_error > 0 {
       <circle class="room-for-error" r={plan.setup.room_for_error}/>
     }
     if plan.setup.room_for_error == 0 or label is none {
-      <text class="mark-number" dy="0.36em" font-size={@radius * 1.1}>"{at + 1}"</text>
+      <text class="mark-number" dy="0.36em" font-size={radius * 1.1}>"{at + 1}"</text>
     }
     if label is some(shown) { <Caption label={shown} at={at} mark={plan.marks[at]}/> }
   </g>

@@ -2,28 +2,27 @@
 import extra/zoomable { Zoomable }
 import ../rules/marks { Mark }
 import ../rules/picture { Figure }
-import ../rules/plan { Plan, Warning }
+import ../rules/report { Report, Warning }
 import ../rules/setup { Camera, Stage }
 import ../rules/tags
 import ../rules/wording { camera_letter }
 import ./figure { Person, stretched_over }
 import ./frame { Frame }
 
-pub view Monitors(plan: Plan) {
-  live at_risk = plan.at_risk()
-
+pub view Monitors(report: Report) {
   <div class="monitors">
-    for camera in 0..plan.shots.size {
-      <Monitor plan={plan} camera={camera} at_risk={@at_risk.filter(it => it.camera == camera)}/>
-    }
+    for camera in 0..report.plan.shots.size { <Monitor report={report} camera={camera}/> }
   </div>
 }
 
-view Monitor(plan: Plan, camera: Size, at_risk: [Warning]) {
+view Monitor(report: Report, camera: Size) {
   live letter = camera_letter(camera)
-  live shot = plan.shots[camera]
-  live frame = frame_for(@shot.figures, plan.shots.size)
-  live showing = plan.in_view_count(camera)
+  live shot = report.plan.shots[camera]
+  live frame = frame_for(@shot.figures, report.plan.shots.size)
+  live showing = report.plan.in_view_count(camera)
+  live warnings = report.warnings().filter(it => it.camera == camera)
+  live at_risk = @warnings.count(it => it.outcome is :at_risk)
+  plan = report.plan
 
   <section class="monitor camera-{camera}" aria-label="View from camera {@letter}">
     <header>
@@ -32,7 +31,7 @@ view Monitor(plan: Plan, camera: Size, at_risk: [Warning]) {
       </h2>
       <p class.short={@showing < plan.marks.size}>
         "{@showing} of {plan.marks.size} in view"
-        if not at_risk.is_empty() { <span class="at-risk">", {at_risk.size} at risk"</span> }
+        if @at_risk > 0 { <span class="at-risk">", {@at_risk} at risk"</span> }
       </p>
     </header>
     <Zoomable label="Camera {@letter}'s picture">
@@ -41,24 +40,22 @@ view Monitor(plan: Plan, camera: Size, at_risk: [Warning]) {
         for at in far_to_near(@shot.figures) {
           <Person figure={@shot.figures[at]} dancer={plan.setup.dancers[at]} number={at + 1}/>
         }
-        <Warnings plan={plan} camera={camera} at_risk={at_risk} pixel={@frame.pixel()}/>
+        <Warnings warnings={@warnings} figures={@shot.figures} pixel={@frame.pixel()}/>
       </svg>
     </Zoomable>
   </section>
 }
 
 // Outlines each face that's blocked or at risk, on top of whoever is in front of it, and tags it if
-// there's room. The blocked ones have the first call on that.
-view Warnings(plan: Plan, camera: Size, at_risk: [Warning], pixel: F64) {
+// there's room. The blocked ones come first, so they have the first call on that.
+view Warnings(warnings: [Warning], figures: [Figure], pixel: F64) {
   unit = pixel.ceil().to_int() else panic("a frame isn't a number")
-  blocked = plan.blocked().filter(it => it.camera == camera)
-  warnings = blocked + at_risk
-  faces = warnings.map(it => plan.shots[camera].figures[it.dancer].face)
+  faces = warnings.map(it => figures[it.dancer].face)
   boxes = faces.map(face => tags.box_above(face, unit))
   has_tag = tags.with_room(boxes, faces)
 
   for at, it in warnings key it.dancer {
-    is_at_risk = at >= blocked.size
+    is_at_risk = it.outcome is :at_risk
     <g class="warning-ring" class.at-risk={is_at_risk}>
       <rect width="100" height="100" rx="30" ry="22" transform={stretched_over(faces[at])}/>
       if has_tag[at] {

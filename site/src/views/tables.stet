@@ -3,6 +3,7 @@ import fields
 import extra/data_table { column }
 import ../rules/picture { spot_of }
 import ../rules/plan { Plan }
+import ../rules/report { Report }
 import ../rules/setup { Setup, max_cameras, max_dancers }
 import ../rules/wording { camera_letter, dancer_name }
 import ./figure { Face, stretched_over }
@@ -11,15 +12,15 @@ import ./figure { Face, stretched_over }
 data Row { mark: Size, name: Text, x: Int, y: Int, most_hidden: Int, worst: Int }
 Row is fields.Fields
 
-fn rows_of(plan: Plan) -> List<Row> {
-  worst = plan.highest_worst_shares()
+fn rows_of(report: Report) -> List<Row> {
+  plan = report.plan
   List.filled_by(plan.marks.size, at => Row {
     mark: at + 1,
     name: dancer_name(plan.setup, at),
     x: plan.marks[at].x,
     y: plan.marks[at].y,
     most_hidden: plan.most_hidden(at),
-    worst: worst[at],
+    worst: report.highest_worst_share(at),
   })
 }
 
@@ -33,15 +34,16 @@ const tape_columns = who_columns + [column("x", "Side to side"), column("y", "Fr
 // A table has no pages, since the first one holds everyone.
 const everyone = data_table.Query { page_size: max_dancers }
 
-pub view TapeTable(plan: Plan, is_final: Bool) {
+pub view TapeTable(report: Report, is_final: Bool) {
   var query = everyone
   live table = data_table.table(
-    rows_of(plan),
+    rows_of(report),
     row => "{row.mark}",
     tape_columns,
     @query,
     on.query: @query = value,
   )
+  plan = report.plan
 
   <section class="panel tape" class.unfinished={not is_final} aria-label="Tape marks">
     <header>
@@ -97,15 +99,21 @@ view Room(setup: Setup) {
   </ul>
 }
 
-pub view FaceTable(plan: Plan) {
+pub view FaceTable(report: Report) {
   var query = everyone
-  live has_worst = plan.setup.room_for_error > 0
-  live letters = List.filled_by(plan.shots.size, camera => camera_letter(camera))
+  live has_worst = report.plan.setup.room_for_error > 0
+  live letters = List.filled_by(report.plan.shots.size, camera => camera_letter(camera))
   live columns = who_columns
     + @letters.map(letter => column(letter, "From {letter}", has_data: false))
     + [column("most_hidden", "Most"), column("worst", "Worst", hidden: not @has_worst)]
-  live table =
-    data_table.table(rows_of(plan), row => "{row.mark}", @columns, @query, on.query: @query = value)
+  live table = data_table.table(
+    rows_of(report),
+    row => "{row.mark}",
+    @columns,
+    @query,
+    on.query: @query = value,
+  )
+  plan = report.plan
 
   <section
     class="panel faces"
@@ -123,7 +131,7 @@ pub view FaceTable(plan: Plan) {
     <data_table.Table table={@table} class="sheet" label="Hidden faces" cards={false}>
       view cell(row, field) {
         if @letters.find(field) is some(camera) {
-          <Share plan={plan} dancer={row.mark - 1} camera={camera}/>
+          <Share report={report} dancer={row.mark - 1} camera={camera}/>
         } else {
           match field {
             "most_hidden" => "{row.most_hidden}%"
@@ -145,12 +153,12 @@ view MarkNumber(plan: Plan, mark: Size) {
 
 // A close-up of the face, shaded where it's covered. It has no live values, since comparing a whole
 // shot in each cell would slow a drag.
-view Share(plan: Plan, dancer: Size, camera: Size) {
-  shot = plan.shots[camera]
+view Share(report: Report, dancer: Size, camera: Size) {
+  shot = report.plan.shots[camera]
   face = shot.figures[dancer].face
   sighting = shot.sightings[dancer]
 
-  <span class="share" class.blocked={plan.is_blocked(dancer, camera)}>
+  <span class="share" class.blocked={report.face_outcome(dancer, camera) is :blocked}>
     <svg
       viewBox="{face.left} {-face.top} {face.right - face.left} {face.top - face.bottom}"
       preserveAspectRatio="none"

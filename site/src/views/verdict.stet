@@ -5,13 +5,6 @@ import ../rules/shapes
 import ../rules/wording
 import ../session
 
-type Outcome = clear | at_risk | blocked
-
-fn outcome_of(plan: Plan) -> Outcome {
-  if plan.blocked_count() > 0 { return :blocked }
-  if plan.is_clear() { :clear } else { :at_risk }
-}
-
 // With a `height`, it takes up just that whatever it says, and grows upward if it needs more.
 pub view Verdict(height: F64?) {
   <div class="berth" style.height={if height is some(pixels) { "{pixels}px" }}>
@@ -20,8 +13,9 @@ pub view Verdict(height: F64?) {
 }
 
 view Answer() {
-  if session.result is some(plan) {
-    outcome = outcome_of(plan)
+  if session.report is some(report) {
+    plan = report.plan
+    outcome = report.formation_outcome()
     <section
       class="verdict"
       class.clear={outcome is :clear}
