@@ -67,12 +67,11 @@ pub data Warning { dancer: Size, camera: Size, outcome: Outcome, sighting: Sight
 pub fn Report.warnings(self) -> List<Warning> {
   claim every dancer in 0..@plan.marks.size {
     every camera in 0..@plan.shots.size {
-      lists(result, dancer, camera, :blocked) == @plan.is_blocked(dancer, camera)
-        and lists(result, dancer, camera, :at_risk) == @plan.is_at_risk(dancer, camera)
+      lists(result, dancer, camera) == (@face_outcome(dancer, camera) is not :clear)
     }
   }
 
-  claim every it in result { is_true_of(it, @plan) }
+  claim every it in result { @bears_out(it) }
 
   // The list is in order, so nobody is in it twice for the same camera.
   claim every at in 1..result.size { comes_before(result[at - 1], result[at]) }
@@ -83,21 +82,21 @@ pub fn Report.warnings(self) -> List<Warning> {
   @warnings_of(:blocked) + @warnings_of(:at_risk)
 }
 
-spec fn lists(found: [Warning], dancer: Int, camera: Int, outcome: Outcome) -> Bool {
-  any it in found {
-    it.dancer == dancer and it.camera == camera and it.outcome == outcome
-  }
+spec fn lists(found: [Warning], dancer: Int, camera: Int) -> Bool {
+  any it in found { it.dancer == dancer and it.camera == camera }
 }
 
 // A blocked face is given with its share on the marks, and one at risk with its worst share.
-spec fn is_true_of(it: Warning, plan: Plan) -> Bool {
-  it.dancer < plan.marks.size and it.camera < plan.shots.size and match it.outcome {
-    :blocked => plan.is_blocked(it.dancer, it.camera)
-      and it.sighting == plan.shots[it.camera].sightings[it.dancer]
-    :at_risk => plan.is_at_risk(it.dancer, it.camera)
-      and it.sighting == plan.worst_sightings(it.camera)[it.dancer]
-    :clear => false
-  }
+spec fn Report.bears_out(self, it: Warning) -> Bool {
+  it.dancer < @plan.marks.size
+    and it.camera < @plan.shots.size
+    and it.outcome == @face_outcome(it.dancer, it.camera)
+    and it.sighting
+      == if it.outcome is :blocked {
+        @plan.shots[it.camera].sightings[it.dancer]
+      } else {
+        @worst[it.camera][it.dancer]
+      }
 }
 
 spec fn comes_before(a: Warning, b: Warning) -> Bool {
@@ -109,12 +108,12 @@ fn Report.warnings_of(self, outcome: Outcome) -> List<Warning> {
   require outcome is not :clear
   claim every dancer in 0..@plan.marks.size {
     every camera in 0..@plan.shots.size {
-      lists(result, dancer, camera, outcome) == (@face_outcome(dancer, camera) == outcome)
+      lists(result, dancer, camera) == (@face_outcome(dancer, camera) == outcome)
     }
   }
 
   claim every it in result {
-    it.outcome == outcome and is_true_of(it, @plan) and not it.sighting.blockers.is_empty()
+    it.outcome == outcome and @bears_out(it) and not it.sighting.blockers.is_empty()
   }
 
   claim every at in 1..result.size { comes_before(result[at - 1], result[at]) }
@@ -128,13 +127,13 @@ fn Report.warnings_of(self, outcome: Outcome) -> List<Warning> {
 fn Report.warnings_about(self, dancer: Size, outcome: Outcome) -> List<Warning> {
   require dancer < @plan.marks.size and outcome is not :clear
   claim every camera in 0..@plan.shots.size {
-    lists(result, dancer, camera, outcome) == (@face_outcome(dancer, camera) == outcome)
+    lists(result, dancer, camera) == (@face_outcome(dancer, camera) == outcome)
   }
 
   claim every it in result {
     it.dancer == dancer
       and it.outcome == outcome
-      and is_true_of(it, @plan)
+      and @bears_out(it)
       and not it.sighting.blockers.is_empty()
   }
 
