@@ -37,7 +37,7 @@ view Page() {
       if saving.is_unreadable {
         <p class="alert warning">"The saved formation couldn't be read, so this is the example."</p>
       }
-      <Verdict height={floor.verdict_height}/>
+      <Verdict/>
       <div class="pair">
         <div class="plan-column">
           <Floor/>

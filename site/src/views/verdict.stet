@@ -1,13 +1,27 @@
 // The answer, in a few words and figures.
 import icons { Icon }
+import page
 import ../rules/plan { Plan }
 import ../rules/shapes
 import ../rules/wording
 import ../session
+import ./floor_drags
 
-// With a `height`, it takes up just that whatever it says, and grows upward if it needs more.
-pub view Verdict(height: F64?) {
-  <div class="berth" style.height={if height is some(pixels) { "{pixels}px" }}>
+// The verdict is above the floor, and its words change during a drag there. So it keeps the height
+// that it had at the press, or it would move the floor from under the pointer.
+var height_at_press: F64? = none
+
+live kept_height: F64? = if floor_drags.is_lifted { @height_at_press } else { none }
+
+task measure_at_press {
+  run while floor_drags.is_pressed
+
+  @height_at_press = page.rect(".verdict")?.height
+}
+
+// The berth is the room that it takes up. If it needs more than that, it grows upward.
+pub view Verdict() {
+  <div class="berth" style.height={if @kept_height is some(pixels) { "{pixels}px" }}>
     <Answer/>
   </div>
 }
