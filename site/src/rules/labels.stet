@@ -4,7 +4,7 @@ import unicode
 import ./marks { Mark }
 import ./plan { Plan }
 import ./setup { Setup }
-import ./wording { dancer_name, needs_number }
+import ./wording { dancer_name, has_name }
 
 const usual_size = 23
 const least_size = 14
@@ -60,8 +60,8 @@ pub fn lay_out(plan: Plan, left: Int, right: Int) -> List<Label?> {
   widths = List.filled_by(plan.marks.size, at => whole_width(plan.setup, at))
   var kept = List<Label?>()
   for at, mark in plan.marks {
-    reach = min(share_of_line(plan, at, widths), min(mark.x - left, right - mark.x))
-    proposed = propose(plan, at, circles, reach)
+    leeway = min(share_of_line(plan, at, widths), min(mark.x - left, right - mark.x))
+    proposed = propose(plan, at, circles, leeway)
     kept.push(
       if proposed is some(label) and is_free(label.box, circles, kept) { proposed } else { none }
     )
@@ -110,14 +110,14 @@ fn is_on_circle(setup: Setup, squared_distance: Int) -> Bool {
   4 * squared_distance <= width * width
 }
 
-// The largest label that goes no further than `reach` to each side, and stays off the circles.
-fn propose(plan: Plan, at: Size, circles: [Patch], reach: Int) -> Label? {
+// The largest label that goes no further than `leeway` to each side, and stays off the circles.
+fn propose(plan: Plan, at: Size, circles: [Patch], leeway: Int) -> Label? {
   (setup, x) = (plan.setup, plan.marks[at].x)
   for size in reverse least_size..=usual_size {
     back = circles[at].front + 2
-    line = Patch { left: x - reach, right: x + reach, back, front: back + line_height(size) }
+    line = Patch { left: x - leeway, right: x + leeway, back, front: back + line_height(size) }
     room = circles.filter(it => it.overlaps(line)).map(it => max(it.left - x, x - it.right)).min()
-      else reach
+      else leeway
     fitting =
       name_within(setup, at, 200 * room / size - gap_width - number_width(setup, at)) else continue
     if fitting != dancer_name(setup, at) and size > least_size { continue }
@@ -153,7 +153,7 @@ fn share_of_line(plan: Plan, at: Size, widths: [Int]) -> Int {
 fn name_within(setup: Setup, at: Size, width: Int) -> Text? {
   name = dancer_name(setup, at)
   if text_width(name) <= width { return name }
-  if not needs_number(setup, at) { return none }
+  if not has_name(setup, at) { return none }
   var kept = ""
   for letter in name.chars {
     if text_width("{kept}{letter}…") > width { break }
@@ -164,9 +164,7 @@ fn name_within(setup: Setup, at: Size, width: Int) -> Text? {
 }
 
 // A number on the mark would cover a small room for error, so there it goes with the name.
-fn has_number(setup: Setup, at: Size) -> Bool {
-  setup.room_for_error > 0 and needs_number(setup, at)
-}
+fn has_number(setup: Setup, at: Size) -> Bool { setup.room_for_error > 0 and has_name(setup, at) }
 
 fn number_width(setup: Setup, at: Size) -> Int {
   if has_number(setup, at) { text_width("{at + 1} ") } else { 0 }

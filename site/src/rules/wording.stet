@@ -78,17 +78,17 @@ pub fn front_to_back(mark: Mark) -> Text {
   "{mark.y.abs()} cm {if mark.y > 0 { "downstage" } else { "upstage" }}"
 }
 
-// Someone with no name is already called by their mark's number.
-pub fn needs_number(setup: Setup, at: Size) -> Bool { dancer_name(setup, at) != "Dancer {at + 1}" }
+// Someone with no name is called by their mark's number, as in "Dancer 12".
+pub fn has_name(setup: Setup, at: Size) -> Bool { dancer_name(setup, at) != "Dancer {at + 1}" }
 
-// The mark's number tells two dancers of the same name apart.
+// As in "Yuna (1)", which tells two dancers of the same name apart. "Dancer 12" has its mark
+// already.
 pub fn name_and_mark(setup: Setup, at: Size) -> Text {
   name = dancer_name(setup, at)
-  if needs_number(setup, at) { "{name} ({at + 1})" } else { name }
+  if has_name(setup, at) { "{name} ({at + 1})" } else { name }
 }
 
-// The same, but with no number if the name is enough.
-pub fn own_name(setup: Setup, at: Size) -> Text {
+pub fn name_and_mark_if_shared(setup: Setup, at: Size) -> Text {
   name = dancer_name(setup, at)
   is_shared = any other in 0..setup.dancers.size {
     other != at and dancer_name(setup, other) == name

@@ -1,7 +1,7 @@
 // Each face that's blocked, and then each that's at risk, with whoever is in the way.
 import ../rules/report { Report, Warning }
 import ../rules/setup { Setup }
-import ../rules/wording { camera_letter, name_and_mark, own_name }
+import ../rules/wording { camera_letter, name_and_mark, name_and_mark_if_shared }
 
 pub view BlockedList(report: Report) {
   setup = report.plan.setup
@@ -31,7 +31,7 @@ view WarningLine(setup: Setup, warning: Warning) {
   (name, verb) = if outcome is :blocked {
     (name_and_mark(setup, dancer), "is")
   } else {
-    (own_name(setup, dancer), "could be up to")
+    (name_and_mark_if_shared(setup, dancer), "could be up to")
   }
 
   blockers = sighting.blockers.map(at => name_and_mark(setup, at))

@@ -72,12 +72,14 @@ pub view DancerMark(report: Report, at: Size, label: Label?, ...g) {
     if plan.setup.room_for_error == 0 or label is none {
       <text class="mark-number" dy="0.36em" font-size={radius * 1.1}>"{at + 1}"</text>
     }
-    if label is some(shown) { <Caption label={shown} at={at} mark={plan.marks[at]}/> }
+    if label is some(shown) {
+      <DancerLabel label={shown} at={at} mark={plan.marks[at]}/>
+    }
   </g>
 }
 
 // Its width is only estimated, so it's cut off at its box in case a font is much wider.
-view Caption(label: Label, at: Size, mark: Mark) {
+view DancerLabel(label: Label, at: Size, mark: Mark) {
   Patch { back, front, left, right } = label.box
 
   <clipPath id="label-{at}">

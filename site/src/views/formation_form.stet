@@ -39,7 +39,7 @@ pub view FormationForm() {
       />
     }
   </div>
-  <Limits setup={@setup}/>
+  <StageAndMarkFields setup={@setup}/>
 }
 
 // A spacing that was picked for one shape means little for another.
@@ -49,7 +49,7 @@ fn choose(shape: Shape) {
   }
 }
 
-view Limits(setup: Setup) {
+view StageAndMarkFields(setup: Setup) {
   <div class="fields">
     <Field
       label="Stage width"

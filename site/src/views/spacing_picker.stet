@@ -10,33 +10,33 @@ import ../saving
 import ../searching
 import ../session
 
-// The values of one step among the spacings that fit, in order. An arc may have none that fits
-// between two that do.
-data Reach { gaps: List<Gap>, least: Int, most: Int }
+// One axis of the map, and the slider that goes with it. It has the values of one step among the
+// spacings that fit, in order. An arc may have none that fits between two that do.
+data Axis { gaps: List<Gap>, least: Int, most: Int }
 
-fn Reach.of(found: [Gap]) -> Reach {
+fn Axis.of(found: [Gap]) -> Axis {
   var gaps = List<Gap>()
   for gap in found.sorted() {
     if gaps.last() != gap { gaps.push(gap) }
   }
 
-  Reach { least: gaps.first() else 0, most: gaps.last() else 0, gaps }
+  Axis { least: gaps.first() else 0, most: gaps.last() else 0, gaps }
 }
 
-fn Reach.cells(self) -> Int { (@most - @least) / gap_step + 1 }
+fn Axis.cells(self) -> Int { (@most - @least) / gap_step + 1 }
 
 // A gap that's between the map's steps is part of the way from one cell to the next, or at the
 // map's edge if it's beyond them all.
-fn Reach.cell_of(self, gap: Int) -> F64 {
+fn Axis.cell_of(self, gap: Int) -> F64 {
   (F64(gap - @least) / F64(gap_step)).clamp(-0.5, F64(@cells()) - 0.5)
 }
 
-fn Reach.gap_at(self, share: F64) -> Gap {
+fn Axis.gap_at(self, share: F64) -> Gap {
   @least + gap_step * (share * F64(@cells())).floor().to_int_clamped(0, @cells() - 1)
 }
 
-live across = Reach.of(searching.survey.trials.map(trial => trial.spacing.across))
-live back = Reach.of(searching.survey.trials.map(trial => trial.spacing.back))
+live across = Axis.of(searching.survey.trials.map(trial => trial.spacing.across))
+live back = Axis.of(searching.survey.trials.map(trial => trial.spacing.back))
 live scale = Scale.of(searching.survey.trials)
 live shades_used = @scale.shades(searching.survey.setup.room_for_error > 0)
 
@@ -59,14 +59,14 @@ pub view SpacingPicker(plan: Plan) {
     <SpacingMap chosen={plan.spacing} has_depth={shapes.has_depth(plan.setup)}/>
     <Slider
       label="Step across"
-      reach={@across}
+      axis={@across}
       gap={plan.spacing.across}
       on.slide={try_spacing(Spacing { ..plan.spacing, across: value }, :across)}
     />
     if shapes.has_depth(plan.setup) {
       <Slider
         label="Step back"
-        reach={@back}
+        axis={@back}
         gap={plan.spacing.back}
         on.slide={try_spacing(Spacing { ..plan.spacing, back: value }, :back)}
       />
@@ -76,7 +76,7 @@ pub view SpacingPicker(plan: Plan) {
 
 // It has a notch for each gap that fits, so that an arrow key always moves it.
 // A slider that ends where it began sends no change, so letting go of it finishes the drag too.
-view Slider(label: Str, reach: Reach, gap: Gap, on.slide: Gap) {
+view Slider(label: Str, axis: Axis, gap: Gap, on.slide: Gap) {
   <div class="slider">
     <span>{label}</span>
     <input
@@ -84,9 +84,9 @@ view Slider(label: Str, reach: Reach, gap: Gap, on.slide: Gap) {
       aria-label={label}
       aria-valuetext="{gap} cm"
       min="0"
-      max={reach.gaps.size - 1}
-      value={reach.gaps.find_last_where(it => it <= gap) else 0}
-      on.input={on.slide(reach.gaps[value])}
+      max={axis.gaps.size - 1}
+      value={axis.gaps.find_last_where(it => it <= gap) else 0}
+      on.input={on.slide(axis.gaps[value])}
       on.change={drafts.keep()}
       on.pointerup={drafts.keep()}
       on.pointercancel={drafts.discard()}
