@@ -9,7 +9,11 @@ import ./wording { dancer_name, has_name }
 const usual_size = 23
 const least_size = 14
 
-// Widths of text are in hundredths of its size. This is the gap between two labels.
+// Widths of text are in hundredths of its size, and half of a label goes to each side of its mark.
+// So text takes up `size * width / halved_hundredths` centimeters on each side.
+const halved_hundredths = 2 * 100
+
+// The gap between two labels, as a width of text.
 const gap_width = 70
 
 // A piece of the floor. It isn't a picture's Rect, since using those here too made a browser's
@@ -57,7 +61,7 @@ pub fn lay_out(plan: Plan, left: Int, right: Int) -> List<Label?> {
   claim are_apart(result, plan)
 
   circles = List.filled_by(plan.marks.size, at => circle_box(plan, at))
-  widths = List.filled_by(plan.marks.size, at => whole_width(plan.setup, at))
+  widths = List.filled_by(plan.marks.size, at => full_width(plan.setup, at))
   var kept = List<Label?>()
   for at, mark in plan.marks {
     leeway = min(share_of_line(plan, at, widths), min(mark.x - left, right - mark.x))
@@ -118,12 +122,12 @@ fn propose(plan: Plan, at: Size, circles: [Patch], leeway: Int) -> Label? {
     line = Patch { left: x - leeway, right: x + leeway, back, front: back + line_height(size) }
     room = circles.filter(it => it.overlaps(line)).map(it => max(it.left - x, x - it.right)).min()
       else leeway
-    fitting =
-      name_within(setup, at, 200 * room / size - gap_width - number_width(setup, at)) else continue
+    width = halved_hundredths * room / size
+    fitting = name_within(setup, at, width - gap_width - number_width(setup, at)) else continue
     if fitting != dancer_name(setup, at) and size > least_size { continue }
 
     // The box has some slack for a wider font.
-    half = min(room, size * whole_width(setup, at) / 200 + size)
+    half = min(room, size * full_width(setup, at) / halved_hundredths + size)
     box = Patch { ..line, left: x - half, right: x + half }
     return Label { has_number: has_number(setup, at), name: fitting, size, box }
   }
@@ -140,8 +144,8 @@ fn share_of_line(plan: Plan, at: Size, widths: [Int]) -> Int {
   for other, mark in plan.marks {
     if other == at or (mark.y - plan.marks[at].y).abs() >= line_height(usual_size) { continue }
     apart = (mark.x - plan.marks[at].x).abs()
-    own = min(apart / 2, (least_size * widths[at]).ceil_div(200))
-    theirs = min(apart / 2, (least_size * widths[other]).ceil_div(200))
+    own = min(apart / 2, (least_size * widths[at]).ceil_div(halved_hundredths))
+    theirs = min(apart / 2, (least_size * widths[other]).ceil_div(halved_hundredths))
     share =
       min(share, (apart * widths[at] / (widths[at] + widths[other])).clamp(own, apart - theirs))
   }
@@ -170,7 +174,7 @@ fn number_width(setup: Setup, at: Size) -> Int {
   if has_number(setup, at) { text_width("{at + 1} ") } else { 0 }
 }
 
-fn whole_width(setup: Setup, at: Size) -> Int {
+fn full_width(setup: Setup, at: Size) -> Int {
   number_width(setup, at) + text_width(dancer_name(setup, at)) + gap_width
 }
 

@@ -1,6 +1,7 @@
 // What a camera sees. A picture is a panorama, so it doesn't matter where the camera is aimed.
 // Across the picture is the bearing from the lens, and up it is the slope of the line of sight.
 import ./marks { Mark, are_legal }
+import ./numbers { whole }
 import ./rects { Rect }
 import ./setup { Camera, RoomForError, Setup, Stage }
 
@@ -8,6 +9,21 @@ const head_width = 16
 const head_height = 22
 const neck_width = 10
 const neck_height = 6
+
+// A dancer is cut into three of these, down from the top of their head. It's in centimeters, with
+// its heights above the floor.
+data Part { width: Int, bottom: Int, top: Int }
+
+fn head(top: Int) -> Part { Part { width: head_width, bottom: top - head_height, top } }
+
+fn neck(top: Int) -> Part {
+  chin = head(top).bottom
+  Part { width: neck_width, bottom: chin - neck_height, top: chin }
+}
+
+fn body(top: Int, shoulders: Int) -> Part {
+  Part { width: shoulders, bottom: 0, top: neck(top).bottom }
+}
 
 // At this scale, one unit of a picture is a tenth of a millimeter on a face ten meters away.
 const units_per_radian = 100_000.0
@@ -134,8 +150,6 @@ data Range { nearest: F64, furthest: F64, sway: F64 }
 
 // A mark is at least a meter from the lens, so the lens is never inside the circle.
 fn reach(line: Line, top: Int, shoulders: Int, radius: F64) -> Reach {
-  chin = top - head_height
-  collar = chin - neck_height
   furthest = line.distance + radius
   circle = Range {
     nearest: line.distance - radius,
@@ -147,17 +161,18 @@ fn reach(line: Line, top: Int, shoulders: Int, radius: F64) -> Reach {
   Reach {
     figure: Figure {
       squared_distance: line.squared_distance,
-      face: line.rect_over(circle, head_width, chin, top),
-      neck: line.rect_over(circle, neck_width, collar, chin),
-      body: line.rect_over(circle, shoulders, 0, collar),
+      face: line.rect_over(circle, head(top)),
+      neck: line.rect_over(circle, neck(top)),
+      body: line.rect_over(circle, body(top, shoulders)),
     },
-    furthest_face: line.rect_over(far_side, head_width, chin, top),
+    furthest_face: line.rect_over(far_side, head(top)),
   }
 }
 
 // A rectangle is widest at its nearest. Its top and bottom are furthest from the lens's level at
 // its nearest middle, and closest to that level at its furthest corner.
-fn Line.rect_over(self, range: Range, width: Int, bottom: Int, top: Int) -> Rect {
+fn Line.rect_over(self, range: Range, part: Part) -> Rect {
+  Part { width, bottom, top } = part
   half_width = F64(width) / 2.0
   half_angle = range.sway + (half_width / range.nearest).atan()
   to_corner = (range.furthest * range.furthest + half_width * half_width).sqrt()
@@ -191,18 +206,19 @@ fn line_to(place: Mark, stage: Stage, camera: Camera) -> Line {
   }
 }
 
+// `reach` has the same three parts. One function for both, given a closure to place each part, made
+// a browser's search take a fifth longer.
 fn figure(line: Line, top: Int, shoulders: Int) -> Figure {
-  chin = top - head_height
-  collar = chin - neck_height
   Figure {
     squared_distance: line.squared_distance,
-    face: line.rect(head_width, chin, top),
-    neck: line.rect(neck_width, collar, chin),
-    body: line.rect(shoulders, 0, collar),
+    face: line.rect(head(top)),
+    neck: line.rect(neck(top)),
+    body: line.rect(body(top, shoulders)),
   }
 }
 
-fn Line.rect(self, width: Int, bottom: Int, top: Int) -> Rect {
+fn Line.rect(self, part: Part) -> Rect {
+  Part { width, bottom, top } = part
   half_angle = (F64(width) / 2.0 / @distance).atan()
   (lowest, highest) = levels(@squared_distance, width, bottom - @lens_height, top - @lens_height)
   Rect {
@@ -246,5 +262,3 @@ fn units_above(radians: F64) -> Int {
 
   whole((radians * units_per_radian).ceil())
 }
-
-fn whole(rounded: F64) -> Int { rounded.to_int() else panic("an angle isn't a number") }

@@ -1,5 +1,6 @@
 // Turns a shape and a spacing into marks. No shape is trusted: marks.fit judges the result.
 import ./marks { Mark, is_rounded_from }
+import ./numbers { whole }
 import ./setup { Setup, Spacing }
 
 // A place in a shape, before it has a size. `half_steps` goes across, so that a row can stand in
@@ -125,5 +126,3 @@ fn centered(points: [Point]) -> List<Mark> {
 }
 
 fn middle(numbers: [F64]) -> F64 { ((numbers.min() else 0.0) + (numbers.max() else 0.0)) / 2.0 }
-
-fn whole(length: F64) -> Int { length.to_int() else panic("a mark isn't a number") }

@@ -9,6 +9,7 @@ import ../saving { change }
 import ../session
 import ./entry { Entry }
 import ./field { Field, NumberInput }
+import ./shirts { shirt_of }
 
 pub view DancersForm() {
   live setup = session.shown_setup
@@ -85,7 +86,7 @@ view DancerRow(dancer: Dancer) {
   }
 
   <div class="dancer-row">
-    <span class="chip-number shirt-{dancer.id % 8}">"{@number}"</span>
+    <span class="chip-number {shirt_of(dancer)}">"{@number}"</span>
     <Entry
       id="name-{dancer.id}"
       aria-label="Name on mark {@number}"

@@ -2,6 +2,7 @@
 import ../rules/picture { Figure }
 import ../rules/rects { Rect }
 import ../rules/setup { Dancer, Pose }
+import ./shirts { shirt_of }
 
 // Stretches a drawing that's 100 by 100 over a rectangle. In an <svg>, y grows downward.
 pub fn stretched_over(rect: Rect) -> Text {
@@ -21,7 +22,7 @@ pub view Person(figure: Figure, dancer: Dancer, number: Int) {
   live hem = 4200.0 / F64(dancer.pose.percent)
   live width = F64(figure.body.right - figure.body.left)
 
-  <g class="person shirt-{dancer.id % 8} hair-{dancer.id % 3}" data-mark={number}>
+  <g class="person {shirt_of(dancer)} hair-{dancer.id % 3}" data-mark={number}>
     <rect
       class="skin neck"
       width="100"

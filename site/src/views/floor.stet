@@ -5,6 +5,7 @@ import ../session
 import ./floor_drags
 import ./floor_frame
 import ./floor_parts { Boards, CameraMark, DancerMark, Key, SightLines }
+import ./shirts { shirt_of }
 
 pub view Floor() {
   live setup = session.shown_setup
@@ -68,7 +69,7 @@ view Dancers(report: Report) {
   }
   if floor_drags.carried_dancer is some(at) and plan.setup.dancers.get(at) is some(dancer) {
     <circle
-      class="ghost-dancer shirt-{dancer.id % 8}"
+      class="ghost-dancer {shirt_of(dancer)}"
       cx={floor_drags.pointer.x}
       cy={floor_drags.pointer.y}
       r={plan.setup.shoulders / 2}

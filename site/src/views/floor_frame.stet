@@ -1,11 +1,11 @@
 // How much of the floor is drawn, and the labels that have room in that.
 import ../rules/labels { Label }
+import ../rules/numbers { whole }
 import ../rules/picture { spot_of }
 import ../rules/plan { Plan }
 import ../rules/setup { Setup }
 import ../session
 import ./floor_drags
-import ./floor_pointer { whole }
 import ./frame { Frame }
 
 const aspect = 1.05
@@ -22,7 +22,7 @@ pub fn show_close_up() { @shows_room = false }
 pub live frame = floor_drags.frame_at_press else frame_for(session.shown_setup)
 
 pub live dancer_labels: List<Label?> = if session.result is some(plan) {
-  labels.lay_out(plan, whole(@frame.left), whole(@frame.left + @frame.width))
+  labels.lay_out(plan, whole(@frame.left.round()), whole((@frame.left + @frame.width).round()))
 } else {
   []
 }

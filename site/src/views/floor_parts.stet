@@ -6,6 +6,9 @@ import ../rules/report { Report }
 import ../rules/setup { Stage }
 import ../rules/wording { camera_letter }
 import ./frame { Frame }
+import ./shirts { shirt_of }
+
+fn meters_to_edge(stage_side: Int) -> Int { stage_side / 2 / 100 }
 
 // The stage, with a line for every meter from its center.
 pub view Boards(stage: Stage, frame: Frame) {
@@ -19,13 +22,13 @@ pub view Boards(stage: Stage, frame: Frame) {
 
   <g class="boards" font-size={10.0 * @pixel}>
     <rect x={-@x} y={-@y} width={stage.width} height={stage.depth} rx={4.0 * @pixel}/>
-    for meter in -stage.width / 200..=stage.width / 200 {
+    for meter in -meters_to_edge(stage.width)..=meters_to_edge(stage.width) {
       <path class="grid" class.center={meter == 0} d="M {meter * 100} {-@y} V {@y}"/>
       <text x={meter * 100} y={-@y - 7.0 * @pixel}>
         "{meter.abs()}" if meter == 0 { " m" }
       </text>
     }
-    for meter in -stage.depth / 200..=stage.depth / 200 {
+    for meter in -meters_to_edge(stage.depth)..=meters_to_edge(stage.depth) {
       <path class="grid" class.center={meter == 0} d="M {-@x} {meter * 100} H {@x}"/>
       <text x={-@x - 10.0 * @pixel} y={meter * 100} dy="0.35em">"{meter.abs()}"</text>
     }
@@ -58,7 +61,7 @@ pub view DancerMark(report: Report, at: Size, label: Label?, ...g) {
   outcome = report.dancer_outcome(at)
 
   <g
-    class="dancer shirt-{plan.setup.dancers[at].id % 8}"
+    class="dancer {shirt_of(plan.setup.dancers[at])}"
     class.blocked={outcome is :blocked}
     class.at-risk={outcome is :at_risk}
     transform="translate({plan.marks[at].x} {plan.marks[at].y})"

@@ -3,6 +3,7 @@ import page
 import extra/sortable/dragging { Point }
 import ../rules/labels
 import ../rules/marks { Mark }
+import ../rules/numbers { whole }
 import ../session
 import ./floor_frame
 
@@ -23,10 +24,6 @@ pub fn point_at(x: F64, y: F64) -> Point {
 }
 
 pub fn dancer_at(point: Point) -> Size? {
-  place = Mark { x: whole(point.x), y: whole(point.y) }
+  place = Mark { x: whole(point.x.round()), y: whole(point.y.round()) }
   labels.dancer_at(try session.result, floor_frame.dancer_labels, place)
-}
-
-pub fn whole(length: F64) -> Int {
-  length.round().to_int() else panic("a length isn't a number")
 }

@@ -1,6 +1,7 @@
 // What each camera sees.
 import extra/zoomable { Zoomable }
 import ../rules/marks { Mark }
+import ../rules/numbers { whole }
 import ../rules/picture { Figure }
 import ../rules/report { Report, Warning }
 import ../rules/setup { Camera, Stage }
@@ -49,7 +50,7 @@ view Monitor(report: Report, camera: Size) {
 // Outlines each face that's blocked or at risk, on top of whoever is in front of it, and tags it if
 // there's room. The blocked ones come first, so they have the first call on that.
 view Warnings(warnings: [Warning], figures: [Figure], pixel: F64) {
-  unit = pixel.ceil().to_int() else panic("a frame isn't a number")
+  unit = whole(pixel.ceil())
   faces = warnings.map(it => figures[it.dancer].face)
   boxes = faces.map(face => tags.box_above(face, unit))
   has_tag = tags.with_room(boxes, faces)

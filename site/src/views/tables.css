@@ -23,10 +23,13 @@ section.tape > header { flex-wrap: wrap; row-gap: 0.2rem; }
 
 @media screen and (max-width: 34rem) {
   section :global(:is(th, td)) { padding-inline: 0.2rem; font-size: 0.8rem; white-space: normal; }
-  .faces:not(.has-worst) :global(:is(th, td):last-child),
-  .faces.has-worst :global(:is(th, td):nth-last-child(2)),
   .share svg { display: none; }
   .faces :global(th > span) { display: block; width: min-content; }
+
+  /* This hides the column "Most", which repeats one camera's share. It's the last column, unless
+     "Worst" follows it. It goes by position, since a column's class doesn't reach its heading. */
+  .faces:not(.has-worst) :global(:is(th, td):last-child),
+  .faces.has-worst :global(:is(th, td):nth-last-child(2)) { display: none; }
 }
 
 /* A measurement never breaks, so the rest of the table has to make room for the longest. */
@@ -65,13 +68,11 @@ section.tape > header { flex-wrap: wrap; row-gap: 0.2rem; }
   .not-final { display: none; }
 }
 
-/* A table that runs on to another page repeats its headings there. */
 @media print {
+  /* A table that runs on to another page repeats its headings, so the warning follows "Dancer". */
   .unfinished :global(thead th:nth-child(2))::after { content: " (marks not final)"; }
-}
 
-/* So that the room and thirty marks fit one sheet of A4. */
-@media print {
+  /* So that the room and thirty marks fit one sheet of A4. */
   section :global(td) { height: 1.55rem; }
   .tape .name { max-width: none; }
 }

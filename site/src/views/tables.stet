@@ -7,6 +7,7 @@ import ../rules/report { Report }
 import ../rules/setup { Setup, max_cameras, max_dancers }
 import ../rules/wording { camera_letter, dancer_name }
 import ./figure { Face, stretched_over }
+import ./shirts { shirt_of }
 
 // The tables sort by these fields.
 data Row { mark: Size, name: Text, x: Int, y: Int, most_hidden: Int, worst: Int }
@@ -148,7 +149,7 @@ pub view FaceTable(report: Report) {
 }
 
 view MarkNumber(plan: Plan, mark: Size) {
-  <span class="chip-number shirt-{plan.setup.dancers[mark - 1].id % 8}">"{mark}"</span>
+  <span class="chip-number {shirt_of(plan.setup.dancers[mark - 1])}">"{mark}"</span>
 }
 
 // A close-up of the face, shaded where it's covered. It has no live values, since comparing a whole
