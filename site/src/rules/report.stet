@@ -119,7 +119,11 @@ fn Report.warnings_of(self, outcome: Outcome) -> List<Warning> {
   claim every at in 1..result.size { comes_before(result[at - 1], result[at]) }
 
   var found = List<Warning>()
-  for dancer in 0..@plan.marks.size { found.append(@warnings_about(dancer, outcome)) }
+  for dancer in 0..@plan.marks.size {
+    invariant every it in found { it.dancer < dancer and it.outcome == outcome }
+
+    found.append(@warnings_about(dancer, outcome))
+  }
 
   found
 }
