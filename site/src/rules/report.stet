@@ -121,6 +121,11 @@ fn Report.warnings_of(self, outcome: Outcome) -> List<Warning> {
   var found = List<Warning>()
   for dancer in 0..@plan.marks.size {
     invariant every it in found { it.dancer < dancer and it.outcome == outcome }
+    invariant every earlier in 0..dancer {
+      every camera in 0..@plan.shots.size {
+        lists(found, earlier, camera) == (@face_outcome(earlier, camera) == outcome)
+      }
+    }
 
     found.append(@warnings_about(dancer, outcome))
   }
